@@ -1,0 +1,115 @@
+// The line code of one lane.
+//
+// A block is 66 bits: a two-bit header, and then one scrambled word. The header's bits always
+// differ, which is how a receiver finds the edges. A frame is 128 blocks, and its first block has a
+// header of its own. In each byte, the lowest bit is sent first.
+
+must not panic
+
+import ./scrambler { descramble, scramble }
+
+pub const block_bits = 66
+pub const frame_blocks = 128
+pub const frame_bits = frame_blocks * block_bits
+pub const frame_bytes = frame_bits / 8
+
+const marker_header: u64 = 0b01
+const data_header: u64 = 0b10
+
+// Four blocks fill a whole number of bytes, so every such group has the same layout.
+const group_blocks = 4
+const group_bytes = group_blocks * block_bits / 8
+const frame_groups = frame_blocks / group_blocks
+
+// A window starts one block before a frame, since that block is the descrambler's state.
+pub const read_bits = block_bits + frame_bits
+
+// Whole words are loaded, so a window has spare bytes at its end. What they hold doesn't matter.
+pub const window_bytes = frame_bytes + 32
+
+// The words of a frame before scrambling, each with its lowest byte first.
+pub type Words = [u8; frame_blocks * 8]
+
+// Where a window starts within its first byte.
+pub type Shift = Int where 0 <= it < 8
+
+pub type HeaderCount = Int where 0 <= it <= frame_blocks
+
+// Scrambles a frame onto a line. `previous` is the last word that was put on that line.
+pub fn write_frame(words: Words, edit previous: u64, edit line: List<u8>) {
+  var packed = [u8(0); frame_bytes], state = previous
+  for group in 0..frame_groups {
+    var carry = u64(0)
+    for k in 0..group_blocks {
+      block = group * group_blocks + k
+      state = scramble(words.load_le64(8 * block), state)
+      stored = carry | (header_of(block) << (2 * k)) | (state <<% (2 * k + 2))
+      packed.store_le64(group * group_bytes + 8 * k, stored)
+      carry = state >> (62 - 2 * k)
+    }
+
+    packed[group * group_bytes + 32] = u8(carry)
+  }
+
+  previous = state
+  line.extend(packed)
+}
+
+// Descrambles the frame that follows the window's first block. Returns how many of its headers are
+// wrong.
+pub simd fn read_frame(window: [u8], shift: Shift, edit words: Words) -> HeaderCount {
+  require window.size == window_bytes
+
+  var scrambled = [u64(0); frame_blocks + 1], differences = [u64(0); group_blocks]
+  var expected = [marker_header, data_header, data_header, data_header]
+  scrambled[0] = word_at(window, shift + 2)
+  for group in 0..frame_groups {
+    at = 8 + group * group_bytes
+    for k in 0..group_blocks {
+      // A group starts 2 bits into a word, and each block starts 2 bits later than the one before.
+      offset = shift + 2 + 2 * k
+      low = window.load_le64(at + 8 * k)
+      high = window.load_le64(at + 8 * k + 8)
+      scrambled[1 + group * group_blocks + k] = (low >> (offset + 2)) | (high <<% (62 - offset))
+      differences[k] |= ((low >> offset) & 3) ^ expected[k]
+      expected[k] = data_header
+    }
+  }
+
+  for block in 0..frame_blocks {
+    words.store_le64(8 * block, descramble(scrambled[block + 1], scrambled[block]))
+  }
+
+  if differences.all(bits => bits == 0) { 0 } else { count_wrong_headers(window, shift) }
+}
+
+fn count_wrong_headers(window: [u8], shift: Shift) -> HeaderCount {
+  require window.size == window_bytes
+
+  var wrong = 0
+  for block in 0..frame_blocks {
+    if header_at(window, shift + (block + 1) * block_bits) != header_of(block) { wrong += 1 }
+  }
+
+  wrong
+}
+
+inline fn header_of(block: Int) -> u64 {
+  if block == 0 { marker_header } else { data_header }
+}
+
+inline fn word_at(window: [u8], bit: Size) -> u64 {
+  require bit / 8 + 16 <= window.size
+
+  low = window.load_le64(bit / 8)
+  high = window.load_le64(bit / 8 + 8)
+
+  // This shifts in two steps, since a single shift can't be by 64.
+  (low >> (bit % 8)) | ((high <<% 1) <<% (63 - bit % 8))
+}
+
+inline fn header_at(window: [u8], bit: Size) -> u64 {
+  require bit / 8 + 2 <= window.size
+
+  u64(window.load_le16(bit / 8) >> (bit % 8)) & 3
+}
