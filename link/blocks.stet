@@ -24,6 +24,12 @@ const frame_groups = frame_blocks / group_blocks
 // A window starts one block before a frame, since that block is the descrambler's state.
 pub const read_bits = block_bits + frame_bits
 
+// A search tries a frame's worth of starts, and looks at the header a block after each.
+pub const search_bits = frame_bits + block_bits + 2
+
+// Noise has one chance in 2^64 of passing for this many headers in a row.
+const lock_blocks = 64
+
 // Whole words are loaded, so a window has spare bytes at its end. What they hold doesn't matter.
 pub const window_bytes = frame_bytes + 32
 
@@ -92,6 +98,44 @@ fn count_wrong_headers(window: [u8], shift: Shift) -> HeaderCount {
   }
 
   wrong
+}
+
+// Looks for a frame in the window. Returns how many bits to skip before `read_frame` can read it.
+pub fn find_frame(window: [u8], shift: Shift) -> Size? {
+  require window.size == window_bytes
+
+  claim if result is some(skip) { skip < frame_bits }
+
+  edge = try find_edge(window, shift)
+  for block in 0..frame_blocks {
+    skip = edge + block * block_bits
+    if header_at(window, shift + skip + block_bits) == marker_header { return skip }
+  }
+
+  none
+}
+
+// Tries all 66 places for a block's edge at once, with a bit for each.
+//
+// Data can be crafted to look like headers once it's scrambled, but it can't spoil the real ones.
+// So an edge only counts if it's the only one left.
+fn find_edge(window: [u8], shift: Shift) -> Size? {
+  require window.size == window_bytes
+
+  claim if result is some(edge) { edge < block_bits }
+
+  var first_64 = u64.max_value(), last_2 = u64(0b11)
+  for block in 0..lock_blocks {
+    bit = shift + block * block_bits
+    first_64 &= word_at(window, bit) ^ word_at(window, bit + 1)
+    last_2 &= header_at(window, bit + 64) ^ header_at(window, bit + 65)
+    if first_64 | last_2 == 0 { return none }
+  }
+
+  if last_2 == 0 and first_64.is_power_of_two() { return first_64.trailing_zeros() }
+  if first_64 == 0 and last_2 == 0b01 { return 64 }
+  if first_64 == 0 and last_2 == 0b10 { return 65 }
+  none
 }
 
 inline fn header_of(block: Int) -> u64 {

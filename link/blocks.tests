@@ -42,3 +42,43 @@ test "each wrong header counts once, and harms no word" {
     expect words == random_words(1)
   }
 }
+
+fn three_frames(seed: u32) -> List<u8> {
+  var rng = random.new(seed)
+  plain.line_bits(rng.bytes(3 * 1024), 1)
+}
+
+test "a frame is found from every bit of the one before" {
+  line = plain.bytes_of(three_frames(1))
+  for start in 0..8448 {
+    window = line[start / 8..start / 8 + window_bytes]
+    expect find_frame(window, start % 8) == (8448 - 66 - start).floor_mod(8448)
+  }
+}
+
+test "a search looks at no more bits than it says" {
+  var bits = three_frames(2)[8448 - 65..][..search_bits].list()
+  bits.grow_to(8 * window_bytes, each(u8(0), 1))
+  expect find_frame(plain.bytes_of(bits), 0) == 8447
+}
+
+test "nothing is found in noise" (seed: u32, shift: Shift) {
+  var rng = random.new(seed)
+  expect find_frame(rng.bytes(window_bytes), shift) is none
+}
+
+test "nothing is found on a dark, stuck or alternating line" {
+  window = List.filled(window_bytes, each(u8(0), 0xff, 0x55, 0x33))
+  expect find_frame(window, each(0..8)) is none
+}
+
+test "data that imitates headers isn't taken for an edge" {
+  var bits = three_frames(3)
+  fake_edge = each(2..65)
+  for start in fake_edge..bits.size - 1 by 66 {
+    bits[start] = 1
+    bits[start + 1] = 0
+  }
+
+  expect find_frame(plain.bytes_of(bits)[..window_bytes], each(0, 1, 2)) is none
+}
