@@ -11,7 +11,7 @@
 // All lanes send a frame at the same moment, and that set of frames is a row. A row's bytes are
 // dealt out a word to each lane in turn, and padded with zeros.
 
-must not panic
+must only panic explicitly
 
 import crc
 import ./blocks { Words }
@@ -38,6 +38,12 @@ pub data Row {
 
 pub data Marker { lane: Lane, lane_count: LaneCount, row: Row }
   where lane < lane_count and row.size <= lane_count * payload_bytes
+
+pub fn advanced(counter: Counter, step: Size) -> Counter {
+  Counter.of(counter + step) else counter_is_full()
+}
+
+pub fn counter_is_full() -> never { panic("a link can't count past 2^62") }
 
 // Writes the marker, with a checksum that also covers the payload that's already there.
 pub fn seal(edit words: Words, marker: Marker) {

@@ -27,3 +27,36 @@ pub fn line_bits(frames: [u8], previous: u64) -> List<u8> {
 
   line
 }
+
+fn crc32c(bytes: [u8]) -> u32 {
+  var register = u32(0xffff_ffff)
+  for bit in bits_of(bytes) {
+    feedback = if (register & 1) != bit { u32(0x82f6_3b78) } else { 0 }
+    register = (register >> 1) ^ feedback
+  }
+
+  ~register
+}
+
+expect crc32c("123456789") == 0xe306_9283
+
+// Returns the signal of one lane of a link that sends these rows.
+pub fn lane_signal(rows: [List<u8>], lane: Int, lane_count: Int) -> List<u8> {
+  var frames = List<u8>()
+  for number, row in rows {
+    var frame: List<u8> = [0, 0, 0, 0]
+    frame.put_le16(u16(row.size))
+    frame.extend([u8(lane), u8(lane_count)])
+    frame.put_le64(u64(number * 128 * 66))
+    frame.put_le64(u64(rows[..number].sum(earlier => earlier.size)))
+    for i, byte in row {
+      if (i / 8) % lane_count == lane { frame.push(byte) }
+    }
+
+    frame.grow_to(1024, 0)
+    frame.store_le32(0, crc32c(frame))
+    frames.extend(frame)
+  }
+
+  bytes_of(line_bits(frames, 0x9e37_79b9_7f4a_7c15))
+}

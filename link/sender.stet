@@ -1,0 +1,56 @@
+// The other end of the link, which spreads a stream over lanes.
+
+must only panic explicitly
+
+import ./blocks { Words, frame_bits }
+import ./frame { Counter, LaneCount, Marker, Row, max_lanes, payload_bytes }
+
+// A receiver needs these to lock, even if it first has to notice that an earlier stream has ended.
+const warm_up_rows = 8
+
+pub type Sender {
+  pub readonly lane_count: LaneCount,
+  time: Counter = 0,
+  position: Counter = 0,
+  scramblers: [u64; max_lanes] = [0x9e37_79b9_7f4a_7c15; max_lanes],
+}
+
+pub fn Sender.new(lane_count: LaneCount) -> Sender { Sender { lane_count } }
+
+// Appends each lane's signal to its list. Nothing is held back, so a last row that isn't full is
+// padded. A stream starts with a few empty rows, so that a receiver gets it from its first byte.
+pub fn Sender.send(edit self, bytes: [u8], edit lanes: [List<u8>]) {
+  require lanes.size == @lane_count
+
+  @idle(max(warm_up_rows - @time / frame_bits, 0), edit lanes)
+  for row in bytes.chunks(@lane_count * payload_bytes) { @send_row(row, edit lanes) }
+}
+
+// Appends empty rows, which keep a receiver locked while there's nothing to send.
+pub fn Sender.idle(edit self, rows: Size, edit lanes: [List<u8>]) {
+  require lanes.size == @lane_count
+
+  for _ in 0..rows { @send_row([], edit lanes) }
+}
+
+fn Sender.send_row(edit self, bytes: [u8], edit lanes: [List<u8>]) {
+  require lanes.size == @lane_count, bytes.size <= @lane_count * payload_bytes
+
+  var padded = List<u8>(), words: Words = [0; 1024]
+  full_size = @lane_count * payload_bytes
+  if bytes.size < full_size {
+    padded.extend(bytes)
+    padded.grow_to(full_size, 0)
+  }
+
+  full = if bytes.size < full_size { padded[..] } else { bytes }
+  row = Row { time: @time, position: @position, size: bytes.size }
+  for lane in 0..@lane_count {
+    frame.deal(full, lane, @lane_count, edit words)
+    frame.seal(edit words, Marker { lane, lane_count: @lane_count, row })
+    blocks.write_frame(words, edit @scramblers[lane], edit lanes[lane])
+  }
+
+  @time = frame.advanced(@time, frame_bits)
+  @position = frame.advanced(@position, bytes.size)
+}
