@@ -1,0 +1,64 @@
+// A fixed queue of a fiber's signal. Bytes go in, and bits come out.
+
+must only panic explicitly
+
+import ./blocks { Shift, window_bytes }
+import ./frame { Counter }
+
+pub type Capacity = Int where 0 <= it <= 1 << 30
+
+// It isn't a ring, so that a frame can be read in one piece. The storage is twice the capacity,
+// which lets it move its contents to the front only after it has passed as many bytes as it moves.
+pub type Queue {
+  pub readonly capacity: Capacity,
+  pub readonly clock: Counter = 0,  // How many bits have been skipped.
+  storage: List<u8>,
+  start: Size = 0,
+  end: Size = 0,
+}
+  where start <= end <= 2 * capacity
+    and end - start <= capacity
+    and storage.size == 2 * capacity + window_bytes
+
+pub fn Queue.new(capacity: Capacity) -> Queue {
+  Queue { capacity, storage: List.filled(2 * capacity + window_bytes, u8(0)) }
+}
+
+// The bytes that haven't been wholly skipped.
+pub fn Queue.contents(self) -> [u8] { @storage[@start..@end] }
+
+pub fn Queue.room(self) -> Size { @capacity - (@end - @start) }
+
+pub fn Queue.shift(self) -> Shift { @clock % 8 }
+
+pub fn Queue.has(self, bits: Size) -> Bool { @shift() + bits <= 8 * (@end - @start) }
+
+// The front of the queue. Anything past its contents is stale.
+pub fn Queue.window(self) -> [u8] { @storage[@start..@start + window_bytes] }
+
+// Takes as much of the chunk as fits, and returns how much that was.
+pub fn Queue.push(edit self, chunk: [u8]) -> Size {
+  claim result == min(chunk.size, (old self).room())
+  claim @contents() == (old self).contents() + chunk[..result]
+
+  held = @end - @start
+  if @start >= held {
+    @storage.copy_items(@start, 0, held)
+    (@start, @end) = (0, held)
+  }
+
+  taken = min(chunk.size, @room())
+  @storage[@end..@end + taken].copy_from(chunk[..taken])
+  @end += taken
+  taken
+}
+
+pub fn Queue.skip(edit self, bits: Size) {
+  require @has(bits)
+
+  claim @clock == old @clock + bits
+  claim @contents() == (old self).contents()[@clock / 8 - (old @clock) / 8..]
+
+  @start += (@shift() + bits) / 8
+  @clock = frame.advanced(@clock, bits)
+}
