@@ -1,0 +1,104 @@
+// One input of the receiver. It locks onto whichever lane is plugged into it, and reads its frames.
+
+must only panic explicitly
+
+import ./blocks { Words, frame_bits }
+import ./frame { Counter, Marker }
+import ./queue { Capacity, Queue }
+
+// Either of these loses the lock. A slip spoils the headers, unless it's by a whole number of
+// blocks, while a flipped bit spoils one header or at most two frames.
+const wrong_headers_to_unlock = 16
+const damaged_frames_to_unlock = 3
+
+// Totals since the receiver was made. They only count what was read while the fiber was locked.
+pub data Counts {
+  good_frames: Int = 0,
+  damaged_frames: Int = 0,
+  wrong_headers: Counter = 0,
+  lock_losses: Int = 0,
+}
+
+// A good frame's marker, and when it came by the fiber's own clock.
+pub data Arrival { marker: Marker, clock: Counter }
+
+type State =
+  | hunting
+  | confirming        // A frame's start has been found, and the lock depends on its checksum.
+  | holding(Arrival)  // That frame is in `words`, waiting for the rest of its row.
+  | locked(Arrival)   // That frame has been released, and the next is due.
+
+pub type Fiber {
+  pub queue: Queue,
+  pub readonly words: Words = [0; 1024],
+  pub readonly counts: Counts = Counts {},
+  state: State = :hunting,
+  damaged_in_a_row: Int = 0,
+}
+
+pub fn Fiber.new(capacity: Capacity) -> Fiber { Fiber { queue: Queue(capacity) } }
+
+// The latest good frame, or none if the fiber is unlocked.
+pub fn Fiber.lock(self) -> Arrival? {
+  match @state {
+    :hunting | :confirming => none
+    :holding(arrival) | :locked(arrival) => arrival
+  }
+}
+
+pub fn Fiber.held(self) -> Arrival? {
+  if @state is :holding(arrival) { arrival } else { none }
+}
+
+pub fn Fiber.release(edit self) {
+  if @state is :holding(arrival) { @state = :locked(arrival) }
+}
+
+// The soonest that any frame which it has yet to release can have arrived.
+pub fn Fiber.clock(self) -> Counter { @held()?.clock else @queue.clock }
+
+pub fn Fiber.can_step(self) -> Bool {
+  @queue.has(if @state is :hunting { blocks.search_bits } else { blocks.read_bits })
+}
+
+// Searches or reads the next frame's worth of signal.
+pub fn Fiber.step(edit self) {
+  require @held() is none, @can_step()
+
+  if @state is :hunting { @hunt() } else { @read() }
+}
+
+fn Fiber.hunt(edit self) {
+  require @queue.has(blocks.search_bits)
+
+  skip = blocks.find_frame(@queue.window(), @queue.shift())
+  @queue.skip(skip else frame_bits)
+  if skip is not none { @state = :confirming }
+}
+
+fn Fiber.read(edit self) {
+  require @queue.has(blocks.read_bits)
+
+  clock = @queue.clock
+  wrong_headers = blocks.read_frame(@queue.window(), @queue.shift(), edit @words)
+  @queue.skip(frame_bits)
+  has_edges = wrong_headers < wrong_headers_to_unlock
+  marker = if has_edges { frame.unseal(edit @words) } else { none }
+
+  if marker is some(good) {
+    @state = :holding(Arrival { marker: good, clock })
+    @damaged_in_a_row = 0
+    @counts.good_frames += 1
+    @counts.wrong_headers = frame.advanced(@counts.wrong_headers, wrong_headers)
+  } else if @lock() is none {
+    @state = :hunting
+  } else {
+    @damaged_in_a_row += 1
+    @counts.damaged_frames += 1
+    @counts.wrong_headers = frame.advanced(@counts.wrong_headers, wrong_headers)
+    if not has_edges or @damaged_in_a_row >= damaged_frames_to_unlock {
+      @state = :hunting
+      @counts.lock_losses += 1
+    }
+  }
+}
