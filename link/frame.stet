@@ -17,6 +17,7 @@ import crc
 import ./blocks { Words }
 
 pub const max_lanes = 32
+pub const max_counter = (1 << 62) - 1
 
 const marker_bytes = 24
 const payload_words = 125
@@ -27,7 +28,7 @@ pub type Lane = Int where 0 <= it < max_lanes
 pub type RowSize = Int where 0 <= it <= max_lanes * payload_bytes
 
 // A count of bits on a lane, or of bytes in the stream. At 10 Gb/s on one lane it lasts 14 years.
-pub type Counter = Int where 0 <= it < 1 << 62
+pub type Counter = Int where 0 <= it <= max_counter
 
 // Which row a frame belongs to. It's the same on every lane.
 pub data Row {

@@ -1,0 +1,45 @@
+// A test rig, which makes signals and records what a receiver does with them.
+
+import random
+import ../cable { Strand }
+import ../lanealign { Event, Receiver, Sender }
+
+pub const frame_bits = 8448
+
+pub fn random_bytes(size: Size, seed: Int = 1) -> List<u8> {
+  var rng = random.new(seed)
+  rng.bytes(size)
+}
+
+pub fn lanes_of(bytes: [u8], lane_count: Int) -> List<List<u8>> {
+  var sender = Sender(lane_count), lanes = List.filled(lane_count, List<u8>())
+  sender.send(bytes, edit lanes)
+  lanes
+}
+
+// The signals of a link with a lane for each delay. Fiber i has lane `order[i]`.
+pub fn fibers_of(bytes: [u8], order: [Int], delays: [Int]) -> List<List<u8>> {
+  strands = List.filled_by(order.size, i => Strand { lane: order[i], delay: delays[i] })
+  cable.carry(lanes_of(bytes, order.size), strands)
+}
+
+pub data Recording { bytes: List<u8> = [] }
+
+pub fn Recording.add(edit self, event: Event) {
+  match event {
+    :bytes(bytes) => @bytes.extend(bytes)
+  }
+}
+
+// Gives the receiver whichever fiber it asks for, in chunks of up to `chunk_size`, until one ends.
+pub fn play(edit receiver: Receiver, fibers: [List<u8>], chunk_size: Size = 1 << 20) -> Recording {
+  var recording = Recording {}, offsets = List.filled(fibers.size, 0)
+  loop {
+    receiver.poll(event => recording.add(event))
+    fiber = receiver.waiting_for() else panic("it has no event, and wants no input")
+    if offsets[fiber] == fibers[fiber].size { return recording }
+    taken = receiver.push(fiber, fibers[fiber][offsets[fiber]..].first_items(chunk_size))
+    if taken == 0 { panic("it wants input that it has no room for") }
+    offsets[fiber] += taken
+  }
+}
