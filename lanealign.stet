@@ -11,23 +11,32 @@ must only panic explicitly
 import ./link/deskew
 import ./link/fiber { Fiber }
 import ./link/frame { Row, payload_bytes }
+import ./link/progress { Progress }
 import ./link/sender
 
 pub type Sender = sender.Sender
+pub type Gap = progress.Gap
 pub type LaneCount = frame.LaneCount
 pub type DelayLimit = deskew.DelayLimit
 
 // In bytes.
 pub type LeadLimit = Int where 0 <= it <= 1 << 28
 
+// Positions count bytes from the start of the sender's stream.
 pub type Event =
-  | bytes([u8])  // The next part of the stream.
+  | bytes([u8])   // The next part of the stream.
+  | aligned       // The lanes have lined up, for the first time or after a stall.
+  | stalled(Int)  // Delivery has stopped at this position, and a gap may have begun.
+  | gap(Gap)      // These bytes are lost, and the stream goes on after them.
+  | rewound(Int)  // The stream has gone back to this position, as when the sender restarts.
 
 // All of its memory is allocated when it's made.
 pub type Receiver {
   pub readonly lane_count: LaneCount,
   pub readonly max_delay: DelayLimit,
   pub readonly max_lead: LeadLimit,
+  pub readonly is_aligned: Bool = false,
+  progress: Progress = Progress(),
   fibers: List<Fiber>,
   output: List<u8>,
 } where fibers.size == lane_count and output.size == lane_count * payload_bytes
@@ -59,10 +68,32 @@ pub fn Receiver.waiting_for(self) -> Size? { deskew.starved(@fibers, @max_delay)
 // Works through what's queued, and calls `visit` with each event, until it needs more input.
 pub fn Receiver.poll(edit self, visit: fn(Event)) {
   while @waiting_for() is none {
-    row = deskew.run_round(edit @fibers, @max_delay) else continue
-    @take_row()
-    if row.size > 0 { visit(:bytes(@output[..row.size])) }
+    if deskew.run_round(edit @fibers, @max_delay) is some(row) {
+      @deliver(row, visit)
+    } else if @is_aligned {
+      @is_aligned = false
+      visit(:stalled(@position()))
+    }
   }
+}
+
+// Where the next byte should be in the stream. Everything before it was delivered or reported.
+pub fn Receiver.position(self) -> Int { @progress.position }
+
+fn Receiver.deliver(edit self, row: Row, visit: fn(Event)) {
+  if not @is_aligned {
+    @is_aligned = true
+    visit(:aligned)
+  }
+
+  match @progress.pass(row) {
+    :seamless => {}
+    :gap(gap) => visit(:gap(gap))
+    :rewound => visit(:rewound(row.position))
+  }
+
+  @take_row()
+  if row.size > 0 { visit(:bytes(@output[..row.size])) }
 }
 
 fn Receiver.take_row(edit self) {

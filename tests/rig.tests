@@ -3,6 +3,7 @@
 import random
 import ../cable { Strand }
 import ../lanealign { Event, Receiver, Sender }
+import ../link/plain
 
 pub const frame_bits = 8448
 
@@ -23,12 +24,36 @@ pub fn fibers_of(bytes: [u8], order: [Int], delays: [Int]) -> List<List<u8>> {
   cable.carry(lanes_of(bytes, order.size), strands)
 }
 
-pub data Recording { bytes: List<u8> = [] }
+// Replaces `removed` bits of a signal with `added` dark ones.
+pub fn splice(edit signal: List<u8>, at: Size, removed: Size, added: Size) {
+  bits = plain.bits_of(signal)
+  signal = plain.bytes_of(concat([bits[..at], List.filled(added, u8(0))[..], bits[at + removed..]]))
+}
+
+pub fn flip(edit signal: [u8], bit: Size) { signal[bit / 8] ^= u8(1) << (bit % 8) }
+
+// The bit at which a row of data starts, on a lane with no delay.
+pub fn row_start(row: Int) -> Int { (8 + row) * frame_bits }
+
+// `flow` has a line for each event, with runs of bytes joined into one.
+pub data Recording { bytes: List<u8> = [], flow: List<Text> = [], run_size: Int = 0 }
 
 pub fn Recording.add(edit self, event: Event) {
-  match event {
-    :bytes(bytes) => @bytes.extend(bytes)
+  if event is :bytes(bytes) {
+    if @run_size > 0 { _ = @flow.pop() }
+    @run_size += bytes.size
+    @bytes.extend(bytes)
+  } else {
+    @run_size = 0
   }
+
+  @flow.push(match event {
+    :bytes(_) => "{@run_size} bytes"
+    :aligned => "aligned"
+    :stalled(position) => "stalled at {position}"
+    :gap(gap) => "lost {gap.position}..{gap.position + gap.size}"
+    :rewound(position) => "rewound to {position}"
+  })
 }
 
 // Gives the receiver whichever fiber it asks for, in chunks of up to `chunk_size`, until one ends.

@@ -1,0 +1,44 @@
+// Tracks how far the stream has got, so that every break in it is reported.
+
+must not panic
+
+import ./blocks { frame_bits }
+import ./frame { Row }
+
+// Bytes that were sent and will never be delivered.
+pub data Gap { position: Int, size: Int }
+
+// How a row follows on from the one before.
+pub type Join = seamless | gap(Gap) | rewound
+
+pub type Progress {
+  pub readonly position: Int = 0,  // Where the next byte should be in the stream.
+  time: Int = 0,                   // The soonest that the next row can have been sent.
+} where position >= 0
+
+pub fn Progress.new() -> Progress { Progress {} }
+
+// Moves past a complete row.
+pub fn Progress.pass(edit self, row: Row) -> Join {
+  // A row that isn't reported starts exactly where the last one ended, and a gap is exactly the
+  // bytes in between.
+  claim @position == row.position + row.size
+  claim if result is :seamless { row.position == old @position }
+  claim if result is :gap(gap) {
+    gap.size > 0 and gap.position == old @position and gap.position + gap.size == row.position
+  }
+
+  claim (result is :rewound) == (row.position < old @position or row.time < old @time)
+
+  join: Join = if row.position < @position or row.time < @time {
+    :rewound
+  } else if row.position > @position {
+    :gap(Gap { position: @position, size: row.position - @position })
+  } else {
+    :seamless
+  }
+
+  @position = row.position + row.size
+  @time = row.time + frame_bits
+  join
+}
