@@ -8,27 +8,37 @@ pub module
 
 must only panic explicitly
 
+import ./link/blame
 import ./link/deskew
 import ./link/fiber { Fiber }
-import ./link/frame { Row, payload_bytes }
+import ./link/frame { Row, max_lanes, payload_bytes }
+import ./link/health
 import ./link/progress { Progress }
 import ./link/sender
 
+pub type Counter = frame.Counter
+
+pub type Lane = frame.Lane
+
 pub type Sender = sender.Sender
 pub type Gap = progress.Gap
+pub type Health = health.Health
+pub type Status = health.Status
+pub type Counts = fiber.Counts
 pub type LaneCount = frame.LaneCount
-pub type DelayLimit = deskew.DelayLimit
+pub type DelayLimit = blame.DelayLimit
 
 // In bytes.
 pub type LeadLimit = Int where 0 <= it <= 1 << 28
 
 // Positions count bytes from the start of the sender's stream.
 pub type Event =
-  | bytes([u8])   // The next part of the stream.
-  | aligned       // The lanes have lined up, for the first time or after a stall.
-  | stalled(Int)  // Delivery has stopped at this position, and a gap may have begun.
-  | gap(Gap)      // These bytes are lost, and the stream goes on after them.
-  | rewound(Int)  // The stream has gone back to this position, as when the sender restarts.
+  | bytes([u8])     // The next part of the stream.
+  | aligned         // The lanes have lined up, for the first time or after a stall.
+  | stalled(Int)    // Delivery has stopped at this position, and a gap may have begun.
+  | gap(Gap)        // These bytes are lost, and the stream goes on after them.
+  | rewound(Int)    // The stream has gone back to this position, as when the sender restarts.
+  | status(Health)  // A fiber's status has changed. Each starts as `unlocked`.
 
 // All of its memory is allocated when it's made.
 pub type Receiver {
@@ -38,6 +48,7 @@ pub type Receiver {
   pub readonly is_aligned: Bool = false,
   progress: Progress = Progress(),
   fibers: List<Fiber>,
+  reported: [Status; max_lanes] = [:unlocked; max_lanes],
   output: List<u8>,
 } where fibers.size == lane_count and output.size == lane_count * payload_bytes
 
@@ -68,7 +79,12 @@ pub fn Receiver.waiting_for(self) -> Size? { deskew.starved(@fibers, @max_delay)
 // Works through what's queued, and calls `visit` with each event, until it needs more input.
 pub fn Receiver.poll(edit self, visit: fn(Event)) {
   while @waiting_for() is none {
-    if deskew.run_round(edit @fibers, @max_delay) is some(row) {
+    complete = deskew.run_round(edit @fibers, @max_delay)
+
+    // From one complete row to the next, every fiber stays `ok`.
+    if complete is none or not @is_aligned { @report_statuses(visit) }
+
+    if complete is some(row) {
       @deliver(row, visit)
     } else if @is_aligned {
       @is_aligned = false
@@ -77,8 +93,25 @@ pub fn Receiver.poll(edit self, visit: fn(Event)) {
   }
 }
 
+// Each fiber's health, as far as its signal has been read.
+pub fn Receiver.health(self) -> List<Health> {
+  var all = List<Health>()
+  health.survey(@fibers, @max_delay, report => all.push(report))
+  all
+}
+
 // Where the next byte should be in the stream. Everything before it was delivered or reported.
 pub fn Receiver.position(self) -> Int { @progress.position }
+
+fn Receiver.report_statuses(edit self, visit: fn(Event)) {
+  var reported = @reported
+  health.survey(@fibers, @max_delay, report => {
+    if report.status != reported[report.fiber] { visit(:status(report)) }
+    reported[report.fiber] = report.status
+  })
+
+  @reported = reported
+}
 
 fn Receiver.deliver(edit self, row: Row, visit: fn(Event)) {
   if not @is_aligned {
@@ -92,14 +125,6 @@ fn Receiver.deliver(edit self, row: Row, visit: fn(Event)) {
     :rewound => visit(:rewound(row.position))
   }
 
-  @take_row()
+  for edit fiber in @fibers { fiber.deliver(edit @output) }
   if row.size > 0 { visit(:bytes(@output[..row.size])) }
-}
-
-fn Receiver.take_row(edit self) {
-  for edit fiber in @fibers {
-    arrival = fiber.held() else panic("every fiber holds a frame of a complete row")
-    frame.gather(fiber.words, arrival.marker.lane, @lane_count, edit @output)
-    fiber.release()
-  }
 }

@@ -9,10 +9,8 @@ must only panic explicitly
 import ./fiber { Arrival, Fiber }
 import ./frame { Counter, Row }
 import ./queue { Capacity }
+import ./blame { DelayLimit }
 import ./blocks
-
-// In bits.
-pub type DelayLimit = Int where 0 <= it <= 1 << 30
 
 // The most that a queue has to hold while a round waits, if all have been given as many bytes.
 pub fn bytes_in_flight(limit: DelayLimit) -> Capacity { (limit + blocks.search_bits) / 8 + 2 }

@@ -2,6 +2,7 @@
 
 must only panic explicitly
 
+import ./blame { Lag, Timing }
 import ./blocks { Words, frame_bits }
 import ./frame { Counter, Marker }
 import ./queue { Capacity, Queue }
@@ -22,6 +23,8 @@ pub data Counts {
 // A good frame's marker, and when it came by the fiber's own clock.
 pub data Arrival { marker: Marker, clock: Counter }
 
+fn Arrival.lag(self) -> Lag { @clock - @marker.row.time }
+
 type State =
   | hunting
   | confirming        // A frame's start has been found, and the lock depends on its checksum.
@@ -30,10 +33,11 @@ type State =
 
 pub type Fiber {
   pub queue: Queue,
-  pub readonly words: Words = [0; 1024],
+  words: Words = [0; 1024],
   pub readonly counts: Counts = Counts {},
   state: State = :hunting,
   damaged_in_a_row: Int = 0,
+  working_lag: Lag? = none,  // Its lag when one of its frames was last delivered.
 }
 
 pub fn Fiber.new(capacity: Capacity) -> Fiber { Fiber { queue: Queue(capacity) } }
@@ -52,6 +56,21 @@ pub fn Fiber.held(self) -> Arrival? {
 
 pub fn Fiber.release(edit self) {
   if @state is :holding(arrival) { @state = :locked(arrival) }
+}
+
+// Copies the held frame into its row, and releases it.
+pub fn Fiber.deliver(edit self, edit row: [u8]) {
+  require @held() is some(held) and row.size == held.marker.lane_count * frame.payload_bytes
+
+  arrival = @held() else panic("only a held frame can be delivered")
+  frame.gather(@words, arrival.marker.lane, arrival.marker.lane_count, edit row)
+  @working_lag = arrival.lag()
+  @release()
+}
+
+pub fn Fiber.timing(self) -> Timing? {
+  lag = (try @lock()).lag()
+  Timing { lag, is_steady: lag == @working_lag }
 }
 
 // The soonest that any frame which it has yet to release can have arrived.

@@ -86,5 +86,6 @@ test "a sender that restarts is reported, and its new stream is whole" {
   recording = play(edit receiver, lanes)
   expect recording.flow
     == ["aligned", "4000 bytes", "stalled at 4000", "aligned", "rewound to 0", "3000 bytes"]
+  expect recording.statuses.all(line => line.ends_with(" ok") or line.ends_with(" unlocked"))
   expect recording.bytes == concat([first[..4000], second[..]])
 }

@@ -35,10 +35,19 @@ pub fn flip(edit signal: [u8], bit: Size) { signal[bit / 8] ^= u8(1) << (bit % 8
 // The bit at which a row of data starts, on a lane with no delay.
 pub fn row_start(row: Int) -> Int { (8 + row) * frame_bits }
 
-// `flow` has a line for each event, with runs of bytes joined into one.
-pub data Recording { bytes: List<u8> = [], flow: List<Text> = [], run_size: Int = 0 }
+pub data Recording {
+  bytes: List<u8> = [],
+  statuses: List<Text> = [],  // A line for each change of status.
+  flow: List<Text> = [],      // A line for each other event, with runs of bytes joined into one.
+  run_size: Int = 0,
+}
 
 pub fn Recording.add(edit self, event: Event) {
+  if event is :status(health) {
+    @statuses.push("{health.fiber} {health.status.name}")
+    return
+  }
+
   if event is :bytes(bytes) {
     if @run_size > 0 { _ = @flow.pop() }
     @run_size += bytes.size
@@ -53,6 +62,7 @@ pub fn Recording.add(edit self, event: Event) {
     :stalled(position) => "stalled at {position}"
     :gap(gap) => "lost {gap.position}..{gap.position + gap.size}"
     :rewound(position) => "rewound to {position}"
+    :status(_) => return
   })
 }
 
