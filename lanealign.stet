@@ -40,6 +40,15 @@ pub type Event =
   | rewound(Int)    // The stream has gone back to this position, as when the sender restarts.
   | status(Health)  // A fiber's status has changed. Each starts as `unlocked`.
 
+// A fiber would have been given this many fewer bytes than another, which is over `max_lead`.
+pub data InputBehind { fiber: Size, bytes: Int }
+
+InputBehind is Shown {
+  fn text(self) -> Text {
+    "fiber {@fiber} is {@bytes} bytes behind another, which is over max_lead"
+  }
+}
+
 // All of its memory is allocated when it's made.
 pub type Receiver {
   pub readonly lane_count: LaneCount,
@@ -64,6 +73,42 @@ pub fn Receiver.new(
   output = List.filled(lane_count * payload_bytes, u8(0))
   Receiver { lane_count, max_delay, max_lead, fibers, output }
 }
+
+// Takes the next chunk of each fiber, and calls `visit` with each event. The chunks can be of any
+// size, as long as no fiber's total so far is more than `max_lead` behind another's. If one would
+// be, it fails and takes nothing.
+pub fn Receiver.receive(edit self, chunks: [[u8]], visit: fn(Event)) fails InputBehind {
+  require chunks.size == @lane_count
+
+  @check_balance(chunks)
+  var offsets: [Size; max_lanes] = [0; max_lanes]
+  loop {
+    @poll(visit)
+    fiber = @waiting_for() else panic("poll only stops for input")
+    if offsets[fiber] == chunks[fiber].size { break }
+    offsets[fiber] += @push(fiber, chunks[fiber][offsets[fiber]..])
+  }
+
+  for fiber, chunk in chunks {
+    rest = chunk[offsets[fiber]..]
+    if @push(fiber, rest) < rest.size { panic("a queue holds the delay limit and the lead") }
+  }
+}
+
+fn Receiver.check_balance(self, chunks: [[u8]]) fails InputBehind {
+  require chunks.size == @lane_count
+
+  var most = 0, least = Int.max_value(), slowest = 0
+  for fiber, chunk in chunks {
+    total = @fibers[fiber].queue.bytes_pushed() + chunk.size
+    most = max(most, total)
+    if total < least { (least, slowest) = (total, fiber) }
+  }
+
+  if most - least > @max_lead { fail InputBehind { fiber: slowest, bytes: most - least } }
+}
+
+// `push`, `poll` and `waiting_for` are for a caller that can read each fiber on demand.
 
 // Queues as much of a fiber's chunk as fits, and returns how many bytes that was. Offer the rest
 // again later.

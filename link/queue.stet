@@ -29,6 +29,8 @@ pub fn Queue.contents(self) -> [u8] { @storage[@start..@end] }
 
 pub fn Queue.room(self) -> Size { @capacity - (@end - @start) }
 
+pub fn Queue.bytes_pushed(self) -> Int { @clock / 8 + (@end - @start) }
+
 pub fn Queue.shift(self) -> Shift { @clock % 8 }
 
 pub fn Queue.has(self, bits: Size) -> Bool { @shift() + bits <= 8 * (@end - @start) }

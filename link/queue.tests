@@ -20,6 +20,7 @@ test "a queue agrees with a plain list" (steps: List<Step>) {
     }
 
     expect queue.clock == skipped and queue.shift() == skipped % 8
+    expect queue.bytes_pushed() == pushed.size
     expect queue.contents() == pushed[skipped / 8..]
     expect queue.window().starts_with(pushed[skipped / 8..])
   }
