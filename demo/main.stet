@@ -1,0 +1,64 @@
+// A telescope's four fibers come ashore out of order and unevenly delayed. One of them is dark for
+// a while, and another is later spliced with too much extra length.
+
+import lanealign { Event, Receiver, Sender }
+import lanealign/cable { Strand }
+
+const max_delay = 2000
+
+fn main() {
+  var readings = List<u8>()
+  for hit in 0..6000 {
+    readings.extend("hit {hit.zero_pad(5)} on string {hit % 9}\n")
+  }
+
+  var sender = Sender(4), lanes = List.filled(4, List<u8>())
+  sender.send(readings, edit lanes)
+  var fibers = cable.carry(lanes, [
+    Strand { lane: 2, delay: 1500 },
+    Strand { lane: 0, delay: 3 },
+    Strand { lane: 3, delay: 777 },
+    Strand { lane: 1, delay: 66 },
+  ])
+
+  fibers[2][15_000..19_000].fill(0)
+  fibers[0].copy_items(33_000, 33_100, fibers[0].size - 33_100)
+
+  // A gap is filled with question marks, so that the bytes after it keep their places.
+  var receiver = Receiver(4, max_delay), received = List<u8>()
+  for at in 0..fibers[0].size by 512 {
+    receiver.receive(fibers.map(fiber => fiber[at..].first_items(512)), event => {
+      if event is :bytes(bytes) { received.extend(bytes) }
+      if event is :gap(gap) { received.grow_by(gap.size, '?') }
+      if describe(event) is some(line) { Console.print(line) }
+    })
+  }
+
+  intact = List.filled_by(received.size, i => received[i] == readings[i]).count(same => same)
+  Console.print(
+    "{intact} of {readings.size} bytes arrived, and {received.count(byte => byte == '?')} fell in a gap"
+  )
+  for health in receiver.health() {
+    Console.print(
+      "fiber {health.fiber}: {health.status.name}, {health.counts.good_frames} good frames, {health.counts.damaged_frames} damaged"
+    )
+  }
+}
+
+fn describe(event: Event) -> Text? {
+  match event {
+    :bytes(_) => none
+    :aligned => "aligned"
+    :stalled(position) => "stalled at byte {position}"
+    :gap(gap) => "lost {gap.size} bytes from byte {gap.position}"
+    :rewound(position) => "the sender went back to byte {position}"
+    :status(health) => {
+      status = "fiber {health.fiber} is {health.status.name}"
+      if health.lane is some(lane) and health.delay is some(delay) {
+        "{status} (lane {lane}, {delay} bits behind)"
+      } else {
+        status
+      }
+    }
+  }
+}
