@@ -158,7 +158,10 @@ fn Receiver.report_statuses(edit self, visit: fn(Event)) {
   @reported = reported
 }
 
+// This is the only place that bytes come out.
 fn Receiver.deliver(edit self, row: Row, visit: fn(Event)) {
+  proved require deskew.is_complete(row, @fibers, @max_delay)
+
   if not @is_aligned {
     @is_aligned = true
     visit(:aligned)

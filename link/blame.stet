@@ -1,6 +1,6 @@
 // Decides which fibers are to blame when their delays differ by more than the limit.
 
-must not panic
+must only panic explicitly
 
 import ./frame { max_counter }
 
@@ -20,15 +20,62 @@ pub data Timing { lag: Lag, is_steady: Bool }
 // It's the smallest lag, leaving out any that's more than the limit ahead of a steady fiber.
 // Without that exception, a fiber that dropped bits would get all the others blamed.
 pub fn baseline(timings: [Timing?], limit: DelayLimit) -> Lag? {
+  spec timed = timings.filter_map(entry => entry)
+  claim (result is none) == timed.is_empty()
+
+  // Lateness is measured from a real fiber, and from the earliest unless that's far ahead of a
+  // steady one.
+  claim if result is some(base) {
+    (any timing in timed { timing.lag == base }) and every timing in timed {
+      (timing.lag < base)
+        == any other in timed { other.is_steady and other.lag - timing.lag > limit }
+    }
+  }
+
+  // Nobody is blamed if all are within the limit.
+  claim if result is some(base)
+      and (every a in timed {
+        every b in timed { a.lag - b.lag <= limit }
+      }) {
+    every timing in timed { 0 <= timing.lag - base <= limit }
+  }
+
+  // Fibers that worked together and haven't moved are never blamed, whatever the others do.
+  spec steady = timed.filter(timing => timing.is_steady)
+  claim if result is some(base)
+      and (every a in steady {
+        every b in steady { a.lag - b.lag <= limit }
+      }) {
+    every timing in steady { 0 <= timing.lag - base <= limit }
+  }
+
   var soonest_allowed = -max_counter
-  for entry in timings {
+  for at, entry in timings {
+    invariant every i in 0..at {
+      if timings[i] is some(other) and other.is_steady { other.lag - limit <= soonest_allowed }
+    }
+
+    invariant soonest_allowed == -max_counter or any i in 0..at {
+      timings[i] is some(other) and other.is_steady and other.lag - limit == soonest_allowed
+    }
+
     if entry is some(timing) and timing.is_steady {
       soonest_allowed = max(soonest_allowed, timing.lag - limit)
     }
   }
 
   var smallest: Lag? = none
-  for entry in timings {
+  for at, entry in timings {
+    invariant every i in 0..at {
+      if timings[i] is some(other) and other.lag >= soonest_allowed {
+        smallest is some(lag) and lag <= other.lag
+      }
+    }
+
+    invariant if smallest is some(lag) {
+      lag >= soonest_allowed and any i in 0..at { timings[i]?.lag == lag }
+    }
+
     if entry is some(timing) and timing.lag >= soonest_allowed {
       smallest = min(smallest else timing.lag, timing.lag)
     }

@@ -26,6 +26,8 @@ pub fn starved(fibers: [Fiber], limit: DelayLimit) -> Size? {
 pub fn run_round(edit fibers: [Fiber], limit: DelayLimit) -> Row? {
   require starved(fibers, limit) is none
 
+  claim if result is some(row) { is_complete(row, fibers, limit) }
+
   earliest = earliest_clock(fibers)
   for edit fiber in fibers {
     if is_due(fiber, earliest, limit) { fiber.step() }
@@ -41,16 +43,41 @@ fn is_due(fiber: Fiber, earliest: Counter, limit: DelayLimit) -> Bool {
   fiber.held() is none and fiber.clock() - earliest <= limit
 }
 
-// A row is complete when each of its lanes is held by one fiber, and they came within the limit.
+// Every fiber is locked and holds a different lane of the row, and they came within the limit.
+pub spec fn is_complete(row: Row, fibers: [Fiber], limit: DelayLimit) -> Bool {
+  (every fiber in fibers {
+    fiber.held() is some(arrival)
+      and fiber.lock() is not none
+      and arrival.marker.row == row
+      and arrival.marker.lane_count == fibers.size
+  })
+    and (every i in 0..fibers.size {
+      every j in 0..i {
+        fibers[i].held()?.marker.lane != fibers[j].held()?.marker.lane
+      }
+    })
+    and (every a in fibers {
+      every b in fibers { a.clock() - b.clock() <= limit }
+    })
+}
+
 fn complete_row(fibers: [Fiber], limit: DelayLimit) -> Row? {
+  claim if result is some(row) { is_complete(row, fibers, limit) }
+  claim every row: Row {
+    if fibers.size > 0 and is_complete(row, fibers, limit) { result == row }
+  }
+
   first = try (try fibers.first()).held()
-  var lanes = u32(0)
-  for fiber in fibers {
+  var is_taken = [false; frame.max_lanes]
+  for at, fiber in fibers {
+    invariant every lane in 0..frame.max_lanes {
+      is_taken[lane] == any i in 0..at { fibers[i].held()?.marker.lane == lane }
+    }
+
     marker = (try fiber.held()).marker
-    bit = u32(1) << marker.lane
     if marker.row != first.marker.row or marker.lane_count != fibers.size { return none }
-    if lanes & bit != 0 { return none }
-    lanes |= bit
+    if is_taken[marker.lane] { return none }
+    is_taken[marker.lane] = true
   }
 
   if latest_clock(fibers) - earliest_clock(fibers) <= limit { first.marker.row } else { none }
@@ -74,13 +101,37 @@ fn oldest_time_if_all_hold(fibers: [Fiber]) -> Counter? {
 }
 
 fn earliest_clock(fibers: [Fiber]) -> Counter {
+  claim every fiber in fibers { result <= fiber.clock() }
+  claim fibers.is_empty() or any fiber in fibers { result == fiber.clock() }
+
   var earliest = frame.max_counter
-  for fiber in fibers { earliest = min(earliest, fiber.clock()) }
+  for at, fiber in fibers {
+    invariant if at == 0 {
+      earliest == frame.max_counter
+    } else {
+      any i in 0..at { earliest == fibers[i].clock() }
+    }
+
+    earliest = min(earliest, fiber.clock())
+  }
+
   earliest
 }
 
 fn latest_clock(fibers: [Fiber]) -> Counter {
+  claim every fiber in fibers { result >= fiber.clock() }
+  claim fibers.is_empty() or any fiber in fibers { result == fiber.clock() }
+
   var latest = 0
-  for fiber in fibers { latest = max(latest, fiber.clock()) }
+  for at, fiber in fibers {
+    invariant if at == 0 {
+      latest == 0
+    } else {
+      any i in 0..at { latest == fibers[i].clock() }
+    }
+
+    latest = max(latest, fiber.clock())
+  }
+
   latest
 }

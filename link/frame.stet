@@ -61,6 +61,8 @@ pub fn unseal(edit words: Words) -> Marker? {
 }
 
 fn write_fields(edit words: Words, marker: Marker) {
+  claim read_fields(words) == marker
+
   words.store_le16(4, u16(marker.row.size))
   words[6] = u8(marker.lane)
   words[7] = u8(marker.lane_count)

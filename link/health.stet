@@ -1,6 +1,6 @@
 // What the receiver says about each fiber.
 
-must not panic
+must only panic explicitly
 
 import ./blame { DelayLimit, Timing }
 import ./fiber { Counts, Fiber }

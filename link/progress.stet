@@ -1,6 +1,6 @@
 // Tracks how far the stream has got, so that every break in it is reported.
 
-must not panic
+must only panic explicitly
 
 import ./blocks { frame_bits }
 import ./frame { Row }
