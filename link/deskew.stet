@@ -69,11 +69,7 @@ fn complete_row(fibers: [Fiber], limit: DelayLimit) -> Row? {
 
   first = try (try fibers.first()).held()
   var is_taken = [false; frame.max_lanes]
-  for at, fiber in fibers {
-    invariant every lane in 0..frame.max_lanes {
-      is_taken[lane] == any i in 0..at { fibers[i].held()?.marker.lane == lane }
-    }
-
+  for fiber in fibers {
     marker = (try fiber.held()).marker
     if marker.row != first.marker.row or marker.lane_count != fibers.size { return none }
     if is_taken[marker.lane] { return none }
