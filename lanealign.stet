@@ -16,15 +16,13 @@ import ./link/health
 import ./link/progress { Progress }
 import ./link/sender
 
-pub type Counter = frame.Counter
-
-pub type Lane = frame.Lane
-
 pub type Sender = sender.Sender
 pub type Gap = progress.Gap
 pub type Health = health.Health
 pub type Status = health.Status
 pub type Counts = fiber.Counts
+pub type Counter = frame.Counter
+pub type Lane = frame.Lane
 pub type LaneCount = frame.LaneCount
 pub type DelayLimit = blame.DelayLimit
 
@@ -145,7 +143,7 @@ pub fn Receiver.health(self) -> List<Health> {
   all
 }
 
-// Where the next byte should be in the stream. Everything before it was delivered or reported.
+// Where the next byte should be in the stream.
 pub fn Receiver.position(self) -> Int { @progress.position }
 
 fn Receiver.report_statuses(edit self, visit: fn(Event)) {
