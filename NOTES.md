@@ -13,3 +13,14 @@
 5. I never get damaged bytes, or bytes in the wrong place, as far as a 32-bit checksum can tell.
 6. How I cut the input into chunks makes no difference to what I get.
 7. Nothing that arrives on a fiber can crash the receiver, hang it or make it use more memory.
+
+## Other rules
+- A fiber locks when just one of the 66 possible edges has 64 valid headers in a row, and the next frame passes its checksum. Data that's crafted to imitate headers can put off a lock, but can't break one.
+- A fiber loses its lock at 16 wrong headers in one frame, or at three damaged frames in a row. Less damage than that leaves it `ok`, and only shows in its counts and as a gap.
+- A damaged frame costs its whole row. A flipped bit in a frame's last 58 also costs the next row, since the descrambler spreads it.
+- A stream starts with eight empty rows, so that a receiver that's already listening gets its first byte. One that starts later reports what it missed as a gap from byte 0.
+- `stalled` comes as soon as a row is missed, and `gap` when the link is back and the size is known. If only empty rows were missed, there's no `gap`. A link that has never aligned doesn't report `stalled`.
+- A delay is only known between fibers that are locked at the same time. Until a very late signal arrives, its fiber is `unlocked` and not `late`.
+- A sender's restart is reported as `rewound`. If the link stays down until the new stream has passed the old one, it looks like a gap.
+- The receiver can't tell apart two senders that have the same number of lanes and run in step.
+- Clocks and positions count up to 2^62, which is 14 years at 10 Gb/s on a lane. Past that, either end panics.
