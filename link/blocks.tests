@@ -82,3 +82,25 @@ test "data that imitates headers isn't taken for an edge" {
 
   expect find_frame(plain.bytes_of(bits)[..window_bytes], each(0, 1, 2)) is none
 }
+
+test "a lock takes 64 valid headers in a row, and no more" {
+  edge = each(0, 1, 63, 64, 65)
+  var bits = three_frames(4)[2 * 66 - edge..][..8 * window_bytes].list()
+  for block in 0..=64 {
+    bits[edge + 66 * block] ^= 1
+    expect find_frame(plain.bytes_of(bits), 0) == if block < 64 { none } else { edge + 125 * 66 }
+    bits[edge + 66 * block] ^= 1
+  }
+}
+
+test "imitated headers only put off a lock if they last for all 64 blocks" {
+  fake_edge = each(2, 62, 64)
+  (imitated, found) = each((63, true), (64, false))
+  var bits = three_frames(5)[..8 * window_bytes].list()
+  for block in 0..=imitated {
+    bits[fake_edge + 66 * block] = 1
+    bits[fake_edge + 66 * block + 1] = if block < imitated { 0 } else { 1 }
+  }
+
+  expect find_frame(plain.bytes_of(bits), 0) == if found { 127 * 66 } else { none }
+}
