@@ -30,6 +30,9 @@ pub fn Progress.pass(edit self, row: Row) -> Join {
 
   claim (result is :rewound) == (row.position < old @position or row.time < old @time)
 
+  // The next row can't have been sent until this one had ended.
+  claim @time == row.time + frame_bits
+
   join: Join = if row.position < @position or row.time < @time {
     :rewound
   } else if row.position > @position {
