@@ -6,6 +6,7 @@ import ../lanealign { Event, Receiver, Sender }
 import ../link/plain
 
 pub const frame_bits = 8448
+pub const frame_bytes = 1056
 
 pub fn random_bytes(size: Size, seed: Int = 1) -> List<u8> {
   var rng = random.new(seed)
