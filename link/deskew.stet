@@ -11,6 +11,7 @@ import ./frame { Counter, Row }
 import ./queue { Capacity }
 import ./blame { DelayLimit }
 import ./blocks
+import ./restart
 
 // The most that a queue has to hold while a round waits, if all have been given as many bytes.
 pub fn bytes_in_flight(limit: DelayLimit) -> Capacity { (limit + blocks.search_bits) / 8 + 2 }
@@ -33,6 +34,7 @@ pub fn run_round(edit fibers: [Fiber], limit: DelayLimit) -> Row? {
     if is_due(fiber, earliest, limit) { fiber.step() }
   }
 
+  release_left_behind(edit fibers, limit)
   row = complete_row(fibers, limit)
   if row is none { release_unmatched(edit fibers, limit) }
   row
@@ -77,6 +79,14 @@ fn complete_row(fibers: [Fiber], limit: DelayLimit) -> Row? {
   }
 
   if latest_clock(fibers) - earliest_clock(fibers) <= limit { first.marker.row } else { none }
+}
+
+// Such a frame could be joined with the new stream's, or outlast them as the newer of the two.
+fn release_left_behind(edit fibers: [Fiber], limit: DelayLimit) {
+  if fibers.all(fiber => fiber.lag_before_restart is none) { return }
+  for i in 0..fibers.size {
+    if restart.is_left_behind(fibers[i], fibers, limit) { fibers[i].release() }
+  }
 }
 
 // A frame is released when another fiber has gone more than the limit past it. If all are holding

@@ -23,7 +23,7 @@ pub data Counts {
 // A good frame's marker, and when it came by the fiber's own clock.
 pub data Arrival { marker: Marker, clock: Counter }
 
-fn Arrival.lag(self) -> Lag { @clock - @marker.row.time }
+pub fn Arrival.lag(self) -> Lag { @clock - @marker.row.time }
 
 type State =
   | hunting
@@ -37,7 +37,10 @@ pub type Fiber {
   pub readonly counts: Counts = Counts {},
   state: State = :hunting,
   damaged_in_a_row: Int = 0,
-  working_lag: Lag? = none,  // Its lag when one of its frames was last delivered.
+  working_lag: Lag? = none,    // Its lag when one of its frames was last delivered.
+  last_good: Arrival? = none,  // This outlasts the lock.
+  // Its lag on the stream before this one, until it delivers a frame.
+  pub readonly lag_before_restart: Lag? = none,
 }
 
 pub fn Fiber.new(capacity: Capacity) -> Fiber { Fiber { queue: Queue(capacity) } }
@@ -65,6 +68,7 @@ pub fn Fiber.deliver(edit self, edit row: [u8]) {
   arrival = @held() else panic("only a held frame can be delivered")
   frame.gather(@words, arrival.marker.lane, arrival.marker.lane_count, edit row)
   @working_lag = arrival.lag()
+  @lag_before_restart = none
   @release()
 }
 
@@ -95,6 +99,14 @@ fn Fiber.hunt(edit self) {
   if skip is not none { @state = :confirming }
 }
 
+fn Fiber.hold(edit self, arrival: Arrival) {
+  // A lag is also when the stream's first frame came. If that's after the last good frame, the
+  // sender must have restarted.
+  if @last_good is some(last) and arrival.lag() > last.clock { @lag_before_restart = last.lag() }
+  @last_good = arrival
+  @state = :holding(arrival)
+}
+
 fn Fiber.read(edit self) {
   require @queue.has(blocks.read_bits)
 
@@ -105,7 +117,7 @@ fn Fiber.read(edit self) {
   marker = if has_edges { frame.unseal(edit @words) } else { none }
 
   if marker is some(good) {
-    @state = :holding(Arrival { marker: good, clock })
+    @hold(Arrival { marker: good, clock })
     @damaged_in_a_row = 0
     @counts.good_frames += 1
     @counts.wrong_headers = frame.advanced(@counts.wrong_headers, wrong_headers)

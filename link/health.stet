@@ -5,6 +5,7 @@ must only panic explicitly
 import ./blame { DelayLimit, Timing }
 import ./fiber { Counts, Fiber }
 import ./frame { Lane, max_lanes }
+import ./restart
 
 // The first that applies, in this order. Rows are only delivered while every fiber is `ok`.
 pub type Status =
@@ -19,7 +20,8 @@ pub data Health {
   fiber: Size,
   status: Status,
   lane: Lane?,  // This is none while it's unlocked.
-  // Bits behind the earliest fiber that isn't `early`, if it's locked and wired right.
+  // Bits behind the earliest fiber that isn't `early`, if it's locked and wired right. It's none
+  // while a restart that has reached another fiber is still on its way to this one.
   delay: Int?,
   counts: Counts,
 }
@@ -30,7 +32,9 @@ pub fn survey(fibers: [Fiber], limit: DelayLimit, visit: fn(Health)) {
 
   var timings: [Timing?; max_lanes] = [none; max_lanes]
   for i, fiber in fibers {
-    if wiring_status(fibers, fiber) is :ok { timings[i] = fiber.timing() }
+    if wiring_status(fibers, fiber) is :ok and not restart.is_left_behind(fiber, fibers, limit) {
+      timings[i] = fiber.timing()
+    }
   }
 
   baseline = blame.baseline(timings[..fibers.size], limit)

@@ -112,9 +112,10 @@ fn Watcher.is_true(self, health: Health) -> Bool {
   match health.status {
     :ok => 0 <= delay <= @limit
     :late => delay > @limit and (history.size > 1 or not @has_aligned)
-    :early =>
-      delay < 0 and @has_aligned and not history.is_sorted()
-        and @was_behind(fiber, bits => bits < -@limit)
+    :early => delay < 0
+      and @has_aligned
+      and not history.is_sorted()
+      and @was_behind(fiber, bits => bits < -@limit)
     :unlocked | :duplicate_lane | :wrong_lane_count => false
   }
 }

@@ -1,0 +1,88 @@
+import random
+import ../cable { Strand }
+import ../lanealign { Receiver, Status }
+import ./rig { flip, frame_bits, lanes_of, play, random_bytes, row_start, splice }
+
+// Two lanes that carry `first`, and then `second` from a sender that has restarted.
+fn restarted(first: [u8], second: [u8]) -> List<List<u8>> {
+  var lanes = lanes_of(first, 2)
+  for lane, signal in lanes_of(second, 2) { lanes[lane].extend(signal) }
+  lanes
+}
+
+test "a row is never made of one stream's frame and the next stream's" {
+  (first, second) = (random_bytes(6000, 1), random_bytes(6000, 2))
+  var fibers = restarted(first, second), receiver = Receiver(2, 12 * frame_bits)
+  flip(edit fibers[each(0, 1)], row_start(2) + 300)
+  recording = play(edit receiver, fibers)
+  expect recording.flow
+    == ["aligned", "4000 bytes", "stalled at 4000", "aligned", "rewound to 0", "6000 bytes"]
+  expect recording.bytes == concat([first[..4000], second[..]])
+}
+
+test "damage just before a restart costs nothing of the new stream, and gets nobody blamed" {
+  (first, second) = (random_bytes(100_000, 1), random_bytes(60_000, 2))
+  var lanes = restarted(first, second), receiver = Receiver(2, 12 * frame_bits)
+  flip(edit lanes[each(0, 1)], row_start(49) + 300)
+  late = Strand { lane: 1, delay: each(0, 12 * frame_bits) }
+  recording = play(edit receiver, cable.carry(lanes, [Strand { lane: 0 }, late]))
+  expect recording.flow
+    == ["aligned", "98000 bytes", "stalled at 98000", "aligned", "rewound to 0", "60000 bytes"]
+  expect recording.bytes == concat([first[..98_000], second[..]])
+  expect recording.statuses.all(line => line.ends_with(" ok") or line.ends_with(" unlocked"))
+}
+
+test "a restart doesn't shift the blame from a late fiber" {
+  lanes = restarted(random_bytes(40_000, 1), random_bytes(40_000, 2))
+  fibers = cable.carry(lanes, [Strand { lane: 0 }, Strand { lane: 1, delay: 6 * frame_bits }])
+  var receiver = Receiver(2, 100)
+  recording = play(edit receiver, fibers.map(fiber => copy fiber[..lanes[0].size]))
+  expect not recording.statuses.has("0 late")
+  expect receiver.health().map(health => health.delay) == [0, 6 * frame_bits]
+}
+
+type Frames = Int where 0 <= it <= 40
+
+test "whichever row is damaged before a restart, the new stream comes whole" (
+  rows: Frames,
+  limit_frames: Frames,
+  damaged_lane: Bool,
+  seed: u32,
+) {
+  var rng = random.new(seed)
+  (first, second) = (random_bytes(2000 * (rows + 1), 1), random_bytes(30_000, 2))
+  limit = limit_frames * frame_bits + rng.below(frame_bits)
+  var lanes = restarted(first, second), receiver = Receiver(2, limit, max_lead: 0)
+  damaged = if rng.chance(0.5) { rows } else { rng.below(rows + 1) }
+  flip(edit lanes[if damaged_lane { 1 } else { 0 }], row_start(damaged) + 300)
+  late = Strand { lane: 1, delay: [0, limit, rng.below(limit + 1)][rng.below(3)] }
+  recording = play(edit receiver, cable.carry(lanes, [Strand { lane: 0 }, late]))
+  expect recording.bytes
+    == concat([first[..2000 * damaged], first[2000 * (damaged + 1)..], second[..]])
+  expect not recording.statuses.any(line => line.ends_with("late") or line.ends_with("early"))
+}
+
+// It looks just like a very late fiber, until the other has been read as far as the restart.
+test "a fiber that's first plugged in at a restart only costs a gap as long as the limit" {
+  (first, second) = (random_bytes(100_000, 1), random_bytes(40_000, 2))
+  var lanes = restarted(first, second), receiver = Receiver(2, 12 * frame_bits)
+  lanes[0][..row_start(50) / 8].fill(0)
+  recording = play(edit receiver, lanes)
+  expect recording.flow == ["aligned", "lost 0..8000", "32000 bytes"]
+  expect recording.bytes == second[8000..]
+}
+
+test "a fiber that grows by more than the stream's age isn't taken for a restart for long" {
+  bytes = random_bytes(120_000)
+  (limit, status) = each((20 * frame_bits, Status.ok), (20 * frame_bits - 1, Status.late))
+  var fibers = lanes_of(bytes, 2), receiver = Receiver(2, limit)
+  splice(edit fibers[1], row_start(2), 0, 20 * frame_bits)
+  fibers[0].extend(lanes_of(random_bytes(200_000), 2)[0][fibers[0].size..fibers[1].size])
+  recording = play(edit receiver, fibers)
+  expect receiver.health().map(health => health.status) == [:ok, status]
+
+  // The other fiber's frames are suspect for as long as the growth and the limit: 40 rows.
+  if status is :ok {
+    expect recording.bytes == concat([bytes[..4000], bytes[64_000..]])
+  }
+}
