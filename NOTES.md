@@ -23,6 +23,7 @@
 - A delay is only known between fibers that are locked at the same time. Until a very late signal arrives, its fiber is `unlocked` and not `late`.
 - A sender's restart is reported as `rewound`, with the position at which delivery goes on. If that isn't 0, the new stream's bytes before it are lost, and there's no `gap` for them. If the link stays down until the new stream has passed the old one, it looks like a gap.
 - Once a restart has reached one fiber, the old stream's frames on the others are dropped, and those fibers have no delay until it reaches them too. A fiber that grows longer by more than the stream's whole age looks like a restart, and costs the rows that were sent before the growth plus the limit had passed.
-- A fiber that first locks on a restarted stream looks like a very late one until the others reach the restart. It can be called `late` until then, and the new stream can start with a gap.
+- A restart can pass for a delay, on a fiber that never locked on the old stream, or if another fiber is late by over half of that stream's length. The fiber that has reached the restart can then be called `late` until the others do, and the new stream can lose its first rows.
+- A new stream has to flow before a fiber can be `early`. So if the sender restarts while one is, the others become `late`.
 - The receiver can't tell apart two senders that have the same number of lanes and run in step.
 - Clocks and positions count up to 2^62, which is 14 years at 10 Gb/s on a lane. Past that, either end panics.

@@ -3,18 +3,25 @@
 import random
 import ./rig { frame_bits, frame_bytes }
 
-pub type Kind = flip | noise | dark | drop | insert | repeat | swap
+pub type Kind = flip | noise | dark | drop | insert | repeat | swap | restart
 pub data Fault { kind: Kind, seed: u32 }
 pub type Faults = List<Fault> where it.size <= 5
 pub type Lanes = Int where 1 <= it <= 4
 pub type Limit = Int where 0 <= it <= 3 * frame_bits
 
-// Faults start in the first 20 frames. Each has ended within `longest` bytes.
-const fault_zone = 20 * frame_bytes
+// A stream has this many rows of data, after its eight empty ones.
+const rows = 24
+
+// No fault starts in a signal's last 12 frames. Each has ended within `longest` bytes.
+const quiet_bytes = 12 * frame_bytes
 const longest = 2500
 
-// Where a byte of a fiber really came from, and how many bits it took.
-pub data Source { lane: Int, delay: Int }
+// How much of a stream a restart can cut off.
+const longest_cut = 31 * frame_bytes
+
+// Where a byte of a fiber really came from, and how many bits it took. `start` is the bit at which
+// the sender began that stream.
+pub data Source { stream: Int, start: Int, lane: Int, delay: Int }
 
 // A source is none where the signal is dark, damaged or cut. After a slip that isn't of whole
 // bytes, the sources can be a byte out of place.
@@ -44,7 +51,8 @@ fn Line.splice(edit self, at: Size, removed: Size, added: Size) {
 fn apply(edit lines: List<Line>, fault: Fault) {
   var rng = random.new(fault.seed)
   i = rng.below(lines.size)
-  at = rng.below(min(fault_zone, lines[i].signal.size - 2 * longest))
+  shortest = lines.map(line => line.signal.size).min() else panic("there's at least one")
+  at = rng.below(shortest - quiet_bytes)
   size = 1 + rng.below(if rng.chance(0.5) { 40 } else { longest })
   before = copy lines[i]
   match fault.kind {
@@ -67,24 +75,38 @@ fn apply(edit lines: List<Line>, fault: Fault) {
       lines[i].cut_to(at, other.signal[at..], other.sources[at..])
       lines[j].cut_to(at, before.signal[at..], before.sources[at..])
     }
+    :restart => {}  // It happened at the sender, before the others.
   }
 }
 
+// What each run of the sender was given, and what came out of each fiber.
+pub data Link { streams: List<List<u8>>, lines: List<Line> }
+
+pub fn Link.fibers(self) -> List<List<u8>> { @lines.map(line => line.signal) }
+
 // The lanes are shuffled, and start within the limit of each other.
-pub fn damaged_link(
-  sent: [u8],
-  lanes: Lanes,
-  limit: Limit,
-  faults: Faults,
-  seed: u32,
-) -> List<Line> {
+pub fn damaged_link(lanes: Lanes, limit: Limit, faults: Faults, seed: u32) -> Link {
   var rng = random.new(seed), order = List.filled_by(lanes, lane => lane)
   rng.shuffle(edit order)
-  signals = rig.lanes_of(sent, lanes)
-  var lines = order.map(lane => {
-    sources = List<Source?>.filled(signals[lane].size, Source { lane, delay: 0 })
-    Line { signal: signals[lane], sources }
-  })
+  restarts = faults.count(fault => fault.kind is :restart)
+  streams = List.filled_by(restarts + 1, _ => rng.bytes(rows * 1000 * lanes))
+  var lines = order.map(_ => Line { signal: [], sources: [] })
+  for stream, bytes in streams {
+    signals = rig.lanes_of(bytes, lanes)
+
+    // The sender stops within a frame, at a block's edge or between two frames, and may stay dark.
+    cut = if stream == restarts { 0 } else { rng.below(longest_cut) }
+    size = signals[0].size - cut.round_up([1, 33, frame_bytes][rng.below(3)])
+    pause = if stream == restarts or rng.chance(0.5) { 0 } else { rng.below(longest) }
+    start = 8 * lines[0].signal.size
+    for i, edit line in lines {
+      line.signal.extend(signals[order[i]][..size])
+      line.signal.grow_by(pause, 0)
+      line.sources.push(none)
+      line.sources.grow_by(size - 1, Source { stream, start, lane: order[i], delay: 0 })
+      line.sources.grow_by(pause, none)
+    }
+  }
 
   for edit line in lines { line.splice(0, 0, rng.below(limit + 1)) }
   for fault in faults { apply(edit lines, fault) }
@@ -94,5 +116,5 @@ pub fn damaged_link(
     line.sources.grow_to(size, none)
   }
 
-  lines
+  Link { streams, lines }
 }

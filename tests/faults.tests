@@ -6,8 +6,6 @@ import ./damage { Faults, Lanes, Limit, damaged_link }
 import ./rig { Recording, random_bytes }
 import ./watcher { Watcher }
 
-const rows = 24
-
 test "every event is true, and every byte is in its place and comes while all fibers are ok" (
   lanes: Lanes,
   limit: Limit,
@@ -15,11 +13,10 @@ test "every event is true, and every byte is in its place and comes while all fi
   seed: u32,
 ) {
   set_time_limit(120s)
-  sent = random_bytes(rows * 1000 * lanes, seed)
-  lines = damaged_link(sent, lanes, limit, faults, seed)
-  fibers = lines.map(line => line.signal)
+  link = damaged_link(lanes, limit, faults, seed)
+  fibers = link.fibers()
   var receiver = Receiver(lanes, limit, max_lead: 0)
-  var watcher = Watcher(sent, lines, limit)
+  var watcher = Watcher(link, limit)
   for at in 0..fibers[0].size by 700 {
     (watcher.start, watcher.end) = (at, min(at + 700, fibers[0].size))
     receiver.receive(fibers.map(fiber => fiber[at..].first_items(700)), event => {
@@ -40,8 +37,7 @@ test "the events don't depend on the chunks" (
   lead: u8,
 ) {
   set_time_limit(120s)
-  lines = damaged_link(random_bytes(rows * 1000 * lanes), lanes, limit, faults, seed)
-  fibers = lines.map(line => line.signal)
+  fibers = damaged_link(lanes, limit, faults, seed).fibers()
   var on_demand = Receiver(lanes, limit), uneven = Receiver(lanes, limit, max_lead: lead)
   expected = rig.play(edit on_demand, fibers)
 
@@ -65,11 +61,11 @@ test "the stream comes back after any damage that leaves the delays as they were
   seed: u32,
 ) {
   set_time_limit(120s)
-  sent = random_bytes(rows * 1000 * lanes, seed)
-  harmless = faults.filter(fault => fault.kind is :flip | :noise | :dark)
+  harmless = faults.filter(fault => fault.kind is :flip | :noise | :dark | :restart)
   var receiver = Receiver(lanes, limit, max_lead: 0)
-  lines = damaged_link(sent, lanes, limit, harmless, seed)
-  recording = rig.play(edit receiver, lines.map(line => line.signal))
+  link = damaged_link(lanes, limit, harmless, seed)
+  sent = link.streams[link.streams.size - 1]
+  recording = rig.play(edit receiver, link.fibers())
   expect receiver.position() == sent.size
   expect recording.bytes.ends_with(sent.last_items(6 * 1000 * lanes))
 }

@@ -1,25 +1,27 @@
 // Follows a receiver's events as a user would, and checks each against what really happened.
 
 import ../lanealign { Event, Health }
-import ./damage { Line, Source }
-import ./rig { frame_bytes }
+import ./damage { Line, Link, Source }
+import ./rig { frame_bits, frame_bytes }
 
 pub data Watcher {
-  sent: List<u8>,
+  streams: List<List<u8>>,
   lines: List<Line>,
   limit: Int,
   is_ok: List<Bool>,
   start: Size = 0,  // The chunk that's being received.
   end: Size = 0,
+  stream: Size = 0,         // The one that the latest bytes were from.
+  has_jumped: Bool = true,  // Whether there's been a stall since then.
   position: Int = 0,
   is_aligned: Bool = false,
   has_aligned: Bool = false,
   rewinds: Int = 0,
 }
 
-pub fn Watcher.new(take sent: List<u8>, take lines: List<Line>, limit: Int) -> Watcher {
-  is_ok = lines.map(_ => false)
-  Watcher { sent, lines, limit, is_ok }
+pub fn Watcher.new(link: Link, limit: Int) -> Watcher {
+  is_ok = link.lines.map(_ => false)
+  Watcher { streams: link.streams, lines: link.lines, limit, is_ok }
 }
 
 pub fn Watcher.accepts(edit self, event: Event) -> Bool {
@@ -27,14 +29,17 @@ pub fn Watcher.accepts(edit self, event: Event) -> Bool {
   match event {
     :bytes(bytes) => {
       @position += bytes.size
-      was_aligned and not @is_ok.has(false) and @sent[position..].starts_with(bytes)
+      stream = @streams.find_where(sent => sent[position..].starts_with(bytes)) else return false
+      follows = stream == @stream or (stream > @stream and @has_jumped)
+      (@stream, @has_jumped) = (stream, false)
+      was_aligned and not @is_ok.has(false) and follows
     }
     :aligned => {
       (@is_aligned, @has_aligned) = (true, true)
       not was_aligned and not @is_ok.has(false)
     }
     :stalled(at) => {
-      @is_aligned = false
+      (@is_aligned, @has_jumped) = (false, true)
       was_aligned and at == position
     }
     :gap(gap) => {
@@ -44,7 +49,8 @@ pub fn Watcher.accepts(edit self, event: Event) -> Bool {
     :rewound(to) => {
       @position = to
       @rewinds += 1
-      to <= position and @lines.all(line => setbacks(line.sources[..@end]) >= @rewinds)
+      (to <= position or @has_reached_a_new_stream())
+        and @lines.all(line => setbacks(line.sources[..@end]) >= @rewinds)
     }
     :status(health) => {
       @is_ok[health.fiber] = health.status == :ok
@@ -53,14 +59,18 @@ pub fn Watcher.accepts(edit self, event: Event) -> Bool {
   }
 }
 
-// How often a signal goes back to something that was sent earlier.
+fn Watcher.has_reached_a_new_stream(self) -> Bool {
+  @lines.all(line => line.sources[..@end].any(entry => entry?.stream is some(n) and n > @stream))
+}
+
+// How often a signal goes back to something that was sent earlier, or on to a new stream.
 fn setbacks(sources: [Source?]) -> Int {
-  var count = 0, previous = Int.min_value()
+  var count = 0, previous = Int.min_value(), stream = 0
   for at, entry in sources {
     source = entry else continue
     sent_at = 8 * at - source.delay
-    if sent_at + 8 < previous { count += 1 }
-    previous = sent_at
+    if sent_at + 8 < previous or source.stream != stream { count += 1 }
+    (previous, stream) = (sent_at, source.stream)
   }
 
   count
@@ -81,11 +91,40 @@ fn Watcher.was_behind(self, fiber: Size, test_bits: fn(Int) -> Bool) -> Bool {
     for theirs in @recent(other).filter_map(entry => entry) {
       for mine in @recent(fiber).filter_map(entry => entry) {
         if test_bits(mine.delay - theirs.delay) { return true }
+        is_hidden = @hides_a_restart(fiber, mine, theirs) or @hides_a_restart(other, theirs, mine)
+        if is_hidden and test_bits(mine.start - theirs.start + mine.delay - theirs.delay) {
+          return true
+        }
       }
     }
   }
 
   false
+}
+
+// The two cases in NOTES.md in which a restart passes for a delay.
+fn Watcher.hides_a_restart(self, fiber: Size, mine: Source, theirs: Source) -> Bool {
+  is_nearer_the_new = 2 * (theirs.delay - mine.delay) >= mine.start - theirs.start
+  mine.stream > theirs.stream and (@has_missed(fiber, theirs.stream) or is_nearer_the_new)
+}
+
+// It can take three frames to lose the old lock, and three to gain the new one.
+fn Watcher.has_missed(self, fiber: Size, stream: Int) -> Bool {
+  var run = 0
+  for entry in @lines[fiber].sources[..@end] {
+    run = if entry?.stream == stream { run + 1 } else { 0 }
+    if run > 6 * frame_bytes { return false }
+  }
+
+  true
+}
+
+// Whether a signal has jumped as it does at a restart, by more than its stream's age.
+fn Watcher.has_seen_a_restart(self) -> Bool {
+  @lines.any(line => {
+    sources = line.sources[..@end].filter_map(entry => entry)
+    sources.any(source => source.stream > 0 or source.delay - sources[0].delay > frame_bits)
+  })
 }
 
 fn Watcher.has_carried(self, fiber: Size, lane: Int?) -> Bool {
@@ -103,19 +142,20 @@ fn Watcher.is_true(self, health: Health) -> Bool {
     return List.filled_by(@lines.size, i => @has_carried(i, health.lane)).count(it => it) > 1
   }
 
-  delay = health.delay else return false
+  delay = health.delay else return health.status is :ok and @has_seen_a_restart()
   if delay != 0 and not @was_behind(fiber, bits => bits == delay) { return false }
 
-  // Once a link has worked, only a change in a fiber's own delay can get it blamed.
-  var history = @lines[fiber].sources[..@end].filter_map(entry => entry?.delay)
-  history.dedup()
+  // Once a stream has flowed, only a change in a fiber's own delay can get it blamed.
+  sources = @lines[fiber].sources[..@end].filter_map(entry => entry)
+  since = sources.filter(source => source.stream >= @stream)
+  is_steady = @has_aligned
+    and since.all(source => source.stream == @stream and source.delay == since[0].delay)
+  has_shrunk = not sources.map(source => source.delay).is_sorted()
   match health.status {
     :ok => 0 <= delay <= @limit
-    :late => delay > @limit and (history.size > 1 or not @has_aligned)
-    :early => delay < 0
-      and @has_aligned
-      and not history.is_sorted()
-      and @was_behind(fiber, bits => bits < -@limit)
+    :late => delay > @limit and not is_steady
+    :early =>
+      delay < 0 and @has_aligned and has_shrunk and @was_behind(fiber, bits => bits < -@limit)
     :unlocked | :duplicate_lane | :wrong_lane_count => false
   }
 }
