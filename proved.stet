@@ -2,7 +2,10 @@
 // it.
 
 import ./lanealign { Receiver }
-import ./link/blocks { frame_bits }
+import ./link/bits { same_bits }
+import ./link/blocks {
+  Shift, Words, block_bits, frame_bits, frame_blocks, has_frame, read_bits, window_bytes,
+}
 import ./link/frame { Row }
 import ./link/progress { Progress }
 
@@ -26,4 +29,33 @@ pub fn tells_a_repeat_from_the_next_row(before: Progress, row: Row, next: Row) -
   _ = once.pass(row)
   var twice = copy once
   twice.pass(row) is :rewound and once.pass(next) is :seamless
+}
+
+// A frame reads back as it was written, with no wrong header, at whatever bit of a byte it arrives.
+// All that has to come through is the frame and the block before it.
+pub fn frame_reads_back(
+  earlier: Words,
+  words: Words,
+  state: u64,
+  window: [u8],
+  shift: Shift,
+) -> ProofOnly<Bool> {
+  require window.size == window_bytes
+
+  claim result
+
+  var line = List<u8>(), previous = state, read: Words = [0; 1024]
+  blocks.write_frame(earlier, edit previous, edit line)
+  spec first = line
+  spec between = previous
+  blocks.write_frame(words, edit previous, edit line)
+  wrong_headers = blocks.read_frame(window, shift, edit read)
+
+  spec has_arrived = same_bits(window, shift, line, frame_bits - block_bits, read_bits)
+  proof if has_arrived {
+    bits.same_number(line, frame_bits - 64, first, frame_bits - 64, 64)
+    blocks.reads_back(line, frame_bits, words, window, shift, read)
+  }
+
+  proof_only(if has_arrived { wrong_headers == 0 and read == words } else { true })
 }

@@ -6,6 +6,9 @@
 
 must not panic
 
+part proofs/blocks
+
+import ./bits { number }
 import ./scrambler { descramble, scramble }
 
 pub const block_bits = 66
@@ -41,12 +44,47 @@ pub type Shift = Int where 0 <= it < 8
 
 pub type HeaderCount = Int where 0 <= it <= frame_blocks
 
+// The header and the scrambled word of a block, in a frame that starts at bit `start`.
+pub spec fn header(signal: [u8], start: Int, block: Int) -> u64 {
+  number(signal, start + 66 * block, 2)
+}
+
+pub spec fn scrambled_word(signal: [u8], start: Int, block: Int) -> u64 {
+  number(signal, start + 66 * block + 2, 64)
+}
+
+// Its bits are 1 and then 0 in a frame's first block, and 0 and then 1 in the rest.
+pub spec fn has_right_header(signal: [u8], start: Int, block: Int) -> Bool {
+  header(signal, start, block) == if block == 0 { 1 } else { 2 }
+}
+
+// The signal has a frame of these words at bit `start`, if the word before it was `previous`.
+pub spec fn has_frame(signal: [u8], start: Int, previous: u64, words: Words) -> Bool {
+  every block in 0..frame_blocks {
+    before = if block == 0 { previous } else { scrambled_word(signal, start, block - 1) }
+    has_right_header(signal, start, block)
+      and descramble(scrambled_word(signal, start, block), before) == words.load_le64(8 * block)
+  }
+}
+
 // Scrambles a frame onto a line. `previous` is the last word that was put on that line.
 pub fn write_frame(words: Words, edit previous: u64, edit line: List<u8>) {
+  spec start = 8 * (old line).size
+  claim line.size == (old line).size + frame_bytes and line[..(old line).size] == old line
+  claim has_frame(line, start, old previous, words)
+  claim previous == scrambled_word(line, start, frame_blocks - 1)
+
   var packed = [u8(0); frame_bytes], state = previous
   for group in 0..frame_groups {
+    invariant state == state_after(words, previous, group * group_blocks)
+    invariant is_packed(packed, words, previous, group * group_blocks, group)
+
     var carry = u64(0)
     for k in 0..group_blocks {
+      invariant state == state_after(words, previous, group * group_blocks + k)
+      invariant carry == if k == 0 { 0 } else { state >> (64 - 2 * k) }
+      invariant is_packed(packed, words, previous, group * group_blocks + k, group)
+
       block = group * group_blocks + k
       state = scramble(words.load_le64(8 * block), state)
       stored = carry | (header_of(block) << (2 * k)) | (state <<% (2 * k + 2))
@@ -59,6 +97,17 @@ pub fn write_frame(words: Words, edit previous: u64, edit line: List<u8>) {
 
   previous = state
   line.extend(packed)
+  prove every block in 0..frame_blocks {
+    has_right_header(line, start, block)
+      and scrambled_word(line, start, block) == state_after(words, old previous, block + 1)
+  } by {
+    packed_block(line, (old line).size, packed, words, old previous, block)
+  }
+
+  prove every block in 0..frame_blocks {
+    descramble(state_after(words, old previous, block + 1), state_after(words, old previous, block))
+      == words.load_le64(8 * block)
+  }
 }
 
 // Descrambles the frame that follows the window's first block. Returns how many of its headers are
@@ -66,16 +115,47 @@ pub fn write_frame(words: Words, edit previous: u64, edit line: List<u8>) {
 pub simd fn read_frame(window: [u8], shift: Shift, edit words: Words) -> HeaderCount {
   require window.size == window_bytes
 
+  spec start = shift + block_bits
+  claim every block in 0..frame_blocks {
+    words.load_le64(8 * block)
+      == descramble(scrambled_word(window, start, block), scrambled_word(window, start, block - 1))
+  }
+
+  claim result
+    == range_list(0, frame_blocks).count(block => not has_right_header(window, start, block))
+
   var scrambled = [u64(0); frame_blocks + 1], differences = [u64(0); group_blocks]
   var expected = [marker_header, data_header, data_header, data_header]
   scrambled[0] = word_at(window, shift + 2)
   for group in 0..frame_groups {
+    invariant every block in 0..1 + group * group_blocks {
+      scrambled[block] == scrambled_word(window, start, block - 1)
+    }
+
+    invariant every k in 0..group_blocks { expected[k] == header_of(group * group_blocks + k) }
+    invariant every block in 0..group * group_blocks {
+      has_right_header(window, start, block) or differences[block % group_blocks] != 0
+    }
+
     at = 8 + group * group_bytes
     for k in 0..group_blocks {
+      invariant every block in 0..1 + group * group_blocks + k {
+        scrambled[block] == scrambled_word(window, start, block - 1)
+      }
+
+      invariant every j in 0..group_blocks {
+        expected[j] == if j < k { data_header } else { header_of(group * group_blocks + j) }
+      }
+
+      invariant every block in 0..group * group_blocks + k {
+        has_right_header(window, start, block) or differences[block % group_blocks] != 0
+      }
+
       // A group starts 2 bits into a word, and each block starts 2 bits later than the one before.
       offset = shift + 2 + 2 * k
       low = window.load_le64(at + 8 * k)
       high = window.load_le64(at + 8 * k + 8)
+      proof block_in_words(window, at + 8 * k, offset)
       scrambled[1 + group * group_blocks + k] = (low >> (offset + 2)) | (high <<% (62 - offset))
       differences[k] |= ((low >> offset) & 3) ^ expected[k]
       expected[k] = data_header
@@ -83,6 +163,10 @@ pub simd fn read_frame(window: [u8], shift: Shift, edit words: Words) -> HeaderC
   }
 
   for block in 0..frame_blocks {
+    invariant every done in 0..block {
+      words.load_le64(8 * done) == descramble(scrambled[done + 1], scrambled[done])
+    }
+
     words.store_le64(8 * block, descramble(scrambled[block + 1], scrambled[block]))
   }
 
@@ -92,8 +176,14 @@ pub simd fn read_frame(window: [u8], shift: Shift, edit words: Words) -> HeaderC
 fn count_wrong_headers(window: [u8], shift: Shift) -> HeaderCount {
   require window.size == window_bytes
 
+  claim result == range_list(0, frame_blocks)
+    .count(block => not has_right_header(window, shift + block_bits, block))
+
   var wrong = 0
   for block in 0..frame_blocks {
+    invariant wrong
+      == range_list(0, block).count(done => not has_right_header(window, shift + block_bits, done))
+
     if header_at(window, shift + (block + 1) * block_bits) != header_of(block) { wrong += 1 }
   }
 
@@ -145,6 +235,9 @@ inline fn header_of(block: Int) -> u64 {
 inline fn word_at(window: [u8], bit: Size) -> u64 {
   require bit / 8 + 16 <= window.size
 
+  claim result == number(window, bit, 64)
+
+  proof word_in_words(window, bit / 8, bit % 8)
   low = window.load_le64(bit / 8)
   high = window.load_le64(bit / 8 + 8)
 
@@ -155,5 +248,8 @@ inline fn word_at(window: [u8], bit: Size) -> u64 {
 inline fn header_at(window: [u8], bit: Size) -> u64 {
   require bit / 8 + 2 <= window.size
 
+  claim result == number(window, bit, 2)
+
+  proof bits.loaded_pair(window, bit)
   u64(window.load_le16(bit / 8) >> (bit % 8)) & 3
 }

@@ -1,0 +1,156 @@
+// Why the words that blocks.stet loads and stores are the bits that its claims name.
+
+part of blocks
+
+proof fn block_in_words(window: [u8], byte: Int, offset: Int) {
+  require 0 <= byte, byte + 16 <= window.size, 0 <= offset < 62
+
+  spec low = window.load_le64(byte)
+  spec high = window.load_le64(byte + 8)
+  claim (low >> offset) & 3 == number(window, 8 * byte + offset, 2)
+  claim (low >> (offset + 2)) | (high <<% (62 - offset))
+    == number(window, 8 * byte + offset + 2, 64)
+
+  bits.loaded(window, byte)
+  bits.loaded(window, byte + 8)
+  bits.joined(window, 8 * byte, offset + 2)
+  bits.within(window, 8 * byte, offset, 2)
+}
+
+proof fn word_in_words(window: [u8], byte: Int, skip: Int) {
+  require 0 <= byte, byte + 16 <= window.size, 0 <= skip < 8
+
+  spec low = window.load_le64(byte)
+  spec high = window.load_le64(byte + 8)
+  claim (low >> skip) | ((high <<% 1) <<% (63 - skip)) == number(window, 8 * byte + skip, 64)
+
+  bits.loaded(window, byte)
+  bits.loaded(window, byte + 8)
+  prove (high <<% 1) <<% (63 - skip) == if skip == 0 { 0 } else { high <<% (64 - skip) } by bits
+  if skip > 0 { bits.joined(window, 8 * byte, skip) }
+}
+
+// The scrambler's state after some of a frame's blocks, which is also the last of their words.
+spec fn state_after(words: Words, previous: u64, blocks: Int) -> u64 {
+  require 0 <= blocks <= frame_blocks
+
+  if blocks == 0 { return previous }
+  scramble(words.load_le64(8 * (blocks - 1)), state_after(words, previous, blocks - 1))
+}
+
+// The word that's stored for the `k`th block of a group.
+spec fn stored_word(before: u64, header: u64, word: u64, k: Int) -> u64 {
+  require 0 <= k < group_blocks
+
+  (if k == 0 { 0 } else { before >> (64 - 2 * k) }) | (header <<% (2 * k)) | (word <<% (2 * k + 2))
+}
+
+// The first few blocks have their words stored, and the first few groups have their last bytes.
+spec fn is_packed(packed: [u8], words: Words, previous: u64, blocks: Int, groups: Int) -> Bool {
+  require packed.size == frame_bytes, blocks <= frame_blocks, groups <= frame_groups
+
+  (every block in 0..blocks {
+    packed.load_le64(8 * block + block / 4) == stored_word(
+      state_after(words, previous, block),
+      header_of(block),
+      state_after(words, previous, block + 1),
+      block % 4,
+    )
+  })
+    and every group in 0..groups {
+      packed[33 * group + 32] == u8.wrap(state_after(words, previous, 4 * group + 4) >> 56)
+    }
+}
+
+proof fn unstored(before: u64, header: u64, word: u64, next_header: u64, next: u64, k: Int) {
+  require 0 <= k < group_blocks, header < 4
+
+  spec low = stored_word(before, header, word, k)
+  spec high = u8.wrap(if k < 3 { stored_word(word, next_header, next, k + 1) } else { word >> 56 })
+  claim (low >> (2 * k)) & 3 == header by bits
+  claim (low >> (2 * k + 2)) | (u64(high) <<% (62 - 2 * k)) == word by bits
+}
+
+// What was stored for a block is that block's bits on the line.
+proof fn packed_block(line: [u8], at: Int, packed: [u8], words: Words, previous: u64, block: Int) {
+  require 0 <= at, line.size == at + frame_bytes, line[at..] == packed, 0 <= block < frame_blocks
+  require is_packed(packed, words, previous, frame_blocks, frame_groups)
+
+  claim has_right_header(line, 8 * at, block)
+  claim scrambled_word(line, 8 * at, block) == state_after(words, previous, block + 1)
+
+  (byte, k) = (8 * block + block / 4, block % 4)
+  before = state_after(words, previous, block)
+  word = state_after(words, previous, block + 1)
+  next = state_after(words, previous, min(block + 2, frame_blocks))
+  loads_same(line, at + byte, packed, byte)
+  if k < 3 {
+    prove packed.load_le64(8 * (block + 1) + (block + 1) / 4)
+      == stored_word(word, data_header, next, k + 1)
+    loaded_word_has_bytes(packed, byte + 8)
+    prove packed[byte + 8] == byte_of(packed.load_le64(byte + 8), 0)
+    prove packed[byte + 8] == u8.wrap(stored_word(word, data_header, next, k + 1))
+  } else {
+    prove packed[33 * (block / 4) + 32] == u8.wrap(word >> 56)
+  }
+
+  stored_block(line, at + byte, before, header_of(block), word, next, k)
+  prove 8 * at + 66 * block == 8 * (at + byte) + 2 * k
+}
+
+proof fn stored_block(
+  line: [u8],
+  byte: Int,
+  before: u64,
+  header: u64,
+  word: u64,
+  next: u64,
+  k: Int,
+) {
+  require 0 <= byte, byte + 9 <= line.size, 0 <= k < group_blocks, header < 4
+  require line.load_le64(byte) == stored_word(before, header, word, k)
+  require line[byte + 8]
+    == u8.wrap(if k < 3 { stored_word(word, data_header, next, k + 1) } else { word >> 56 })
+
+  claim number(line, 8 * byte + 2 * k, 2) == header
+  claim number(line, 8 * byte + 2 * k + 2, 64) == word
+
+  unstored(before, header, word, data_header, next, k)
+  bits.loaded(line, byte)
+  bits.within(line, 8 * byte, 2 * k, 2)
+  bits.spilled(line, byte, 2 * k + 2)
+}
+
+// If a window has a frame's bits, then what `read_frame` claims to read from it is that frame.
+pub proof fn reads_back(
+  line: [u8],
+  start: Int,
+  words: Words,
+  window: [u8],
+  shift: Shift,
+  read: Words,
+) {
+  require has_frame(line, start, scrambled_word(line, start, -1), words)
+  require bits.same_bits(window, shift, line, start - block_bits, read_bits)
+  require every block in 0..frame_blocks {
+    read.load_le64(8 * block) == descramble(
+      scrambled_word(window, shift + block_bits, block),
+      scrambled_word(window, shift + block_bits, block - 1),
+    )
+  }
+
+  claim read == words
+  claim every block in 0..frame_blocks { has_right_header(window, shift + block_bits, block) }
+
+  prove every block in -1..frame_blocks {
+    header(window, shift + block_bits, block) == header(line, start, block)
+      and scrambled_word(window, shift + block_bits, block) == scrambled_word(line, start, block)
+  } by {
+    bits.same_number(window, shift + 66 * (block + 1), line, start + 66 * block, 2)
+    bits.same_number(window, shift + 66 * (block + 1) + 2, line, start + 66 * block + 2, 64)
+  }
+
+  prove every i in 0..1024 { read[i] == words[i] } by {
+    loads_same(read, 8 * (i / 8), words, 8 * (i / 8))
+  }
+}
