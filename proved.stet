@@ -6,7 +6,7 @@ import ./link/bits { same_bits }
 import ./link/blocks {
   Shift, Words, block_bits, frame_bits, frame_blocks, has_frame, read_bits, window_bytes,
 }
-import ./link/frame { Row }
+import ./link/frame { LaneCount, Marker, Row, lane_of, payload_bytes }
 import ./link/progress { Progress }
 
 // The receiver itself never uses the heap, though a caller's `visit` may.
@@ -58,4 +58,37 @@ pub fn frame_reads_back(
   }
 
   proof_only(if has_arrived { wrong_headers == 0 and read == words } else { true })
+}
+
+// A row comes back whole if each lane's frame is dealt, sealed, unsealed and gathered, whatever the
+// order of the lanes and whatever the buffers held before.
+pub fn row_comes_back(
+  sent: [u8],
+  row: Row,
+  lane_count: LaneCount,
+  order: [Size],
+  edit words: Words,
+  edit received: [u8],
+) -> Bool {
+  require sent.size == lane_count * payload_bytes, received.size == sent.size, row.size <= sent.size
+  require order.all(lane => lane < lane_count)
+  proved require every lane in 0..lane_count { order.has(lane) }
+
+  claim result and received == sent
+
+  for done, lane in order {
+    invariant every at in 0..sent.size {
+      if order[..done].has(lane_of(at, lane_count)) { received[at] == sent[at] }
+    }
+
+    marker = Marker { lane, lane_count, row }
+    frame.deal(sent, lane, lane_count, edit words)
+    spec dealt = words
+    frame.seal(edit words, marker)
+    if frame.unseal(edit words) != marker { return false }
+    prove every i in 24..1024 { words[i] == dealt[i] }
+    frame.gather(words, lane, lane_count, edit received)
+  }
+
+  true
 }

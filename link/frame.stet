@@ -46,17 +46,55 @@ pub fn advanced(counter: Counter, step: Size) -> Counter {
 
 pub fn counter_is_full() -> never { panic("a link can't count past 2^62") }
 
+// The checksum that a frame should have.
+pub spec fn checksum_of(words: Words) -> u32 {
+  opaque
+
+  crc.crc32c_of(0, [0, 0, 0, 0] + words[4..])
+}
+
+// The frame has this marker, and passes its checksum.
+pub spec fn is_sealed(words: Words, marker: Marker) -> Bool {
+  words.load_le32(0) == checksum_of(words) and has_marker(words, marker)
+}
+
+pub spec fn has_marker(words: Words, marker: Marker) -> Bool {
+  opaque
+
+  words.load_le16(4) == marker.row.size
+    and words[6] == marker.lane
+    and words[7] == marker.lane_count
+    and words.load_le64(8) == marker.row.time
+    and words.load_le64(16) == marker.row.position
+}
+
 // Writes the marker, with a checksum that also covers the payload that's already there.
 pub fn seal(edit words: Words, marker: Marker) {
+  claim is_sealed(words, marker)
+  claim words[marker_bytes..] == (old words)[marker_bytes..]
+
   write_fields(edit words, marker)
   words.store_le32(0, 0)
+  prove words[..] == [0, 0, 0, 0] + words[4..]
+  spec blank = words
   words.store_le32(0, crc.crc32c(0, words))
+  prove words[4..] == blank[4..]
 }
 
 // Returns none if the frame is damaged. It leaves zeros in place of the checksum.
 pub fn unseal(edit words: Words) -> Marker? {
+  claim if result is some(marker) { is_sealed(old words, marker) }
+  claim every marker: Marker {
+    if is_sealed(old words, marker) { result == marker }
+  }
+
+  claim words[4..] == (old words)[4..]
+
   checksum = words.load_le32(0)
   words.store_le32(0, 0)
+  prove words[..] == [0, 0, 0, 0] + (old words)[4..]
+  prove crc.crc32c_of(0, words) == checksum_of(old words)
+  prove every marker: Marker { has_marker(words, marker) == has_marker(old words, marker) }
   if crc.crc32c(0, words) == checksum { read_fields(words) } else { none }
 }
 
@@ -71,6 +109,11 @@ fn write_fields(edit words: Words, marker: Marker) {
 }
 
 fn read_fields(words: Words) -> Marker? {
+  claim if result is some(marker) { has_marker(words, marker) }
+  claim every marker: Marker {
+    if has_marker(words, marker) { result == marker }
+  }
+
   lane_count = try LaneCount.of(words[7])
   lane = Int(words[6])
   size = Int(words.load_le16(4))
@@ -80,20 +123,72 @@ fn read_fields(words: Words) -> Marker? {
   Marker { lane, lane_count, row: Row { time, position, size } }
 }
 
+// Which lane carries a byte of a row, and where in its frame.
+pub spec fn lane_of(at: Int, lane_count: LaneCount) -> Int { at / 8 % lane_count }
+
+pub spec fn place_of(at: Int, lane_count: LaneCount) -> Int {
+  24 + 8 * (at / 8 / lane_count) + at % 8
+}
+
+// The frame and the row agree on every byte that the lane carries.
+pub spec fn has_share(words: Words, lane: Int, lane_count: LaneCount, row: [u8]) -> Bool {
+  row.size == lane_count * payload_bytes and every at in 0..row.size {
+    if lane_of(at, lane_count) == lane { words[place_of(at, lane_count)] == row[at] }
+  }
+}
+
 // Copies a lane's share of a padded row into its frame.
 pub fn deal(row: [u8], lane: Lane, lane_count: LaneCount, edit words: Words) {
   require lane < lane_count, row.size == lane_count * payload_bytes
 
+  claim has_share(words, lane, lane_count, row)
+
   for i in 0..payload_words {
+    invariant has_words(words, lane, lane_count, row, i)
+
     words.store_le64(marker_bytes + 8 * i, row.load_le64(8 * (i * lane_count + lane)))
   }
+
+  proof words_are_a_share(words, lane, lane_count, row)
 }
 
 // Copies a lane's share of a padded row out of its frame.
 pub fn gather(words: Words, lane: Lane, lane_count: LaneCount, edit row: [u8]) {
   require lane < lane_count, row.size == lane_count * payload_bytes
 
+  claim has_share(words, lane, lane_count, row)
+  claim every at in 0..row.size { lane_of(at, lane_count) == lane or row[at] == (old row)[at] }
+
   for i in 0..payload_words {
+    invariant has_words(words, lane, lane_count, row, i)
+    invariant every at in 0..row.size {
+      lane_of(at, lane_count) == lane or row[at] == (old row)[at]
+    }
+
     row.store_le64(8 * (i * lane_count + lane), words.load_le64(marker_bytes + 8 * i))
+  }
+
+  proof words_are_a_share(words, lane, lane_count, row)
+}
+
+spec fn has_words(words: Words, lane: Lane, lane_count: LaneCount, row: [u8], count: Int) -> Bool {
+  require lane < lane_count, row.size == lane_count * payload_bytes, count <= payload_words
+
+  every i in 0..count {
+    words.load_le64(marker_bytes + 8 * i) == row.load_le64(8 * (i * lane_count + lane))
+  }
+}
+
+proof fn words_are_a_share(words: Words, lane: Lane, lane_count: LaneCount, row: [u8]) {
+  require lane < lane_count, row.size == lane_count * payload_bytes
+  require has_words(words, lane, lane_count, row, payload_words)
+
+  claim has_share(words, lane, lane_count, row)
+
+  prove every at in 0..row.size {
+    if lane_of(at, lane_count) == lane { words[place_of(at, lane_count)] == row[at] }
+  } by {
+    i = at / 8 / lane_count
+    loads_same(words, marker_bytes + 8 * i, row, 8 * (i * lane_count + lane))
   }
 }
