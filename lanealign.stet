@@ -58,6 +58,9 @@ pub type Receiver {
   reported: [Status; max_lanes] = [:unlocked; max_lanes],
   output: List<u8>,
 } where fibers.size == lane_count and output.size == lane_count * payload_bytes
+  claim every fiber in @fibers {
+    fiber.queue.capacity == deskew.bytes_in_flight(@max_delay) + @max_lead
+  }
 
 // `max_delay` is how many bits a lane may be behind the earliest one. `max_lead` is how many more
 // bytes one fiber may have been given than another.
@@ -78,27 +81,93 @@ pub fn Receiver.new(
 pub fn Receiver.receive(edit self, chunks: [[u8]], visit: fn(Event)) fails InputBehind {
   require chunks.size == @lane_count
 
+  claim fails == not (old self).is_balanced(chunks)
+  claim if fails { identical(self, old self) }
+  claim if succeeds {
+    every fiber, chunk in chunks {
+      @bytes_taken(fiber) == (old self).bytes_taken(fiber) + chunk.size
+    }
+  }
+
   @check_balance(chunks)
   var offsets: [Size; max_lanes] = [0; max_lanes]
   loop {
+    invariant every i in 0..chunks.size {
+      offsets[i] <= chunks[i].size and @bytes_taken(i) == (old self).bytes_taken(i) + offsets[i]
+    }
+
+    decreases bytes_left(chunks, offsets)
+
     @poll(visit)
     fiber = @waiting_for() else panic("poll only stops for input")
-    if offsets[fiber] == chunks[fiber].size { break }
+    if offsets[fiber] == chunks[fiber].size {
+      prove every i in 0..chunks.size {
+        chunks[i].size - offsets[i] <= @fibers[i].queue.room()
+      } by {
+        deskew.queue_has_room(@fibers, @max_delay, fiber, i)
+      }
+
+      break
+    }
+
+    spec before = offsets
     offsets[fiber] += @push(fiber, chunks[fiber][offsets[fiber]..])
+    proof taking_leaves_less(chunks, offsets, before, fiber)
   }
 
   for fiber, chunk in chunks {
+    invariant every i in 0..fiber {
+      @bytes_taken(i) == (old self).bytes_taken(i) + chunks[i].size
+    }
+
+    invariant every i in fiber..chunks.size {
+      offsets[i] <= chunks[i].size
+        and chunks[i].size - offsets[i] <= @fibers[i].queue.room()
+        and @bytes_taken(i) == (old self).bytes_taken(i) + offsets[i]
+    }
+
     rest = chunk[offsets[fiber]..]
     if @push(fiber, rest) < rest.size { panic("a queue holds the delay limit and the lead") }
+  }
+}
+
+// How many bytes of a fiber's signal it has been given.
+pub spec fn Receiver.bytes_taken(self, fiber: Int) -> Int {
+  require 0 <= fiber < @lane_count
+
+  @fibers[fiber].queue.bytes_pushed()
+}
+
+// With these chunks, no fiber would have been given over `max_lead` more bytes than another.
+pub spec fn Receiver.is_balanced(self, chunks: [[u8]]) -> Bool {
+  require chunks.size == @lane_count
+
+  every a in 0..chunks.size {
+    every b in 0..chunks.size {
+      @bytes_taken(a) + chunks[a].size - (@bytes_taken(b) + chunks[b].size) <= @max_lead
+    }
   }
 }
 
 fn Receiver.check_balance(self, chunks: [[u8]]) fails InputBehind {
   require chunks.size == @lane_count
 
+  claim fails == not @is_balanced(chunks)
+
   var most = 0, least = Int.max_value(), slowest = 0
+  spec var fastest = 0
   for fiber, chunk in chunks {
+    invariant every i in 0..fiber { least <= @bytes_taken(i) + chunks[i].size <= most }
+    invariant 0 <= slowest < chunks.size and 0 <= fastest < chunks.size
+    invariant if fiber == 0 {
+      most == 0 and least == Int.max_value()
+    } else {
+      least == @bytes_taken(slowest) + chunks[slowest].size
+        and most == @bytes_taken(fastest) + chunks[fastest].size
+    }
+
     total = @fibers[fiber].queue.bytes_pushed() + chunk.size
+    spec fastest = if total >= most { fiber } else { fastest }
     most = max(most, total)
     if total < least { (least, slowest) = (total, fiber) }
   }
@@ -113,15 +182,33 @@ fn Receiver.check_balance(self, chunks: [[u8]]) fails InputBehind {
 pub fn Receiver.push(edit self, fiber: Size, chunk: [u8]) -> Size {
   require fiber < @lane_count
 
-  @fibers[fiber].queue.push(chunk)
+  claim result == min(chunk.size, (old @fibers)[fiber].queue.room())
+  claim @bytes_taken(fiber) == (old self).bytes_taken(fiber) + result
+  claim every other in 0..@lane_count {
+    other == fiber or identical(@fibers[other], (old @fibers)[other])
+  }
+
+  @fibers[fiber].push(chunk)
 }
 
 // After `poll`, this is a fiber that it needs more of, and that fiber's queue has room.
-pub fn Receiver.waiting_for(self) -> Size? { deskew.starved(@fibers, @max_delay) }
+pub fn Receiver.waiting_for(self) -> Size? {
+  claim if result is some(fiber) { fiber < @lane_count }
+  claim if result is some(fiber) { @fibers[fiber].queue.room() > 0 }
+
+  deskew.starved(@fibers, @max_delay)
+}
 
 // Works through what's queued, and calls `visit` with each event, until it needs more input.
 pub fn Receiver.poll(edit self, visit: fn(Event)) {
+  claim @waiting_for() is not none
+  claim deskew.all_follow(@fibers, old @fibers)
+
   while @waiting_for() is none {
+    invariant deskew.all_follow(@fibers, old @fibers)
+    decreases deskew.work_left(@fibers)
+
+    spec before = @fibers
     complete = deskew.run_round(edit @fibers, @max_delay)
 
     // From one complete row to the next, every fiber stays `ok`.
@@ -133,6 +220,8 @@ pub fn Receiver.poll(edit self, visit: fn(Event)) {
       @is_aligned = false
       visit(:stalled(@position()))
     }
+
+    proof deskew.advancing_leaves_less(@fibers, before)
   }
 }
 
@@ -160,6 +249,8 @@ fn Receiver.report_statuses(edit self, visit: fn(Event)) {
 fn Receiver.deliver(edit self, row: Row, visit: fn(Event)) {
   proved require deskew.is_complete(row, @fibers, @max_delay)
 
+  claim deskew.all_follow(@fibers, old @fibers) and deskew.has_advanced(@fibers, old @fibers)
+
   if not @is_aligned {
     @is_aligned = true
     visit(:aligned)
@@ -171,6 +262,39 @@ fn Receiver.deliver(edit self, row: Row, visit: fn(Event)) {
     :rewound => visit(:rewound(row.position))
   }
 
+  @gather(row)
+  bytes = @output.slice(0, row.size) else panic("a complete row has this receiver's lane count")
+  if bytes.size > 0 { visit(:bytes(bytes)) }
+}
+
+// Puts the held frames together, and releases them.
+fn Receiver.gather(edit self, row: Row) {
+  proved require deskew.is_complete(row, @fibers, @max_delay)
+
+  claim deskew.all_follow(@fibers, old @fibers) and deskew.has_advanced(@fibers, old @fibers)
+
   for edit fiber in @fibers { fiber.deliver(edit @output) }
-  if row.size > 0 { visit(:bytes(@output[..row.size])) }
+}
+
+spec fn bytes_left(chunks: [[u8]], offsets: [Size]) -> Int {
+  require chunks.size <= offsets.size
+
+  claim result >= 0
+
+  last = chunks.last() else return 0
+  bytes_left(chunks[..chunks.size - 1], offsets) + max(last.size - offsets[chunks.size - 1], 0)
+}
+
+proof fn taking_leaves_less(chunks: [[u8]], offsets: [Size], before: [Size], fiber: Size) {
+  require chunks.size <= offsets.size, before.size == offsets.size
+  require every i in 0..chunks.size { offsets[i] >= before[i] }
+
+  claim bytes_left(chunks, offsets) <= bytes_left(chunks, before)
+  claim if fiber < chunks.size and before[fiber] < offsets[fiber] <= chunks[fiber].size {
+    bytes_left(chunks, offsets) < bytes_left(chunks, before)
+  }
+
+  if chunks.size > 0 {
+    taking_leaves_less(chunks[..chunks.size - 1], offsets, before, fiber)
+  }
 }

@@ -9,13 +9,36 @@ import ./link/blocks {
 import ./link/frame { LaneCount, Marker, Row, lane_of, payload_bytes }
 import ./link/progress { Progress }
 
-// The receiver itself never uses the heap, though a caller's `visit` may.
+// Whatever arrives, the receiver itself doesn't crash, hang or use the heap, though a caller's
+// `visit` may.
 pub fn receive_and_ignore(edit receiver: Receiver, chunks: [[u8]]) {
   require chunks.size == receiver.lane_count
 
   claim never allocates
+  claim never panics except [frame.counter_is_full]
+  claim terminates
 
   receiver.receive(chunks, _ => {})
+}
+
+// The same goes for a caller that feeds one fiber at a time, in any order.
+pub fn push_and_poll(edit receiver: Receiver, fiber: Size, chunk: [u8]) -> Size? {
+  require fiber < receiver.lane_count
+
+  claim never allocates
+  claim never panics except [frame.counter_is_full]
+  claim terminates
+
+  _ = receiver.push(fiber, chunk)
+  receiver.poll(_ => {})
+  receiver.waiting_for()
+}
+
+pub fn ask_health(receiver: Receiver) -> Size {
+  claim never panics
+  claim terminates
+
+  receiver.health().size
 }
 
 // Whatever came before, a row that comes twice never passes for the next one, even if it's empty.

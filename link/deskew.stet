@@ -18,6 +18,8 @@ pub fn bytes_in_flight(limit: DelayLimit) -> Capacity { (limit + blocks.search_b
 
 // Returns a fiber that lacks input for the next round.
 pub fn starved(fibers: [Fiber], limit: DelayLimit) -> Size? {
+  claim if result is some(fiber) { fiber < fibers.size }
+
   earliest = earliest_clock(fibers)
   fibers.find_where(fiber => is_due(fiber, earliest, limit) and not fiber.can_step())
 }
@@ -29,15 +31,53 @@ pub fn run_round(edit fibers: [Fiber], limit: DelayLimit) -> Row? {
 
   claim if result is some(row) { is_complete(row, fibers, limit) }
 
-  earliest = earliest_clock(fibers)
-  for edit fiber in fibers {
-    if is_due(fiber, earliest, limit) { fiber.step() }
-  }
+  // A round that has no row to deliver always gets somewhere.
+  claim all_follow(fibers, old fibers)
+  claim if result is none and fibers.size > 0 { has_advanced(fibers, old fibers) }
 
+  step_due(edit fibers, limit)
   release_left_behind(edit fibers, limit)
   row = complete_row(fibers, limit)
   if row is none { release_unmatched(edit fibers, limit) }
   row
+}
+
+fn step_due(edit fibers: [Fiber], limit: DelayLimit) {
+  require starved(fibers, limit) is none
+
+  claim all_follow(fibers, old fibers)
+  claim has_advanced(fibers, old fibers) or none_is_due(fibers, limit)
+
+  earliest = earliest_clock(fibers)
+  for at, edit fiber in fibers {
+    invariant every i in at..fibers.size { identical(fibers[i], (old fibers)[i]) }
+    invariant every i in 0..at {
+      fibers[i].follows((old fibers)[i])
+        and if is_due((old fibers)[i], earliest, limit) {
+          fibers[i].work_left() < (old fibers)[i].work_left()
+        } else {
+          identical(fibers[i], (old fibers)[i])
+        }
+    }
+
+    if is_due(fiber, earliest, limit) { fiber.step() }
+  }
+}
+
+pub spec fn all_follow(fibers: [Fiber], earlier: [Fiber]) -> Bool {
+  fibers.size == earlier.size and every i in 0..fibers.size { fibers[i].follows(earlier[i]) }
+}
+
+pub spec fn has_advanced(fibers: [Fiber], earlier: [Fiber]) -> Bool {
+  fibers.size == earlier.size
+    and any i in 0..fibers.size { fibers[i].work_left() < earlier[i].work_left() }
+}
+
+// Each fiber holds a frame, or is more than the limit ahead of another.
+spec fn none_is_due(fibers: [Fiber], limit: DelayLimit) -> Bool {
+  every fiber in fibers {
+    fiber.held() is not none or any other in fibers { fiber.clock() - other.clock() > limit }
+  }
 }
 
 // A fiber that's too far ahead sits a round out, or the others' queues would overflow.
@@ -83,8 +123,14 @@ fn complete_row(fibers: [Fiber], limit: DelayLimit) -> Row? {
 
 // Such a frame could be joined with the new stream's, or outlast them as the newer of the two.
 fn release_left_behind(edit fibers: [Fiber], limit: DelayLimit) {
+  claim all_follow(fibers, old fibers)
+  claim has_advanced(fibers, old fibers) or identical(fibers, old fibers)
+
   if fibers.all(fiber => fiber.lag_before_restart is none) { return }
   for i in 0..fibers.size {
+    invariant all_follow(fibers, old fibers)
+    invariant has_advanced(fibers, old fibers) or identical(fibers, old fibers)
+
     if restart.is_left_behind(fibers[i], fibers, limit) { fibers[i].release() }
   }
 }
@@ -92,17 +138,77 @@ fn release_left_behind(edit fibers: [Fiber], limit: DelayLimit) {
 // A frame is released when another fiber has gone more than the limit past it. If all are holding
 // frames, the oldest row is missing a lane that has moved on, or will never be complete.
 fn release_unmatched(edit fibers: [Fiber], limit: DelayLimit) {
+  claim all_follow(fibers, old fibers)
+  claim if fibers.size > 0 and none_is_due(old fibers, limit) { has_advanced(fibers, old fibers) }
+
   latest = latest_clock(fibers)
   oldest = oldest_time_if_all_hold(fibers)
-  for edit fiber in fibers {
-    arrival = fiber.held() else continue
-    if latest - arrival.clock > limit or arrival.marker.row.time == oldest { fiber.release() }
+  proof if fibers.size > 0 and none_is_due(fibers, limit) {
+    one_is_unmatched(fibers, limit, earliest_clock(fibers), latest, oldest)
+  }
+
+  for at, edit fiber in fibers {
+    invariant every i in at..fibers.size { identical(fibers[i], (old fibers)[i]) }
+    invariant every i in 0..at {
+      fibers[i].follows((old fibers)[i])
+        and if is_unmatched((old fibers)[i], latest, oldest, limit) {
+          fibers[i].work_left() < (old fibers)[i].work_left()
+        }
+    }
+
+    if is_unmatched(fiber, latest, oldest, limit) { fiber.release() }
+  }
+}
+
+fn is_unmatched(fiber: Fiber, latest: Counter, oldest: Counter?, limit: DelayLimit) -> Bool {
+  arrival = fiber.held() else return false
+  latest - arrival.clock > limit or arrival.marker.row.time == oldest
+}
+
+// If no fiber is due, then either all hold frames, or one is more than the limit past the earliest,
+// which holds one.
+proof fn one_is_unmatched(
+  fibers: [Fiber],
+  limit: DelayLimit,
+  earliest: Counter,
+  latest: Counter,
+  oldest: Counter?,
+) {
+  require none_is_due(fibers, limit)
+  require every fiber in fibers { earliest <= fiber.clock() <= latest }
+  require any fiber in fibers { fiber.clock() == earliest }
+  require (any fiber in fibers { fiber.held() is none })
+    or (oldest is some(time) and any fiber in fibers { fiber.held()?.marker.row.time == time })
+
+  claim any fiber in fibers { is_unmatched(fiber, latest, oldest, limit) }
+
+  if fibers.first_where(fiber => fiber.held() is none) is not none {
+    prove latest - earliest > limit
+    if fibers.first_where(fiber => fiber.clock() == earliest) is some(first) {
+      prove is_unmatched(first, latest, oldest, limit)
+    }
+  } else if fibers.first_where(fiber => fiber.held()?.marker.row.time == oldest) is some(first) {
+    prove is_unmatched(first, latest, oldest, limit)
   }
 }
 
 fn oldest_time_if_all_hold(fibers: [Fiber]) -> Counter? {
+  claim (result is none) == any fiber in fibers { fiber.held() is none }
+  claim if result is some(time) and fibers.size > 0 {
+    any fiber in fibers { fiber.held()?.marker.row.time == time }
+  }
+
   var oldest = frame.max_counter
-  for fiber in fibers { oldest = min(oldest, (try fiber.held()).marker.row.time) }
+  for at, fiber in fibers {
+    invariant if at == 0 {
+      oldest == frame.max_counter
+    } else {
+      any i in 0..at { fibers[i].held()?.marker.row.time == oldest }
+    }
+
+    oldest = min(oldest, (try fiber.held()).marker.row.time)
+  }
+
   oldest
 }
 
@@ -140,4 +246,30 @@ fn latest_clock(fibers: [Fiber]) -> Counter {
   }
 
   latest
+}
+
+pub spec fn work_left(fibers: [Fiber]) -> Int {
+  claim result >= 0
+
+  fibers.sum(fiber => fiber.work_left())
+}
+
+pub proof fn advancing_leaves_less(fibers: [Fiber], earlier: [Fiber]) {
+  require all_follow(fibers, earlier)
+
+  claim work_left(fibers) <= work_left(earlier)
+  claim if has_advanced(fibers, earlier) { work_left(fibers) < work_left(earlier) }
+
+  if fibers.size > 0 {
+    advancing_leaves_less(fibers[..fibers.size - 1], earlier[..fibers.size - 1])
+  }
+}
+
+// While one fiber is starved, no other can have been read much less far than that one has been fed.
+pub proof fn queue_has_room(fibers: [Fiber], limit: DelayLimit, waiting: Size, other: Size) {
+  require starved(fibers, limit) == waiting, other < fibers.size
+
+  claim waiting < fibers.size
+  claim fibers[waiting].queue.bytes_pushed() - fibers[other].queue.clock / 8
+    < bytes_in_flight(limit)
 }

@@ -14,10 +14,10 @@ const damaged_frames_to_unlock = 3
 
 // Totals since the receiver was made. They only count what was read while the fiber was locked.
 pub data Counts {
-  good_frames: Int = 0,
-  damaged_frames: Int = 0,
+  good_frames: Counter = 0,
+  damaged_frames: Counter = 0,
   wrong_headers: Counter = 0,
-  lock_losses: Int = 0,
+  lock_losses: Counter = 0,
 }
 
 // A good frame's marker, and when it came by the fiber's own clock.
@@ -32,18 +32,28 @@ type State =
   | locked(Arrival)   // That frame has been released, and the next is due.
 
 pub type Fiber {
-  pub queue: Queue,
+  pub readonly queue: Queue,
   words: Words = [0; 1024],
   pub readonly counts: Counts = Counts {},
   state: State = :hunting,
-  damaged_in_a_row: Int = 0,
+  damaged_in_a_row: Counter = 0,
   working_lag: Lag? = none,    // Its lag when one of its frames was last delivered.
   last_good: Arrival? = none,  // This outlasts the lock.
   // Its lag on the stream before this one, until it delivers a frame.
   pub readonly lag_before_restart: Lag? = none,
 }
+  claim if @state is :holding(arrival) { arrival.clock <= @queue.clock }
 
 pub fn Fiber.new(capacity: Capacity) -> Fiber { Fiber { queue: Queue(capacity) } }
+
+// Takes as much of the chunk as fits, and returns how much that was.
+pub fn Fiber.push(edit self, chunk: [u8]) -> Size {
+  claim result == min(chunk.size, (old self).queue.room())
+  claim @queue.bytes_pushed() == (old self).queue.bytes_pushed() + result
+  claim @queue.capacity == (old self).queue.capacity
+
+  @queue.push(chunk)
+}
 
 // The latest good frame, or none if the fiber is unlocked.
 pub fn Fiber.lock(self) -> Arrival? {
@@ -58,12 +68,21 @@ pub fn Fiber.held(self) -> Arrival? {
 }
 
 pub fn Fiber.release(edit self) {
+  claim @follows(old self)
+  claim if (old self).held() is none {
+    identical(self, old self)
+  } else {
+    @work_left() < (old self).work_left()
+  }
+
   if @state is :holding(arrival) { @state = :locked(arrival) }
 }
 
 // Copies the held frame into its row, and releases it.
 pub fn Fiber.deliver(edit self, edit row: [u8]) {
   require @held() is some(held) and row.size == held.marker.lane_count * frame.payload_bytes
+
+  claim @follows(old self) and @work_left() < (old self).work_left()
 
   arrival = @held() else panic("only a held frame can be delivered")
   frame.gather(@words, arrival.marker.lane, arrival.marker.lane_count, edit row)
@@ -84,9 +103,27 @@ pub fn Fiber.can_step(self) -> Bool {
   @queue.has(if @state is :hunting { blocks.search_bits } else { blocks.read_bits })
 }
 
+// Every step and every release makes this smaller, which is why a receiver can't hang. A search can
+// end without skipping a bit, so it counts too.
+pub spec fn Fiber.work_left(self) -> Int {
+  claim result >= 0
+
+  2 * max(8 * @queue.bytes_pushed() - @queue.clock, 0)
+    + if @state is :hunting | :holding(_) { 1 } else { 0 }
+}
+
+// It's what an earlier fiber has become, with no more input.
+pub spec fn Fiber.follows(self, earlier: Fiber) -> Bool {
+  @queue.capacity == earlier.queue.capacity
+    and @queue.bytes_pushed() == earlier.queue.bytes_pushed()
+    and @work_left() <= earlier.work_left()
+}
+
 // Searches or reads the next frame's worth of signal.
 pub fn Fiber.step(edit self) {
   require @held() is none, @can_step()
+
+  claim @follows(old self) and @work_left() < (old self).work_left()
 
   if @state is :hunting { @hunt() } else { @read() }
 }
@@ -100,6 +137,8 @@ fn Fiber.hunt(edit self) {
 }
 
 fn Fiber.hold(edit self, arrival: Arrival) {
+  proved require arrival.clock <= @queue.clock
+
   // A lag is also when the stream's first frame came. If that's after the last good frame, the
   // sender must have restarted.
   if @last_good is some(last) and arrival.lag() > last.clock { @lag_before_restart = last.lag() }
@@ -119,17 +158,17 @@ fn Fiber.read(edit self) {
   if marker is some(good) {
     @hold(Arrival { marker: good, clock })
     @damaged_in_a_row = 0
-    @counts.good_frames += 1
+    @counts.good_frames = frame.advanced(@counts.good_frames, 1)
     @counts.wrong_headers = frame.advanced(@counts.wrong_headers, wrong_headers)
   } else if @lock() is none {
     @state = :hunting
   } else {
-    @damaged_in_a_row += 1
-    @counts.damaged_frames += 1
+    @damaged_in_a_row = frame.advanced(@damaged_in_a_row, 1)
+    @counts.damaged_frames = frame.advanced(@counts.damaged_frames, 1)
     @counts.wrong_headers = frame.advanced(@counts.wrong_headers, wrong_headers)
     if not has_edges or @damaged_in_a_row >= damaged_frames_to_unlock {
       @state = :hunting
-      @counts.lock_losses += 1
+      @counts.lock_losses = frame.advanced(@counts.lock_losses, 1)
     }
   }
 }
