@@ -8,7 +8,7 @@ must not panic
 
 part proofs/blocks
 
-import ./bits { number }
+import ./bits { is_set, number }
 import ./scrambler { descramble, scramble }
 
 pub const block_bits = 66
@@ -190,14 +190,46 @@ fn count_wrong_headers(window: [u8], shift: Shift) -> HeaderCount {
   wrong
 }
 
+// Each of `count` blocks from bit `start` on begins with two bits that differ.
+pub spec fn has_valid_headers(signal: [u8], start: Int, count: Int) -> Bool {
+  every block in 0..count {
+    bits.bit(signal, start + 66 * block) != bits.bit(signal, start + 66 * block + 1)
+  }
+}
+
+// Of the 66 places for an edge, just this one has 64 valid headers in a row. The numbers are from
+// NOTES.md, so that a change to `lock_blocks` shows.
+pub spec fn is_only_edge(signal: [u8], start: Int, edge: Int) -> Bool {
+  0 <= edge < 66 and every place in 0..66 {
+    has_valid_headers(signal, start + place, 64) == (place == edge)
+  }
+}
+
 // Looks for a frame in the window. Returns how many bits to skip before `read_frame` can read it.
 pub fn find_frame(window: [u8], shift: Shift) -> Size? {
   require window.size == window_bytes
 
   claim if result is some(skip) { skip < frame_bits }
 
+  // It finds the first marker on the only edge, and nothing else.
+  claim if result is some(skip) {
+    is_only_edge(window, shift, skip % block_bits)
+      and has_right_header(window, shift + skip + block_bits, 0)
+  }
+
+  claim every skip in 0..frame_bits {
+    if is_only_edge(window, shift, skip % block_bits)
+        and has_right_header(window, shift + skip + block_bits, 0) {
+      result is some(found) and found <= skip
+    }
+  }
+
   edge = try find_edge(window, shift)
   for block in 0..frame_blocks {
+    invariant every done in 0..block {
+      not has_right_header(window, shift + edge + (done + 1) * block_bits, 0)
+    }
+
     skip = edge + block * block_bits
     if header_at(window, shift + skip + block_bits) == marker_header { return skip }
   }
@@ -213,15 +245,21 @@ fn find_edge(window: [u8], shift: Shift) -> Size? {
   require window.size == window_bytes
 
   claim if result is some(edge) { edge < block_bits }
+  claim every edge in 0..block_bits { (result == edge) == is_only_edge(window, shift, edge) }
 
   var first_64 = u64.max_value(), last_2 = u64(0b11)
   for block in 0..lock_blocks {
+    invariant marks_edges(window, shift, block, first_64, last_2)
+
     bit = shift + block * block_bits
+    proof narrows_edges(window, shift, block, first_64, last_2)
     first_64 &= word_at(window, bit) ^ word_at(window, bit + 1)
     last_2 &= header_at(window, bit + 64) ^ header_at(window, bit + 65)
+    proof no_edge_is_left(window, shift, block + 1, first_64, last_2)
     if first_64 | last_2 == 0 { return none }
   }
 
+  proof one_edge_is_left(window, shift, first_64, last_2)
   if last_2 == 0 and first_64.is_power_of_two() { return first_64.trailing_zeros() }
   if first_64 == 0 and last_2 == 0b01 { return 64 }
   if first_64 == 0 and last_2 == 0b10 { return 65 }

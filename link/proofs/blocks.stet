@@ -154,3 +154,82 @@ pub proof fn reads_back(
     loads_same(read, 8 * (i / 8), words, 8 * (i / 8))
   }
 }
+
+spec fn is_marked(first_64: u64, last_2: u64, place: Int) -> Bool {
+  if place < 64 { is_set(first_64, place) } else { is_set(last_2, place - 64) }
+}
+
+// The two masks mark the places whose first `count` headers are valid.
+spec fn marks_edges(window: [u8], shift: Shift, count: Int, first_64: u64, last_2: u64) -> Bool {
+  last_2 < 4 and every place in 0..66 {
+    is_marked(first_64, last_2, place) == has_valid_headers(window, shift + place, count)
+  }
+}
+
+proof fn narrowed_bit(mask: u64, a: u64, b: u64, k: Int) {
+  require 0 <= k < 64
+
+  claim is_set(mask & (a ^ b), k) == (is_set(mask, k) and is_set(a, k) != is_set(b, k)) by bits
+}
+
+proof fn narrows_edges(window: [u8], shift: Shift, count: Size, first_64: u64, last_2: u64) {
+  require marks_edges(window, shift, count, first_64, last_2)
+
+  spec at = shift + 66 * count
+  spec first = first_64 & (number(window, at, 64) ^ number(window, at + 1, 64))
+  spec last = last_2 & (number(window, at + 64, 2) ^ number(window, at + 65, 2))
+  claim marks_edges(window, shift, count + 1, first, last)
+
+  prove every place in 0..66 {
+    is_marked(first, last, place) == has_valid_headers(window, shift + place, count + 1)
+  } by {
+    if place < 64 {
+      narrowed_bit(first_64, number(window, at, 64), number(window, at + 1, 64), place)
+    } else {
+      narrowed_bit(last_2, number(window, at + 64, 2), number(window, at + 65, 2), place - 64)
+    }
+
+    prove is_marked(first, last, place)
+      == (is_marked(first_64, last_2, place)
+        and bits.bit(window, at + place) != bits.bit(window, at + place + 1))
+  }
+}
+
+proof fn no_edge_is_left(window: [u8], shift: Shift, count: Size, first_64: u64, last_2: u64) {
+  require marks_edges(window, shift, count, first_64, last_2), count <= 64
+
+  claim if first_64 | last_2 == 0 {
+    every edge in 0..66 { not is_only_edge(window, shift, edge) }
+  }
+
+  if first_64 | last_2 == 0 {
+    prove every edge in 0..66 { not has_valid_headers(window, shift + edge, 64) } by {
+      prove not is_marked(first_64, last_2, edge)
+    }
+  }
+}
+
+spec fn is_only_mark(first_64: u64, last_2: u64, edge: Int) -> Bool {
+  if edge < 64 {
+    last_2 == 0 and first_64.is_power_of_two() and first_64.trailing_zeros() == edge
+  } else {
+    first_64 == 0 and last_2 == edge - 63
+  }
+}
+
+proof fn only_mark(first_64: u64, last_2: u64, edge: Int) {
+  require last_2 < 4, 0 <= edge < 66
+
+  claim is_only_mark(first_64, last_2, edge)
+    == every place in 0..66 { is_marked(first_64, last_2, place) == (place == edge) } by bits
+}
+
+proof fn one_edge_is_left(window: [u8], shift: Shift, first_64: u64, last_2: u64) {
+  require marks_edges(window, shift, 64, first_64, last_2)
+
+  claim every edge in 0..66 {
+    is_only_mark(first_64, last_2, edge) == is_only_edge(window, shift, edge)
+  } by {
+    only_mark(first_64, last_2, edge)
+  }
+}
