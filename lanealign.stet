@@ -273,7 +273,24 @@ fn Receiver.gather(edit self, row: Row) {
 
   claim deskew.all_follow(@fibers, old @fibers) and deskew.has_advanced(@fibers, old @fibers)
 
-  for edit fiber in @fibers { fiber.deliver(edit @output) }
+  // Each byte comes from the frame of its own lane, so none is left over from an earlier row.
+  claim every fiber in old @fibers { fiber.holds_share_of(@output) }
+  claim every at in 0..@output.size {
+    any fiber in old @fibers { fiber.carries(at) }
+  } by {
+    deskew.has_every_lane(row, old @fibers, @max_delay, frame.lane_of(at, @lane_count))
+  }
+
+  for done, edit fiber in @fibers {
+    invariant every i in done..@fibers.size { identical(@fibers[i], (old @fibers)[i]) }
+    invariant every i in 0..done {
+      @fibers[i].follows((old @fibers)[i]) and @fibers[i].work_left() < (old @fibers)[i].work_left()
+    }
+
+    invariant every i in 0..done { (old @fibers)[i].holds_share_of(@output) }
+
+    fiber.deliver(edit @output)
+  }
 }
 
 spec fn bytes_left(chunks: [[u8]], offsets: [Size]) -> Int {

@@ -77,7 +77,8 @@ pub fn frame_reads_back(
   spec has_arrived = same_bits(window, shift, line, frame_bits - block_bits, read_bits)
   proof if has_arrived {
     bits.same_number(line, frame_bits - 64, first, frame_bits - 64, 64)
-    blocks.reads_back(line, frame_bits, words, window, shift, read)
+    blocks.reads_alike(line, frame_bits, window, shift, read)
+    prove blocks.descrambles_to(line, frame_bits, words)
   }
 
   proof_only(if has_arrived { wrong_headers == 0 and read == words } else { true })

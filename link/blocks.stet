@@ -67,6 +67,18 @@ pub spec fn has_frame(signal: [u8], start: Int, previous: u64, words: Words) -> 
   }
 }
 
+// The frame at bit `start` descrambles to these words, whatever its headers are.
+pub spec fn descrambles_to(signal: [u8], start: Int, words: Words) -> Bool {
+  every block in 0..frame_blocks {
+    words.load_le64(8 * block)
+      == descramble(scrambled_word(signal, start, block), scrambled_word(signal, start, block - 1))
+  }
+}
+
+pub spec fn wrong_headers(signal: [u8], start: Int) -> Int {
+  range_list(0, frame_blocks).count(block => not has_right_header(signal, start, block))
+}
+
 // Scrambles a frame onto a line. `previous` is the last word that was put on that line.
 pub fn write_frame(words: Words, edit previous: u64, edit line: List<u8>) {
   spec start = 8 * (old line).size
@@ -116,13 +128,8 @@ pub simd fn read_frame(window: [u8], shift: Shift, edit words: Words) -> HeaderC
   require window.size == window_bytes
 
   spec start = shift + block_bits
-  claim every block in 0..frame_blocks {
-    words.load_le64(8 * block)
-      == descramble(scrambled_word(window, start, block), scrambled_word(window, start, block - 1))
-  }
-
-  claim result
-    == range_list(0, frame_blocks).count(block => not has_right_header(window, start, block))
+  claim descrambles_to(window, start, words)
+  claim result == wrong_headers(window, start)
 
   var scrambled = [u64(0); frame_blocks + 1], differences = [u64(0); group_blocks]
   var expected = [marker_header, data_header, data_header, data_header]
@@ -176,8 +183,7 @@ pub simd fn read_frame(window: [u8], shift: Shift, edit words: Words) -> HeaderC
 fn count_wrong_headers(window: [u8], shift: Shift) -> HeaderCount {
   require window.size == window_bytes
 
-  claim result == range_list(0, frame_blocks)
-    .count(block => not has_right_header(window, shift + block_bits, block))
+  claim result == wrong_headers(window, shift + block_bits)
 
   var wrong = 0
   for block in 0..frame_blocks {

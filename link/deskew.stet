@@ -273,3 +273,15 @@ pub proof fn queue_has_room(fibers: [Fiber], limit: DelayLimit, waiting: Size, o
   claim fibers[waiting].queue.bytes_pushed() - fibers[other].queue.clock / 8
     < bytes_in_flight(limit)
 }
+
+// There are as many fibers as lanes, and no two hold the same one.
+pub proof fn has_every_lane(row: Row, fibers: [Fiber], limit: DelayLimit, lane: Int) {
+  require is_complete(row, fibers, limit), 0 <= lane < fibers.size
+
+  claim any fiber in fibers { fiber.held()?.marker.lane == lane }
+
+  lanes = fibers.map(fiber => fiber.held()?.marker.lane else 0)
+  if not lanes.has(lane) {
+    pigeonhole_in_range(lanes + [lane], each => each, 0, fibers.size)
+  }
+}

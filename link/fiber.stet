@@ -78,11 +78,22 @@ pub fn Fiber.release(edit self) {
   if @state is :holding(arrival) { @state = :locked(arrival) }
 }
 
+// The held frame is of the lane that carries this byte of a row.
+pub spec fn Fiber.carries(self, at: Int) -> Bool {
+  @held() is some(held) and frame.lane_of(at, held.marker.lane_count) == held.marker.lane
+}
+
+pub spec fn Fiber.holds_share_of(self, row: [u8]) -> Bool {
+  @held() is some(held) and frame.has_share(@words, held.marker.lane, held.marker.lane_count, row)
+}
+
 // Copies the held frame into its row, and releases it.
 pub fn Fiber.deliver(edit self, edit row: [u8]) {
   require @held() is some(held) and row.size == held.marker.lane_count * frame.payload_bytes
 
   claim @follows(old self) and @work_left() < (old self).work_left()
+  claim (old self).holds_share_of(row)
+  claim every at in 0..row.size { (old self).carries(at) or row[at] == (old row)[at] }
 
   arrival = @held() else panic("only a held frame can be delivered")
   frame.gather(@words, arrival.marker.lane, arrival.marker.lane_count, edit row)
@@ -148,9 +159,37 @@ fn Fiber.hold(edit self, arrival: Arrival) {
 
 fn Fiber.read(edit self) {
   require @queue.has(blocks.read_bits)
+  proved require @held() is none
 
+  spec signal = (old self).queue.contents()
+  spec start = (old self).queue.shift() + blocks.block_bits
+  spec keeps_edges = blocks.wrong_headers(signal, start) < 16
+
+  // It holds a frame exactly when the next one on the fiber passes its checksum and has few enough
+  // wrong headers, and then it has that frame's marker and payload.
+  claim every words: Words {
+    if blocks.descrambles_to(signal, start, words) {
+      (every marker: Marker {
+        (@held()?.marker == marker) == (keeps_edges and frame.is_sealed(words, marker))
+      }) and if @held() is not none { @words[4..] == words[4..] }
+    }
+  }
+
+  claim if @held() is some(arrival) {
+    arrival.clock == (old self).queue.clock and @damaged_in_a_row == 0
+  }
+
+  // Anything else loses the lock at 16 wrong headers, or as the third damaged frame in a row.
+  claim if @held() is none {
+    (@lock() is not none)
+        == ((old self).lock() is not none and keeps_edges and old @damaged_in_a_row < 2)
+      and if @lock() is not none { @damaged_in_a_row == old @damaged_in_a_row + 1 }
+  }
+
+  spec window = @queue.window()
   clock = @queue.clock
   wrong_headers = blocks.read_frame(@queue.window(), @queue.shift(), edit @words)
+  proof blocks.reads_alike(signal, start, window, @queue.shift(), @words)
   @queue.skip(frame_bits)
   has_edges = wrong_headers < wrong_headers_to_unlock
   marker = if has_edges { frame.unseal(edit @words) } else { none }

@@ -36,7 +36,12 @@ pub fn Queue.shift(self) -> Shift { @clock % 8 }
 pub fn Queue.has(self, bits: Size) -> Bool { @shift() + bits <= 8 * (@end - @start) }
 
 // The front of the queue. Anything past its contents is stale.
-pub fn Queue.window(self) -> [u8] { @storage[@start..@start + window_bytes] }
+pub fn Queue.window(self) -> [u8] {
+  claim result.size == window_bytes
+  claim every i in 0..min(window_bytes, @contents().size) { result[i] == @contents()[i] }
+
+  @storage[@start..@start + window_bytes]
+}
 
 // Takes as much of the chunk as fits, and returns how much that was.
 pub fn Queue.push(edit self, chunk: [u8]) -> Size {

@@ -121,26 +121,18 @@ proof fn stored_block(
   bits.spilled(line, byte, 2 * k + 2)
 }
 
-// If a window has a frame's bits, then what `read_frame` claims to read from it is that frame.
-pub proof fn reads_back(
-  line: [u8],
-  start: Int,
-  words: Words,
-  window: [u8],
-  shift: Shift,
-  read: Words,
-) {
-  require has_frame(line, start, scrambled_word(line, start, -1), words)
+// What's read from a window depends on nothing but the frame's bits and the block before it.
+pub proof fn reads_alike(line: [u8], start: Int, window: [u8], shift: Shift, read: Words) {
   require bits.same_bits(window, shift, line, start - block_bits, read_bits)
-  require every block in 0..frame_blocks {
-    read.load_le64(8 * block) == descramble(
-      scrambled_word(window, shift + block_bits, block),
-      scrambled_word(window, shift + block_bits, block - 1),
-    )
-  }
+  require descrambles_to(window, shift + block_bits, read)
 
-  claim read == words
-  claim every block in 0..frame_blocks { has_right_header(window, shift + block_bits, block) }
+  claim descrambles_to(line, start, read)
+  claim wrong_headers(window, shift + block_bits) == wrong_headers(line, start)
+  claim every words: Words {
+    if descrambles_to(line, start, words) { words == read }
+  } by {
+    if descrambles_to(line, start, words) { same_words(words, read) }
+  }
 
   prove every block in -1..frame_blocks {
     header(window, shift + block_bits, block) == header(line, start, block)
@@ -149,10 +141,14 @@ pub proof fn reads_back(
     bits.same_number(window, shift + 66 * (block + 1), line, start + 66 * block, 2)
     bits.same_number(window, shift + 66 * (block + 1) + 2, line, start + 66 * block + 2, 64)
   }
+}
 
-  prove every i in 0..1024 { read[i] == words[i] } by {
-    loads_same(read, 8 * (i / 8), words, 8 * (i / 8))
-  }
+proof fn same_words(a: Words, b: Words) {
+  require every block in 0..frame_blocks { a.load_le64(8 * block) == b.load_le64(8 * block) }
+
+  claim a == b
+
+  prove every i in 0..1024 { a[i] == b[i] } by { loads_same(a, 8 * (i / 8), b, 8 * (i / 8)) }
 }
 
 spec fn is_marked(first_64: u64, last_2: u64, place: Int) -> Bool {
