@@ -31,6 +31,10 @@ pub fn run_round(edit fibers: [Fiber], limit: DelayLimit) -> Row? {
 
   claim if result is some(row) { is_complete(row, fibers, limit) }
 
+  claim if result is not none {
+    every fiber in fibers { not restart.is_left_behind(fiber, fibers, limit) }
+  }
+
   // A round that has no row to deliver always gets somewhere.
   claim all_follow(fibers, old fibers)
   claim if result is none and fibers.size > 0 { has_advanced(fibers, old fibers) }
@@ -125,11 +129,22 @@ fn complete_row(fibers: [Fiber], limit: DelayLimit) -> Row? {
 fn release_left_behind(edit fibers: [Fiber], limit: DelayLimit) {
   claim all_follow(fibers, old fibers)
   claim has_advanced(fibers, old fibers) or identical(fibers, old fibers)
+  claim every fiber in fibers {
+    fiber.held() is none or not restart.is_left_behind(fiber, fibers, limit)
+  }
 
   if fibers.all(fiber => fiber.lag_before_restart is none) { return }
   for i in 0..fibers.size {
     invariant all_follow(fibers, old fibers)
     invariant has_advanced(fibers, old fibers) or identical(fibers, old fibers)
+    invariant every j, fiber in fibers {
+      fiber.lock() == (old fibers)[j].lock()
+        and fiber.lag_before_restart == (old fibers)[j].lag_before_restart
+    }
+
+    invariant every j in 0..i {
+      fibers[j].held() is none or not restart.is_left_behind((old fibers)[j], old fibers, limit)
+    }
 
     if restart.is_left_behind(fibers[i], fibers, limit) { fibers[i].release() }
   }

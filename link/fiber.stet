@@ -68,6 +68,8 @@ pub fn Fiber.held(self) -> Arrival? {
 }
 
 pub fn Fiber.release(edit self) {
+  claim @held() is none and @lock() == (old self).lock()
+  claim @lag_before_restart == old @lag_before_restart
   claim @follows(old self)
   claim if (old self).held() is none {
     identical(self, old self)
