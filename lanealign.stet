@@ -101,6 +101,8 @@ pub fn Receiver.receive(edit self, chunks: [[u8]], visit: fn(Event)) fails Input
     @poll(visit)
     fiber = @waiting_for() else panic("poll only stops for input")
     if offsets[fiber] == chunks[fiber].size {
+      // The others have been read nearly as far as this one goes, and none has over `max_lead`
+      // more.
       prove every i in 0..chunks.size {
         chunks[i].size - offsets[i] <= @fibers[i].queue.room()
       } by {
@@ -110,9 +112,7 @@ pub fn Receiver.receive(edit self, chunks: [[u8]], visit: fn(Event)) fails Input
       break
     }
 
-    spec before = offsets
     offsets[fiber] += @push(fiber, chunks[fiber][offsets[fiber]..])
-    proof taking_leaves_less(chunks, offsets, before, fiber)
   }
 
   for fiber, chunk in chunks {
@@ -158,7 +158,6 @@ fn Receiver.check_balance(self, chunks: [[u8]]) fails InputBehind {
   spec var fastest = 0
   for fiber, chunk in chunks {
     invariant every i in 0..fiber { least <= @bytes_taken(i) + chunks[i].size <= most }
-    invariant 0 <= slowest < chunks.size and 0 <= fastest < chunks.size
     invariant if fiber == 0 {
       most == 0 and least == Int.max_value()
     } else {
@@ -205,7 +204,6 @@ pub fn Receiver.poll(edit self, visit: fn(Event)) {
   claim deskew.all_follow(@fibers, old @fibers)
 
   while @waiting_for() is none {
-    invariant deskew.all_follow(@fibers, old @fibers)
     decreases deskew.work_left(@fibers)
 
     spec before = @fibers
@@ -282,11 +280,6 @@ fn Receiver.gather(edit self, row: Row) {
   }
 
   for done, edit fiber in @fibers {
-    invariant every i in done..@fibers.size { identical(@fibers[i], (old @fibers)[i]) }
-    invariant every i in 0..done {
-      @fibers[i].follows((old @fibers)[i]) and @fibers[i].work_left() < (old @fibers)[i].work_left()
-    }
-
     invariant every i in 0..done { (old @fibers)[i].holds_share_of(@output) }
 
     fiber.deliver(edit @output)
@@ -300,18 +293,4 @@ spec fn bytes_left(chunks: [[u8]], offsets: [Size]) -> Int {
 
   last = chunks.last() else return 0
   bytes_left(chunks[..chunks.size - 1], offsets) + max(last.size - offsets[chunks.size - 1], 0)
-}
-
-proof fn taking_leaves_less(chunks: [[u8]], offsets: [Size], before: [Size], fiber: Size) {
-  require chunks.size <= offsets.size, before.size == offsets.size
-  require every i in 0..chunks.size { offsets[i] >= before[i] }
-
-  claim bytes_left(chunks, offsets) <= bytes_left(chunks, before)
-  claim if fiber < chunks.size and before[fiber] < offsets[fiber] <= chunks[fiber].size {
-    bytes_left(chunks, offsets) < bytes_left(chunks, before)
-  }
-
-  if chunks.size > 0 {
-    taking_leaves_less(chunks[..chunks.size - 1], offsets, before, fiber)
-  }
 }

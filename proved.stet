@@ -107,10 +107,8 @@ pub fn row_comes_back(
 
     marker = Marker { lane, lane_count, row }
     frame.deal(sent, lane, lane_count, edit words)
-    spec dealt = words
     frame.seal(edit words, marker)
     if frame.unseal(edit words) != marker { return false }
-    prove every i in 24..1024 { words[i] == dealt[i] }
     frame.gather(words, lane, lane_count, edit received)
   }
 

@@ -38,8 +38,6 @@ pub proof fn same_number(a: [u8], a_at: Int, b: [u8], b_at: Int, count: Int) {
   require 0 <= count <= 64, same_bits(a, a_at, b, b_at, count)
 
   claim number(a, a_at, count) == number(b, b_at, count)
-
-  same_word(number(a, a_at, count), number(b, b_at, count))
 }
 
 pub proof fn loaded(signal: [u8], byte: Int) {
@@ -62,21 +60,8 @@ pub proof fn joined(signal: [u8], at: Int, skip: Int) {
 
   (low, high) = (number(signal, at, 64), number(signal, at + 64, 64))
   word = (low >> skip) | (high <<% (64 - skip))
-  prove every k in 0..64 {
-    is_set(word, k)
-      == if k + skip < 64 { is_set(low, k + skip) } else { is_set(high, k + skip - 64) }
-  } by {
-    joined_bit(low, high, skip, k)
-  }
 
   same_word(word, number(signal, at + skip, 64))
-}
-
-proof fn joined_bit(low: u64, high: u64, skip: Int, k: Int) {
-  require 0 < skip < 64, 0 <= k < 64
-
-  claim is_set((low >> skip) | (high <<% (64 - skip)), k)
-    == if k + skip < 64 { is_set(low, k + skip) } else { is_set(high, k + skip - 64) } by bits
 }
 
 // A shorter number is part of any word that holds it.
@@ -108,25 +93,7 @@ pub proof fn loaded_pair(signal: [u8], at: Int) {
   spec pair = u64(signal.load_le16(at / 8) >> (at % 8)) & 3
   claim pair == number(signal, at, 2)
 
-  both = signal.load_le16(at / 8)
-  prove u8.wrap(both) == signal[at / 8] and u8.wrap(both >> 8) == signal[at / 8 + 1]
-  prove every k in 0..64 { is_set(pair, k) == (k < 2 and bit(signal, at + k)) } by {
-    pair_bit(both, at % 8, k)
-  }
-
-  same_word(pair, number(signal, at, 2))
-}
-
-proof fn pair_bit(both: u16, skip: Int, k: Int) {
-  require 0 <= skip < 8, 0 <= k < 64
-
-  claim is_set(u64(both >> skip) & 3, k)
-    == (k < 2
-      and if skip + k < 8 {
-        is_set(u8.wrap(both), skip + k)
-      } else {
-        is_set(u8.wrap(both >> 8), skip + k - 8)
-      }) by bits
+  prove every k in 0..64 { is_set(pair, k) == (k < 2 and bit(signal, at + k)) }
 }
 
 // A word that starts at most a byte into one ends in the byte after it.
@@ -137,9 +104,7 @@ pub proof fn spilled(signal: [u8], byte: Int, skip: Int) {
   claim word == number(signal, 8 * byte + skip, 64)
 
   loaded(signal, byte)
-  prove every k in 0..64 { is_set(word, k) == bit(signal, 8 * byte + skip + k) } by {
-    joined_bit(signal.load_le64(byte), signal[byte + 8], skip, k)
-  }
+  prove every k in 0..64 { is_set(word, k) == bit(signal, 8 * byte + skip + k) }
 
   same_word(word, number(signal, 8 * byte + skip, 64))
 }

@@ -115,11 +115,6 @@ pub fn write_frame(words: Words, edit previous: u64, edit line: List<u8>) {
   } by {
     packed_block(line, (old line).size, packed, words, old previous, block)
   }
-
-  prove every block in 0..frame_blocks {
-    descramble(state_after(words, old previous, block + 1), state_after(words, old previous, block))
-      == words.load_le64(8 * block)
-  }
 }
 
 // Descrambles the frame that follows the window's first block. Returns how many of its headers are
@@ -135,15 +130,6 @@ pub simd fn read_frame(window: [u8], shift: Shift, edit words: Words) -> HeaderC
   var expected = [marker_header, data_header, data_header, data_header]
   scrambled[0] = word_at(window, shift + 2)
   for group in 0..frame_groups {
-    invariant every block in 0..1 + group * group_blocks {
-      scrambled[block] == scrambled_word(window, start, block - 1)
-    }
-
-    invariant every k in 0..group_blocks { expected[k] == header_of(group * group_blocks + k) }
-    invariant every block in 0..group * group_blocks {
-      has_right_header(window, start, block) or differences[block % group_blocks] != 0
-    }
-
     at = 8 + group * group_bytes
     for k in 0..group_blocks {
       invariant every block in 0..1 + group * group_blocks + k {
@@ -187,9 +173,6 @@ fn count_wrong_headers(window: [u8], shift: Shift) -> HeaderCount {
 
   var wrong = 0
   for block in 0..frame_blocks {
-    invariant wrong
-      == range_list(0, block).count(done => not has_right_header(window, shift + block_bits, done))
-
     if header_at(window, shift + (block + 1) * block_bits) != header_of(block) { wrong += 1 }
   }
 
@@ -232,10 +215,6 @@ pub fn find_frame(window: [u8], shift: Shift) -> Size? {
 
   edge = try find_edge(window, shift)
   for block in 0..frame_blocks {
-    invariant every done in 0..block {
-      not has_right_header(window, shift + edge + (done + 1) * block_bits, 0)
-    }
-
     skip = edge + block * block_bits
     if header_at(window, shift + skip + block_bits) == marker_header { return skip }
   }
@@ -255,6 +234,7 @@ fn find_edge(window: [u8], shift: Shift) -> Size? {
 
   var first_64 = u64.max_value(), last_2 = u64(0b11)
   for block in 0..lock_blocks {
+    // A place keeps its bit for as long as its headers have been valid.
     invariant marks_edges(window, shift, block, first_64, last_2)
 
     bit = shift + block * block_bits

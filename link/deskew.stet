@@ -135,17 +135,6 @@ fn release_left_behind(edit fibers: [Fiber], limit: DelayLimit) {
 
   if fibers.all(fiber => fiber.lag_before_restart is none) { return }
   for i in 0..fibers.size {
-    invariant all_follow(fibers, old fibers)
-    invariant has_advanced(fibers, old fibers) or identical(fibers, old fibers)
-    invariant every j, fiber in fibers {
-      fiber.lock() == (old fibers)[j].lock()
-        and fiber.lag_before_restart == (old fibers)[j].lag_before_restart
-    }
-
-    invariant every j in 0..i {
-      fibers[j].held() is none or not restart.is_left_behind((old fibers)[j], old fibers, limit)
-    }
-
     if restart.is_left_behind(fibers[i], fibers, limit) { fibers[i].release() }
   }
 }
@@ -196,15 +185,6 @@ proof fn one_is_unmatched(
     or (oldest is some(time) and any fiber in fibers { fiber.held()?.marker.row.time == time })
 
   claim any fiber in fibers { is_unmatched(fiber, latest, oldest, limit) }
-
-  if fibers.first_where(fiber => fiber.held() is none) is not none {
-    prove latest - earliest > limit
-    if fibers.first_where(fiber => fiber.clock() == earliest) is some(first) {
-      prove is_unmatched(first, latest, oldest, limit)
-    }
-  } else if fibers.first_where(fiber => fiber.held()?.marker.row.time == oldest) is some(first) {
-    prove is_unmatched(first, latest, oldest, limit)
-  }
 }
 
 fn oldest_time_if_all_hold(fibers: [Fiber]) -> Counter? {

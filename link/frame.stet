@@ -75,10 +75,7 @@ pub fn seal(edit words: Words, marker: Marker) {
 
   write_fields(edit words, marker)
   words.store_le32(0, 0)
-  prove words[..] == [0, 0, 0, 0] + words[4..]
-  spec blank = words
   words.store_le32(0, crc.crc32c(0, words))
-  prove words[4..] == blank[4..]
 }
 
 // Returns none if the frame is damaged. It leaves zeros in place of the checksum.
@@ -92,9 +89,6 @@ pub fn unseal(edit words: Words) -> Marker? {
 
   checksum = words.load_le32(0)
   words.store_le32(0, 0)
-  prove words[..] == [0, 0, 0, 0] + (old words)[4..]
-  prove crc.crc32c_of(0, words) == checksum_of(old words)
-  prove every marker: Marker { has_marker(words, marker) == has_marker(old words, marker) }
   if crc.crc32c(0, words) == checksum { read_fields(words) } else { none }
 }
 
@@ -144,8 +138,6 @@ pub fn deal(row: [u8], lane: Lane, lane_count: LaneCount, edit words: Words) {
   claim has_share(words, lane, lane_count, row)
 
   for i in 0..payload_words {
-    invariant has_words(words, lane, lane_count, row, i)
-
     words.store_le64(marker_bytes + 8 * i, row.load_le64(8 * (i * lane_count + lane)))
   }
 
@@ -160,11 +152,6 @@ pub fn gather(words: Words, lane: Lane, lane_count: LaneCount, edit row: [u8]) {
   claim every at in 0..row.size { lane_of(at, lane_count) == lane or row[at] == (old row)[at] }
 
   for i in 0..payload_words {
-    invariant has_words(words, lane, lane_count, row, i)
-    invariant every at in 0..row.size {
-      lane_of(at, lane_count) == lane or row[at] == (old row)[at]
-    }
-
     row.store_le64(8 * (i * lane_count + lane), words.load_le64(marker_bytes + 8 * i))
   }
 

@@ -12,7 +12,6 @@ proof fn block_in_words(window: [u8], byte: Int, offset: Int) {
     == number(window, 8 * byte + offset + 2, 64)
 
   bits.loaded(window, byte)
-  bits.loaded(window, byte + 8)
   bits.joined(window, 8 * byte, offset + 2)
   bits.within(window, 8 * byte, offset, 2)
 }
@@ -26,7 +25,6 @@ proof fn word_in_words(window: [u8], byte: Int, skip: Int) {
 
   bits.loaded(window, byte)
   bits.loaded(window, byte + 8)
-  prove (high <<% 1) <<% (63 - skip) == if skip == 0 { 0 } else { high <<% (64 - skip) } by bits
   if skip > 0 { bits.joined(window, 8 * byte, skip) }
 }
 
@@ -83,19 +81,14 @@ proof fn packed_block(line: [u8], at: Int, packed: [u8], words: Words, previous:
   before = state_after(words, previous, block)
   word = state_after(words, previous, block + 1)
   next = state_after(words, previous, min(block + 2, frame_blocks))
-  loads_same(line, at + byte, packed, byte)
   if k < 3 {
     prove packed.load_le64(8 * (block + 1) + (block + 1) / 4)
       == stored_word(word, data_header, next, k + 1)
-    loaded_word_has_bytes(packed, byte + 8)
-    prove packed[byte + 8] == byte_of(packed.load_le64(byte + 8), 0)
-    prove packed[byte + 8] == u8.wrap(stored_word(word, data_header, next, k + 1))
   } else {
     prove packed[33 * (block / 4) + 32] == u8.wrap(word >> 56)
   }
 
   stored_block(line, at + byte, before, header_of(block), word, next, k)
-  prove 8 * at + 66 * block == 8 * (at + byte) + 2 * k
 }
 
 proof fn stored_block(
@@ -138,7 +131,6 @@ pub proof fn reads_alike(line: [u8], start: Int, window: [u8], shift: Shift, rea
     header(window, shift + block_bits, block) == header(line, start, block)
       and scrambled_word(window, shift + block_bits, block) == scrambled_word(line, start, block)
   } by {
-    bits.same_number(window, shift + 66 * (block + 1), line, start + 66 * block, 2)
     bits.same_number(window, shift + 66 * (block + 1) + 2, line, start + 66 * block + 2, 64)
   }
 }
@@ -162,12 +154,6 @@ spec fn marks_edges(window: [u8], shift: Shift, count: Int, first_64: u64, last_
   }
 }
 
-proof fn narrowed_bit(mask: u64, a: u64, b: u64, k: Int) {
-  require 0 <= k < 64
-
-  claim is_set(mask & (a ^ b), k) == (is_set(mask, k) and is_set(a, k) != is_set(b, k)) by bits
-}
-
 proof fn narrows_edges(window: [u8], shift: Shift, count: Size, first_64: u64, last_2: u64) {
   require marks_edges(window, shift, count, first_64, last_2)
 
@@ -178,16 +164,6 @@ proof fn narrows_edges(window: [u8], shift: Shift, count: Size, first_64: u64, l
 
   prove every place in 0..66 {
     is_marked(first, last, place) == has_valid_headers(window, shift + place, count + 1)
-  } by {
-    if place < 64 {
-      narrowed_bit(first_64, number(window, at, 64), number(window, at + 1, 64), place)
-    } else {
-      narrowed_bit(last_2, number(window, at + 64, 2), number(window, at + 65, 2), place - 64)
-    }
-
-    prove is_marked(first, last, place)
-      == (is_marked(first_64, last_2, place)
-        and bits.bit(window, at + place) != bits.bit(window, at + place + 1))
   }
 }
 
@@ -196,12 +172,6 @@ proof fn no_edge_is_left(window: [u8], shift: Shift, count: Size, first_64: u64,
 
   claim if first_64 | last_2 == 0 {
     every edge in 0..66 { not is_only_edge(window, shift, edge) }
-  }
-
-  if first_64 | last_2 == 0 {
-    prove every edge in 0..66 { not has_valid_headers(window, shift + edge, 64) } by {
-      prove not is_marked(first_64, last_2, edge)
-    }
   }
 }
 
