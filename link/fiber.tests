@@ -47,7 +47,8 @@ test "the sixteenth wrong header in a frame loses the lock" {
   bits[3 * 8448 + 66 * 15] ^= 1
   (fiber, rows) = run(bits)
   expect rows == [1, 2] and fiber.lock() is none
-  expect fiber.counts.lock_losses == 1 and fiber.counts.wrong_headers == 16
+  expect fiber.counts
+    == Counts { good_frames: 2, damaged_frames: 1, wrong_headers: 16, lock_losses: 1 }
 }
 
 test "the third damaged frame in a row loses the lock" {

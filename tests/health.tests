@@ -98,3 +98,10 @@ test "errors are counted against their own fiber" {
   expect receiver.health()[0].counts == Counts { good_frames: 12, wrong_headers: 1 }
   expect receiver.health()[1].counts == Counts { good_frames: 11, damaged_frames: 1 }
 }
+
+test "fibers from a narrower link are named, and aren't taken for duplicates" {
+  lane = lanes_of(random_bytes(9000), 1)[0]
+  var receiver = Receiver(2, 100)
+  expect play(edit receiver, [lane, lane]).flow.is_empty()
+  expect statuses(receiver) == [:wrong_lane_count, :wrong_lane_count]
+}

@@ -37,3 +37,5 @@ test "input that falls too far behind is refused, and can be offered again" {
 
 expect "{InputBehind { fiber: 1, bytes: 501 }}"
   == "fiber 1 is 501 bytes behind another, which is over max_lead"
+
+expect Receiver(2, 100).max_lead == 4096

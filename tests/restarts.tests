@@ -86,3 +86,19 @@ test "a fiber that grows by more than the stream's age isn't taken for a restart
     expect recording.bytes == concat([bytes[..4000], bytes[64_000..]])
   }
 }
+
+test "a second quick restart is noticed like the first" {
+  streams = [random_bytes(6000, 1), random_bytes(6000, 2), random_bytes(6000, 3)]
+  var fibers = restarted(streams[0], streams[1]), receiver = Receiver(2, 12 * frame_bits)
+  for lane, signal in lanes_of(streams[2], 2) { fibers[lane].extend(signal) }
+  flip(edit fibers[each(0, 1)], 11 * frame_bits + row_start(2) + 300)
+  expect play(edit receiver, fibers).bytes
+    == concat([streams[0][..], streams[1][..4000], streams[2][..]])
+}
+
+test "a fiber that grows by less than the stream's age isn't taken for a restart" {
+  bytes = random_bytes(20_000)
+  var fibers = lanes_of(bytes, 2), receiver = Receiver(2, 20 * frame_bits)
+  splice(edit fibers[1], row_start(2), 0, 5 * frame_bits)
+  expect play(edit receiver, fibers).bytes == concat([bytes[..4000], bytes[6000..]])
+}
