@@ -45,18 +45,39 @@ The stream travels in *rows*. A row is one frame on each lane, and a frame is 1,
 A receiver takes about 14 KB for each lane, plus a quarter of a byte for each bit of `max_delay`. On one 2.7 GHz core, four lanes are received at 2 to 2.5 GB/s from main memory and 4 GB/s from cache. test/full_size.stet is the benchmark.
 
 ## What's proved
-- Bytes are only delivered while every fiber is locked and holds a different lane of the same row, and those frames arrived within the delay limit of each other. Any such set of frames counts as complete.
-- Descrambling a word undoes scrambling it, and a marker's fields read back as they were written.
+The rules are in NOTES.md. The claims that span several calls are in proved.stet.
+
+**The right bytes**
+- A frame reads back as it was written, at any bit offset, if its bits and the block before it arrive intact.
+- A row comes back whole when it's dealt to the lanes, sealed, unsealed and gathered in any order.
+- When a fiber reads a frame, it keeps it exactly if it has a possible marker, passes its checksum and has under 16 wrong headers. What it keeps is that frame's marker and payload.
+- Bytes are only delivered while every fiber is locked and holds a different lane of the same row, and those frames arrived within the delay limit of each other. Each byte of the row is then taken from its own lane's frame.
 - A fiber's queue takes all that fits, and keeps its bytes in order.
-- Each row is classed correctly as following on, coming after a gap or going back, and a gap is exactly the bytes between two rows. Sending that to you as an event is only tested.
-- Delays are measured from the earliest fiber, leaving out any that's more than the limit ahead of one that was working and hasn't moved. So no delay is out of bounds if all fibers are within the limit, and nor is that of a fiber which hasn't moved. Timing the fibers, and turning a delay into a status, are only tested.
-- `receive` never allocates, unless your `visit` does.
-- No input can make an index go out of range or a sum overflow, apart from counters that would take years to fill.
+
+No proof joins these steps into a whole stream. That the sender builds its frames this way, that a fiber locks in time, and that a good frame is kept until the rest of its row comes, are only tested.
+
+**Locks**
+- A search finds a frame exactly when just one of the 66 edges has 64 valid headers in a row and a marker's header follows on it.
+- A read loses the lock exactly at 16 wrong headers, or at the third damaged frame in a row.
+
+**Gaps**
+- Each row is classed correctly as following on, coming after a gap or going back, and a gap is exactly the bytes between two rows. A row that comes twice never passes for the next one. Sending that to you as an event is only tested, and so is `stalled`.
+
+**Blame**
+- A fiber is `early` exactly when it's more than the limit ahead of one that was working and hasn't moved. It's `late` exactly when it's more than the limit behind one that isn't early, and its delay is from the earliest of those. So nobody is blamed if all are within the limit, and nor are fibers that were within it and haven't moved.
+
+That covers the fibers that can be compared. Telling which those are (wired right, and on the same side of a restart), telling which haven't moved, and sending each change as an event, are only tested.
+
+**No crash, hang or growth**
+- Whatever arrives, `receive`, `push`, `poll`, `waiting_for` and `health` finish, and don't panic until a counter passes 2^62. All but `health` never allocate. That's for a `visit` that does nothing, and for calls that give a valid fiber or a chunk for each. How long they take is only measured.
+- `receive` fails exactly when its input would exceed `max_lead`, and then changes nothing. Otherwise it takes every byte, so a queue is never too small.
 
 ## What's only tested
 - That the original bytes come out, for any lane order, delays within the limit and chunk sizes. The sender and the block reader are also compared with a version that works a bit at a time.
-- That a fiber locks, loses its lock and locks again, and that excess delay is reported against its own fiber.
-- That under random flips, noise, darkness, slips and swaps, every byte is right and in its place, every gap is reported, and the events don't depend on the chunks.
-- That `receive` and `poll` always finish.
+- That a fiber locks again after damage, and that the link comes back.
+- That under random flips, noise, darkness, slips, swaps and restarts, every byte is right and in its place, every gap is reported, and the events don't depend on the chunks. Each `status` and `rewound` is checked against what really happened to the fibers.
+- That the blame matches a model, as fibers get longer and shorter.
+- That a restarted sender's two streams are kept apart. Where they can't be, see the first question in NOTES.md.
 
-Two things are checked at run time. Each frame's CRC-32C is checked before it's delivered, which misses about one damaged frame in 2^32, and is no defense against forgery. And `receive` panics if a queue is too small for input that's within `max_lead`, which would be a bug in the package.
+## What's checked at run time
+Each frame's CRC-32C is checked before it's delivered, which misses about one damaged frame in 2^32, and is no defense against forgery. A call with the wrong number of chunks or a fiber that doesn't exist panics.
