@@ -1,7 +1,7 @@
 import random
 import ../cable { Strand }
 import ../lanealign { Receiver, Status }
-import ./rig { flip, frame_bits, lanes_of, play, random_bytes, row_start, splice }
+import ./rig { flip, frame_bits, frame_bytes, lanes_of, play, random_bytes, row_start, splice }
 
 // Two lanes that carry `first`, and then `second` from a sender that has restarted.
 fn restarted(first: [u8], second: [u8]) -> List<List<u8>> {
@@ -39,6 +39,19 @@ test "a restart doesn't shift the blame from a late fiber" {
   recording = play(edit receiver, fibers.map(fiber => copy fiber[..lanes[0].size]))
   expect not recording.statuses.has("0 late")
   expect receiver.health().map(health => health.delay) == [0, 6 * frame_bits]
+}
+
+test "a fiber that's down across a restart hides neither the restart nor the bytes that it cost" {
+  (first, second) = (random_bytes(4000, 1), random_bytes(20_000, 2))
+  var fibers = restarted(first, second), receiver = Receiver(2, 100)
+
+  // It's back when the new stream is short of the old one's end, just there, or past it.
+  lost = each(2000, 4000, 8000)
+  fibers[1][row_start(2) / 8..][..row_start(lost / 2000) / 8 - frame_bytes / 2].fill(0)
+  recording = play(edit receiver, fibers)
+  expect recording.flow[..4] == ["aligned", "4000 bytes", "stalled at 4000", "aligned"]
+  expect recording.flow[4..] == ["rewound to 0", "lost 0..{lost}", "{20_000 - lost} bytes"]
+  expect recording.bytes == concat([first[..], second[lost..]])
 }
 
 type Frames = Int where 0 <= it <= 40
