@@ -3,7 +3,7 @@
 import random
 import ./rig { frame_bits, frame_bytes }
 
-pub type Kind = flip | noise | dark | drop | insert | repeat | swap | restart
+pub type Kind = flip | noise | dark | outage | drop | insert | repeat | swap | restart
 pub data Fault { kind: Kind, seed: u32 }
 pub type Faults = List<Fault> where it.size <= 5
 pub type Lanes = Int where 1 <= it <= 4
@@ -12,7 +12,8 @@ pub type Limit = Int where 0 <= it <= 3 * frame_bits
 // A stream has this many rows of data, after its eight empty ones.
 const rows = 24
 
-// No fault starts in a signal's last 12 frames. Each has ended within `longest` bytes.
+// No fault starts in a signal's last 12 frames. An outage has ended by then, and any other fault
+// ends within `longest` bytes.
 const quiet_bytes = 12 * frame_bytes
 const longest = 2500
 
@@ -48,6 +49,11 @@ fn Line.splice(edit self, at: Size, removed: Size, added: Size) {
   @sources[at] = none
 }
 
+fn Line.darken(edit self, start: Size, end: Size) {
+  @signal[start..end].fill(0)
+  @sources[start..end].fill(none)
+}
+
 fn apply(edit lines: List<Line>, fault: Fault) {
   var rng = random.new(fault.seed)
   i = rng.below(lines.size)
@@ -60,10 +66,17 @@ fn apply(edit lines: List<Line>, fault: Fault) {
       rig.flip(edit lines[i].signal, 8 * at + rng.below(8))
       lines[i].sources[at] = none
     }
-    :noise | :dark => {
-      bytes = if fault.kind is :noise { rng.bytes(size) } else { List.filled(size, u8(0)) }
-      lines[i].signal[at..at + size].copy_from(bytes)
+    :noise => {
+      lines[i].signal[at..at + size].copy_from(rng.bytes(size))
       lines[i].sources[at..at + size].fill(none)
+    }
+    :dark => lines[i].darken(at, at + size)
+    :outage => {
+      // It can take several fibers, and outlast a whole stream.
+      end = at + rng.below(shortest - quiet_bytes - at) + 1
+      for j, edit line in lines {
+        if j == i or rng.chance(0.5) { line.darken(at, end) }
+      }
     }
     :drop => lines[i].splice(at, size, 0)
     :insert => lines[i].splice(at, 0, size)

@@ -61,7 +61,7 @@ test "the stream comes back after any damage that leaves the delays as they were
   seed: u32,
 ) {
   set_time_limit(120s)
-  harmless = faults.filter(fault => fault.kind is :flip | :noise | :dark | :restart)
+  harmless = faults.filter(fault => fault.kind is :flip | :noise | :dark | :outage | :restart)
   var receiver = Receiver(lanes, limit, max_lead: 0)
   link = damaged_link(lanes, limit, harmless, seed)
   sent = link.streams[link.streams.size - 1]

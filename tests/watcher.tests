@@ -11,8 +11,8 @@ pub data Watcher {
   is_ok: List<Bool>,
   start: Size = 0,  // The chunk that's being received.
   end: Size = 0,
-  stream: Size = 0,         // The one that the latest bytes were from.
-  has_jumped: Bool = true,  // Whether there's been a stall since then.
+  stream: Size = 0,       // The one that the latest bytes were from.
+  is_fresh: Bool = true,  // Whether the position has been put back to 0 since then.
   position: Int = 0,
   is_aligned: Bool = false,
   has_aligned: Bool = false,
@@ -30,8 +30,10 @@ pub fn Watcher.accepts(edit self, event: Event) -> Bool {
     :bytes(bytes) => {
       @position += bytes.size
       stream = @streams.find_where(sent => sent[position..].starts_with(bytes)) else return false
-      follows = stream == @stream or (stream > @stream and @has_jumped)
-      (@stream, @has_jumped) = (stream, false)
+
+      // Each stream is counted from its first byte, so all before these were delivered or in a gap.
+      follows = stream == @stream or (stream > @stream and @is_fresh)
+      (@stream, @is_fresh) = (stream, false)
       was_aligned and not @is_ok.has(false) and follows
     }
     :aligned => {
@@ -39,7 +41,7 @@ pub fn Watcher.accepts(edit self, event: Event) -> Bool {
       not was_aligned and not @is_ok.has(false)
     }
     :stalled(at) => {
-      (@is_aligned, @has_jumped) = (false, true)
+      @is_aligned = false
       was_aligned and at == position
     }
     :gap(gap) => {
@@ -49,18 +51,14 @@ pub fn Watcher.accepts(edit self, event: Event) -> Bool {
     :rewound(to) => {
       @position = to
       @rewinds += 1
-      (to <= position or @has_reached_a_new_stream())
-        and @lines.all(line => setbacks(line.sources[..@end]) >= @rewinds)
+      if to == 0 { @is_fresh = true }
+      to <= position and @lines.all(line => setbacks(line.sources[..@end]) >= @rewinds)
     }
     :status(health) => {
       @is_ok[health.fiber] = health.status == :ok
       @is_true(health)
     }
   }
-}
-
-fn Watcher.has_reached_a_new_stream(self) -> Bool {
-  @lines.all(line => line.sources[..@end].any(entry => entry?.stream is some(n) and n > @stream))
 }
 
 // How often a signal goes back to something that was sent earlier, or on to a new stream.
