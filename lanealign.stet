@@ -14,6 +14,7 @@ import ./link/fiber { Fiber }
 import ./link/frame { Row, max_lanes, payload_bytes }
 import ./link/health
 import ./link/progress { Progress }
+import ./link/restart
 import ./link/sender
 
 pub type Sender = sender.Sender
@@ -35,7 +36,7 @@ pub type Event =
   | aligned         // The lanes have lined up, for the first time or after a stall.
   | stalled(Int)    // Delivery has stopped at this position, and a gap may have begun.
   | gap(Gap)        // These bytes are lost, and the stream goes on after them.
-  | rewound(Int)    // The stream has gone back to this position, as when the sender restarts.
+  | rewound(Int)    // The stream has gone back to this position, which is 0 after a restart.
   | status(Health)  // A fiber's status has changed. Each starts as `unlocked`.
 
 // A fiber would have been given this many fewer bytes than another, which is over `max_lead`.
@@ -252,6 +253,12 @@ fn Receiver.deliver(edit self, row: Row, visit: fn(Event)) {
   if not @is_aligned {
     @is_aligned = true
     visit(:aligned)
+  }
+
+  // A new stream is counted from its first byte, so whatever was missed of it is a gap.
+  if restart.has_new_stream(@fibers) {
+    @progress = Progress()
+    visit(:rewound(0))
   }
 
   match @progress.pass(row) {

@@ -25,6 +25,10 @@ pub data Arrival { marker: Marker, clock: Counter }
 
 pub fn Arrival.lag(self) -> Lag { @clock - @marker.row.time }
 
+// A lag is also when the stream's first frame came. If that's after an earlier frame, the two can't
+// be of one stream, unless the fiber has grown by more than that stream's age.
+pub fn Arrival.is_of_later_stream(self, earlier: Arrival) -> Bool { @lag() > earlier.clock }
+
 type State =
   | hunting
   | confirming        // A frame's start has been found, and the lock depends on its checksum.
@@ -37,7 +41,7 @@ pub type Fiber {
   pub readonly counts: Counts = Counts {},
   state: State = :hunting,
   damaged_in_a_row: Counter = 0,
-  working_lag: Lag? = none,    // Its lag when one of its frames was last delivered.
+  pub readonly last_delivered: Arrival? = none,
   last_good: Arrival? = none,  // This outlasts the lock.
   // Its lag on the stream before this one, until it delivers a frame.
   pub readonly lag_before_restart: Lag? = none,
@@ -99,14 +103,14 @@ pub fn Fiber.deliver(edit self, edit row: [u8]) {
 
   arrival = @held() else panic("only a held frame can be delivered")
   frame.gather(@words, arrival.marker.lane, arrival.marker.lane_count, edit row)
-  @working_lag = arrival.lag()
+  @last_delivered = arrival
   @lag_before_restart = none
   @release()
 }
 
 pub fn Fiber.timing(self) -> Timing? {
   lag = (try @lock()).lag()
-  Timing { lag, is_steady: lag == @working_lag }
+  Timing { lag, is_steady: lag == @last_delivered?.lag() }
 }
 
 // The soonest that any frame which it has yet to release can have arrived.
@@ -152,9 +156,10 @@ fn Fiber.hunt(edit self) {
 fn Fiber.hold(edit self, arrival: Arrival) {
   proved require arrival.clock <= @queue.clock
 
-  // A lag is also when the stream's first frame came. If that's after the last good frame, the
-  // sender must have restarted.
-  if @last_good is some(last) and arrival.lag() > last.clock { @lag_before_restart = last.lag() }
+  if @last_good is some(last) and arrival.is_of_later_stream(last) {
+    @lag_before_restart = last.lag()
+  }
+
   @last_good = arrival
   @state = :holding(arrival)
 }

@@ -54,6 +54,45 @@ test "a fiber that's down across a restart hides neither the restart nor the byt
   expect recording.bytes == concat([first[..], second[lost..]])
 }
 
+test "a restart is noticed though the fibers are swapped, and one is then shorter" {
+  (first, second) = (random_bytes(4000, 1), random_bytes(20_000, 2))
+  delay = 3 * frame_bits
+  [a, b] = cable.carry(restarted(first, second), [Strand { lane: 0 }, Strand { lane: 1, delay }])
+    else panic("there are two")
+  (down, up) = (row_start(2) / 8, row_start(14) / 8 - frame_bytes / 2)
+  dark = List.filled(up - down, u8(0))
+  fibers = [concat([a[..down], dark[..], b[up..]]), concat([b[..up], a[up..]])]
+  var receiver = Receiver(2, delay)
+  expect play(edit receiver, fibers).flow[4..] == ["rewound to 0", "lost 0..8000", "12000 bytes"]
+}
+
+test "a pause that's longer than the stream's age is taken for a restart, which looks the same" {
+  bytes = random_bytes(20_000)
+  var paused = lanes_of(bytes, 2), hidden = restarted(bytes[..4000], bytes)
+  for lane in 0..2 {
+    splice(edit paused[lane], row_start(2), 0, row_start(2))
+    hidden[lane][row_start(2) / 8..2 * row_start(2) / 8].fill(0)
+  }
+
+  expect paused == hidden
+  var receiver = Receiver(2, 100)
+  expect play(edit receiver, paused).flow[4..] == ["rewound to 0", "lost 0..6000", "14000 bytes"]
+}
+
+test "a pause that's shorter than the stream's age is only a gap" {
+  var fibers = lanes_of(random_bytes(20_000), 2), receiver = Receiver(2, 100)
+  for edit fiber in fibers { splice(edit fiber, row_start(2), 0, row_start(1)) }
+  expect play(edit receiver, fibers).flow[4..] == ["lost 4000..6000", "14000 bytes"]
+}
+
+test "rows that come again on every fiber go back to their own position, with no gap" {
+  bytes = random_bytes(10_000)
+  fibers =
+    lanes_of(bytes, 2).map(lane => concat([lane[..row_start(4) / 8], lane[row_start(1) / 8..]]))
+  var receiver = Receiver(2, 100)
+  expect play(edit receiver, fibers).flow[4..] == ["rewound to 4000", "6000 bytes"]
+}
+
 type Frames = Int where 0 <= it <= 40
 
 test "whichever row is damaged before a restart, the new stream comes whole" (
