@@ -135,6 +135,7 @@ test "a fiber that grows by more than the stream's age isn't taken for a restart
 
   // The other fiber's frames are suspect for as long as the growth and the limit: 40 rows.
   if status is :ok {
+    expect recording.flow[4..] == ["lost 4000..64000", "56000 bytes"]
     expect recording.bytes == concat([bytes[..4000], bytes[64_000..]])
   }
 }
