@@ -6,6 +6,7 @@
 - **What's on the wire?** SPEC.md gives no format. The package uses Ethernet's 66-bit blocks and its scrambler, on each lane separately, and a marker of its own. Ethernet's marker has no clock, so a lane that's late by a whole marker period would look punctual.
 - **What's the limit on delay?** SPEC.md gives no number, so the caller chooses it, in bits.
 - **Who caused an excess delay?** A receiver only sees differences between lanes. It blames each lane that's more than the limit behind the earliest one, even if that's most of them. The exception is a lane that jumps ahead of a link that was working, which is blamed for being early.
+- **Should `early` stick?** It only lasts while another fiber has exactly the lag that it worked with. If the sender restarts, or the others all slip by even one bit, they become `late` and the fiber that jumped becomes `ok`, as they would to a new receiver. That bends rule 4. The receiver could instead remember whom it blamed until the link works again.
 
 ## Rules that must always hold
 1. However the fibers are plugged in, and with any delays within the limit, I get exactly the bytes that were sent.
@@ -17,7 +18,7 @@
 7. Nothing that arrives on a fiber can crash the receiver, hang it or make it use more memory.
 
 ## Other rules
-- A fiber locks when just one of the 66 possible edges has 64 valid headers in a row, and the next frame passes its checksum. Data that's crafted to imitate headers can put off a lock, but can't break one.
+- A fiber locks when just one of the 66 possible edges has 64 valid headers in a row, and the next frame passes its checksum. Data that's crafted to imitate headers can put off a lock for as long as it lasts, but can't break one.
 - A fiber loses its lock at 16 wrong headers in one frame, or at three damaged frames in a row. Less damage than that leaves it `ok`, and only shows in its counts and as a gap.
 - A damaged frame costs its whole row. A flipped bit in a frame's last 58 also costs the next row, since the descrambler spreads it.
 - A stream starts with eight empty rows, so that a receiver that's already listening gets its first byte. One that starts later reports what it missed as a gap from byte 0.
@@ -26,6 +27,6 @@
 - A sender's restart is reported as `rewound` to 0, however long the link was down, and then any of the new stream's bytes that were missed are a `gap`. Whatever the old stream sent after the stall is lost, and its size isn't known.
 - Rows that come again on every fiber are `rewound` to their own position. A restart is only taken for that, or for a gap, if the fibers get shorter at the same time: one by the old stream's whole length, or all by the time from the last delivered row to the restart.
 - Once a restart has reached one fiber, the old stream's frames on the others are dropped, and those fibers have no delay until it reaches them too. A fiber that grows longer by more than the stream's whole age looks like a restart. Nothing is then delivered, and it isn't blamed, until the stream is as old as that growth plus the limit.
-- A restart can pass for a delay, on a fiber that never locked on the old stream, or if another fiber is late by over half of that stream's length. The fiber that has reached the restart can then be called `late` until the others do, and the new stream can lose its first rows.
-- A new stream has to flow before a fiber can be `early`. So if the sender restarts while one is, the others become `late`.
+- A restart can pass for a delay, on a fiber that never locked on the old stream, or if another fiber is late by over half of that stream's length. The fiber that has reached the restart can then be called `late` until the others do, a fiber that's really late can be `ok` for that stream's length plus the limit, and the new stream can lose its first rows.
+- A fiber reads nothing while it holds a frame, which can be for as long as the limit. So its status can be that old, and two fibers that are swapped can be `duplicate_lane` meanwhile. After a fiber has carried another link's signal, up to the limit's worth of intact rows can be lost too, as part of the gap.
 - Clocks, positions and error counts go up to 2^62, which is 14 years at 10 Gb/s on a lane. Past that, either end panics.

@@ -40,9 +40,9 @@ A *lane* is one of the sender's outputs, and a *fiber* is one of the receiver's 
 | `position()`, `is_aligned` | How far the stream has got, and whether it's flowing. |
 | `Sender(lane_count)`, `send(bytes, edit lanes)`, `idle(rows, edit lanes)` | Appends each lane's signal to its list. Call `idle` to keep the lanes lit while there's nothing to send. |
 
-The stream travels in *rows*. A row is one frame on each lane, and a frame is 1,056 bytes on the wire for up to 1,000 of the stream. A row is delivered whole or not at all. The format is described at the top of link/blocks.stet and link/frame.stet. It borrows Ethernet's blocks and scrambler, but isn't compatible with Ethernet.
+The stream travels in *rows*. A row is one frame on each lane, and a frame is 1,056 bytes on the wire for up to 1,000 of the stream. A row is delivered whole or not at all. If the sender restarts, you get `rewound` to 0, and then a `gap` for anything that you missed of the new stream. The format is described at the top of link/blocks.stet and link/frame.stet. It borrows Ethernet's blocks and scrambler, but isn't compatible with Ethernet.
 
-A receiver takes about 14 KB for each lane, plus a quarter of a byte for each bit of `max_delay`. On one 2.7 GHz core, four lanes are received at 2 to 2.5 GB/s from main memory and 4 GB/s from cache. test/full_size.stet is the benchmark.
+For each lane, a receiver takes about 5 KB, plus a quarter of a byte for each bit of `max_delay`, plus twice `max_lead`. On one 2.7 GHz core, four lanes are received at 2 to 2.5 GB/s from main memory and 4 GB/s from cache. test/full_size.stet is the benchmark.
 
 ## What's proved
 The rules are in NOTES.md. The claims that span several calls are in proved.stet.
@@ -51,17 +51,17 @@ The rules are in NOTES.md. The claims that span several calls are in proved.stet
 - A frame reads back as it was written, at any bit offset, if its bits and the block before it arrive intact.
 - A row comes back whole when it's dealt to the lanes, sealed, unsealed and gathered in any order.
 - When a fiber reads a frame, it keeps it exactly if it has a possible marker, passes its checksum and has under 16 wrong headers. What it keeps is that frame's marker and payload.
-- Bytes are only delivered while every fiber is locked and holds a different lane of the same row, and those frames arrived within the delay limit of each other. Each byte of the row is then taken from its own lane's frame.
+- A row is only put together while every fiber is locked and holds a different lane of it, and those frames arrived within the delay limit of each other. Each byte of the row is then taken from its own lane's frame. Frames count as one row if their markers agree, so two streams that run in step can be mixed: see the first question in NOTES.md.
 - A fiber's queue takes all that fits, and keeps its bytes in order.
 
-No proof joins these steps into a whole stream. That the sender builds its frames this way, that a fiber locks in time, and that a good frame is kept until the rest of its row comes, are only tested.
+No proof joins these steps into a whole stream. That the sender builds its frames this way, that a fiber locks in time, that a good frame is kept until the rest of its row comes, and that you're handed just that row's bytes, are only tested.
 
 **Locks**
 - A search finds a frame exactly when just one of the 66 edges has 64 valid headers in a row and a marker's header follows on it.
 - A read loses the lock exactly at 16 wrong headers, or at the third damaged frame in a row.
 
 **Gaps**
-- Each row is classed correctly as following on, coming after a gap or going back, and a gap is exactly the bytes between two rows. A row that comes twice never passes for the next one. Sending that to you as an event is only tested, and so is `stalled`.
+- Within one stream, each row is classed correctly as following on, coming after a gap or going back, and a gap is exactly the bytes between two rows. A row that comes twice never passes for the next one. Noticing that a new stream has begun is only tested, and so is sending you `gap`, `rewound` and `stalled`.
 
 **Blame**
 - A fiber is `early` exactly when it's more than the limit ahead of one that was working and hasn't moved. It's `late` exactly when it's more than the limit behind one that isn't early, and its delay is from the earliest of those. So nobody is blamed if all are within the limit, and nor are fibers that were within it and haven't moved.
@@ -69,13 +69,13 @@ No proof joins these steps into a whole stream. That the sender builds its frame
 That covers the fibers that can be compared. Telling which those are (wired right, and on the same side of a restart), telling which haven't moved, and sending each change as an event, are only tested.
 
 **No crash, hang or growth**
-- Whatever arrives, `receive`, `push`, `poll`, `waiting_for` and `health` finish, and don't panic until a counter passes 2^62. All but `health` never allocate. That's for a `visit` that does nothing, and for calls that give a valid fiber or a chunk for each. How long they take is only measured.
+- Whatever arrives, `receive`, `push`, `poll`, `waiting_for` and `health` finish, and don't panic until a counter passes 2^62. All but `health` never allocate. That's for a `visit` that does nothing, and for calls that give a valid fiber or a chunk for each. That a forged marker can't fill a counter is only tested. How long they take is only measured.
 - `receive` fails exactly when its input would exceed `max_lead`, and then changes nothing. Otherwise it takes every byte, so a queue is never too small.
 
 ## What's only tested
 - That the original bytes come out, for any lane order, delays within the limit and chunk sizes. The sender and the block reader are also compared with a version that works a bit at a time.
 - That a fiber locks again after damage, and that the link comes back.
-- That under random flips, noise, darkness, slips, swaps and restarts, every byte is right and in its place, every gap is reported, and the events don't depend on the chunks. Each `status` and `rewound` is checked against what really happened to the fibers.
+- That under random flips, noise, darkness, long outages, slips, swaps and restarts, every byte is right and in its place, every gap is reported, and the events don't depend on the chunks. Each `status` and `rewound` is checked against what really happened to the fibers.
 - That the blame matches a model, as fibers get longer and shorter.
 - That a restarted sender's two streams are kept apart. Where they can't be, see the first question in NOTES.md.
 
