@@ -8,7 +8,7 @@ import telescope/lanealign { Receiver, Sender }
 import telescope/lanealign/cable { Strand }
 
 fn main() {
-  var sender = Sender(2), lanes = List.filled(2, List<u8>())
+  var sender = Sender(2, stream_id: Random.below(1 << 32)), lanes = List.filled(2, List<u8>())
   sender.send("a muon went by", edit lanes)
 
   // The lanes are crossed, and one is 1,234 bits late.
@@ -36,11 +36,11 @@ A *lane* is one of the sender's outputs, and a *fiber* is one of the receiver's 
 | `Receiver(lane_count, max_delay, max_lead)` | `max_delay` is how many bits a lane may be behind the earliest, up to 2^30. `max_lead` is how many more bytes one fiber may have been given than another: 4,096 unless you say. |
 | `receive(chunks, visit)` | Takes a chunk of any size for each fiber, and calls `visit` with each event. If that would exceed `max_lead`, it takes nothing and fails with `InputBehind`, which names the fiber. |
 | `push(fiber, chunk)`, `poll(visit)`, `waiting_for()` | The same in steps, for reading fibers on demand. `push` returns how many bytes fitted. |
-| `health()` | Each fiber's lane, delay, error counts and status: `ok`, `unlocked`, `late`, `early`, `duplicate_lane` or `wrong_lane_count`. |
+| `health()` | Each fiber's lane, stream id, delay, error counts and status: `ok`, `unlocked`, `late`, `early`, `duplicate_lane` or `wrong_lane_count`. |
 | `position()`, `is_aligned` | How far the stream has got, and whether it's flowing. |
-| `Sender(lane_count)`, `send(bytes, edit lanes)`, `idle(rows, edit lanes)` | Appends each lane's signal to its list. Call `idle` to keep the lanes lit while there's nothing to send. |
+| `Sender(lane_count, stream_id)`, `send(bytes, edit lanes)`, `idle(rows, edit lanes)` | Appends each lane's signal to its list. Call `idle` to keep the lanes lit while there's nothing to send. |
 
-The stream travels in *rows*. A row is one frame on each lane, and a frame is 1,056 bytes on the wire for up to 1,000 of the stream. A row is delivered whole or not at all. If the sender restarts, you get `rewound` to 0, and then a `gap` for anything that you missed of the new stream. The format is described at the top of link/blocks.stet and link/frame.stet. It borrows Ethernet's blocks and scrambler, but isn't compatible with Ethernet.
+The stream travels in *rows*. A row is one frame on each lane, and a frame is 1,056 bytes on the wire for up to 992 of the stream. A row is delivered whole or not at all. If the sender restarts, you get `rewound` to 0, and then a `gap` for anything that you missed of the new stream. The format is described at the top of link/blocks.stet and link/frame.stet. It borrows Ethernet's blocks and scrambler, but isn't compatible with Ethernet.
 
 For each lane, a receiver takes about 5 KB, plus a quarter of a byte for each bit of `max_delay`, plus twice `max_lead`. On one 2.7 GHz core, four lanes are received at 2 to 2.5 GB/s from main memory and 4 GB/s from cache. test/full_size.stet is the benchmark.
 

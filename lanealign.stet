@@ -25,6 +25,7 @@ pub type Counts = fiber.Counts
 pub type Counter = frame.Counter
 pub type Lane = frame.Lane
 pub type LaneCount = frame.LaneCount
+pub type StreamId = frame.StreamId
 pub type DelayLimit = blame.DelayLimit
 
 // In bytes.

@@ -12,7 +12,7 @@ fn main() {
     readings.extend("hit {hit.zero_pad(5)} on string {hit % 9}\n")
   }
 
-  var sender = Sender(4), lanes = List.filled(4, List<u8>())
+  var sender = Sender(4, stream_id: 1), lanes = List.filled(4, List<u8>())
   sender.send(readings, edit lanes)
   var fibers = cable.carry(lanes, [
     Strand { lane: 2, delay: 1500 },

@@ -3,7 +3,7 @@ import ./plain
 import ./sender { Sender }
 
 fn idle_bits(rows: Size) -> List<u8> {
-  var sender = Sender(1), lanes = [List<u8>()]
+  var sender = Sender(1, stream_id: 1), lanes = [List<u8>()]
   sender.idle(rows, edit lanes)
   plain.bits_of(lanes[0])
 }

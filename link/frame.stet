@@ -1,4 +1,4 @@
-// What a lane's frame holds before it's scrambled: a marker of three words, and then 125 words of
+// What a lane's frame holds before it's scrambled: a marker of four words, and then 124 words of
 // the stream. Numbers have their lowest byte first.
 //
 //   byte 0   4 bytes  CRC-32C of the whole frame, with these four bytes as zeros
@@ -7,6 +7,7 @@
 //   byte 7   1 byte   lane count
 //   byte 8   8 bytes  time
 //   byte 16  8 bytes  position
+//   byte 24  8 bytes  stream id, which only needs the first four
 //
 // All lanes send a frame at the same moment, and that set of frames is a row. A row's bytes are
 // dealt out a word to each lane in turn, and padded with zeros.
@@ -19,8 +20,8 @@ import ./blocks { Words }
 pub const max_lanes = 32
 pub const max_counter = (1 << 62) - 1
 
-const marker_bytes = 24
-const payload_words = 125
+const marker_bytes = 32
+const payload_words = 124
 pub const payload_bytes = 8 * payload_words
 
 pub type LaneCount = Int where 1 <= it <= max_lanes
@@ -30,6 +31,9 @@ pub type RowSize = Int where 0 <= it <= max_lanes * payload_bytes
 // A count of bits on a lane, or of bytes in the stream. At 10 Gb/s on one lane it lasts 14 years.
 pub type Counter = Int where 0 <= it <= max_counter
 
+// Names one run of a sender. Ids have no order.
+pub type StreamId = Int where 0 <= it < 1 << 32
+
 // Which row a frame belongs to. It's the same on every lane.
 pub data Row {
   time: Counter,      // How many bits each lane had sent before this row.
@@ -37,7 +41,7 @@ pub data Row {
   size: RowSize,      // How many bytes of the stream it holds.
 }
 
-pub data Marker { lane: Lane, lane_count: LaneCount, row: Row }
+pub data Marker { lane: Lane, lane_count: LaneCount, stream_id: StreamId, row: Row }
   where lane < lane_count and row.size <= lane_count * payload_bytes
 
 pub fn advanced(counter: Counter, step: Size) -> Counter {
@@ -66,6 +70,7 @@ pub spec fn has_marker(words: Words, marker: Marker) -> Bool {
     and words[7] == marker.lane_count
     and words.load_le64(8) == marker.row.time
     and words.load_le64(16) == marker.row.position
+    and words.load_le64(24) == marker.stream_id
 }
 
 // Writes the marker, with a checksum that also covers the payload that's already there.
@@ -100,6 +105,7 @@ fn write_fields(edit words: Words, marker: Marker) {
   words[7] = u8(marker.lane_count)
   words.store_le64(8, u64(marker.row.time))
   words.store_le64(16, u64(marker.row.position))
+  words.store_le64(24, u64(marker.stream_id))
 }
 
 fn read_fields(words: Words) -> Marker? {
@@ -114,14 +120,15 @@ fn read_fields(words: Words) -> Marker? {
   if lane >= lane_count or size > lane_count * payload_bytes { return none }
   time = try Counter.of(words.load_le64(8))
   position = try Counter.of(words.load_le64(16))
-  Marker { lane, lane_count, row: Row { time, position, size } }
+  stream_id = try StreamId.of(words.load_le64(24))
+  Marker { lane, lane_count, stream_id, row: Row { time, position, size } }
 }
 
 // Which lane carries a byte of a row, and where in its frame.
 pub spec fn lane_of(at: Int, lane_count: LaneCount) -> Int { at / 8 % lane_count }
 
 pub spec fn place_of(at: Int, lane_count: LaneCount) -> Int {
-  24 + 8 * (at / 8 / lane_count) + at % 8
+  32 + 8 * (at / 8 / lane_count) + at % 8
 }
 
 // The frame and the row agree on every byte that the lane carries.

@@ -3,7 +3,8 @@ import random
 const sample = Marker {
   lane: 2,
   lane_count: 3,
-  row: Row { time: 0x2100, position: 7, size: 0x0bb8 },
+  stream_id: 0xf1f2_f3f4,
+  row: Row { time: 0x2100, position: 7, size: 0x0ba0 },
 }
 
 fn sealed(marker: Marker) -> Words {
@@ -15,8 +16,9 @@ fn sealed(marker: Marker) -> Words {
 
 test "the marker's layout, worked by hand" {
   words = sealed(sample)
-  expect words[4..8] == [0xb8, 0x0b, 2, 3]
+  expect words[4..8] == [0xa0, 0x0b, 2, 3]
   expect words[8..24] == [0, 0x21, 0, 0, 0, 0, 0, 0, 7, 0, 0, 0, 0, 0, 0, 0]
+  expect words[24..32] == [0xf4, 0xf3, 0xf2, 0xf1, 0, 0, 0, 0]
 }
 
 test "unsealing returns the marker" (marker: Marker) {
@@ -39,7 +41,7 @@ test "a frame of zeros or of ones is refused" {
 }
 
 test "an impossible marker is refused even with the right checksum" {
-  (at, byte) = each((4, 0xb9), (6, 3), (7, 0), (7, 33), (15, 0x40), (23, 0x40))
+  (at, byte) = each((4, 0xa1), (6, 3), (7, 0), (7, 33), (15, 0x40), (23, 0x40), (28, 1))
   var words = sealed(sample)
   words[at] = u8(byte)
   words.store_le32(0, 0)
@@ -49,12 +51,12 @@ test "an impossible marker is refused even with the right checksum" {
 
 test "words are dealt to each lane in turn, and gathered back" (lane_count: LaneCount) {
   var rng = random.new(lane_count), words: Words = [0; 1024]
-  row = rng.bytes(lane_count * 1000)
+  row = rng.bytes(lane_count * 992)
   var gathered = List.filled(row.size, u8(0))
   for lane in 0..lane_count {
     deal(row, lane, lane_count, edit words)
-    expect words[24..32] == row[8 * lane..][..8]
-    expect words[32..40] == row[8 * (lane_count + lane)..][..8]
+    expect words[32..40] == row[8 * lane..][..8]
+    expect words[40..48] == row[8 * (lane_count + lane)..][..8]
     gather(words, lane, lane_count, edit gathered)
   }
 

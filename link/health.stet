@@ -4,7 +4,7 @@ must only panic explicitly
 
 import ./blame { DelayLimit, Lag, Timing }
 import ./fiber { Counts, Fiber }
-import ./frame { Lane, max_lanes }
+import ./frame { Lane, StreamId, max_lanes }
 import ./restart
 
 // The first that applies, in this order. Rows are only delivered while every fiber is `ok`.
@@ -19,7 +19,8 @@ pub type Status =
 pub data Health {
   fiber: Size,
   status: Status,
-  lane: Lane?,  // This is none while it's unlocked.
+  lane: Lane?,           // This is none while it's unlocked.
+  stream_id: StreamId?,  // So is this.
   // Bits behind the earliest fiber that isn't `early`, if it's locked and wired right. It's none
   // while a restart that has reached another fiber is still on its way to this one.
   delay: Int?,
@@ -99,7 +100,15 @@ fn health_of(
     status = delay_status(timing.lag - lag, limit)
   }
 
-  Health { fiber: i, status, lane: fiber.lock()?.marker.lane, delay, counts: fiber.counts }
+  marker = fiber.lock()?.marker
+  Health {
+    fiber: i,
+    status,
+    lane: marker?.lane,
+    stream_id: marker?.stream_id,
+    delay,
+    counts: fiber.counts,
+  }
 }
 
 proof fn baseline_splits(timings: [Timing?], base: Lag, limit: DelayLimit) {

@@ -41,7 +41,7 @@ fn crc32c(bytes: [u8]) -> u32 {
 expect crc32c("123456789") == 0xe306_9283
 
 // Returns the signal of one lane of a link that sends these rows.
-pub fn lane_signal(rows: [List<u8>], lane: Int, lane_count: Int) -> List<u8> {
+pub fn lane_signal(rows: [List<u8>], lane: Int, lane_count: Int, stream_id: Int) -> List<u8> {
   var frames = List<u8>()
   for number, row in rows {
     var frame: List<u8> = [0, 0, 0, 0]
@@ -49,6 +49,7 @@ pub fn lane_signal(rows: [List<u8>], lane: Int, lane_count: Int) -> List<u8> {
     frame.extend([u8(lane), u8(lane_count)])
     frame.put_le64(u64(number * 128 * 66))
     frame.put_le64(u64(rows[..number].sum(earlier => earlier.size)))
+    frame.put_le64(u64(stream_id))
     for i, byte in row {
       if (i / 8) % lane_count == lane { frame.push(byte) }
     }

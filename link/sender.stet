@@ -3,19 +3,23 @@
 must only panic explicitly
 
 import ./blocks { Words, frame_bits }
-import ./frame { Counter, LaneCount, Marker, Row, max_lanes, payload_bytes }
+import ./frame { Counter, LaneCount, Marker, Row, StreamId, max_lanes, payload_bytes }
 
 // A receiver needs these to lock, even if it first has to notice that an earlier stream has ended.
 const warm_up_rows = 8
 
 pub type Sender {
   pub readonly lane_count: LaneCount,
+  pub readonly stream_id: StreamId,
   time: Counter = 0,
   position: Counter = 0,
   scramblers: [u64; max_lanes] = [0x9e37_79b9_7f4a_7c15; max_lanes],
 }
 
-pub fn Sender.new(lane_count: LaneCount) -> Sender { Sender { lane_count } }
+// Give each new sender an id of its own. A receiver can't tell apart streams that share one.
+pub fn Sender.new(lane_count: LaneCount, stream_id: StreamId) -> Sender {
+  Sender { lane_count, stream_id }
+}
 
 // Appends each lane's signal to its list. Nothing is held back, so a last row that isn't full is
 // padded. A stream starts with a few empty rows, so that a receiver gets it from its first byte.
@@ -47,7 +51,7 @@ fn Sender.send_row(edit self, bytes: [u8], edit lanes: [List<u8>]) {
   row = Row { time: @time, position: @position, size: bytes.size }
   for lane in 0..@lane_count {
     frame.deal(full, lane, @lane_count, edit words)
-    frame.seal(edit words, Marker { lane, lane_count: @lane_count, row })
+    frame.seal(edit words, Marker { lane, lane_count: @lane_count, stream_id: @stream_id, row })
     blocks.write_frame(words, edit @scramblers[lane], edit lanes[lane])
   }
 

@@ -27,7 +27,7 @@ fn main() {
 }
 
 fn time_link(stream: [u8], lane_count: LaneCount, max_delay: Size, chunk_size: Size) {
-  var sender = Sender(lane_count), lanes = List.filled(lane_count, List<u8>())
+  var sender = Sender(lane_count, stream_id: 1), lanes = List.filled(lane_count, List<u8>())
   send_start = Clock.monotonic()
   sender.send(stream, edit lanes)
   send_time = Clock.monotonic() - send_start

@@ -42,8 +42,8 @@ test "the size of the chunks doesn't matter" {
 }
 
 test "short sends and idle rows add no padding" {
-  var sender = Sender(3), lanes = List.filled(3, List<u8>()), sent = List<u8>()
-  for size in [1, 0, 7, 8, 9, 2999, 3000, 3001] {
+  var sender = Sender(3, stream_id: 1), lanes = List.filled(3, List<u8>()), sent = List<u8>()
+  for size in [1, 0, 7, 8, 9, 2975, 2976, 2977] {
     bytes = random_bytes(size, size)
     sender.send(bytes, edit lanes)
     sender.idle(size % 3, edit lanes)

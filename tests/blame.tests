@@ -47,7 +47,7 @@ test "after each change of length, exactly the right fibers are late or early" (
   limit: Limit,
 ) {
   phases = changes.map(lengths => lengths.map(length => bits(length, limit)))
-  var sender = Sender(3), fibers = List.filled(3, List<u8>())
+  var sender = Sender(3, stream_id: 1), fibers = List.filled(3, List<u8>())
   sender.idle((phases.size + 1) * phase_rows, edit fibers)
   for i, edit fiber in fibers {
     var before = 0

@@ -24,6 +24,9 @@ const longest_cut = 31 * frame_bytes
 // the sender began that stream.
 pub data Source { stream: Int, start: Int, lane: Int, delay: Int }
 
+// The ids aren't in the streams' order.
+pub fn id_of(stream: Int) -> Int { stream * 0x9e37_79b9 % (1 << 32) }
+
 // A source is none where the signal is dark, damaged or cut. After a slip that isn't of whole
 // bytes, the sources can be a byte out of place.
 pub data Line { signal: List<u8>, sources: List<Source?> }
@@ -102,10 +105,10 @@ pub fn damaged_link(lanes: Lanes, limit: Limit, faults: Faults, seed: u32) -> Li
   var rng = random.new(seed), order = List.filled_by(lanes, lane => lane)
   rng.shuffle(edit order)
   restarts = faults.count(fault => fault.kind is :restart)
-  streams = List.filled_by(restarts + 1, _ => rng.bytes(rows * 1000 * lanes))
+  streams = List.filled_by(restarts + 1, _ => rng.bytes(rig.rows(rows, lanes)))
   var lines = order.map(_ => Line { signal: [], sources: [] })
   for stream, bytes in streams {
-    signals = rig.lanes_of(bytes, lanes)
+    signals = rig.lanes_of(bytes, lanes, id_of(stream))
 
     // The sender stops within a frame, at a block's edge or between two frames, and may stay dark.
     cut = if stream == restarts { 0 } else { rng.below(longest_cut) }

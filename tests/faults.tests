@@ -67,7 +67,7 @@ test "the stream comes back after any damage that leaves the delays as they were
   sent = link.streams[link.streams.size - 1]
   recording = rig.play(edit receiver, link.fibers())
   expect receiver.position() == sent.size
-  expect recording.bytes.ends_with(sent.last_items(6 * 1000 * lanes))
+  expect recording.bytes.ends_with(sent.last_items(rig.rows(6, lanes)))
 }
 
 test "noise gives no events" (chunks: [List<u8>; 2], seed: u32) {

@@ -1,5 +1,5 @@
 import ../lanealign { Receiver }
-import ./rig { fibers_of, flip, frame_bits, lanes_of, play, random_bytes, row_start, splice }
+import ./rig { fibers_of, flip, frame_bits, lanes_of, play, random_bytes, row_start, rows, splice }
 
 test "a clean link reports only that it has aligned" {
   var receiver = Receiver(2, 500)
@@ -9,20 +9,26 @@ test "a clean link reports only that it has aligned" {
 }
 
 test "a flipped bit costs exactly its row" {
-  bytes = random_bytes(10_000)
+  bytes = random_bytes(rows(5))
   var fibers = fibers_of(bytes, [1, 0], [0, 20_000]), receiver = Receiver(2, 20_000)
   (fiber, delay) = each((0, 0), (1, 20_000))
   flip(edit fibers[fiber], delay + row_start(2) + each(2, 100, 4000))
   recording = play(edit receiver, fibers)
-  expect recording.flow
-    == ["aligned", "4000 bytes", "stalled at 4000", "aligned", "lost 4000..6000", "4000 bytes"]
-  expect recording.bytes == concat([bytes[..4000], bytes[6000..]])
+  expect recording.flow == [
+    "aligned",
+    "{rows(2)} bytes",
+    "stalled at {rows(2)}",
+    "aligned",
+    "lost {rows(2)}..{rows(3)}",
+    "{rows(2)} bytes",
+  ]
+  expect recording.bytes == concat([bytes[..rows(2)], bytes[rows(3)..]])
 }
 
 test "damage to the last row is reported, though nothing follows it" {
   var fibers = lanes_of(random_bytes(3000), 2), receiver = Receiver(2, 0)
   flip(edit fibers[1], row_start(1) + 300)
-  expect play(edit receiver, fibers).flow == ["aligned", "2000 bytes", "stalled at 2000"]
+  expect play(edit receiver, fibers).flow == ["aligned", "{rows(1)} bytes", "stalled at {rows(1)}"]
   expect not receiver.is_aligned
 }
 
@@ -33,59 +39,71 @@ test "damage to an idle row is a stall with no gap" {
 }
 
 test "nothing comes while a fiber is dark, for longer than the queues hold" {
-  bytes = random_bytes(60_000)
+  bytes = random_bytes(rows(30))
   var fibers = lanes_of(bytes, 2), receiver = Receiver(2, each(0, 50_000), max_lead: 0)
   splice(edit fibers[1], row_start(2) + 700, 20 * frame_bits, 20 * frame_bits)
   recording = play(edit receiver, fibers)
-  expect recording.flow
-    == ["aligned", "4000 bytes", "stalled at 4000", "aligned", "lost 4000..46000", "14000 bytes"]
-  expect recording.bytes == concat([bytes[..4000], bytes[46_000..]])
+  expect recording.flow == [
+    "aligned",
+    "{rows(2)} bytes",
+    "stalled at {rows(2)}",
+    "aligned",
+    "lost {rows(2)}..{rows(23)}",
+    "{rows(7)} bytes",
+  ]
+  expect recording.bytes == concat([bytes[..rows(2)], bytes[rows(23)..]])
 }
 
 test "the link recovers from a slip" {
-  bytes = random_bytes(20_000)
+  bytes = random_bytes(rows(10))
   var fibers = lanes_of(bytes, 2), receiver = Receiver(2, 10)
   (removed, added) = each((1, 0), (0, 1))
   splice(edit fibers[0], row_start(2) + 700, removed, added)
   recording = play(edit receiver, fibers)
-  resumed = if removed > 0 { 8000 } else { 6000 }
-  expect recording.flow[2..5] == ["stalled at 4000", "aligned", "lost 4000..{resumed}"]
-  expect recording.bytes == concat([bytes[..4000], bytes[resumed..]])
+  resumed = if removed > 0 { rows(4) } else { rows(3) }
+  expect recording.flow[2..5] == ["stalled at {rows(2)}", "aligned", "lost {rows(2)}..{resumed}"]
+  expect recording.bytes == concat([bytes[..rows(2)], bytes[resumed..]])
 }
 
 test "fibers can be swapped while the link runs" {
-  bytes = random_bytes(10_000)
+  bytes = random_bytes(rows(5))
   lanes = lanes_of(bytes, 2)
   at = row_start(1) / 8 + 100
   fibers = [concat([lanes[0][..at], lanes[1][at..]]), concat([lanes[1][..at], lanes[0][at..]])]
   var receiver = Receiver(2, 0)
-  expect play(edit receiver, fibers).bytes == concat([bytes[..2000], bytes[4000..]])
+  expect play(edit receiver, fibers).bytes == concat([bytes[..rows(1)], bytes[rows(2)..]])
 }
 
 test "a receiver that starts late reports what it missed" {
-  bytes = random_bytes(10_000)
+  bytes = random_bytes(rows(5))
   var receiver = Receiver(2, 0)
   recording = play(edit receiver, lanes_of(bytes, 2).map(lane => copy lane[row_start(2) / 8 + 5..]))
-  expect recording.flow == ["aligned", "lost 0..6000", "4000 bytes"]
-  expect recording.bytes == bytes[6000..]
+  expect recording.flow == ["aligned", "lost 0..{rows(3)}", "{rows(2)} bytes"]
+  expect recording.bytes == bytes[rows(3)..]
 }
 
 test "a sender that restarts is reported, and its new stream is whole" {
-  first = random_bytes(6000, 1)
+  first = random_bytes(rows(3), 1)
   second = random_bytes(3000, 2)
   var lanes = lanes_of(first, 2), receiver = Receiver(2, 30_000)
 
   // Cutting 33 bytes keeps the block edges where they were, which takes longest to notice.
   cut = each(1, 33, 500, 1056)
-  for lane, signal in lanes_of(second, 2) {
+  for lane, signal in lanes_of(second, 2, stream_id: 2) {
     lanes[lane].truncate(row_start(3) / 8 - cut)
     lanes[lane].extend(signal)
   }
 
   splice(edit lanes[1], 0, 0, 30_000)
   recording = play(edit receiver, lanes)
-  expect recording.flow
-    == ["aligned", "4000 bytes", "stalled at 4000", "aligned", "rewound to 0", "3000 bytes"]
+  expect recording.flow == [
+    "aligned",
+    "{rows(2)} bytes",
+    "stalled at {rows(2)}",
+    "aligned",
+    "rewound to 0",
+    "3000 bytes",
+  ]
   expect recording.statuses.all(line => line.ends_with(" ok") or line.ends_with(" unlocked"))
-  expect recording.bytes == concat([first[..4000], second[..]])
+  expect recording.bytes == concat([first[..rows(2)], second[..]])
 }

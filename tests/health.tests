@@ -1,12 +1,12 @@
 import ../cable { Strand }
 import ../lanealign { Counts, Receiver, Status }
-import ./rig { fibers_of, flip, frame_bits, lanes_of, play, random_bytes, row_start, splice }
+import ./rig { fibers_of, flip, frame_bits, lanes_of, play, random_bytes, row_start, rows, splice }
 
 fn statuses(receiver: Receiver) -> List<Status> { receiver.health().map(health => health.status) }
 
 // The same fibers, ending before any goes dark.
-fn lit(fibers: [List<u8>], rows: Int) -> List<List<u8>> {
-  fibers.map(fiber => copy fiber[..row_start(rows) / 8])
+fn lit(fibers: [List<u8>], row_count: Int) -> List<List<u8>> {
+  fibers.map(fiber => copy fiber[..row_start(row_count) / 8])
 }
 
 test "health gives each fiber's lane and delay" {
@@ -46,20 +46,20 @@ test "a fiber that grows longer is late, and one that drops bits is early" {
     each((0, 101, "late"), (101, 0, "early"), (3 * frame_bits + 1, 0, "early"))
   splice(edit fibers[1], row_start(2) + 700, removed, added)
   recording = play(edit receiver, lit(fibers, 15))
-  expect recording.flow == ["aligned", "6000 bytes", "stalled at 6000"]
+  expect recording.flow == ["aligned", "{rows(2, 3)} bytes", "stalled at {rows(2, 3)}"]
   expect recording.statuses[3..] == ["1 unlocked", "1 {status}"]
   expect receiver.health().map(health => health.delay) == [0, added - removed, 0]
 }
 
 test "the link comes back when the excess delay goes" {
-  bytes = random_bytes(20_000)
+  bytes = random_bytes(rows(10))
   var fibers = fibers_of(bytes, [0, 1], [0, 300]), receiver = Receiver(2, 100)
   splice(edit fibers[1], row_start(2) + 700, 250, 0)
   recording = play(edit receiver, fibers)
   expect recording.statuses.filter(line => line.starts_with("1"))
     == ["1 late", "1 unlocked", "1 ok"]
-  expect recording.flow == ["aligned", "lost 0..8000", "12000 bytes"]
-  expect recording.bytes == bytes[8000..]
+  expect recording.flow == ["aligned", "lost 0..{rows(4)}", "{rows(6)} bytes"]
+  expect recording.bytes == bytes[rows(4)..]
 }
 
 test "a dark fiber is unlocked, and doesn't hide a late one" {
@@ -91,7 +91,7 @@ test "a fiber from another link is named, and gets no other blamed" {
 }
 
 test "errors are counted against their own fiber" {
-  var fibers = lanes_of(random_bytes(10_000), 2), receiver = Receiver(2, 0)
+  var fibers = lanes_of(random_bytes(rows(5)), 2), receiver = Receiver(2, 0)
   flip(edit fibers[0], row_start(1) + 66)
   flip(edit fibers[1], row_start(2) + 70)
   expect play(edit receiver, fibers).statuses == ["0 ok", "1 ok"]

@@ -1,39 +1,53 @@
 import random
 import ../cable { Strand }
 import ../lanealign { Receiver, Status }
-import ./rig { flip, frame_bits, frame_bytes, lanes_of, play, random_bytes, row_start, splice }
+import ./rig {
+  flip, frame_bits, frame_bytes, lanes_of, play, random_bytes, row_start, rows, splice,
+}
 
 // Two lanes that carry `first`, and then `second` from a sender that has restarted.
-fn restarted(first: [u8], second: [u8]) -> List<List<u8>> {
+fn restarted(first: [u8], second: [u8], second_id: Int = 2) -> List<List<u8>> {
   var lanes = lanes_of(first, 2)
-  for lane, signal in lanes_of(second, 2) { lanes[lane].extend(signal) }
+  for lane, signal in lanes_of(second, 2, second_id) { lanes[lane].extend(signal) }
   lanes
 }
 
 test "a row is never made of one stream's frame and the next stream's" {
-  (first, second) = (random_bytes(6000, 1), random_bytes(6000, 2))
+  (first, second) = (random_bytes(rows(3), 1), random_bytes(rows(3), 2))
   var fibers = restarted(first, second), receiver = Receiver(2, 12 * frame_bits)
   flip(edit fibers[each(0, 1)], row_start(2) + 300)
   recording = play(edit receiver, fibers)
-  expect recording.flow
-    == ["aligned", "4000 bytes", "stalled at 4000", "aligned", "rewound to 0", "6000 bytes"]
-  expect recording.bytes == concat([first[..4000], second[..]])
+  expect recording.flow == [
+    "aligned",
+    "{rows(2)} bytes",
+    "stalled at {rows(2)}",
+    "aligned",
+    "rewound to 0",
+    "{rows(3)} bytes",
+  ]
+  expect recording.bytes == concat([first[..rows(2)], second[..]])
 }
 
 test "damage just before a restart costs nothing of the new stream, and gets nobody blamed" {
-  (first, second) = (random_bytes(100_000, 1), random_bytes(60_000, 2))
+  (first, second) = (random_bytes(rows(50), 1), random_bytes(rows(30), 2))
   var lanes = restarted(first, second), receiver = Receiver(2, 12 * frame_bits)
   flip(edit lanes[each(0, 1)], row_start(49) + 300)
   late = Strand { lane: 1, delay: each(0, 12 * frame_bits) }
   recording = play(edit receiver, cable.carry(lanes, [Strand { lane: 0 }, late]))
-  expect recording.flow
-    == ["aligned", "98000 bytes", "stalled at 98000", "aligned", "rewound to 0", "60000 bytes"]
-  expect recording.bytes == concat([first[..98_000], second[..]])
+  expect recording.flow == [
+    "aligned",
+    "{rows(49)} bytes",
+    "stalled at {rows(49)}",
+    "aligned",
+    "rewound to 0",
+    "{rows(30)} bytes",
+  ]
+  expect recording.bytes == concat([first[..rows(49)], second[..]])
   expect recording.statuses.all(line => line.ends_with(" ok") or line.ends_with(" unlocked"))
 }
 
 test "a restart doesn't shift the blame from a late fiber" {
-  lanes = restarted(random_bytes(40_000, 1), random_bytes(40_000, 2))
+  lanes = restarted(random_bytes(rows(20), 1), random_bytes(rows(20), 2))
   fibers = cable.carry(lanes, [Strand { lane: 0 }, Strand { lane: 1, delay: 6 * frame_bits }])
   var receiver = Receiver(2, 100)
   recording = play(edit receiver, fibers.map(fiber => copy fiber[..lanes[0].size]))
@@ -42,20 +56,20 @@ test "a restart doesn't shift the blame from a late fiber" {
 }
 
 test "a fiber that's down across a restart hides neither the restart nor the bytes that it cost" {
-  (first, second) = (random_bytes(4000, 1), random_bytes(20_000, 2))
+  (first, second) = (random_bytes(rows(2), 1), random_bytes(rows(10), 2))
   var fibers = restarted(first, second), receiver = Receiver(2, 100)
 
   // It's back when the new stream is short of the old one's end, just there, or past it.
-  lost = each(2000, 4000, 8000)
-  fibers[1][row_start(2) / 8..][..row_start(lost / 2000) / 8 - frame_bytes / 2].fill(0)
+  lost = each(rows(1), rows(2), rows(4))
+  fibers[1][row_start(2) / 8..][..row_start(lost / rows(1)) / 8 - frame_bytes / 2].fill(0)
   recording = play(edit receiver, fibers)
-  expect recording.flow[..4] == ["aligned", "4000 bytes", "stalled at 4000", "aligned"]
-  expect recording.flow[4..] == ["rewound to 0", "lost 0..{lost}", "{20_000 - lost} bytes"]
+  expect recording.flow[..4] == ["aligned", "{rows(2)} bytes", "stalled at {rows(2)}", "aligned"]
+  expect recording.flow[4..] == ["rewound to 0", "lost 0..{lost}", "{rows(10) - lost} bytes"]
   expect recording.bytes == concat([first[..], second[lost..]])
 }
 
 test "a restart is noticed though the fibers are swapped, and one is then shorter" {
-  (first, second) = (random_bytes(4000, 1), random_bytes(20_000, 2))
+  (first, second) = (random_bytes(rows(2), 1), random_bytes(rows(10), 2))
   delay = 3 * frame_bits
   [a, b] = cable.carry(restarted(first, second), [Strand { lane: 0 }, Strand { lane: 1, delay }])
     else panic("there are two")
@@ -63,12 +77,13 @@ test "a restart is noticed though the fibers are swapped, and one is then shorte
   dark = List.filled(up - down, u8(0))
   fibers = [concat([a[..down], dark[..], b[up..]]), concat([b[..up], a[up..]])]
   var receiver = Receiver(2, delay)
-  expect play(edit receiver, fibers).flow[4..] == ["rewound to 0", "lost 0..8000", "12000 bytes"]
+  expect play(edit receiver, fibers).flow[4..]
+    == ["rewound to 0", "lost 0..{rows(4)}", "{rows(6)} bytes"]
 }
 
 test "a pause that's longer than the stream's age is taken for a restart, which looks the same" {
-  bytes = random_bytes(20_000)
-  var paused = lanes_of(bytes, 2), hidden = restarted(bytes[..4000], bytes)
+  bytes = random_bytes(rows(10))
+  var paused = lanes_of(bytes, 2), hidden = restarted(bytes[..rows(2)], bytes, second_id: 1)
   for lane in 0..2 {
     splice(edit paused[lane], row_start(2), 0, row_start(2))
     hidden[lane][row_start(2) / 8..2 * row_start(2) / 8].fill(0)
@@ -76,82 +91,82 @@ test "a pause that's longer than the stream's age is taken for a restart, which 
 
   expect paused == hidden
   var receiver = Receiver(2, 100)
-  expect play(edit receiver, paused).flow[4..] == ["rewound to 0", "lost 0..6000", "14000 bytes"]
+  expect play(edit receiver, paused).flow[4..]
+    == ["rewound to 0", "lost 0..{rows(3)}", "{rows(7)} bytes"]
 }
 
 test "a pause that's shorter than the stream's age is only a gap" {
-  var fibers = lanes_of(random_bytes(20_000), 2), receiver = Receiver(2, 100)
+  var fibers = lanes_of(random_bytes(rows(10)), 2), receiver = Receiver(2, 100)
   for edit fiber in fibers { splice(edit fiber, row_start(2), 0, row_start(1)) }
-  expect play(edit receiver, fibers).flow[4..] == ["lost 4000..6000", "14000 bytes"]
+  expect play(edit receiver, fibers).flow[4..] == ["lost {rows(2)}..{rows(3)}", "{rows(7)} bytes"]
 }
 
 test "rows that come again on every fiber go back to their own position, with no gap" {
-  bytes = random_bytes(10_000)
+  bytes = random_bytes(rows(5))
   fibers =
     lanes_of(bytes, 2).map(lane => concat([lane[..row_start(4) / 8], lane[row_start(1) / 8..]]))
   var receiver = Receiver(2, 100)
-  expect play(edit receiver, fibers).flow[4..] == ["rewound to 4000", "6000 bytes"]
+  expect play(edit receiver, fibers).flow[4..] == ["rewound to {rows(2)}", "{rows(3)} bytes"]
 }
 
 type Frames = Int where 0 <= it <= 40
 
 test "whichever row is damaged before a restart, the new stream comes whole" (
-  rows: Frames,
+  last_row: Frames,
   limit_frames: Frames,
   damaged_lane: Bool,
   seed: u32,
 ) {
   var rng = random.new(seed)
-  (first, second) = (random_bytes(2000 * (rows + 1), 1), random_bytes(30_000, 2))
+  (first, second) = (random_bytes(rows(last_row + 1), 1), random_bytes(rows(15), 2))
   limit = limit_frames * frame_bits + rng.below(frame_bits)
   var lanes = restarted(first, second), receiver = Receiver(2, limit, max_lead: 0)
-  damaged = if rng.chance(0.5) { rows } else { rng.below(rows + 1) }
+  damaged = if rng.chance(0.5) { last_row } else { rng.below(last_row + 1) }
   flip(edit lanes[if damaged_lane { 1 } else { 0 }], row_start(damaged) + 300)
   late = Strand { lane: 1, delay: [0, limit, rng.below(limit + 1)][rng.below(3)] }
   recording = play(edit receiver, cable.carry(lanes, [Strand { lane: 0 }, late]))
-  expect recording.bytes
-    == concat([first[..2000 * damaged], first[2000 * (damaged + 1)..], second[..]])
+  expect recording.bytes == concat([first[..rows(damaged)], first[rows(damaged + 1)..], second[..]])
   expect not recording.statuses.any(line => line.ends_with("late") or line.ends_with("early"))
 }
 
 // It looks just like a very late fiber, until the other has been read as far as the restart.
 test "a fiber that's first plugged in at a restart only costs a gap as long as the limit" {
-  (first, second) = (random_bytes(100_000, 1), random_bytes(40_000, 2))
+  (first, second) = (random_bytes(rows(50), 1), random_bytes(rows(20), 2))
   var lanes = restarted(first, second), receiver = Receiver(2, 12 * frame_bits)
   lanes[0][..row_start(50) / 8].fill(0)
   recording = play(edit receiver, lanes)
-  expect recording.flow == ["aligned", "lost 0..8000", "32000 bytes"]
-  expect recording.bytes == second[8000..]
+  expect recording.flow == ["aligned", "lost 0..{rows(4)}", "{rows(16)} bytes"]
+  expect recording.bytes == second[rows(4)..]
 }
 
 test "a fiber that grows by more than the stream's age isn't taken for a restart for long" {
-  bytes = random_bytes(120_000)
+  bytes = random_bytes(rows(60))
   (limit, status) = each((20 * frame_bits, Status.ok), (20 * frame_bits - 1, Status.late))
   var fibers = lanes_of(bytes, 2), receiver = Receiver(2, limit)
   splice(edit fibers[1], row_start(2), 0, 20 * frame_bits)
-  fibers[0].extend(lanes_of(random_bytes(200_000), 2)[0][fibers[0].size..fibers[1].size])
+  fibers[0].extend(lanes_of(random_bytes(rows(100)), 2)[0][fibers[0].size..fibers[1].size])
   recording = play(edit receiver, fibers)
   expect receiver.health().map(health => health.status) == [:ok, status]
 
   // The other fiber's frames are suspect for as long as the growth and the limit: 40 rows.
   if status is :ok {
-    expect recording.flow[4..] == ["lost 4000..64000", "56000 bytes"]
-    expect recording.bytes == concat([bytes[..4000], bytes[64_000..]])
+    expect recording.flow[4..] == ["lost {rows(2)}..{rows(32)}", "{rows(28)} bytes"]
+    expect recording.bytes == concat([bytes[..rows(2)], bytes[rows(32)..]])
   }
 }
 
 test "a second quick restart is noticed like the first" {
-  streams = [random_bytes(6000, 1), random_bytes(6000, 2), random_bytes(6000, 3)]
+  streams = [random_bytes(rows(3), 1), random_bytes(rows(3), 2), random_bytes(rows(3), 3)]
   var fibers = restarted(streams[0], streams[1]), receiver = Receiver(2, 12 * frame_bits)
-  for lane, signal in lanes_of(streams[2], 2) { fibers[lane].extend(signal) }
+  for lane, signal in lanes_of(streams[2], 2, stream_id: 3) { fibers[lane].extend(signal) }
   flip(edit fibers[each(0, 1)], 11 * frame_bits + row_start(2) + 300)
   expect play(edit receiver, fibers).bytes
-    == concat([streams[0][..], streams[1][..4000], streams[2][..]])
+    == concat([streams[0][..], streams[1][..rows(2)], streams[2][..]])
 }
 
 test "a fiber that grows by less than the stream's age isn't taken for a restart" {
-  bytes = random_bytes(20_000)
+  bytes = random_bytes(rows(10))
   var fibers = lanes_of(bytes, 2), receiver = Receiver(2, 20 * frame_bits)
   splice(edit fibers[1], row_start(2), 0, 5 * frame_bits)
-  expect play(edit receiver, fibers).bytes == concat([bytes[..4000], bytes[6000..]])
+  expect play(edit receiver, fibers).bytes == concat([bytes[..rows(2)], bytes[rows(3)..]])
 }
