@@ -170,3 +170,12 @@ test "a fiber that grows by less than the stream's age isn't taken for a restart
   splice(edit fibers[1], row_start(2), 0, 5 * frame_bits)
   expect play(edit receiver, fibers).bytes == concat([bytes[..rows(2)], bytes[rows(3)..]])
 }
+
+test "a short stream that one fiber never saw isn't mixed into the next" {
+  var fibers = lanes_of("A".repeat(2000), 2, stream_id: 9), receiver = Receiver(2, 100_000)
+  fibers[1].fill(0)
+  for lane, signal in lanes_of("B".repeat(8000), 2, stream_id: 7) { fibers[lane].extend(signal) }
+  recording = play(edit receiver, fibers)
+  expect recording.flow == ["aligned", "8000 bytes"]
+  expect recording.bytes == "B".repeat(8000).bytes
+}
