@@ -279,6 +279,11 @@ fn Receiver.gather(edit self, row: Row) {
 
   claim deskew.all_follow(@fibers, old @fibers) and deskew.has_advanced(@fibers, old @fibers)
 
+  // No row is made from streams with different ids.
+  claim every a in old @fibers {
+    every b in old @fibers { a.stream_id() == b.stream_id() }
+  }
+
   // Each byte comes from the frame of its own lane, so none is left over from an earlier row.
   claim every fiber in old @fibers { fiber.holds_share_of(@output) }
   claim every at in 0..@output.size {

@@ -4,7 +4,7 @@ must only panic explicitly
 
 import ./blame { Lag, Timing }
 import ./blocks { Words, frame_bits }
-import ./frame { Counter, Marker }
+import ./frame { Counter, Marker, StreamId }
 import ./queue { Capacity, Queue }
 
 // Either of these loses the lock. A slip spoils the headers, unless it's by a whole number of
@@ -66,6 +66,8 @@ pub fn Fiber.lock(self) -> Arrival? {
     :holding(arrival) | :locked(arrival) => arrival
   }
 }
+
+pub fn Fiber.stream_id(self) -> StreamId? { @lock()?.marker.stream_id }
 
 pub fn Fiber.held(self) -> Arrival? {
   if @state is :holding(arrival) { arrival } else { none }

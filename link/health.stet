@@ -100,15 +100,8 @@ fn health_of(
     status = delay_status(timing.lag - lag, limit)
   }
 
-  marker = fiber.lock()?.marker
-  Health {
-    fiber: i,
-    status,
-    lane: marker?.lane,
-    stream_id: marker?.stream_id,
-    delay,
-    counts: fiber.counts,
-  }
+  lane = fiber.lock()?.marker.lane
+  Health { fiber: i, status, lane, stream_id: fiber.stream_id(), delay, counts: fiber.counts }
 }
 
 proof fn baseline_splits(timings: [Timing?], base: Lag, limit: DelayLimit) {
