@@ -6,7 +6,7 @@ import ./link/bits { same_bits }
 import ./link/blocks {
   Shift, Words, block_bits, frame_bits, frame_blocks, has_frame, read_bits, window_bytes,
 }
-import ./link/frame { LaneCount, Marker, Row, StreamId, lane_of, payload_bytes }
+import ./link/frame { LaneCount, Marker, Row, lane_of, payload_bytes }
 import ./link/progress { Progress }
 
 // Whatever arrives, the receiver itself doesn't crash, hang or use the heap, though a caller's
@@ -89,7 +89,6 @@ pub fn frame_reads_back(
 pub fn row_comes_back(
   sent: [u8],
   row: Row,
-  stream_id: StreamId,
   lane_count: LaneCount,
   order: [Size],
   edit words: Words,
@@ -106,7 +105,7 @@ pub fn row_comes_back(
       if order[..done].has(lane_of(at, lane_count)) { received[at] == sent[at] }
     }
 
-    marker = Marker { lane, lane_count, stream_id, row }
+    marker = Marker { lane, lane_count, row }
     frame.deal(sent, lane, lane_count, edit words)
     frame.seal(edit words, marker)
     if frame.unseal(edit words) != marker { return false }

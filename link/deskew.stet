@@ -31,16 +31,11 @@ pub fn run_round(edit fibers: [Fiber], limit: DelayLimit) -> Row? {
 
   claim if result is some(row) { is_complete(row, fibers, limit) }
 
-  claim if result is not none {
-    every fiber in fibers { not restart.is_left_behind(fiber, fibers, limit) }
-  }
-
   // A round that has no row to deliver always gets somewhere.
   claim all_follow(fibers, old fibers)
   claim if result is none and fibers.size > 0 { has_advanced(fibers, old fibers) }
 
   step_due(edit fibers, limit)
-  release_left_behind(edit fibers, limit)
   row = complete_row(fibers, limit)
   if row is none { release_unmatched(edit fibers, limit) }
   row
@@ -125,28 +120,14 @@ fn complete_row(fibers: [Fiber], limit: DelayLimit) -> Row? {
   if latest_clock(fibers) - earliest_clock(fibers) <= limit { first.marker.row } else { none }
 }
 
-// Such a frame could be joined with the new stream's, or outlast them as the newer of the two.
-fn release_left_behind(edit fibers: [Fiber], limit: DelayLimit) {
-  claim all_follow(fibers, old fibers)
-  claim has_advanced(fibers, old fibers) or identical(fibers, old fibers)
-  claim every fiber in fibers {
-    fiber.held() is none or not restart.is_left_behind(fiber, fibers, limit)
-  }
-
-  if fibers.all(fiber => fiber.lag_before_restart is none) { return }
-  for i in 0..fibers.size {
-    if restart.is_left_behind(fibers[i], fibers, limit) { fibers[i].release() }
-  }
-}
-
 // A frame is released when another fiber has gone more than the limit past it. If all are holding
-// frames, the oldest row is missing a lane that has moved on, or will never be complete.
+// frames, one row has to be given up.
 fn release_unmatched(edit fibers: [Fiber], limit: DelayLimit) {
   claim all_follow(fibers, old fibers)
   claim if fibers.size > 0 and none_is_due(old fibers, limit) { has_advanced(fibers, old fibers) }
 
   latest = latest_clock(fibers)
-  oldest = oldest_time_if_all_hold(fibers)
+  oldest = oldest_row_if_all_hold(fibers, limit)
   proof if fibers.size > 0 and none_is_due(fibers, limit) {
     one_is_unmatched(fibers, limit, earliest_clock(fibers), latest, oldest)
   }
@@ -164,9 +145,9 @@ fn release_unmatched(edit fibers: [Fiber], limit: DelayLimit) {
   }
 }
 
-fn is_unmatched(fiber: Fiber, latest: Counter, oldest: Counter?, limit: DelayLimit) -> Bool {
+fn is_unmatched(fiber: Fiber, latest: Counter, oldest: Row?, limit: DelayLimit) -> Bool {
   arrival = fiber.held() else return false
-  latest - arrival.clock > limit or arrival.marker.row.time == oldest
+  latest - arrival.clock > limit or arrival.marker.row == oldest
 }
 
 // If no fiber is due, then either all hold frames, or one is more than the limit past the earliest,
@@ -176,35 +157,43 @@ proof fn one_is_unmatched(
   limit: DelayLimit,
   earliest: Counter,
   latest: Counter,
-  oldest: Counter?,
+  oldest: Row?,
 ) {
   require none_is_due(fibers, limit)
   require every fiber in fibers { earliest <= fiber.clock() <= latest }
   require any fiber in fibers { fiber.clock() == earliest }
   require (any fiber in fibers { fiber.held() is none })
-    or (oldest is some(time) and any fiber in fibers { fiber.held()?.marker.row.time == time })
+    or (oldest is some(row) and any fiber in fibers { fiber.held()?.marker.row == row })
 
   claim any fiber in fibers { is_unmatched(fiber, latest, oldest, limit) }
 }
 
-fn oldest_time_if_all_hold(fibers: [Fiber]) -> Counter? {
-  claim (result is none) == any fiber in fibers { fiber.held() is none }
-  claim if result is some(time) and fibers.size > 0 {
-    any fiber in fibers { fiber.held()?.marker.row.time == time }
+fn oldest_row_if_all_hold(fibers: [Fiber], limit: DelayLimit) -> Row? {
+  claim (result is none) == (fibers.is_empty() or any fiber in fibers { fiber.held() is none })
+  claim if result is some(row) {
+    any fiber in fibers { fiber.held()?.marker.row == row }
   }
 
-  var oldest = frame.max_counter
-  for at, fiber in fibers {
-    invariant if at == 0 {
-      oldest == frame.max_counter
-    } else {
-      any i in 0..at { fibers[i].held()?.marker.row.time == oldest }
-    }
+  var first_sent = try (try fibers.first()).held(), is_one_stream = true
+  var first_come = first_sent
+  for fiber in fibers {
+    invariant any other in fibers { other.held() == first_sent }
+    invariant any other in fibers { other.held() == first_come }
 
-    oldest = min(oldest, (try fiber.held()).marker.row.time)
+    arrival = try fiber.held()
+    if arrival.stream_id() != first_sent.stream_id() { is_one_stream = false }
+    if arrival.marker.row.time < first_sent.marker.row.time { first_sent = arrival }
+    if arrival.clock < first_come.clock { first_come = arrival }
   }
 
-  oldest
+  if is_one_stream { return first_sent.marker.row }
+
+  // Different streams' times can't be compared.
+  for fiber in fibers {
+    if restart.is_superseded(fiber, fibers, limit) { return fiber.held()?.marker.row }
+  }
+
+  first_come.marker.row
 }
 
 fn earliest_clock(fibers: [Fiber]) -> Counter {

@@ -25,6 +25,8 @@ pub data Arrival { marker: Marker, clock: Counter }
 
 pub fn Arrival.lag(self) -> Lag { @clock - @marker.row.time }
 
+pub fn Arrival.stream_id(self) -> StreamId { @marker.row.stream_id }
+
 // A lag is also when the stream's first frame came. If that's after an earlier frame, the two can't
 // be of one stream, unless the fiber has grown by more than that stream's age.
 pub fn Arrival.is_of_later_stream(self, earlier: Arrival) -> Bool { @lag() > earlier.clock }
@@ -42,7 +44,8 @@ pub type Fiber {
   state: State = :hunting,
   damaged_in_a_row: Counter = 0,
   pub readonly last_delivered: Arrival? = none,
-  last_good: Arrival? = none,  // This outlasts the lock.
+  last_good: Arrival? = none,                      // This outlasts the lock.
+  pub readonly previous_stream: StreamId? = none,  // The one that it carried before its latest.
   // Its lag on the stream before this one, until it delivers a frame.
   pub readonly lag_before_restart: Lag? = none,
 }
@@ -67,7 +70,7 @@ pub fn Fiber.lock(self) -> Arrival? {
   }
 }
 
-pub fn Fiber.stream_id(self) -> StreamId? { @lock()?.marker.stream_id }
+pub fn Fiber.stream_id(self) -> StreamId? { @lock()?.stream_id() }
 
 pub fn Fiber.held(self) -> Arrival? {
   if @state is :holding(arrival) { arrival } else { none }
@@ -75,7 +78,6 @@ pub fn Fiber.held(self) -> Arrival? {
 
 pub fn Fiber.release(edit self) {
   claim @held() is none and @lock() == (old self).lock()
-  claim @lag_before_restart == old @lag_before_restart
   claim @follows(old self)
   claim if (old self).held() is none {
     identical(self, old self)
@@ -162,6 +164,7 @@ fn Fiber.hold(edit self, arrival: Arrival) {
     @lag_before_restart = last.lag()
   }
 
+  if @last_good?.stream_id() != arrival.stream_id() { @previous_stream = @last_good?.stream_id() }
   @last_good = arrival
   @state = :holding(arrival)
 }

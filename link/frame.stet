@@ -36,12 +36,13 @@ pub type StreamId = Int where 0 <= it < 1 << 32
 
 // Which row a frame belongs to. It's the same on every lane.
 pub data Row {
+  stream_id: StreamId,
   time: Counter,      // How many bits each lane had sent before this row.
   position: Counter,  // How many bytes of the stream came before it.
   size: RowSize,      // How many bytes of the stream it holds.
 }
 
-pub data Marker { lane: Lane, lane_count: LaneCount, stream_id: StreamId, row: Row }
+pub data Marker { lane: Lane, lane_count: LaneCount, row: Row }
   where lane < lane_count and row.size <= lane_count * payload_bytes
 
 pub fn advanced(counter: Counter, step: Size) -> Counter {
@@ -70,7 +71,7 @@ pub spec fn has_marker(words: Words, marker: Marker) -> Bool {
     and words[7] == marker.lane_count
     and words.load_le64(8) == marker.row.time
     and words.load_le64(16) == marker.row.position
-    and words.load_le64(24) == marker.stream_id
+    and words.load_le64(24) == marker.row.stream_id
 }
 
 // Writes the marker, with a checksum that also covers the payload that's already there.
@@ -105,7 +106,7 @@ fn write_fields(edit words: Words, marker: Marker) {
   words[7] = u8(marker.lane_count)
   words.store_le64(8, u64(marker.row.time))
   words.store_le64(16, u64(marker.row.position))
-  words.store_le64(24, u64(marker.stream_id))
+  words.store_le64(24, u64(marker.row.stream_id))
 }
 
 fn read_fields(words: Words) -> Marker? {
@@ -121,7 +122,7 @@ fn read_fields(words: Words) -> Marker? {
   time = try Counter.of(words.load_le64(8))
   position = try Counter.of(words.load_le64(16))
   stream_id = try StreamId.of(words.load_le64(24))
-  Marker { lane, lane_count, stream_id, row: Row { time, position, size } }
+  Marker { lane, lane_count, row: Row { stream_id, time, position, size } }
 }
 
 // Which lane carries a byte of a row, and where in its frame.

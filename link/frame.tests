@@ -3,8 +3,7 @@ import random
 const sample = Marker {
   lane: 2,
   lane_count: 3,
-  stream_id: 0xf1f2_f3f4,
-  row: Row { time: 0x2100, position: 7, size: 0x0ba0 },
+  row: Row { stream_id: 0xf1f2_f3f4, time: 0x2100, position: 7, size: 0x0ba0 },
 }
 
 fn sealed(marker: Marker) -> Words {

@@ -48,10 +48,10 @@ fn Sender.send_row(edit self, bytes: [u8], edit lanes: [List<u8>]) {
   }
 
   full = if bytes.size < full_size { padded[..] } else { bytes }
-  row = Row { time: @time, position: @position, size: bytes.size }
+  row = Row { stream_id: @stream_id, time: @time, position: @position, size: bytes.size }
   for lane in 0..@lane_count {
     frame.deal(full, lane, @lane_count, edit words)
-    frame.seal(edit words, Marker { lane, lane_count: @lane_count, stream_id: @stream_id, row })
+    frame.seal(edit words, Marker { lane, lane_count: @lane_count, row })
     blocks.write_frame(words, edit @scramblers[lane], edit lanes[lane])
   }
 

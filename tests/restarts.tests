@@ -129,17 +129,37 @@ test "whichever row is damaged before a restart, the new stream comes whole" (
   expect not recording.statuses.any(line => line.ends_with("late") or line.ends_with("early"))
 }
 
-// It looks just like a very late fiber, until the other has been read as far as the restart.
-test "a fiber that's first plugged in at a restart only costs a gap as long as the limit" {
-  (first, second) = (random_bytes(rows(50), 1), random_bytes(rows(20), 2))
-  var lanes = restarted(first, second), receiver = Receiver(2, 12 * frame_bits)
-  lanes[0][..row_start(50) / 8].fill(0)
-  recording = play(edit receiver, lanes)
-  expect recording.flow == ["aligned", "lost 0..{rows(4)}", "{rows(16)} bytes"]
-  expect recording.bytes == second[rows(4)..]
+test "a fiber that's first plugged in at a restart costs nothing of the new stream" {
+  (first, second) = (random_bytes(rows(each(5, 50)), 1), random_bytes(rows(20), 2))
+  var lanes = restarted(first, second, each(0, 2)), receiver = Receiver(2, 12 * frame_bits)
+  lanes[0][..row_start(first.size / rows(1)) / 8].fill(0)
+  late = each(0, 1)
+  strands = [Strand { lane: 1 - late }, Strand { lane: late, delay: each(0, 12 * frame_bits) }]
+  recording = play(edit receiver, cable.carry(lanes, strands))
+  expect recording.flow == ["aligned", "{rows(20)} bytes"]
+  expect recording.bytes == second
 }
 
-test "a fiber that grows by more than the stream's age isn't taken for a restart for long" {
+test "one fiber that saw both streams shows which is the new one, though the link never aligned" {
+  bytes = random_bytes(rows(20, 3))
+  var lanes = lanes_of([], 3), receiver = Receiver(3, 20 * frame_bits)
+  lanes[0].fill(0)
+  flip(edit lanes[each(1, 2)], row_start(-1) + 300)
+  for lane, signal in lanes_of(bytes, 3, each(0, 2)) { lanes[lane].extend(signal) }
+  strands = [Strand { lane: 0 }, Strand { lane: 1 }, Strand { lane: 2, delay: 20 * frame_bits }]
+  expect play(edit receiver, cable.carry(lanes, strands)).bytes == bytes
+}
+
+test "a short stream that the punctual fiber missed costs nothing of the next" {
+  (first, last) = (random_bytes(rows(3), 1), random_bytes(rows(20), 2))
+  var lanes = restarted(first, "missed"), receiver = Receiver(2, 20 * frame_bits)
+  lanes[0][row_start(3) / 8..].fill(0)
+  for lane, signal in lanes_of(last, 2, each(0, 3)) { lanes[lane].extend(signal) }
+  strands = [Strand { lane: 0 }, Strand { lane: 1, delay: 20 * frame_bits }]
+  expect play(edit receiver, cable.carry(lanes, strands)).bytes == first + last
+}
+
+test "a fiber that grows by more than the stream's age is late only if it's over the limit" {
   bytes = random_bytes(rows(60))
   (limit, status) = each((20 * frame_bits, Status.ok), (20 * frame_bits - 1, Status.late))
   var fibers = lanes_of(bytes, 2), receiver = Receiver(2, limit)
@@ -148,10 +168,9 @@ test "a fiber that grows by more than the stream's age isn't taken for a restart
   recording = play(edit receiver, fibers)
   expect receiver.health().map(health => health.status) == [:ok, status]
 
-  // The other fiber's frames are suspect for as long as the growth and the limit: 40 rows.
   if status is :ok {
-    expect recording.flow[4..] == ["lost {rows(2)}..{rows(32)}", "{rows(28)} bytes"]
-    expect recording.bytes == concat([bytes[..rows(2)], bytes[rows(32)..]])
+    expect recording.flow[4..] == ["lost {rows(2)}..{rows(3)}", "{rows(57)} bytes"]
+    expect recording.bytes == concat([bytes[..rows(2)], bytes[rows(3)..]])
   }
 }
 
