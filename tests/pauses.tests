@@ -25,3 +25,13 @@ test "any growth within the limit only costs the row that it falls in" (seed: u3
     == ["aligned", "lost {rows(row)}..{rows(row + 1)}", "{rows(19 - row)} bytes"]
   expect recording.bytes == concat([bytes[..rows(row)], bytes[rows(row + 1)..]])
 }
+
+test "a pause that's longer than the stream's age is only a gap" {
+  bytes = random_bytes(rows(60))
+  var fibers = lanes_of(bytes, 2), receiver = Receiver(2, 1000)
+  for edit fiber in fibers { splice(edit fiber, 12 * frame_bits, 0, 253_440) }
+  recording = play(edit receiver, fibers)
+  expect recording.flow[..4] == ["aligned", "{rows(4)} bytes", "stalled at {rows(4)}", "aligned"]
+  expect recording.flow[4..] == ["lost {rows(4)}..{rows(5)}", "{rows(55)} bytes"]
+  expect recording.bytes == concat([bytes[..rows(4)], bytes[rows(5)..]])
+}
