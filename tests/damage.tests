@@ -3,7 +3,7 @@
 import random
 import ./rig { frame_bits, frame_bytes }
 
-pub type Kind = flip | noise | dark | outage | drop | insert | repeat | swap | restart
+pub type Kind = flip | noise | dark | outage | pause | drop | insert | repeat | swap | restart
 pub data Fault { kind: Kind, seed: u32 }
 pub type Faults = List<Fault> where it.size <= 5
 pub type Lanes = Int where 1 <= it <= 4
@@ -12,8 +12,8 @@ pub type Limit = Int where 0 <= it <= 3 * frame_bits
 // A stream has this many rows of data, after its eight empty ones.
 const rows = 24
 
-// No fault starts in a signal's last 12 frames. An outage has ended by then, and any other fault
-// ends within `longest` bytes.
+// No fault starts in a signal's last 12 frames. An outage or a pause has ended by then, and any
+// other fault ends within `longest` bytes.
 const quiet_bytes = 12 * frame_bytes
 const longest = 2500
 
@@ -80,6 +80,11 @@ fn apply(edit lines: List<Line>, fault: Fault) {
       for j, edit line in lines {
         if j == i or rng.chance(0.5) { line.darken(at, end) }
       }
+    }
+    :pause => {
+      // It can be longer than the stream's age.
+      bits = 1 + rng.below(30 * frame_bits)
+      for edit line in lines { line.splice(at, 0, bits) }
     }
     :drop => lines[i].splice(at, size, 0)
     :insert => lines[i].splice(at, 0, size)

@@ -51,36 +51,14 @@ pub fn Watcher.accepts(edit self, event: Event) -> Bool {
     :rewound(to) => {
       @position = to
       if to == 0 { @is_fresh = true }
-      if @lines.any(line => setbacks(line.sources[..@end]) <= @rewinds) {
-        return to == 0 and position == 0 and @has_outgrown_its_stream()
-      }
-
       @rewinds += 1
-      to <= position
+      to <= position and @lines.all(line => setbacks(line.sources[..@end]) >= @rewinds)
     }
     :status(health) => {
       @is_ok[health.fiber] = health.status == :ok
       @is_true(health)
     }
   }
-}
-
-// The case in NOTES.md in which a delay passes for a restart: every fiber has grown, and one by
-// more than the stream's age. These faults are only long enough for that before its first byte.
-fn Watcher.has_outgrown_its_stream(self) -> Bool {
-  growths = @lines.map(line => growth(line.sources[..@end]))
-  growths.all(bits => bits > 0) and growths.any(bits => bits > frame_bits)
-}
-
-// The most that a signal's delay has risen.
-fn growth(sources: [Source?]) -> Int {
-  var most = 0, shortest = Int.max_value()
-  for source in sources.filter_map(entry => entry) {
-    shortest = min(shortest, source.delay)
-    most = max(most, source.delay - shortest)
-  }
-
-  most
 }
 
 // How often a signal goes back to something that was sent earlier, or on to a new stream.
