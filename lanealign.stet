@@ -14,7 +14,6 @@ import ./link/fiber { Fiber }
 import ./link/frame { Row, max_lanes, payload_bytes }
 import ./link/health
 import ./link/progress { Progress }
-import ./link/restart
 import ./link/sender
 
 pub type Sender = sender.Sender
@@ -257,10 +256,7 @@ fn Receiver.deliver(edit self, row: Row, visit: fn(Event)) {
   }
 
   // A new stream is counted from its first byte, so whatever was missed of it is a gap.
-  if restart.has_new_stream(@fibers) {
-    @progress = Progress()
-    visit(:rewound(0))
-  }
+  if @progress.follow(row.stream_id) { visit(:rewound(0)) }
 
   match @progress.pass(row) {
     :seamless => {}

@@ -44,6 +44,7 @@ pub fn ask_health(receiver: Receiver) -> Size {
 // Whatever came before, a row that comes twice never passes for the next one, even if it's empty.
 // And the row that really was sent next is never taken for a break.
 pub fn tells_a_repeat_from_the_next_row(before: Progress, row: Row, next: Row) -> Bool {
+  require before.stream_id == row.stream_id, next.stream_id == row.stream_id
   require next.time == row.time + frame_bits, next.position == row.position + row.size
 
   claim result

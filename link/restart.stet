@@ -48,22 +48,6 @@ fn start_of(arrival: Arrival, fibers: [Fiber]) -> Int {
   start
 }
 
-// Whether the row that the fibers hold is of a later stream than the last one that they delivered.
-// The markers can't say, since the new stream may have passed the old one while the link was down.
-pub fn has_new_stream(fibers: [Fiber]) -> Bool {
-  var has_jumped = false
-  for fiber in fibers {
-    last = fiber.last_delivered else return false
-    arrival = fiber.held() else return false
-
-    // A restart adds to every lag. One fiber may have been shortened meanwhile, and hide the jump.
-    if arrival.lag() <= last.lag() { return false }
-    if arrival.is_of_later_stream(last) { has_jumped = true }
-  }
-
-  has_jumped
-}
-
 // Whether a fiber may still be on a stream that another fiber has seen the end of.
 pub fn is_left_behind(fiber: Fiber, fibers: [Fiber], limit: DelayLimit) -> Bool {
   fibers.any(other => is_left_behind_by(fiber, other, limit))

@@ -81,18 +81,23 @@ test "a restart is noticed though the fibers are swapped, and one is then shorte
     == ["rewound to 0", "lost 0..{rows(4)}", "{rows(6)} bytes"]
 }
 
-test "a pause that's longer than the stream's age is taken for a restart, which looks the same" {
+test "a restart that's timed just like a pause is told from one by its id alone" {
   bytes = random_bytes(rows(10))
-  var paused = lanes_of(bytes, 2), hidden = restarted(bytes[..rows(2)], bytes, second_id: 1)
+  second_id = each(0, 1, 2)
+  var paused = lanes_of(bytes, 2), hidden = restarted(bytes[..rows(2)], bytes, second_id)
   for lane in 0..2 {
     splice(edit paused[lane], row_start(2), 0, row_start(2))
     hidden[lane][row_start(2) / 8..2 * row_start(2) / 8].fill(0)
   }
 
-  expect paused == hidden
   var receiver = Receiver(2, 100)
-  expect play(edit receiver, paused).flow[4..]
-    == ["rewound to 0", "lost 0..{rows(3)}", "{rows(7)} bytes"]
+  flow = play(edit receiver, hidden).flow
+  if second_id == 1 {
+    expect paused == hidden
+    expect flow[4..] == ["lost {rows(2)}..{rows(3)}", "{rows(7)} bytes"]
+  } else {
+    expect flow[4..] == ["rewound to 0", "lost 0..{rows(3)}", "{rows(7)} bytes"]
+  }
 }
 
 test "a pause that's shorter than the stream's age is only a gap" {
