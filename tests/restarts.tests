@@ -203,3 +203,18 @@ test "a short stream that one fiber never saw isn't mixed into the next" {
   expect recording.flow == ["aligned", "8000 bytes"]
   expect recording.bytes == "B".repeat(8000).bytes
 }
+
+test "a punctual fiber that's first lit at a restart isn't blamed" {
+  (first, second) = (random_bytes(40_000, 1), random_bytes(40_000, 2))
+  var lanes = restarted(first, second), receiver = Receiver(2, 30_000)
+  lanes[1][..lanes[1].size / 2].fill(0)
+  fibers = cable.carry(lanes, [Strand { lane: 0, delay: 25_000 }, Strand { lane: 1 }])
+  end = lanes[0].size
+  lit = play(edit receiver, fibers.map(fiber => copy fiber[..end]))
+  expect lit.statuses == ["0 ok", "1 ok"]
+  expect receiver.health().map(health => health.delay) == [25_000, 0]
+
+  rest = play(edit receiver, fibers.map(fiber => copy fiber[end..]))
+  expect rest.statuses == ["1 unlocked"]
+  expect lit.bytes + rest.bytes == second
+}
