@@ -20,9 +20,8 @@ const longest = 2500
 // How much of a stream a restart can cut off.
 const longest_cut = 31 * frame_bytes
 
-// Where a byte of a fiber really came from, and how many bits it took. `start` is the bit at which
-// the sender began that stream.
-pub data Source { stream: Int, start: Int, lane: Int, delay: Int }
+// Where a byte of a fiber really came from, and how many bits it took.
+pub data Source { stream: Int, lane: Int, delay: Int }
 
 // The ids aren't in the streams' order.
 pub fn id_of(stream: Int) -> Int { stream * 0x9e37_79b9 % (1 << 32) }
@@ -119,12 +118,11 @@ pub fn damaged_link(lanes: Lanes, limit: Limit, faults: Faults, seed: u32) -> Li
     cut = if stream == restarts { 0 } else { rng.below(longest_cut) }
     size = signals[0].size - cut.round_up([1, 33, frame_bytes][rng.below(3)])
     pause = if stream == restarts or rng.chance(0.5) { 0 } else { rng.below(longest) }
-    start = 8 * lines[0].signal.size
     for i, edit line in lines {
       line.signal.extend(signals[order[i]][..size])
       line.signal.grow_by(pause, 0)
       line.sources.push(none)
-      line.sources.grow_by(size - 1, Source { stream, start, lane: order[i], delay: 0 })
+      line.sources.grow_by(size - 1, Source { stream, lane: order[i], delay: 0 })
       line.sources.grow_by(pause, none)
     }
   }

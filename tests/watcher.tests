@@ -1,7 +1,7 @@
 // Follows a receiver's events as a user would, and checks each against what really happened.
 
 import ../lanealign { Event, Health }
-import ./damage { Line, Link, Source }
+import ./damage { Line, Link, Source, id_of }
 import ./rig { frame_bits, frame_bytes }
 
 pub data Watcher {
@@ -82,17 +82,17 @@ fn Watcher.recent(self, fiber: Size) -> List<Source?> {
   sources
 }
 
-// Whether the fiber has lately been a number of bits behind another that passes the test.
-fn Watcher.was_behind(self, fiber: Size, test_bits: fn(Int) -> Bool) -> Bool {
+fn Watcher.recent_of(self, fiber: Size, stream_id: Int?) -> List<Source> {
+  @recent(fiber).filter_map(entry => entry).filter(source => id_of(source.stream) == stream_id)
+}
+
+// Whether the fiber has lately been behind another of its stream, by bits that pass the test.
+fn Watcher.was_behind(self, health: Health, test_bits: fn(Int) -> Bool) -> Bool {
   for other in 0..@lines.size {
-    if other == fiber { continue }
-    for theirs in @recent(other).filter_map(entry => entry) {
-      for mine in @recent(fiber).filter_map(entry => entry) {
+    if other == health.fiber { continue }
+    for theirs in @recent_of(other, health.stream_id) {
+      for mine in @recent_of(health.fiber, health.stream_id) {
         if test_bits(mine.delay - theirs.delay) { return true }
-        is_hidden = @hides_a_restart(fiber, mine, theirs) or @hides_a_restart(other, theirs, mine)
-        if is_hidden and test_bits(mine.start - theirs.start + mine.delay - theirs.delay) {
-          return true
-        }
       }
     }
   }
@@ -100,48 +100,23 @@ fn Watcher.was_behind(self, fiber: Size, test_bits: fn(Int) -> Bool) -> Bool {
   false
 }
 
-// The two cases in NOTES.md in which a restart passes for a delay.
-fn Watcher.hides_a_restart(self, fiber: Size, mine: Source, theirs: Source) -> Bool {
-  is_nearer_the_new = 2 * (theirs.delay - mine.delay) >= mine.start - theirs.start
-  mine.stream > theirs.stream and (@has_missed(fiber, theirs.stream) or is_nearer_the_new)
-}
-
-// It can take three frames to lose the old lock, and three to gain the new one.
-fn Watcher.has_missed(self, fiber: Size, stream: Int) -> Bool {
-  var run = 0
-  for entry in @lines[fiber].sources[..@end] {
-    run = if entry?.stream == stream { run + 1 } else { 0 }
-    if run > 6 * frame_bytes { return false }
-  }
-
-  true
-}
-
-// Whether a signal has jumped as it does at a restart, by more than its stream's age.
-fn Watcher.has_seen_a_restart(self) -> Bool {
-  @lines.any(line => {
-    sources = line.sources[..@end].filter_map(entry => entry)
-    sources.any(source => source.stream > 0 or source.delay - sources[0].delay > frame_bits)
-  })
-}
-
-fn Watcher.has_carried(self, fiber: Size, lane: Int?) -> Bool {
-  @recent(fiber).any(entry => entry is some(source) and source.lane == lane)
+fn Watcher.has_carried(self, fiber: Size, health: Health) -> Bool {
+  @recent_of(fiber, health.stream_id).any(source => source.lane == health.lane)
 }
 
 fn Watcher.is_true(self, health: Health) -> Bool {
   fiber = health.fiber
   if health.status is :unlocked {
-    return @recent(fiber).has(none) and health.lane is none and health.delay is none
+    return @recent(fiber).has(none) and health.lane is none and health.stream_id is none and health.delay is none
   }
 
-  if not @has_carried(fiber, health.lane) { return false }
+  if not @has_carried(fiber, health) { return false }
   if health.status is :duplicate_lane {
-    return List.filled_by(@lines.size, i => @has_carried(i, health.lane)).count(it => it) > 1
+    return List.filled_by(@lines.size, i => @has_carried(i, health)).count(it => it) > 1
   }
 
-  delay = health.delay else return health.status is :ok and @has_seen_a_restart()
-  if delay != 0 and not @was_behind(fiber, bits => bits == delay) { return false }
+  delay = health.delay else return false
+  if delay != 0 and not @was_behind(health, bits => bits == delay) { return false }
 
   // Once a stream has flowed, only a change in a fiber's own delay can get it blamed.
   sources = @lines[fiber].sources[..@end].filter_map(entry => entry)
@@ -153,7 +128,7 @@ fn Watcher.is_true(self, health: Health) -> Bool {
     :ok => 0 <= delay <= @limit
     :late => delay > @limit and not is_steady
     :early =>
-      delay < 0 and @has_aligned and has_shrunk and @was_behind(fiber, bits => bits < -@limit)
+      delay < 0 and @has_aligned and has_shrunk and @was_behind(health, bits => bits < -@limit)
     :unlocked | :duplicate_lane | :wrong_lane_count => false
   }
 }
