@@ -27,10 +27,6 @@ pub fn Arrival.lag(self) -> Lag { @clock - @marker.row.time }
 
 pub fn Arrival.stream_id(self) -> StreamId { @marker.row.stream_id }
 
-// A lag is also when the stream's first frame came. If that's after an earlier frame, the two can't
-// be of one stream, unless the fiber has grown by more than that stream's age.
-pub fn Arrival.is_of_later_stream(self, earlier: Arrival) -> Bool { @lag() > earlier.clock }
-
 type State =
   | hunting
   | confirming        // A frame's start has been found, and the lock depends on its checksum.
@@ -46,8 +42,6 @@ pub type Fiber {
   pub readonly last_delivered: Arrival? = none,
   last_good: Arrival? = none,                      // This outlasts the lock.
   pub readonly previous_stream: StreamId? = none,  // The one that it carried before its latest.
-  // Its lag on the stream before this one, until it delivers a frame.
-  pub readonly lag_before_restart: Lag? = none,
 }
   claim if @state is :holding(arrival) { arrival.clock <= @queue.clock }
 
@@ -108,13 +102,14 @@ pub fn Fiber.deliver(edit self, edit row: [u8]) {
   arrival = @held() else panic("only a held frame can be delivered")
   frame.gather(@words, arrival.marker.lane, arrival.marker.lane_count, edit row)
   @last_delivered = arrival
-  @lag_before_restart = none
   @release()
 }
 
 pub fn Fiber.timing(self) -> Timing? {
-  lag = (try @lock()).lag()
-  Timing { lag, is_steady: lag == @last_delivered?.lag() }
+  arrival = try @lock()
+  (stream_id, lag) = (arrival.stream_id(), arrival.lag())
+  is_steady = stream_id == @last_delivered?.stream_id() and lag == @last_delivered?.lag()
+  Timing { stream_id, lag, is_steady }
 }
 
 // The soonest that any frame which it has yet to release can have arrived.
@@ -159,10 +154,6 @@ fn Fiber.hunt(edit self) {
 
 fn Fiber.hold(edit self, arrival: Arrival) {
   proved require arrival.clock <= @queue.clock
-
-  if @last_good is some(last) and arrival.is_of_later_stream(last) {
-    @lag_before_restart = last.lag()
-  }
 
   if @last_good?.stream_id() != arrival.stream_id() { @previous_stream = @last_good?.stream_id() }
   @last_good = arrival

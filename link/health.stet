@@ -5,13 +5,12 @@ must only panic explicitly
 import ./blame { DelayLimit, Lag, Timing }
 import ./fiber { Counts, Fiber }
 import ./frame { Lane, StreamId, max_lanes }
-import ./restart
 
 // The first that applies, in this order. Rows are only delivered while every fiber is `ok`.
 pub type Status =
   | unlocked
   | wrong_lane_count  // Its sender has another number of lanes.
-  | duplicate_lane  // Another fiber carries the same lane.
+  | duplicate_lane  // Another fiber carries the same lane of the same stream.
   | late  // It's more than the limit behind the earliest fiber.
   | early  // It has jumped more than the limit ahead of a fiber that was working, and hasn't moved.
   | ok
@@ -21,8 +20,8 @@ pub data Health {
   status: Status,
   lane: Lane?,           // This is none while it's unlocked.
   stream_id: StreamId?,  // So is this.
-  // Bits behind the earliest fiber that isn't `early`, if it's locked and wired right. It's none
-  // while a restart that has reached another fiber is still on its way to this one.
+  // Bits behind the earliest fiber of its stream that isn't `early`, if it's locked and wired
+  // right.
   delay: Int?,
   counts: Counts,
 }
@@ -32,30 +31,43 @@ pub fn survey(fibers: [Fiber], limit: DelayLimit, visit: fn(Health)) {
   require fibers.size <= max_lanes
 
   var timings: [Timing?; max_lanes] = [none; max_lanes]
-  for i, fiber in fibers { timings[i] = timing_of(fibers, fiber, limit) }
+  for i, fiber in fibers { timings[i] = timing_of(fibers, fiber) }
 
-  baseline = blame.baseline(timings[..fibers.size], limit)
+  // The fibers seldom have more than one stream, so its baseline is kept from one to the next.
+  var stream_id: StreamId? = none, baseline: Lag? = none
   for i in 0..fibers.size {
+    invariant if stream_id is some(id) {
+      baseline == blame.baseline(timings[..fibers.size], id, limit)
+    }
+
+    if timings[i] is some(timing) and timing.stream_id != stream_id {
+      stream_id = timing.stream_id
+      baseline = blame.baseline(timings[..fibers.size], timing.stream_id, limit)
+    }
+
     visit(health_of(fibers, i, timings[..fibers.size], baseline, limit))
   }
 }
 
-// Returns none if its lag can't be compared with the others'.
-fn timing_of(fibers: [Fiber], fiber: Fiber, limit: DelayLimit) -> Timing? {
-  claim (result is not none)
-    == (wiring_status(fibers, fiber) is :ok and not restart.is_left_behind(fiber, fibers, limit))
+// Returns none if its lag can't be compared with any other's.
+fn timing_of(fibers: [Fiber], fiber: Fiber) -> Timing? {
+  claim (result is not none) == (wiring_status(fibers, fiber) is :ok)
   claim if result is some(timing) {
-    fiber.lock() is some(arrival) and timing.lag == arrival.clock - arrival.marker.row.time
+    fiber.lock() is some(arrival)
+      and timing.lag == arrival.clock - arrival.marker.row.time
+      and timing.stream_id == arrival.marker.row.stream_id
   }
 
-  if wiring_status(fibers, fiber) is not :ok { return none }
-  if restart.is_left_behind(fiber, fibers, limit) { none } else { fiber.timing() }
+  if wiring_status(fibers, fiber) is :ok { fiber.timing() } else { none }
 }
 
 // It's more than the limit ahead of a fiber that was working, and hasn't moved.
 spec fn is_early(timing: Timing, timings: [Timing?], limit: DelayLimit) -> Bool {
   any entry in timings {
-    entry is some(other) and other.is_steady and other.lag - timing.lag > limit
+    entry is some(other)
+      and other.stream_id == timing.stream_id
+      and other.is_steady
+      and other.lag - timing.lag > limit
   }
 }
 
@@ -67,8 +79,10 @@ fn health_of(
   limit: DelayLimit,
 ) -> Health {
   require i < fibers.size, timings.size == fibers.size
-  proved require every j, fiber in fibers { timings[j] == timing_of(fibers, fiber, limit) }
-  proved require baseline == blame.baseline(timings, limit)
+  proved require every j, fiber in fibers { timings[j] == timing_of(fibers, fiber) }
+  proved require if timings[i] is some(mine) {
+    baseline == blame.baseline(timings, mine.stream_id, limit)
+  }
 
   claim result.fiber == i and (result.status is :unlocked) == (fibers[i].lock() is none)
 
@@ -76,23 +90,34 @@ fn health_of(
   claim (result.status is :early) == (timings[i] is some(mine) and is_early(mine, timings, limit))
   claim (result.status is :late)
     == (timings[i] is some(mine) and any entry in timings {
-      entry is some(other) and not is_early(other, timings, limit) and mine.lag - other.lag > limit
+      entry is some(other)
+        and other.stream_id == mine.stream_id
+        and not is_early(other, timings, limit)
+        and mine.lag - other.lag > limit
     })
 
   // Its delay is from the earliest fiber that isn't early.
   claim (result.delay is none) == (timings[i] is none)
   claim if result.delay is some(delay) and timings[i] is some(mine) {
     (any entry in timings {
-      entry is some(other) and not is_early(other, timings, limit) and delay == mine.lag - other.lag
+      entry is some(other)
+        and other.stream_id == mine.stream_id
+        and not is_early(other, timings, limit)
+        and delay == mine.lag - other.lag
     })
       and every entry in timings {
-        if entry is some(other) and not is_early(other, timings, limit) {
+        if entry is some(other)
+            and other.stream_id == mine.stream_id
+            and not is_early(other, timings, limit) {
           delay >= mine.lag - other.lag
         }
       }
   }
 
-  proof if baseline is some(base) { baseline_splits(timings, base, limit) }
+  proof if timings[i] is some(mine) and baseline is some(base) {
+    baseline_splits(timings, mine.stream_id, base, limit)
+  }
+
   fiber = fibers[i]
   var status = wiring_status(fibers, fiber), delay: Int? = none
   if timings[i] is some(timing) and baseline is some(lag) {
@@ -104,12 +129,14 @@ fn health_of(
   Health { fiber: i, status, lane, stream_id: fiber.stream_id(), delay, counts: fiber.counts }
 }
 
-proof fn baseline_splits(timings: [Timing?], base: Lag, limit: DelayLimit) {
-  require blame.baseline(timings, limit) == base
+proof fn baseline_splits(timings: [Timing?], stream_id: StreamId, base: Lag, limit: DelayLimit) {
+  require blame.baseline(timings, stream_id, limit) == base
 
-  claim any entry in timings { entry?.lag == base }
+  claim any entry in timings { entry?.stream_id == stream_id and entry?.lag == base }
   claim every entry in timings {
-    if entry is some(timing) { (timing.lag < base) == is_early(timing, timings, limit) }
+    if entry is some(timing) and timing.stream_id == stream_id {
+      (timing.lag < base) == is_early(timing, timings, limit)
+    }
   }
 }
 
@@ -121,7 +148,9 @@ fn wiring_status(fibers: [Fiber], fiber: Fiber) -> Status {
   if marker.lane_count != fibers.size { return :wrong_lane_count }
   carriers = fibers.count(other => {
     theirs = (other.lock() else return false).marker
-    theirs.lane == marker.lane and theirs.lane_count == marker.lane_count
+    theirs.lane == marker.lane
+      and theirs.lane_count == marker.lane_count
+      and theirs.row.stream_id == marker.row.stream_id
   })
 
   if carriers > 1 { :duplicate_lane } else { :ok }

@@ -1,7 +1,7 @@
 // Tells a restarted sender's old stream from its new one.
 //
-// A restart reaches each fiber at a different moment, and the new stream's markers repeat the old
-// one's. So until it has reached them all, their frames and lags mustn't be compared.
+// A restart reaches each fiber at a different moment. Meanwhile the new stream's frames have to
+// wait, and the old one's have to go. Ids have no order, so they don't say which is which.
 
 must only panic explicitly
 
@@ -46,26 +46,4 @@ fn start_of(arrival: Arrival, fibers: [Fiber]) -> Int {
   }
 
   start
-}
-
-// Whether a fiber may still be on a stream that another fiber has seen the end of.
-pub fn is_left_behind(fiber: Fiber, fibers: [Fiber], limit: DelayLimit) -> Bool {
-  fibers.any(other => is_left_behind_by(fiber, other, limit))
-}
-
-fn is_left_behind_by(fiber: Fiber, other: Fiber, limit: DelayLimit) -> Bool {
-  old_lag = other.lag_before_restart else return false
-  new_lag = (other.lock() else return false).lag()
-  arrival = fiber.lock() else return false
-  lag = arrival.lag()
-
-  // The jump in lag is how long the old stream lasted. If a fiber is well past that, the other was
-  // only made longer.
-  if arrival.marker.row.time - limit >= new_lag - old_lag { return false }
-
-  // It's too early for the new stream, so it's on whichever is nearer.
-  if new_lag - lag > limit { return lag - old_lag < new_lag - lag }
-
-  // A stream that was shorter than twice the limit leaves lags that would suit either.
-  fiber.lag_before_restart is none and lag - old_lag <= limit
 }

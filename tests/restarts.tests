@@ -209,12 +209,20 @@ test "a punctual fiber that's first lit at a restart isn't blamed" {
   var lanes = restarted(first, second), receiver = Receiver(2, 30_000)
   lanes[1][..lanes[1].size / 2].fill(0)
   fibers = cable.carry(lanes, [Strand { lane: 0, delay: 25_000 }, Strand { lane: 1 }])
-  end = lanes[0].size
-  lit = play(edit receiver, fibers.map(fiber => copy fiber[..end]))
-  expect lit.statuses == ["0 ok", "1 ok"]
+  lit = fibers.map(fiber => copy fiber[..lanes[0].size])
+  expect play(edit receiver, lit).statuses == ["0 ok", "1 ok"]
   expect receiver.health().map(health => health.delay) == [25_000, 0]
 
-  rest = play(edit receiver, fibers.map(fiber => copy fiber[end..]))
-  expect rest.statuses == ["1 unlocked"]
-  expect lit.bytes + rest.bytes == second
+  receiver = Receiver(2, 30_000)
+  expect play(edit receiver, fibers).bytes == second
+}
+
+test "a sender that restarts with its lanes crossed gives no duplicate lane" {
+  (first, second) = (lanes_of("one", 2, stream_id: 1), lanes_of("two", 2, stream_id: 2))
+  lanes = [first[0] + second[1], first[1] + second[0]]
+  fibers = cable.carry(lanes, [Strand { lane: 0 }, Strand { lane: 1, delay: 30_000 }])
+  var receiver = Receiver(2, 30_000)
+  var lit = fibers.map(fiber => copy fiber[..lanes[0].size])
+  flip(edit lit[0], row_start(0) + 300)
+  expect play(edit receiver, lit).statuses == ["0 ok", "1 ok"]
 }

@@ -107,7 +107,10 @@ fn Watcher.has_carried(self, fiber: Size, health: Health) -> Bool {
 fn Watcher.is_true(self, health: Health) -> Bool {
   fiber = health.fiber
   if health.status is :unlocked {
-    return @recent(fiber).has(none) and health.lane is none and health.stream_id is none and health.delay is none
+    return @recent(fiber).has(none)
+      and health.lane is none
+      and health.stream_id is none
+      and health.delay is none
   }
 
   if not @has_carried(fiber, health) { return false }
