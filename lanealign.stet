@@ -12,7 +12,7 @@ import ./link/blame
 import ./link/deskew
 import ./link/fiber { Fiber }
 import ./link/frame { Row, max_lanes, payload_bytes }
-import ./link/health
+import ./link/health { Reported }
 import ./link/progress { Progress }
 import ./link/sender
 
@@ -56,7 +56,7 @@ pub type Receiver {
   pub readonly is_aligned: Bool = false,
   progress: Progress = Progress(),
   fibers: List<Fiber>,
-  reported: [Status; max_lanes] = [:unlocked; max_lanes],
+  reported: Reported = Reported(),
   output: List<u8>,
 } where fibers.size == lane_count and output.size == lane_count * payload_bytes
   claim every fiber in @fibers {
@@ -71,7 +71,7 @@ pub fn Receiver.new(
   max_lead: LeadLimit = 4096,
 ) -> Receiver {
   capacity = deskew.bytes_in_flight(max_delay) + max_lead
-  fibers = List.filled_by(lane_count, _ => Fiber(capacity))
+  fibers = List.filled_by(lane_count, _ => Fiber(capacity, max_delay))
   output = List.filled(lane_count * payload_bytes, u8(0))
   Receiver { lane_count, max_delay, max_lead, fibers, output }
 }
@@ -211,7 +211,9 @@ pub fn Receiver.poll(edit self, visit: fn(Event)) {
     complete = deskew.run_round(edit @fibers, @max_delay)
 
     // From one complete row to the next, every fiber stays `ok`.
-    if complete is none or not @is_aligned { @report_statuses(visit) }
+    if complete is none or not @is_aligned {
+      @reported.update(@fibers, @max_delay, report => visit(:status(report)))
+    }
 
     if complete is some(row) {
       @deliver(row, visit)
@@ -227,22 +229,12 @@ pub fn Receiver.poll(edit self, visit: fn(Event)) {
 // Each fiber's health, as far as its signal has been read.
 pub fn Receiver.health(self) -> List<Health> {
   var all = List<Health>()
-  health.survey(@fibers, @max_delay, report => all.push(report))
+  health.survey(@fibers, @reported, @max_delay, report => all.push(report))
   all
 }
 
 // Where the next byte should be in the stream.
 pub fn Receiver.position(self) -> Int { @progress.position }
-
-fn Receiver.report_statuses(edit self, visit: fn(Event)) {
-  var reported = @reported
-  health.survey(@fibers, @max_delay, report => {
-    if report.status != reported[report.fiber] { visit(:status(report)) }
-    reported[report.fiber] = report.status
-  })
-
-  @reported = reported
-}
 
 // This is the only place that bytes come out.
 fn Receiver.deliver(edit self, row: Row, visit: fn(Event)) {

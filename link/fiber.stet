@@ -2,10 +2,11 @@
 
 must only panic explicitly
 
-import ./blame { Lag, Timing }
+import ./blame { DelayLimit, Lag, Timing }
 import ./blocks { Words, frame_bits }
 import ./frame { Counter, Marker, StreamId }
 import ./queue { Capacity, Queue }
+import ./rivals { Run }
 
 // Either of these loses the lock. A slip spoils the headers, unless it's by a whole number of
 // blocks, while a flipped bit spoils one header or at most two frames.
@@ -35,17 +36,19 @@ type State =
 
 pub type Fiber {
   pub readonly queue: Queue,
+  limit: DelayLimit,
   words: Words = [0; 1024],
   pub readonly counts: Counts = Counts {},
   state: State = :hunting,
   damaged_in_a_row: Counter = 0,
   pub readonly last_delivered: Arrival? = none,
-  last_good: Arrival? = none,                      // This outlasts the lock.
-  pub readonly previous_stream: StreamId? = none,  // The one that it carried before its latest.
+  pub readonly run: Run? = none,  // This outlasts the lock.
 }
   claim if @state is :holding(arrival) { arrival.clock <= @queue.clock }
 
-pub fn Fiber.new(capacity: Capacity) -> Fiber { Fiber { queue: Queue(capacity) } }
+pub fn Fiber.new(capacity: Capacity, limit: DelayLimit) -> Fiber {
+  Fiber { queue: Queue(capacity), limit }
+}
 
 // Takes as much of the chunk as fits, and returns how much that was.
 pub fn Fiber.push(edit self, chunk: [u8]) -> Size {
@@ -155,8 +158,7 @@ fn Fiber.hunt(edit self) {
 fn Fiber.hold(edit self, arrival: Arrival) {
   proved require arrival.clock <= @queue.clock
 
-  if @last_good?.stream_id() != arrival.stream_id() { @previous_stream = @last_good?.stream_id() }
-  @last_good = arrival
+  @run = rivals.extend(@run, arrival.stream_id(), arrival.clock, @limit)
   @state = :holding(arrival)
 }
 

@@ -11,7 +11,7 @@ fn idle_bits(rows: Size) -> List<u8> {
 // Runs a fiber over the bits. Returns it with the number of each row that it read.
 fn run(bits: [u8]) -> (Fiber, List<Int>) {
   signal = plain.bytes_of(bits)
-  var fiber = Fiber(signal.size), rows = List<Int>()
+  var fiber = Fiber(signal.size, 0), rows = List<Int>()
   _ = fiber.queue.push(signal)
   while fiber.can_step() {
     fiber.step()

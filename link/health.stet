@@ -5,11 +5,13 @@ must only panic explicitly
 import ./blame { DelayLimit, Lag, Timing }
 import ./fiber { Counts, Fiber }
 import ./frame { Lane, StreamId, max_lanes }
+import ./rivals { Run }
 
 // The first that applies, in this order. Rows are only delivered while every fiber is `ok`.
 pub type Status =
   | unlocked
   | wrong_lane_count  // Its sender has another number of lanes.
+  | wrong_stream  // Streams run side by side, and another is on as many fibers as its own.
   | duplicate_lane  // Another fiber carries the same lane of the same stream.
   | late  // It's more than the limit behind the earliest fiber.
   | early  // It has jumped more than the limit ahead of a fiber that was working, and hasn't moved.
@@ -26,12 +28,39 @@ pub data Health {
   counts: Counts,
 }
 
-// Calls `visit` with each fiber's health.
-pub fn survey(fibers: [Fiber], limit: DelayLimit, visit: fn(Health)) {
+// What the caller has been told about each fiber.
+pub type Reported { statuses: [Status; max_lanes] = [:unlocked; max_lanes] }
+
+pub fn Reported.new() -> Reported { Reported {} }
+
+// Calls `visit` with the health of each fiber whose status has changed.
+pub fn Reported.update(edit self, fibers: [Fiber], limit: DelayLimit, visit: fn(Health)) {
   require fibers.size <= max_lanes
 
+  before = copy self
+  survey(fibers, before, limit, report => {
+    if report.status != @statuses[report.fiber] { visit(report) }
+    @statuses[report.fiber] = report.status
+  })
+}
+
+// Calls `visit` with each fiber's health.
+pub fn survey(fibers: [Fiber], reported: Reported, limit: DelayLimit, visit: fn(Health)) {
+  require fibers.size <= max_lanes
+
+  var runs: [Run?; max_lanes] = [none; max_lanes]
+  for i, fiber in fibers {
+    if fiber.lock()?.marker.lane_count == fibers.size { runs[i] = fiber.run }
+  }
+
+  var wiring: [Status; max_lanes] = [:unlocked; max_lanes]
   var timings: [Timing?; max_lanes] = [none; max_lanes]
-  for i, fiber in fibers { timings[i] = timing_of(fibers, fiber) }
+  for i, fiber in fibers {
+    was_wrong = reported.statuses[i] is :wrong_stream
+    is_wrong = runs[i] is some(run) and rivals.is_wrong(run, was_wrong, runs[..fibers.size], limit)
+    wiring[i] = wiring_status(fibers, fiber, is_wrong)
+    timings[i] = timing_of(fiber, wiring[i])
+  }
 
   // The fibers seldom have more than one stream, so its baseline is kept from one to the next.
   var stream_id: StreamId? = none, baseline: Lag? = none
@@ -45,20 +74,20 @@ pub fn survey(fibers: [Fiber], limit: DelayLimit, visit: fn(Health)) {
       baseline = blame.baseline(timings[..fibers.size], timing.stream_id, limit)
     }
 
-    visit(health_of(fibers, i, timings[..fibers.size], baseline, limit))
+    visit(health_of(fibers, i, wiring[..fibers.size], timings[..fibers.size], baseline, limit))
   }
 }
 
 // Returns none if its lag can't be compared with any other's.
-fn timing_of(fibers: [Fiber], fiber: Fiber) -> Timing? {
-  claim (result is not none) == (wiring_status(fibers, fiber) is :ok)
+fn timing_of(fiber: Fiber, wiring: Status) -> Timing? {
+  claim (result is not none) == (wiring is :ok)
   claim if result is some(timing) {
     fiber.lock() is some(arrival)
       and timing.lag == arrival.clock - arrival.marker.row.time
       and timing.stream_id == arrival.marker.row.stream_id
   }
 
-  if wiring_status(fibers, fiber) is :ok { fiber.timing() } else { none }
+  if wiring is :ok { fiber.timing() } else { none }
 }
 
 // It's more than the limit ahead of a fiber that was working, and hasn't moved.
@@ -74,12 +103,15 @@ spec fn is_early(timing: Timing, timings: [Timing?], limit: DelayLimit) -> Bool 
 fn health_of(
   fibers: [Fiber],
   i: Size,
+  wiring: [Status],
   timings: [Timing?],
   baseline: Lag?,
   limit: DelayLimit,
 ) -> Health {
-  require i < fibers.size, timings.size == fibers.size
-  proved require every j, fiber in fibers { timings[j] == timing_of(fibers, fiber) }
+  require i < fibers.size, wiring.size == fibers.size, timings.size == fibers.size
+  proved require (wiring[i] is :unlocked) == (fibers[i].lock() is none)
+  proved require wiring[i] is not :late | :early
+  proved require every j, fiber in fibers { timings[j] == timing_of(fiber, wiring[j]) }
   proved require if timings[i] is some(mine) {
     baseline == blame.baseline(timings, mine.stream_id, limit)
   }
@@ -119,7 +151,7 @@ fn health_of(
   }
 
   fiber = fibers[i]
-  var status = wiring_status(fibers, fiber), delay: Int? = none
+  var status = wiring[i], delay: Int? = none
   if timings[i] is some(timing) and baseline is some(lag) {
     delay = timing.lag - lag
     status = delay_status(timing.lag - lag, limit)
@@ -140,12 +172,13 @@ proof fn baseline_splits(timings: [Timing?], stream_id: StreamId, base: Lag, lim
   }
 }
 
-fn wiring_status(fibers: [Fiber], fiber: Fiber) -> Status {
+fn wiring_status(fibers: [Fiber], fiber: Fiber, is_wrong_stream: Bool) -> Status {
   claim (result is :unlocked) == (fiber.lock() is none)
   claim result is not :late | :early
 
   marker = (fiber.lock() else return :unlocked).marker
   if marker.lane_count != fibers.size { return :wrong_lane_count }
+  if is_wrong_stream { return :wrong_stream }
   carriers = fibers.count(other => {
     theirs = (other.lock() else return false).marker
     theirs.lane == marker.lane

@@ -31,7 +31,7 @@ fn can_precede(first: Arrival, second: Arrival, limit: DelayLimit) -> Bool {
 
 fn has_switched(fibers: [Fiber], from: Arrival, to: Arrival) -> Bool {
   fibers.any(
-    fiber => fiber.previous_stream == from.stream_id() and fiber.stream_id() == to.stream_id()
+    fiber => fiber.run?.previous_stream == from.stream_id() and fiber.stream_id() == to.stream_id()
   )
 }
 

@@ -54,7 +54,7 @@ test "the events don't depend on the chunks" (
   expect recording == expected and uneven.health() == on_demand.health()
 }
 
-test "the stream comes back after any damage that leaves the delays as they were" (
+test "the stream comes back after any damage that changes no delay, and nobody is blamed" (
   lanes: Lanes,
   limit: Limit,
   faults: Faults,
@@ -68,6 +68,7 @@ test "the stream comes back after any damage that leaves the delays as they were
   recording = rig.play(edit receiver, link.fibers())
   expect receiver.position() == sent.size
   expect recording.bytes.ends_with(sent.last_items(rig.rows(6, lanes)))
+  expect recording.statuses.all(line => line.ends_with(" ok") or line.ends_with(" unlocked"))
 }
 
 test "noise gives no events" (chunks: [List<u8>; 2], seed: u32) {

@@ -1,8 +1,8 @@
 import ../cable { Strand }
-import ../lanealign { Counts, Receiver, Status }
-import ./rig { fibers_of, flip, frame_bits, lanes_of, play, random_bytes, row_start, rows, splice }
-
-fn statuses(receiver: Receiver) -> List<Status> { receiver.health().map(health => health.status) }
+import ../lanealign { Counts, Receiver }
+import ./rig {
+  fibers_of, flip, frame_bits, lanes_of, play, random_bytes, row_start, rows, splice, statuses,
+}
 
 // The same fibers, ending before any goes dark.
 fn lit(fibers: [List<u8>], row_count: Int) -> List<List<u8>> {

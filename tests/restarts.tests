@@ -131,7 +131,7 @@ test "whichever row is damaged before a restart, the new stream comes whole" (
   late = Strand { lane: 1, delay: [0, limit, rng.below(limit + 1)][rng.below(3)] }
   recording = play(edit receiver, cable.carry(lanes, [Strand { lane: 0 }, late]))
   expect recording.bytes == concat([first[..rows(damaged)], first[rows(damaged + 1)..], second[..]])
-  expect not recording.statuses.any(line => line.ends_with("late") or line.ends_with("early"))
+  expect recording.statuses.all(line => line.ends_with(" ok") or line.ends_with(" unlocked"))
 }
 
 test "a fiber that's first plugged in at a restart costs nothing of the new stream" {

@@ -2,7 +2,7 @@
 
 import random
 import ../cable { Strand }
-import ../lanealign { Event, Receiver, Sender }
+import ../lanealign { Event, Receiver, Sender, Status }
 import ../link/plain
 
 pub const frame_bits = 8448
@@ -38,6 +38,10 @@ pub fn flip(edit signal: [u8], bit: Size) { signal[bit / 8] ^= u8(1) << (bit % 8
 
 // The bit at which a row of data starts, on a lane with no delay.
 pub fn row_start(row: Int) -> Int { (8 + row) * frame_bits }
+
+pub fn statuses(receiver: Receiver) -> List<Status> {
+  receiver.health().map(health => health.status)
+}
 
 pub data Recording {
   bytes: List<u8> = [],

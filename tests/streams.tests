@@ -1,8 +1,13 @@
 // Fibers that carry different senders' streams at the same time.
 
 import ../cable { Strand }
-import ../lanealign { Receiver }
-import ./rig { lanes_of, play }
+import ../lanealign { Receiver, Status }
+import ./rig { frame_bits, frame_bytes, lanes_of, play, random_bytes, rows, splice, statuses }
+
+// The lanes of a stream that's this many frames long, counting its empty ones.
+fn stream(stream_id: Int, lane_count: Int, frames: Int) -> List<List<u8>> {
+  lanes_of(random_bytes(rows(frames - 8, lane_count), stream_id), lane_count, stream_id)
+}
 
 test "two senders' lanes are never joined" {
   (a, b) =
@@ -11,4 +16,72 @@ test "two senders' lanes are never joined" {
   var receiver = Receiver(2, 1000)
   expect play(edit receiver, fibers).flow == []
   expect receiver.health().map(health => health.stream_id) == [7, 9]
+  expect statuses(receiver) == [:wrong_stream, :wrong_stream]
+}
+
+test "the fiber that's outvoted is named, and isn't taken for a duplicate" {
+  var fibers = stream(0, 4, 28), receiver = Receiver(4, 1000)
+  fibers[3] = stream(4_294_967_295, 4, 28)[0]
+  expect play(edit receiver, fibers).flow == []
+  expect statuses(receiver) == [:ok, :ok, :ok, :wrong_stream]
+  expect receiver.health().map(health => health.stream_id) == [0, 0, 0, 4_294_967_295]
+}
+
+type Plug = first | second | third | dark | wider
+
+test "a fiber is wrong unless its stream is on more fibers than any other" (
+  plugs: [Plug; 5],
+  limit: u16,
+) {
+  fibers = List.filled_by(5, i => match plugs[i] {
+    :dark => List.filled(20 * frame_bytes, u8(0))
+    :wider => stream(Int(Plug.first), 6, 20)[i]
+    :first | :second | :third => stream(Int(plugs[i]), 5, 20)[i]
+  })
+
+  var receiver = Receiver(5, limit)
+  recording = play(edit receiver, fibers)
+  counted = plugs.filter(plug => plug is not :dark | :wider)
+  expect recording.bytes.is_empty() == (counted.count(plug => plug == plugs[0]) < 5)
+  for i, status in statuses(receiver) {
+    votes = counted.count(plug => plug == plugs[i])
+    wins = counted.all(other => other == plugs[i] or counted.count(plug => plug == other) < votes)
+    expect status == match plugs[i] {
+      :dark => Status.unlocked
+      :wider => :wrong_lane_count
+      :first | :second | :third => if wins { :ok } else { :wrong_stream }
+    }
+  }
+}
+
+test "streams are only wrong once their good frames have run side by side for over the limit" {
+  (limit, status) = each((19 * frame_bits, Status.ok), (19 * frame_bits - 1, Status.wrong_stream))
+  var receiver = Receiver(2, limit)
+
+  // The first frame only serves to lock on.
+  _ = play(edit receiver, [stream(1, 2, 20)[0], stream(2, 2, 20)[1]])
+  expect statuses(receiver) == [status, status]
+}
+
+test "a wrong fiber is still wrong after a slip, and the link comes back when it's put right" {
+  (ours, theirs) = (stream(1, 3, 60), stream(2, 3, 60))
+  var fibers = copy ours, receiver = Receiver(3, each(1000, 10 * frame_bits))
+  (start, end) = (10 * frame_bytes, 40 * frame_bytes)
+  fibers[2][start..end].copy_from(theirs[2][start..end])
+  splice(edit fibers[2], 35 * frame_bits + 700, 0, 1)
+  recording = play(edit receiver, fibers)
+  expect recording.statuses[3..] == ["2 wrong_stream", "2 unlocked", "2 wrong_stream", "2 ok"]
+  expect recording.flow[3..]
+    == ["aligned", "lost {rows(2, 3)}..{rows(33, 3)}", "{rows(19, 3)} bytes"]
+}
+
+test "a restart beside a wrong fiber changes no status" {
+  (first, second) = (stream(1, 4, 30), stream(2, 4, 30))
+  var lanes = List.filled_by(4, lane => first[lane] + second[lane])
+  lanes[3] = stream(3, 4, 60)[3]
+  delays = [0, 2 * frame_bits, 5 * frame_bits, 0]
+  fibers = cable.carry(lanes, List.filled_by(4, lane => Strand { lane, delay: delays[lane] }))
+  var receiver = Receiver(4, 5 * frame_bits)
+  recording = play(edit receiver, fibers.map(fiber => copy fiber[..lanes[0].size]))
+  expect recording.statuses[4..] == ["3 wrong_stream"]
 }

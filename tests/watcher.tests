@@ -104,6 +104,19 @@ fn Watcher.has_carried(self, fiber: Size, health: Health) -> Bool {
   @recent_of(fiber, health.stream_id).any(source => source.lane == health.lane)
 }
 
+// With one sender, it takes a delay over the limit to put two streams side by side for that long.
+fn Watcher.has_rival(self, health: Health) -> Bool {
+  is_mixed = List
+    .filled_by(
+      @lines.size,
+      i => @recent(i)
+        .any(entry => entry is some(source) and id_of(source.stream) != health.stream_id),
+    )
+    .has(true)
+  delays = @lines.flat_map(line => line.sources[..@end].filter_map(entry => entry?.delay))
+  is_mixed and delays.max() is some(most) and delays.any(delay => most - delay > @limit)
+}
+
 fn Watcher.is_true(self, health: Health) -> Bool {
   fiber = health.fiber
   if health.status is :unlocked {
@@ -114,6 +127,7 @@ fn Watcher.is_true(self, health: Health) -> Bool {
   }
 
   if not @has_carried(fiber, health) { return false }
+  if health.status is :wrong_stream { return health.delay is none and @has_rival(health) }
   if health.status is :duplicate_lane {
     return List.filled_by(@lines.size, i => @has_carried(i, health)).count(it => it) > 1
   }
@@ -132,6 +146,6 @@ fn Watcher.is_true(self, health: Health) -> Bool {
     :late => delay > @limit and not is_steady
     :early =>
       delay < 0 and @has_aligned and has_shrunk and @was_behind(health, bits => bits < -@limit)
-    :unlocked | :duplicate_lane | :wrong_lane_count => false
+    :unlocked | :duplicate_lane | :wrong_lane_count | :wrong_stream => false
   }
 }

@@ -1,0 +1,81 @@
+// Decides which fibers are on the wrong stream, when several streams run side by side.
+//
+// A restart also puts two streams on the fibers at once, but for no longer than the limit.
+
+must only panic explicitly
+
+import ./blame { DelayLimit }
+import ./blocks { frame_bits }
+import ./frame { Counter, StreamId }
+
+// A stretch for which a fiber has carried one stream, by when its first and last good frames came.
+pub data Run {
+  stream_id: StreamId,
+  first: Counter,
+  last: Counter,
+  previous_stream: StreamId?,  // The one that the fiber carried before.
+}
+
+// A run's good frames can be this much more than the limit apart, so that a slip doesn't end it.
+const spare_bits = 3 * frame_bits
+
+// Returns the run that a fiber is on after a good frame.
+pub fn extend(run: Run?, stream_id: StreamId, clock: Counter, limit: DelayLimit) -> Run {
+  if run is some(same) and same.stream_id == stream_id {
+    is_unbroken = clock - same.last <= limit + spare_bits
+    return Run { ..same, first: if is_unbroken { same.first } else { clock }, last: clock }
+  }
+
+  Run { stream_id, first: clock, last: clock, previous_stream: run?.stream_id }
+}
+
+// `runs` has one for each fiber that counts. A fiber that was wrong stays so while it's outvoted,
+// or else each restart would clear it for a time.
+pub fn is_wrong(mine: Run, was_wrong: Bool, runs: [Run?], limit: DelayLimit) -> Bool {
+  // It takes two streams that were on the fibers together for longer than the limit.
+  claim if result and not was_wrong {
+    any a in runs {
+      any b in runs {
+        a is some(ours)
+          and b is some(theirs)
+          and ours.stream_id == mine.stream_id
+          and theirs.stream_id != mine.stream_id
+          and ours.last + 8448 - theirs.first > limit
+          and theirs.last + 8448 - ours.first > limit
+      }
+    }
+  }
+
+  is_outvoted(mine, runs, limit) and (was_wrong or has_rival(mine.stream_id, runs, limit))
+}
+
+fn has_rival(stream_id: StreamId, runs: [Run?], limit: DelayLimit) -> Bool {
+  runs.any(
+    a => a is some(ours)
+      and ours.stream_id == stream_id
+      and runs.any(b => b is some(theirs) and are_rivals(ours, theirs, limit))
+  )
+}
+
+fn are_rivals(a: Run, b: Run, limit: DelayLimit) -> Bool {
+  a.stream_id != b.stream_id and min(a.last, b.last) + frame_bits - max(a.first, b.first) > limit
+}
+
+// Whether another stream is on as many fibers as this one.
+fn is_outvoted(mine: Run, runs: [Run?], limit: DelayLimit) -> Bool {
+  votes = votes_for(mine.stream_id, mine, runs, limit)
+  runs.any(
+    entry => entry is some(other)
+      and other.stream_id != mine.stream_id
+      and votes_for(other.stream_id, mine, runs, limit) >= votes
+  )
+}
+
+// A fiber that has only just left `mine`'s stream still counts for it, as that may be a restart.
+fn votes_for(stream_id: StreamId, mine: Run, runs: [Run?], limit: DelayLimit) -> Int {
+  runs.count(entry => {
+    run = entry else return false
+    has_just_left = run.previous_stream == mine.stream_id and not are_rivals(mine, run, limit)
+    stream_id == if has_just_left { mine.stream_id } else { run.stream_id }
+  })
+}
