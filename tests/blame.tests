@@ -1,7 +1,7 @@
 // Changes the fibers' lengths again and again, and compares the blame with a model from NOTES.md.
 
 import ../lanealign { Receiver, Sender, Status }
-import ./rig { frame_bits, frame_bytes, splice }
+import ./rig { frame_bits, frame_bytes, lanes_of, play, random_bytes, rows, splice }
 
 type Limit = Int where 0 <= it <= frame_bits
 type Length = short | one_bit | at_limit | over_limit | twice_over | frames_over
@@ -42,6 +42,10 @@ fn model(delays: [Int], working: [Int], limit: Limit) -> List<(Status, Int?)> {
   })
 }
 
+fn verdicts(receiver: Receiver) -> List<(Status, Int?)> {
+  receiver.health().map(health => (health.status, health.delay))
+}
+
 test "after each change of length, exactly the right fibers are late or early" (
   changes: Changes,
   limit: Limit,
@@ -70,7 +74,30 @@ test "after each change of length, exactly the right fibers are late or early" (
     expect receiver.is_aligned == is_within_limit
     if is_within_limit { working = copy delays }
     expected = model(delays, working, limit)
-    expect receiver.health().map(health => (health.status, health.delay)) == expected
+    expect verdicts(receiver) == expected
     expect reported == expected.map(entry => entry.0)
   }
+}
+
+test "a fiber stays early when the other slips, until it's repaired" {
+  var fibers = lanes_of(random_bytes(rows(80)), 2), receiver = Receiver(2, 1000)
+  splice(edit fibers[0], 50 * frame_bits, 0, 5000)
+  splice(edit fibers[1], 30 * frame_bits, 0, 1)
+  splice(edit fibers[0], 12 * frame_bits, 5000, 0)
+  _ = play(edit receiver, fibers.map(fiber => copy fiber[..45 * frame_bytes]))
+  expect verdicts(receiver) == [(:early, -5001), (:ok, 0)]
+
+  receiver = Receiver(2, 1000)
+  expect not play(edit receiver, fibers).statuses.has("1 late")
+  expect receiver.is_aligned and verdicts(receiver) == [(:ok, 0), (:ok, 1)]
+}
+
+test "a fiber stays early when the sender restarts" {
+  bytes = random_bytes(rows(50, 4))
+  var fibers = lanes_of(bytes, 4, stream_id: 1), receiver = Receiver(4, 1000)
+  for lane, signal in lanes_of(bytes, 4, stream_id: 2) { fibers[lane].extend(signal) }
+  splice(edit fibers[0], 12 * frame_bits, 5000, 0)
+  recording = play(edit receiver, fibers.map(fiber => copy fiber[..110 * frame_bytes]))
+  expect verdicts(receiver) == [(:early, -5000), (:ok, 0), (:ok, 0), (:ok, 0)]
+  expect not recording.statuses.any(line => line.ends_with("late"))
 }
