@@ -5,7 +5,8 @@ import ./rig { frame_bits, frame_bytes, lanes_of, play, random_bytes, rows, spli
 
 type Limit = Int where 0 <= it <= frame_bits
 type Length = short | one_bit | at_limit | over_limit | twice_over | frames_over
-type Changes = List<[Length; 3]> where it.size <= 5
+type Change = lengths([Length; 3]) | restart
+type Changes = List<Change> where it.size <= 8
 
 // Each change has settled within this many rows.
 const phase_rows = 16
@@ -21,38 +22,63 @@ fn bits(length: Length, limit: Limit) -> Int {
   }
 }
 
-// `working` has the delays from when the link last worked, or is empty if it never has.
-fn model(delays: [Int], working: [Int], limit: Limit) -> List<(Status, Int?)> {
-  var is_early = delays.map(_ => false)
-  for i, unmoved in working {
-    if delays[i] != unmoved { continue }
-    for j, delay in delays {
-      if unmoved - delay > limit { is_early[j] = true }
-    }
-  }
+data Model {
+  limit: Limit,
+  delays: List<Int> = [0, 0, 0],
+  working: List<Int> = [],  // The delays when the link last worked, if that was in this stream.
+  is_in_place: [Bool; 3] = [false; 3],  // As far as was seen in the stream that last worked.
+  was_early: [Bool; 3] = [false; 3],
+}
 
+// The verdicts if just these fibers are early.
+fn Model.verdicts_if(self, is_early: [Bool]) -> List<(Status, Int?)> {
   var earliest = Int.max_value()
-  for i, delay in delays {
+  for i, delay in @delays {
     if not is_early[i] { earliest = min(earliest, delay) }
   }
 
-  List.filled_by(delays.size, i => {
-    behind = delays[i] - earliest
-    (if is_early[i] { Status.early } else if behind > limit { :late } else { :ok }, some(behind))
+  List.filled_by(3, i => {
+    behind = @delays[i] - earliest
+    (if is_early[i] { Status.early } else if behind > @limit { :late } else { :ok }, some(behind))
   })
+}
+
+fn Model.is_far_ahead(self, i: Size, of_which: [Bool]) -> Bool {
+  [0, 1, 2].any(j => of_which[j] and @delays[j] - @delays[i] > @limit)
+}
+
+fn Model.verdicts(self) -> List<(Status, Int?)> {
+  is_unmoved = List.filled_by(3, i => @working.get(i) == @delays[i])
+  has_jumped = List.filled_by(3, i => @is_far_ahead(i, is_unmoved))
+  sticks = List.filled_by(3, i => @was_early[i] and not @is_in_place[i])
+  left_out = List.filled_by(3, i => has_jumped[i] or sticks[i])
+  would_be_ok = @verdicts_if(left_out).map(verdict => verdict.0 is :ok)
+  @verdicts_if(
+    List.filled_by(3, i => has_jumped[i] or (sticks[i] and @is_far_ahead(i, would_be_ok)))
+  )
 }
 
 fn verdicts(receiver: Receiver) -> List<(Status, Int?)> {
   receiver.health().map(health => (health.status, health.delay))
 }
 
-test "after each change of length, exactly the right fibers are late or early" (
+test "after each change of length or restart, exactly the right fibers are late or early" (
   changes: Changes,
   limit: Limit,
 ) {
-  phases = changes.map(lengths => lengths.map(length => bits(length, limit)))
-  var sender = Sender(3, stream_id: 1), fibers = List.filled(3, List<u8>())
-  sender.idle((phases.size + 1) * phase_rows, edit fibers)
+  var sender = Sender(3, stream_id: 0)
+  var fibers = List.filled(3, List<u8>())
+  var phases = List<List<Int>>()
+  for change in changes {
+    if change is :restart { sender = Sender(3, sender.stream_id + 1) }
+    sender.idle(phase_rows, edit fibers)
+    phases.push(match change {
+      :lengths(lengths) => lengths.map(length => bits(length, limit))
+      :restart => phases.last() else [0, 0, 0]
+    })
+  }
+
+  sender.idle(phase_rows, edit fibers)
   for i, edit fiber in fibers {
     var before = 0
     for phase, delays in phases {
@@ -62,18 +88,24 @@ test "after each change of length, exactly the right fibers are late or early" (
     }
   }
 
-  var receiver = Receiver(3, limit, max_lead: 0), working = List<Int>()
+  var receiver = Receiver(3, limit, max_lead: 0), model = Model { limit }
   var reported: List<Status> = [:unlocked, :unlocked, :unlocked]
   for phase, delays in phases {
     size = phase_rows * frame_bytes
     receiver.receive(fibers.map(fiber => fiber[phase * size..][..size]), event => {
-      if event is :status(health) { reported[health.fiber] = health.status }
+      :status(health) = event else return
+      reported[health.fiber] = health.status
+      if health.status is :early { model.was_early[health.fiber] = true }
     })
 
     is_within_limit = delays.all(a => delays.all(b => a - b <= limit))
     expect receiver.is_aligned == is_within_limit
-    if is_within_limit { working = copy delays }
-    expected = model(delays, working, limit)
+    if changes[phase] is :restart { model.working = [] }
+    if is_within_limit { model = Model { limit, working: delays } }
+    model.delays = delays
+    for i, delay in model.working { model.is_in_place[i] = delays[i] == delay }
+
+    expected = model.verdicts()
     expect verdicts(receiver) == expected
     expect reported == expected.map(entry => entry.0)
   }
