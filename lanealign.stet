@@ -244,6 +244,7 @@ fn Receiver.deliver(edit self, row: Row, visit: fn(Event)) {
 
   if not @is_aligned {
     @is_aligned = true
+    @reported.forget_blame()
     visit(:aligned)
   }
 

@@ -11,26 +11,61 @@ pub type DelayLimit = Int where 0 <= it <= 1 << 30
 // only a difference between two lags of one stream means anything.
 pub type Lag = Int where -max_counter <= it <= max_counter
 
-// A fiber is steady if its stream and its lag are what they were when the link last delivered a
-// row.
-pub data Timing { stream_id: StreamId, lag: Lag, is_steady: Bool }
+pub data Timing {
+  stream_id: StreamId,
+  lag: Lag,
+  is_steady: Bool,  // Its stream and its lag are what they were when the link last delivered a row.
+  is_suspect: Bool,  // It has been called early since then, and hasn't been seen back in its place.
+}
+
+// It's more than the limit ahead of a fiber that was working, and hasn't moved.
+pub spec fn has_jumped(mine: Timing, timings: [Timing?], limit: DelayLimit) -> Bool {
+  any entry in timings {
+    entry is some(other)
+      and other.stream_id == mine.stream_id
+      and other.is_steady
+      and other.lag - mine.lag > limit
+  }
+}
+
+// It would be neither early nor late, with the suspects left out.
+pub spec fn would_be_ok(mine: Timing, timings: [Timing?], limit: DelayLimit) -> Bool {
+  not mine.is_suspect and not has_jumped(mine, timings, limit) and every entry in timings {
+    if entry is some(other) and other.stream_id == mine.stream_id and mine.lag - other.lag > limit {
+      other.is_suspect or has_jumped(other, timings, limit)
+    }
+  }
+}
+
+pub spec fn is_early(mine: Timing, timings: [Timing?], limit: DelayLimit) -> Bool {
+  has_jumped(mine, timings, limit)
+    or (mine.is_suspect and any entry in timings {
+      entry is some(other)
+        and other.stream_id == mine.stream_id
+        and would_be_ok(other, timings, limit)
+        and other.lag - mine.lag > limit
+    })
+}
 
 // Returns the lag that one stream's delays are measured from. A fiber with a smaller lag is early,
 // and one whose lag is more than the limit above it is late. A fiber with no timing plays no part.
 //
-// It's the smallest lag, leaving out any that's more than the limit ahead of a steady fiber.
-// Without that exception, a fiber that dropped bits would get all the others blamed.
+// It's the smallest lag, leaving out any that's more than the limit ahead of a fiber that can be
+// trusted. Without that exception, a fiber that dropped bits would get all the others blamed.
 pub fn baseline(timings: [Timing?], stream_id: StreamId, limit: DelayLimit) -> Lag? {
   spec timed = timings.filter_map(entry => entry).filter(timing => timing.stream_id == stream_id)
   claim (result is none) == timed.is_empty()
 
-  // Lateness is measured from a real fiber, and from the earliest unless that's far ahead of a
-  // steady one.
+  // Lateness is measured from a real fiber, and from the earliest that isn't early.
   claim if result is some(base) {
-    (any timing in timed { timing.lag == base }) and every timing in timed {
-      (timing.lag < base)
-        == any other in timed { other.is_steady and other.lag - timing.lag > limit }
-    }
+    (any entry in timings {
+      entry is some(timing) and timing.stream_id == stream_id and timing.lag == base
+    })
+      and every entry in timings {
+        if entry is some(timing) and timing.stream_id == stream_id {
+          (timing.lag < base) == is_early(timing, timings, limit)
+        }
+      }
   }
 
   // Nobody is blamed if all are within the limit.
@@ -50,46 +85,69 @@ pub fn baseline(timings: [Timing?], stream_id: StreamId, limit: DelayLimit) -> L
     every timing in steady { 0 <= timing.lag - base <= limit }
   }
 
+  // A fiber that has been called early never gets another blamed.
+  claim if result is some(base) {
+    every timing in timed {
+      if would_be_ok(timing, timings, limit) { 0 <= timing.lag - base <= limit }
+    }
+  }
+
   var soonest_allowed = -max_counter
+  if span(timings, stream_id, timing => timing.is_steady) is some(unmoved) {
+    soonest_allowed = unmoved.latest - limit
+  }
+
+  if span(timings, stream_id, timing => not timing.is_suspect and timing.lag >= soonest_allowed)
+        is some(unblamed)
+      and span(
+        timings,
+        stream_id,
+        timing => not timing.is_suspect and timing.lag - unblamed.earliest <= limit,
+      ) is some(ok) {
+    soonest_allowed = max(soonest_allowed, ok.latest - limit)
+  }
+
+  span(timings, stream_id, timing => timing.lag >= soonest_allowed)?.earliest
+}
+
+data Span { earliest: Lag, latest: Lag }
+
+// The range of the lags of a stream's fibers that pass a test.
+fn span(timings: [Timing?], stream_id: StreamId, passes: pure fn(Timing) -> Bool) -> Span? {
+  var found: Span? = none
   for at, entry in timings {
     invariant every i in 0..at {
-      if timings[i] is some(other) and other.stream_id == stream_id and other.is_steady {
-        other.lag - limit <= soonest_allowed
+      if timings[i] is some(other) and other.stream_id == stream_id and passes(other) {
+        found is some(range) and range.earliest <= other.lag <= range.latest
       }
     }
 
-    invariant soonest_allowed == -max_counter or any i in 0..at {
-      timings[i] is some(other)
-        and other.stream_id == stream_id
-        and other.is_steady
-        and other.lag - limit == soonest_allowed
-    }
-
-    if entry is some(timing) and timing.stream_id == stream_id and timing.is_steady {
-      soonest_allowed = max(soonest_allowed, timing.lag - limit)
-    }
-  }
-
-  var smallest: Lag? = none
-  for at, entry in timings {
-    invariant every i in 0..at {
-      if timings[i] is some(other)
+    invariant if found is some(range) {
+      any i in 0..at {
+        timings[i] is some(other)
           and other.stream_id == stream_id
-          and other.lag >= soonest_allowed {
-        smallest is some(lag) and lag <= other.lag
+          and passes(other)
+          and other.lag == range.earliest
       }
     }
 
-    invariant if smallest is some(lag) {
-      lag >= soonest_allowed and any i in 0..at {
-        timings[i]?.stream_id == stream_id and timings[i]?.lag == lag
+    invariant if found is some(range) {
+      any i in 0..at {
+        timings[i] is some(other)
+          and other.stream_id == stream_id
+          and passes(other)
+          and other.lag == range.latest
       }
     }
 
-    if entry is some(timing) and timing.stream_id == stream_id and timing.lag >= soonest_allowed {
-      smallest = min(smallest else timing.lag, timing.lag)
+    if entry is some(timing) and timing.stream_id == stream_id and passes(timing) {
+      lag = timing.lag
+      found = Span {
+        earliest: min(found?.earliest else lag, lag),
+        latest: max(found?.latest else lag, lag),
+      }
     }
   }
 
-  smallest
+  found
 }

@@ -42,6 +42,7 @@ pub type Fiber {
   state: State = :hunting,
   damaged_in_a_row: Counter = 0,
   pub readonly last_delivered: Arrival? = none,
+  is_in_place: Bool = false,      // Its latest frame of that stream had the same lag as that one.
   pub readonly run: Run? = none,  // This outlasts the lock.
 }
   claim if @state is :holding(arrival) { arrival.clock <= @queue.clock }
@@ -105,14 +106,18 @@ pub fn Fiber.deliver(edit self, edit row: [u8]) {
   arrival = @held() else panic("only a held frame can be delivered")
   frame.gather(@words, arrival.marker.lane, arrival.marker.lane_count, edit row)
   @last_delivered = arrival
+  @is_in_place = true
   @release()
 }
 
-pub fn Fiber.timing(self) -> Timing? {
+pub fn Fiber.timing(self, was_early: Bool) -> Timing? {
   arrival = try @lock()
-  (stream_id, lag) = (arrival.stream_id(), arrival.lag())
-  is_steady = stream_id == @last_delivered?.stream_id() and lag == @last_delivered?.lag()
-  Timing { stream_id, lag, is_steady }
+  Timing {
+    stream_id: arrival.stream_id(),
+    lag: arrival.lag(),
+    is_steady: @is_in_place and arrival.stream_id() == @last_delivered?.stream_id(),
+    is_suspect: was_early and not @is_in_place,
+  }
 }
 
 // The soonest that any frame which it has yet to release can have arrived.
@@ -157,6 +162,10 @@ fn Fiber.hunt(edit self) {
 
 fn Fiber.hold(edit self, arrival: Arrival) {
   proved require arrival.clock <= @queue.clock
+
+  if @last_delivered is some(last) and last.stream_id() == arrival.stream_id() {
+    @is_in_place = arrival.lag() == last.lag()
+  }
 
   @run = rivals.extend(@run, arrival.stream_id(), arrival.clock, @limit)
   @state = :holding(arrival)

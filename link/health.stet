@@ -2,7 +2,7 @@
 
 must only panic explicitly
 
-import ./blame { DelayLimit, Lag, Timing }
+import ./blame { DelayLimit, Lag, Timing, is_early }
 import ./fiber { Counts, Fiber }
 import ./frame { Lane, StreamId, max_lanes }
 import ./rivals { Run }
@@ -14,7 +14,7 @@ pub type Status =
   | wrong_stream  // Streams run side by side, and another is on as many fibers as its own.
   | duplicate_lane  // Another fiber carries the same lane of the same stream.
   | late  // It's more than the limit behind the earliest fiber.
-  | early  // It has jumped more than the limit ahead of a fiber that was working, and hasn't moved.
+  | early  // It was seen to jump more than the limit ahead of a working fiber, and is still ahead.
   | ok
 
 pub data Health {
@@ -29,9 +29,14 @@ pub data Health {
 }
 
 // What the caller has been told about each fiber.
-pub type Reported { statuses: [Status; max_lanes] = [:unlocked; max_lanes] }
+pub type Reported {
+  statuses: [Status; max_lanes] = [:unlocked; max_lanes],
+  was_early: [Bool; max_lanes] = [false; max_lanes],  // Since the link last aligned.
+}
 
 pub fn Reported.new() -> Reported { Reported {} }
+
+pub fn Reported.forget_blame(edit self) { @was_early = [false; max_lanes] }
 
 // Calls `visit` with the health of each fiber whose status has changed.
 pub fn Reported.update(edit self, fibers: [Fiber], limit: DelayLimit, visit: fn(Health)) {
@@ -41,6 +46,7 @@ pub fn Reported.update(edit self, fibers: [Fiber], limit: DelayLimit, visit: fn(
   survey(fibers, before, limit, report => {
     if report.status != @statuses[report.fiber] { visit(report) }
     @statuses[report.fiber] = report.status
+    if report.status is :early { @was_early[report.fiber] = true }
   })
 }
 
@@ -59,7 +65,7 @@ pub fn survey(fibers: [Fiber], reported: Reported, limit: DelayLimit, visit: fn(
     was_wrong = reported.statuses[i] is :wrong_stream
     is_wrong = runs[i] is some(run) and rivals.is_wrong(run, was_wrong, runs[..fibers.size], limit)
     wiring[i] = wiring_status(fibers, fiber, is_wrong)
-    timings[i] = timing_of(fiber, wiring[i])
+    timings[i] = timing_of(fiber, wiring[i], reported.was_early[i])
   }
 
   // The fibers seldom have more than one stream, so its baseline is kept from one to the next.
@@ -79,25 +85,15 @@ pub fn survey(fibers: [Fiber], reported: Reported, limit: DelayLimit, visit: fn(
 }
 
 // Returns none if its lag can't be compared with any other's.
-fn timing_of(fiber: Fiber, wiring: Status) -> Timing? {
-  claim (result is not none) == (wiring is :ok)
+fn timing_of(fiber: Fiber, wiring: Status, was_early: Bool) -> Timing? {
+  claim (result is not none) == (wiring is :ok and fiber.lock() is not none)
   claim if result is some(timing) {
     fiber.lock() is some(arrival)
       and timing.lag == arrival.clock - arrival.marker.row.time
       and timing.stream_id == arrival.marker.row.stream_id
   }
 
-  if wiring is :ok { fiber.timing() } else { none }
-}
-
-// It's more than the limit ahead of a fiber that was working, and hasn't moved.
-spec fn is_early(timing: Timing, timings: [Timing?], limit: DelayLimit) -> Bool {
-  any entry in timings {
-    entry is some(other)
-      and other.stream_id == timing.stream_id
-      and other.is_steady
-      and other.lag - timing.lag > limit
-  }
+  if wiring is :ok { fiber.timing(was_early) } else { none }
 }
 
 fn health_of(
@@ -111,7 +107,10 @@ fn health_of(
   require i < fibers.size, wiring.size == fibers.size, timings.size == fibers.size
   proved require (wiring[i] is :unlocked) == (fibers[i].lock() is none)
   proved require wiring[i] is not :late | :early
-  proved require every j, fiber in fibers { timings[j] == timing_of(fiber, wiring[j]) }
+  proved require every j, fiber in fibers {
+    any was_early in [false, true] { timings[j] == timing_of(fiber, wiring[j], was_early) }
+  }
+
   proved require if timings[i] is some(mine) {
     baseline == blame.baseline(timings, mine.stream_id, limit)
   }
@@ -146,10 +145,6 @@ fn health_of(
       }
   }
 
-  proof if timings[i] is some(mine) and baseline is some(base) {
-    baseline_splits(timings, mine.stream_id, base, limit)
-  }
-
   fiber = fibers[i]
   var status = wiring[i], delay: Int? = none
   if timings[i] is some(timing) and baseline is some(lag) {
@@ -159,17 +154,6 @@ fn health_of(
 
   lane = fiber.lock()?.marker.lane
   Health { fiber: i, status, lane, stream_id: fiber.stream_id(), delay, counts: fiber.counts }
-}
-
-proof fn baseline_splits(timings: [Timing?], stream_id: StreamId, base: Lag, limit: DelayLimit) {
-  require blame.baseline(timings, stream_id, limit) == base
-
-  claim any entry in timings { entry?.stream_id == stream_id and entry?.lag == base }
-  claim every entry in timings {
-    if entry is some(timing) and timing.stream_id == stream_id {
-      (timing.lag < base) == is_early(timing, timings, limit)
-    }
-  }
 }
 
 fn wiring_status(fibers: [Fiber], fiber: Fiber, is_wrong_stream: Bool) -> Status {

@@ -133,3 +133,37 @@ test "a fiber stays early when the sender restarts" {
   expect verdicts(receiver) == [(:early, -5000), (:ok, 0), (:ok, 0), (:ok, 0)]
   expect not recording.statuses.any(line => line.ends_with("late"))
 }
+
+test "a fiber stays early when either fiber, or both, go dark and the other comes back longer" {
+  var fibers = lanes_of(random_bytes(rows(50)), 2), receiver = Receiver(2, 1000)
+  splice(edit fibers[1], 30 * frame_bits, 0, 7)
+  splice(edit fibers[0], 12 * frame_bits, 5000, 0)
+  dark: List<Int> = each([0], [1], [0, 1])
+  for i in dark { fibers[i][20 * frame_bytes..40 * frame_bytes].fill(0) }
+  expect not play(edit receiver, fibers).statuses.has("1 late")
+  expect verdicts(receiver) == [(:early, -5007), (:ok, 0)]
+}
+
+test "a repaired fiber isn't blamed after a restart, though another has kept the link down" {
+  var fibers = lanes_of(random_bytes(rows(32)), 2), receiver = Receiver(2, 1000)
+  for lane, signal in lanes_of([], 2, stream_id: 2) { fibers[lane].extend(signal) }
+  splice(edit fibers[0], 30 * frame_bits, 0, 5000)
+  splice(edit fibers[1], 20 * frame_bits, 0, 3000)
+  splice(edit fibers[0], 12 * frame_bits, 5000, 0)
+  _ = play(edit receiver, fibers)
+  expect verdicts(receiver) == [(:ok, 0), (:late, 3000)]
+}
+
+test "blame is forgotten once the link aligns, so a jump that nobody saw makes the other late" {
+  var fibers = lanes_of(random_bytes(rows(32)), 2), receiver = Receiver(2, 1000)
+  for lane, signal in lanes_of([], 2, stream_id: 2) { fibers[lane].extend(signal) }
+  splice(edit fibers[0], 40 * frame_bits, 5000, 0)
+  splice(edit fibers[0], 20 * frame_bits, 0, 5000)
+  splice(edit fibers[0], 12 * frame_bits, 5000, 0)
+
+  // It has moved by a bit, and the link is down, when the restart hides its second jump.
+  fibers[1][30 * frame_bytes..40 * frame_bytes].fill(0)
+  splice(edit fibers[0], 33 * frame_bits, 1, 0)
+  _ = play(edit receiver, fibers)
+  expect verdicts(receiver) == [(:ok, 0), (:late, 5001)]
+}
