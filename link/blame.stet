@@ -16,7 +16,7 @@ pub data Timing {
   lag: Lag,
   is_steady: Bool,  // Its stream and its lag are what they were when the link last delivered a row.
   is_suspect: Bool,  // It has been called early since then, and hasn't been seen back in its place.
-}
+} where not (is_steady and is_suspect)
 
 // It's more than the limit ahead of a fiber that was working, and hasn't moved.
 pub spec fn has_jumped(mine: Timing, timings: [Timing?], limit: DelayLimit) -> Bool {
