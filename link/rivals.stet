@@ -29,6 +29,15 @@ pub fn extend(run: Run?, stream_id: StreamId, clock: Counter, limit: DelayLimit)
   Run { stream_id, first: clock, last: clock, previous_stream: run?.stream_id }
 }
 
+// For how many bits two different streams' good frames have been coming together.
+spec fn overlap(a: Run, b: Run) -> Int {
+  if a.stream_id == b.stream_id { 0 } else { min(a.last, b.last) + 8448 - max(a.first, b.first) }
+}
+
+spec fn carriers(stream_id: StreamId, runs: [Run?]) -> Int {
+  runs.count(entry => entry?.stream_id == stream_id)
+}
+
 // `runs` has one for each fiber that counts. A fiber that was wrong stays so while it's outvoted,
 // or else each restart would clear it for a time.
 pub fn is_wrong(mine: Run, was_wrong: Bool, runs: [Run?], limit: DelayLimit) -> Bool {
@@ -39,10 +48,24 @@ pub fn is_wrong(mine: Run, was_wrong: Bool, runs: [Run?], limit: DelayLimit) -> 
         a is some(ours)
           and b is some(theirs)
           and ours.stream_id == mine.stream_id
-          and theirs.stream_id != mine.stream_id
-          and ours.last + 8448 - theirs.first > limit
-          and theirs.last + 8448 - ours.first > limit
+          and overlap(ours, theirs) > limit
       }
+    }
+  }
+
+  // Then it's wrong unless its stream is on more fibers than any other is. This leaves out the time
+  // in which a fiber that has left its stream may only have reached a restart first.
+  claim if (any entry in runs { entry is some(theirs) and overlap(mine, theirs) > limit })
+      and runs.has(mine)
+      and (every entry in runs {
+        if entry is some(run) and run.previous_stream == mine.stream_id {
+          overlap(mine, run) > limit
+        }
+      }) {
+    result == any entry in runs {
+      entry is some(other)
+        and other.stream_id != mine.stream_id
+        and carriers(other.stream_id, runs) >= carriers(mine.stream_id, runs)
     }
   }
 
