@@ -68,7 +68,7 @@ test "the stream comes back after any damage that changes no delay, and nobody i
   recording = rig.play(edit receiver, link.fibers())
   expect receiver.position() == sent.size
   expect recording.bytes.ends_with(sent.last_items(rig.rows(6, lanes)))
-  expect recording.statuses.all(line => line.ends_with(" ok") or line.ends_with(" unlocked"))
+  expect recording.blames_nobody()
 }
 
 test "noise gives no events" (chunks: [List<u8>; 2], seed: u32) {

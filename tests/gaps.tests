@@ -104,6 +104,6 @@ test "a sender that restarts is reported, and its new stream is whole" {
     "rewound to 0",
     "3000 bytes",
   ]
-  expect recording.statuses.all(line => line.ends_with(" ok") or line.ends_with(" unlocked"))
+  expect recording.blames_nobody()
   expect recording.bytes == concat([first[..rows(2)], second[..]])
 }

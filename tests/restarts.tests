@@ -1,6 +1,7 @@
 import random
 import ../cable { Strand }
 import ../lanealign { Receiver, Status }
+import ./damage { id_of }
 import ./rig {
   flip, frame_bits, frame_bytes, lanes_of, play, random_bytes, row_start, rows, splice,
 }
@@ -43,7 +44,7 @@ test "damage just before a restart costs nothing of the new stream, and gets nob
     "{rows(30)} bytes",
   ]
   expect recording.bytes == concat([first[..rows(49)], second[..]])
-  expect recording.statuses.all(line => line.ends_with(" ok") or line.ends_with(" unlocked"))
+  expect recording.blames_nobody()
 }
 
 test "a restart doesn't shift the blame from a late fiber" {
@@ -131,7 +132,7 @@ test "whichever row is damaged before a restart, the new stream comes whole" (
   late = Strand { lane: 1, delay: [0, limit, rng.below(limit + 1)][rng.below(3)] }
   recording = play(edit receiver, cable.carry(lanes, [Strand { lane: 0 }, late]))
   expect recording.bytes == concat([first[..rows(damaged)], first[rows(damaged + 1)..], second[..]])
-  expect recording.statuses.all(line => line.ends_with(" ok") or line.ends_with(" unlocked"))
+  expect recording.blames_nobody()
 }
 
 test "a fiber that's first plugged in at a restart costs nothing of the new stream" {
@@ -225,4 +226,35 @@ test "a sender that restarts with its lanes crossed gives no duplicate lane" {
   var lit = fibers.map(fiber => copy fiber[..lanes[0].size])
   flip(edit lit[0], row_start(0) + 300)
   expect play(edit receiver, lit).statuses == ["0 ok", "1 ok"]
+}
+
+test "whichever short streams a fiber misses, the others come whole and nobody is blamed" (
+  limit_frames: Frames,
+  seed: u32,
+) {
+  var rng = random.new(seed), lanes = List.filled(3, List<u8>()), expected = List<u8>(), seen = 0
+  for stream in 0..6 {
+    bytes = rng.bytes(rng.below(rows(12, 3)))
+    var signals = lanes_of(bytes, 3, id_of(stream))
+    if 0 < stream < 5 and rng.chance(0.5) {
+      for _ in 0..2 { signals[rng.below(3)].fill(0) }
+    } else {
+      expected.extend(bytes)
+      seen += 1
+    }
+
+    for lane, signal in signals { lanes[lane].extend(signal) }
+  }
+
+  limit = limit_frames * frame_bits + rng.below(frame_bits)
+  strands = List.filled_by(3, lane => Strand {
+    lane,
+    delay: [0, limit, rng.below(limit + 1)][rng.below(3)],
+  })
+
+  var receiver = Receiver(3, limit, max_lead: 0)
+  recording = play(edit receiver, cable.carry(lanes, strands))
+  expect recording.bytes == expected
+  expect recording.flow.count(line => line == "rewound to 0") == seen - 1
+  expect recording.blames_nobody()
 }

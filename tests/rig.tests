@@ -74,6 +74,10 @@ pub fn Recording.add(edit self, event: Event) {
   })
 }
 
+pub fn Recording.blames_nobody(self) -> Bool {
+  @statuses.all(line => line.ends_with(" ok") or line.ends_with(" unlocked"))
+}
+
 // Gives the receiver whichever fiber it asks for, in chunks of up to `chunk_size`, until one ends.
 pub fn play(edit receiver: Receiver, fibers: [List<u8>], chunk_size: Size = 1 << 20) -> Recording {
   var recording = Recording {}, offsets = List.filled(fibers.size, 0)
