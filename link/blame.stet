@@ -15,7 +15,7 @@ pub data Timing {
   stream_id: StreamId,
   lag: Lag,
   is_steady: Bool,  // Its stream and its lag are what they were when the link last delivered a row.
-  is_suspect: Bool,  // It has been called early since then, and hasn't been seen back in its place.
+  is_suspect: Bool,  // It has been called early since then, and isn't known to be back in place.
 } where not (is_steady and is_suspect)
 
 // It's more than the limit ahead of a fiber that was working, and hasn't moved.
@@ -97,14 +97,12 @@ pub fn baseline(timings: [Timing?], stream_id: StreamId, limit: DelayLimit) -> L
     soonest_allowed = unmoved.latest - limit
   }
 
-  if span(timings, stream_id, timing => not timing.is_suspect and timing.lag >= soonest_allowed)
-        is some(unblamed)
-      and span(
-        timings,
-        stream_id,
-        timing => not timing.is_suspect and timing.lag - unblamed.earliest <= limit,
-      ) is some(ok) {
-    soonest_allowed = max(soonest_allowed, ok.latest - limit)
+  // The fibers that would be `ok` with the suspects left out can be trusted too.
+  unblamed =
+    span(timings, stream_id, timing => not timing.is_suspect and timing.lag >= soonest_allowed)
+  if unblamed?.earliest is some(first) {
+    ok = span(timings, stream_id, timing => not timing.is_suspect and timing.lag - first <= limit)
+    if ok?.latest is some(last) { soonest_allowed = max(soonest_allowed, last - limit) }
   }
 
   span(timings, stream_id, timing => timing.lag >= soonest_allowed)?.earliest

@@ -42,7 +42,7 @@ pub type Fiber {
   state: State = :hunting,
   damaged_in_a_row: Counter = 0,
   pub readonly last_delivered: Arrival? = none,
-  is_in_place: Bool = false,      // Its latest frame of that stream had the same lag as that one.
+  is_in_place: Bool = false,      // Its lag was still that frame's, when last seen on that stream.
   pub readonly run: Run? = none,  // This outlasts the lock.
 }
   claim if @state is :holding(arrival) { arrival.clock <= @queue.clock }
