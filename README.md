@@ -36,13 +36,25 @@ A *lane* is one of the sender's outputs, and a *fiber* is one of the receiver's 
 | `Receiver(lane_count, max_delay, max_lead)` | `max_delay` is how many bits a lane may be behind the earliest, up to 2^30. `max_lead` is how many more bytes one fiber may have been given than another: 4,096 unless you say. |
 | `receive(chunks, visit)` | Takes a chunk of any size for each fiber, and calls `visit` with each event. If that would exceed `max_lead`, it takes nothing and fails with `InputBehind`, which names the fiber. |
 | `push(fiber, chunk)`, `poll(visit)`, `waiting_for()` | The same in steps, for reading fibers on demand. `push` returns how many bytes fitted. |
-| `health()` | Each fiber's lane, stream id, delay, error counts and status: `ok`, `unlocked`, `late`, `early`, `duplicate_lane` or `wrong_lane_count`. |
+| `health()` | Each fiber's lane, stream id, delay, error counts and status: `ok`, `unlocked`, `late`, `early`, `duplicate_lane`, `wrong_stream` or `wrong_lane_count`. |
 | `position()`, `is_aligned` | How far the stream has got, and whether it's flowing. |
 | `Sender(lane_count, stream_id)`, `send(bytes, edit lanes)`, `idle(rows, edit lanes)` | Appends each lane's signal to its list. Call `idle` to keep the lanes lit while there's nothing to send. |
 
-The stream travels in *rows*. A row is one frame on each lane, and a frame is 1,056 bytes on the wire for up to 992 of the stream. A row is delivered whole or not at all. If the sender restarts, you get `rewound` to 0, and then a `gap` for anything that you missed of the new stream. The format is described at the top of link/blocks.stet and link/frame.stet. It borrows Ethernet's blocks and scrambler, but isn't compatible with Ethernet.
+The stream travels in *rows*. A row is one frame on each lane, and a frame is 1,056 bytes on the wire for up to 992 of the stream. A row is delivered whole or not at all. The format is described at the top of link/blocks.stet and link/frame.stet. It borrows Ethernet's blocks and scrambler, but isn't compatible with Ethernet.
 
-For each lane, a receiver takes about 5 KB, plus a quarter of a byte for each bit of `max_delay`, plus twice `max_lead`. On one 2.7 GHz core, four lanes are received at 2 to 2.5 GB/s from main memory and 4 GB/s from cache. test/full_size.stet is the benchmark.
+For each lane, a receiver takes about 5 KB, plus a quarter of a byte for each bit of `max_delay`, plus twice `max_lead`. On one 2.7 GHz core, four lanes are received at 2 to 2.5 GB/s from main memory and 4 GB/s from cache. test/full_size.stet is the benchmark. A miswired link is slower: on 32 lanes, two senders take about twice as long, and 17 or more take up to 20 times.
+
+## Stream ids
+Give each new sender an id from 0 to 2^32 - 1, which neither another sender nor an earlier run of this one has used. Either draw it at random on each start, as above, or put the sender's own number in the high bits and a saved count of its starts in the low ones. Ids have no order.
+
+When a row's id differs from the last delivered row's, you get `rewound` to 0, and then a `gap` for anything that you missed of that stream. The same id means the same stream, however long the silence. **Streams that share an id can't be told apart,** so their rows can be mixed, or joined with no warning.
+
+If the fibers carry different streams, you get nothing. Once that has lasted longer than `max_delay`, a fiber is `wrong_stream` unless its stream is on more fibers than any other is.
+
+## Which fiber to repair
+A fiber that's more than `max_delay` behind the earliest is `late`. But one that jumps that far ahead of a working link is `early` instead, and that's remembered until the link next aligns.
+
+A receiver only sees differences between fibers, so it has to see the jump against a fiber that's locked and hasn't moved since the link last delivered. If it never does, the others are called `late`. That happens if the link has never aligned, or if the sender restarts or all the others slip before the jump is seen.
 
 ## What's proved
 The rules are in NOTES.md. The claims that span several calls are in proved.stet.
@@ -51,7 +63,8 @@ The rules are in NOTES.md. The claims that span several calls are in proved.stet
 - A frame reads back as it was written, at any bit offset, if its bits and the block before it arrive intact.
 - A row comes back whole when it's dealt to the lanes, sealed, unsealed and gathered in any order.
 - When a fiber reads a frame, it keeps it exactly if it has a possible marker, passes its checksum and has under 16 wrong headers. What it keeps is that frame's marker and payload.
-- A row is only put together while every fiber is locked and holds a different lane of it, and those frames arrived within the delay limit of each other. Each byte of the row is then taken from its own lane's frame. Frames count as one row if their markers agree, so two streams that run in step can be mixed: see the first question in NOTES.md.
+- A row is only put together while every fiber is locked and holds a different lane of it, and those frames arrived within the delay limit of each other. Each byte of the row is then taken from its own lane's frame.
+- No row is made from streams with different ids.
 - A fiber's queue takes all that fits, and keeps its bytes in order.
 
 No proof joins these steps into a whole stream. That the sender builds its frames this way, that a fiber locks in time, that a good frame is kept until the rest of its row comes, and that you're handed just that row's bytes, are only tested.
@@ -61,12 +74,17 @@ No proof joins these steps into a whole stream. That the sender builds its frame
 - A read loses the lock exactly at 16 wrong headers, or at the third damaged frame in a row.
 
 **Gaps**
-- Within one stream, each row is classed correctly as following on, coming after a gap or going back, and a gap is exactly the bytes between two rows. A row that comes twice never passes for the next one. Noticing that a new stream has begun is only tested, and so is sending you `gap`, `rewound` and `stalled`.
+- Within one stream, each row is classed correctly as following on, coming after a gap or going back, and a gap is exactly the bytes between two rows. A row that comes twice never passes for the next one.
+- A stream is taken for a new one exactly when its id differs from the last delivered row's, and is then counted from byte 0.
+
+Sending you `gap`, `rewound` and `stalled` is only tested.
 
 **Blame**
-- A fiber is `early` exactly when it's more than the limit ahead of one that was working and hasn't moved. It's `late` exactly when it's more than the limit behind one that isn't early, and its delay is from the earliest of those. So nobody is blamed if all are within the limit, and nor are fibers that were within it and haven't moved.
+- Among the fibers of one stream, a fiber is `early` exactly when it's more than the limit ahead of one that was working and hasn't moved, or is a *suspect* and that far ahead of one that would be `ok` without the suspects. A suspect has been called `early` since the link last aligned, and isn't known to be back in its place.
+- A fiber is `late` exactly when it's more than the limit behind one of its stream that isn't early, and its delay is from the earliest of those. So nobody is blamed if all are within the limit. Nor are fibers that were within it and haven't moved, or that would be `ok` without the suspects.
+- A fiber only becomes `wrong_stream` if its stream has run beside another for longer than the limit. Once the fiber itself has, it's wrong exactly when another stream is on as many fibers, unless some fiber has only just left its stream.
 
-That covers the fibers that can be compared. Telling which those are (wired right, and on the same side of a restart), telling which haven't moved, and sending each change as an event, are only tested.
+Those are the rules that decide. What they're given is only tested: which fibers are wired right, which haven't moved, which are suspects, and how long each has carried its stream. So is passing a `wrong_stream` verdict on to you, and sending each change as an event.
 
 **No crash, hang or growth**
 - Whatever arrives, `receive`, `push`, `poll`, `waiting_for` and `health` finish, and don't panic until a counter passes 2^62. All but `health` never allocate. That's for a `visit` that does nothing, and for calls that give a valid fiber or a chunk for each. That a forged marker can't fill a counter is only tested. How long they take is only measured.
@@ -75,9 +93,9 @@ That covers the fibers that can be compared. Telling which those are (wired righ
 ## What's only tested
 - That the original bytes come out, for any lane order, delays within the limit and chunk sizes. The sender and the block reader are also compared with a version that works a bit at a time.
 - That a fiber locks again after damage, and that the link comes back.
-- That under random flips, noise, darkness, long outages, slips, swaps and restarts, every byte is right and in its place, every gap is reported, and the events don't depend on the chunks. Each `status` and `rewound` is checked against what really happened to the fibers.
-- That the blame matches a model, as fibers get longer and shorter.
-- That a restarted sender's two streams are kept apart. Where they can't be, see the first question in NOTES.md.
+- That under random flips, noise, darkness, long outages, pauses, slips, swaps and restarts, every byte is right and in its place, every gap is reported, and the events don't depend on the chunks. Each `status` and `rewound` is checked against what really happened to the fibers.
+- That the blame matches a model, as fibers get longer and shorter and the sender restarts.
+- That a restart with every delay within the limit gets nobody blamed, and costs nothing of the new stream. NOTES.md gives a case in which a very short stream costs a gap in the next.
 
 ## What's checked at run time
 Each frame's CRC-32C is checked before it's delivered, which misses about one damaged frame in 2^32, and is no defense against forgery. A call with the wrong number of chunks or a fiber that doesn't exist panics.

@@ -36,7 +36,7 @@ pub type Event =
   | aligned         // The lanes have lined up, for the first time or after a stall.
   | stalled(Int)    // Delivery has stopped at this position, and a gap may have begun.
   | gap(Gap)        // These bytes are lost, and the stream goes on after them.
-  | rewound(Int)    // The stream has gone back to this position, which is 0 after a restart.
+  | rewound(Int)    // The stream has gone back to this position, which is 0 if its id has changed.
   | status(Health)  // A fiber's status has changed. Each starts as `unlocked`.
 
 // A fiber would have been given this many fewer bytes than another, which is over `max_lead`.
