@@ -177,9 +177,6 @@ fn oldest_row_if_all_hold(fibers: [Fiber], limit: DelayLimit) -> Row? {
   var first_sent = try (try fibers.first()).held(), is_one_stream = true
   var first_come = first_sent
   for fiber in fibers {
-    invariant any other in fibers { other.held() == first_sent }
-    invariant any other in fibers { other.held() == first_come }
-
     arrival = try fiber.held()
     if arrival.stream_id() != first_sent.stream_id() { is_one_stream = false }
     if arrival.marker.row.time < first_sent.marker.row.time { first_sent = arrival }

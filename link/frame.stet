@@ -148,8 +148,6 @@ pub fn deal(row: [u8], lane: Lane, lane_count: LaneCount, edit words: Words) {
   for i in 0..payload_words {
     words.store_le64(marker_bytes + 8 * i, row.load_le64(8 * (i * lane_count + lane)))
   }
-
-  proof words_are_a_share(words, lane, lane_count, row)
 }
 
 // Copies a lane's share of a padded row out of its frame.

@@ -81,6 +81,8 @@ proof fn packed_block(line: [u8], at: Int, packed: [u8], words: Words, previous:
   before = state_after(words, previous, block)
   word = state_after(words, previous, block + 1)
   next = state_after(words, previous, min(block + 2, frame_blocks))
+
+  // A block ends in the next block's word, or else in its group's last byte.
   if k < 3 {
     prove packed.load_le64(8 * (block + 1) + (block + 1) / 4)
       == stored_word(word, data_header, next, k + 1)
