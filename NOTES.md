@@ -8,18 +8,27 @@
 5. I never get damaged bytes, or bytes in the wrong place, as far as a 32-bit checksum can tell.
 6. How I cut the input into chunks makes no difference to what I get.
 7. Nothing that arrives on a fiber can crash the receiver, hang it or make it use more memory.
-8. I never get a row made from streams with different ids.
+8. I never get a row made from streams with different ids, or from frames with repair on and off.
+9. With repair on and the fibers locked, small damage costs me no byte and no lock, even in every frame of every fiber.
+10. Repair never gives me wrong or misplaced bytes, or anything while a lane is known to be unlocked.
 
 ## Other rules
-- The wire format is the package's own: Ethernet's 66-bit blocks and its scrambler, on each lane separately, and a marker with a clock and a stream id. A frame carries 992 bytes in its 1,056.
+- The wire format is the package's own: Ethernet's 66-bit blocks and its scrambler, on each lane separately, and a marker with a clock and a stream id. A frame carries 992 bytes in its 1,056, or 976 with repair on.
 - The caller sets the limit on delay, in bits.
 - A fiber locks when just one of the 66 possible edges has 64 valid headers in a row, and the next frame passes its checksum. Data that's crafted to imitate headers can put off a lock for as long as it lasts, but can't break one.
 - A fiber loses its lock at 16 wrong headers in one frame, or at three damaged frames in a row. Less damage than that leaves it `ok`, and only shows in its counts and as a gap.
 - A damaged frame costs its whole row. A flipped bit in a frame's last 58 also costs the next row, since the descrambler spreads it.
+- Damage is *small* if it's at most four flipped bits, or lies within 32 bits in a row, counted on the wire over a frame's 8,448 bits and the 58 before them. With repair on, such a frame is good in every rule and total, and can confirm a lock. Its wrong headers count as ever, and can still spoil a search for edges.
+- Worse damage is repaired exactly, or else the frame is damaged. A repaired frame has to pass its checksum too, and gets one try at it.
+- A frame counts as repaired if any bit but a header's was put right, even one that's only there for repair. So a flipped bit in a frame's last 58 makes two repaired frames.
+- A stream's first frame is scrambled against bits that were never sent, so a fiber that's still locked at a restart counts it as damaged, with repair on or off. Its row is empty.
+- A fiber becomes fading when 16 of its last 64 frames were repaired or damaged, even if it hasn't had 64, and stops after 256 in a row that were neither. Only frames that go into its totals count. Lost locks and restarts clear nothing.
+- Fading isn't a status, and changes neither delivery nor blame. Each change of it brings a `status` event, before the row of the frame that caused it. If that frame changes the status too, one event tells of both.
 - A stream starts with eight empty rows, so that a receiver that's already listening gets its first byte. One that starts later reports what it missed as a gap from byte 0.
 - `stalled` comes as soon as a row is missed, and `gap` when the link is back and the size is known. If only empty rows were missed, there's no `gap`. A link that has never aligned doesn't report `stalled`.
 - The id alone says whether the sender restarted, however long the silence or the delay. Whatever the old stream sent after the stall is lost, and its size isn't known. A stream that never gives a whole row brings no `rewound` of its own.
 - Rows of one id that come again on every fiber are `rewound` to their own position.
+- Streams that share an id are one stream for `rewound` and for every status, even if only one has repair on. So side by side they give nothing, and no fiber is `wrong_stream`.
 - Delays and `duplicate_lane` only compare fibers that are locked on one stream at the same time. Until a very late signal arrives, its fiber is `unlocked` and not `late`. A `late` or `early` fiber is `ok` while it has none to be compared with, as when a restart has yet to reach them all.
 - Blame is measured from the earliest fiber that isn't `early`. Each fiber that's more than the limit behind it is `late`, even if that's most of them.
 - A fiber becomes `early` when it's more than the limit ahead of one that's just where it last worked. That sticks until the link next aligns, through slips, lost locks and restarts: it's `early` whenever it's more than the limit ahead of a fiber that would be `ok` with all such fibers left out.
