@@ -37,7 +37,7 @@ pub type Event =
   | stalled(Int)    // Delivery has stopped at this position, and a gap may have begun.
   | gap(Gap)        // These bytes are lost, and the stream goes on after them.
   | rewound(Int)    // The stream has gone back to this position, which is 0 if its id has changed.
-  | status(Health)  // A fiber's status has changed. Each starts as `unlocked`.
+  | status(Health)  // A fiber's status or fading has changed. Each starts as `unlocked`.
 
 // A fiber would have been given this many fewer bytes than another, which is over `max_lead`.
 pub data InputBehind { fiber: Size, bytes: Int }
@@ -210,8 +210,8 @@ pub fn Receiver.poll(edit self, visit: fn(Event)) {
     spec before = @fibers
     complete = deskew.run_round(edit @fibers, @max_delay)
 
-    // From one complete row to the next, every fiber stays `ok`.
-    if complete is none or not @is_aligned {
+    // From one complete row to the next, every fiber stays `ok`, so only fading can change.
+    if complete is none or not @is_aligned or @reported.has_fading_changed(@fibers) {
       @reported.update(@fibers, @max_delay, report => visit(:status(report)))
     }
 

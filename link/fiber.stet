@@ -4,6 +4,7 @@ must only panic explicitly
 
 import ./blame { DelayLimit, Lag, Timing }
 import ./blocks { Words, frame_bits }
+import ./fading { Fading }
 import ./frame { Counter, Marker, StreamId }
 import ./queue { Capacity, Queue }
 import ./rivals { Run }
@@ -39,6 +40,7 @@ pub type Fiber {
   limit: DelayLimit,
   words: Words = [0; 1024],
   pub readonly counts: Counts = Counts {},
+  pub readonly fading: Fading = Fading(),
   state: State = :hunting,
   damaged_in_a_row: Counter = 0,
   pub readonly last_delivered: Arrival? = none,
@@ -213,12 +215,14 @@ fn Fiber.read(edit self) {
     @damaged_in_a_row = 0
     @counts.good_frames = frame.advanced(@counts.good_frames, 1)
     @counts.wrong_headers = frame.advanced(@counts.wrong_headers, wrong_headers)
+    @fading.add_frame(is_flawed: false)
   } else if @lock() is none {
     @state = :hunting
   } else {
     @damaged_in_a_row = frame.advanced(@damaged_in_a_row, 1)
     @counts.damaged_frames = frame.advanced(@counts.damaged_frames, 1)
     @counts.wrong_headers = frame.advanced(@counts.wrong_headers, wrong_headers)
+    @fading.add_frame(is_flawed: true)
     if not has_edges or @damaged_in_a_row >= damaged_frames_to_unlock {
       @state = :hunting
       @counts.lock_losses = frame.advanced(@counts.lock_losses, 1)

@@ -26,26 +26,42 @@ pub data Health {
   // right.
   delay: Int?,
   counts: Counts,
+  is_fading: Bool,  // Many of its frames have lately been repaired or damaged, whatever its status.
 }
 
 // What the caller has been told about each fiber.
 pub type Reported {
   statuses: [Status; max_lanes] = [:unlocked; max_lanes],
   was_early: [Bool; max_lanes] = [false; max_lanes],  // Since the link last aligned.
+  is_fading: [Bool; max_lanes] = [false; max_lanes],
 }
 
 pub fn Reported.new() -> Reported { Reported {} }
 
 pub fn Reported.forget_blame(edit self) { @was_early = [false; max_lanes] }
 
-// Calls `visit` with the health of each fiber whose status has changed.
+pub fn Reported.has_fading_changed(self, fibers: [Fiber]) -> Bool {
+  require fibers.size <= max_lanes
+
+  for i, fiber in fibers {
+    if fiber.fading.is_on() != @is_fading[i] { return true }
+  }
+
+  false
+}
+
+// Calls `visit` with the health of each fiber whose status or fading has changed.
 pub fn Reported.update(edit self, fibers: [Fiber], limit: DelayLimit, visit: fn(Health)) {
   require fibers.size <= max_lanes
 
   before = copy self
   survey(fibers, before, limit, report => {
-    if report.status != @statuses[report.fiber] { visit(report) }
+    if report.status != @statuses[report.fiber] or report.is_fading != @is_fading[report.fiber] {
+      visit(report)
+    }
+
     @statuses[report.fiber] = report.status
+    @is_fading[report.fiber] = report.is_fading
     if report.status is :early { @was_early[report.fiber] = true }
   })
 }
@@ -153,7 +169,15 @@ fn health_of(
   }
 
   lane = fiber.lock()?.marker.lane
-  Health { fiber: i, status, lane, stream_id: fiber.stream_id(), delay, counts: fiber.counts }
+  Health {
+    fiber: i,
+    status,
+    lane,
+    stream_id: fiber.stream_id(),
+    delay,
+    counts: fiber.counts,
+    is_fading: fiber.fading.is_on(),
+  }
 }
 
 fn wiring_status(fibers: [Fiber], fiber: Fiber, is_wrong_stream: Bool) -> Status {

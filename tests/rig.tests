@@ -36,6 +36,9 @@ pub fn splice(edit signal: List<u8>, at: Size, removed: Size, added: Size) {
 
 pub fn flip(edit signal: [u8], bit: Size) { signal[bit / 8] ^= u8(1) << (bit % 8) }
 
+// Flips one of the stream's bits, near the middle of a frame.
+pub fn hit(edit signal: [u8], frame: Size) { flip(edit signal, frame * frame_bits + 4000) }
+
 // The bit at which a row of data starts, on a lane with no delay.
 pub fn row_start(row: Int) -> Int { (8 + row) * frame_bits }
 
@@ -45,14 +48,21 @@ pub fn statuses(receiver: Receiver) -> List<Status> {
 
 pub data Recording {
   bytes: List<u8> = [],
-  statuses: List<Text> = [],  // A line for each change of status.
+  statuses: List<Text> = [],  // A line for each `status` event.
+  fading: List<Text> = [],    // Another for each of those that starts or stops a fiber's fading.
   flow: List<Text> = [],      // A line for each other event, with runs of bytes joined into one.
   run_size: Int = 0,
+  is_fading: [Bool; 32] = [false; 32],
 }
 
 pub fn Recording.add(edit self, event: Event) {
   if event is :status(health) {
     @statuses.push("{health.fiber} {health.status.name}")
+    if replace(edit @is_fading[health.fiber], health.is_fading) != health.is_fading {
+      change = if health.is_fading { "starts" } else { "stops" }
+      @fading.push("{health.fiber} {change} after {@bytes.size} bytes")
+    }
+
     return
   }
 
