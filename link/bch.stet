@@ -13,8 +13,37 @@ import ./field { inverse, power, times }
 const generator: u64 = 0xf21f_11c1_2838_61ea
 const divider = crc.Crc64.of(generator)
 
+const one = u64(1) << 63
+
+// The remainder of a word that comes twice is that word times a constant. This is its inverse.
+const undo_twice = inverse_modulo(remainder_of(one.le_bytes(), remainder_of(one.le_bytes())))
+
 // This is 0 for good bits. It can carry on from the remainder of the bytes before these.
 pub fn remainder_of(bytes: [u8], earlier: u64 = 0) -> u64 { divider.update_raw(earlier, bytes) }
+
+// Returns the word that makes a remainder 0, if it's XORed into each of the last two words.
+pub fn canceling_word(remainder: u64) -> u64 { times_modulo(remainder, undo_twice) }
+
+// Multiplies two polynomials, modulo the generator.
+fn times_modulo(a: u64, b: u64) -> u64 {
+  var product = u64(0)
+  for bit in 0..64 {
+    product = (product >> 1) ^ (generator * (product & 1)) ^ (a * ((b >> bit) & 1))
+  }
+
+  product
+}
+
+// The generator's roots are all in the field, so as there, an inverse is the power 2^16 - 2.
+fn inverse_modulo(a: u64) -> u64 {
+  var product = one, square = a
+  for _ in 1..16 {
+    square = times_modulo(square, square)
+    product = times_modulo(product, square)
+  }
+
+  product
+}
 
 // Calls `visit` with how many bits follow each flipped one. If more than four were flipped, it's
 // called with nonsense or not at all.

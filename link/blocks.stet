@@ -39,6 +39,9 @@ pub const window_bytes = frame_bytes + 32
 // The words of a frame before scrambling, each with its lowest byte first.
 pub type Words = [u8; frame_blocks * 8]
 
+// The word before a frame and then the frame's own, as they are on the wire.
+pub type Scrambled = [u8; 8 + frame_blocks * 8]
+
 // Where a window starts within its first byte.
 pub type Shift = Int where 0 <= it < 8
 

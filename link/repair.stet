@@ -1,0 +1,98 @@
+// Undoes small damage, which is at most four flipped bits, or a burst within 32 bits in a row.
+//
+// It works on the words as they are on the wire, since the descrambler makes three wrong bits of
+// each. It covers a frame's words and the 58 bits before them. The sender chooses the last two
+// words so that all of that passes two checks: the words XOR to 0, and the bits are good in the
+// code of bch.stet.
+//
+// Damage shows in the XOR, folded into one word. A burst is too short to overlap itself there, so
+// if at most four bits are set, then at most four were flipped, and the BCH code finds them.
+// Otherwise it's the burst's pattern, and only one place for that gives the BCH remainder.
+
+must not panic
+
+import ./bch
+import ./blocks { Scrambled, frame_blocks }
+
+const last_word = 8 * frame_blocks
+const covered_bits = 64 * (frame_blocks + 1)
+const burst_bits = 32
+
+pub type Outcome = intact | repaired | beyond_repair
+
+// Changes the last two words so that the frame passes both checks.
+pub fn protect(edit scrambled: Scrambled) {
+  clear_unused_bits(edit scrambled)
+  flip(edit scrambled, last_word, xor_of(scrambled))
+
+  // Flipping the same bits of two words leaves their XOR alone.
+  bits = bch.canceling_word(bch.remainder_of(scrambled))
+  flip(edit scrambled, last_word - 8, bits)
+  flip(edit scrambled, last_word, bits)
+}
+
+// A frame that's beyond repair may be left worse than it was.
+pub fn mend(edit scrambled: Scrambled) -> Outcome {
+  clear_unused_bits(edit scrambled)
+  (folded, remainder) = (xor_of(scrambled), bch.remainder_of(scrambled))
+  if folded == 0 and remainder == 0 { return :intact }
+
+  if folded.count_ones() <= 4 {
+    undo_flips(edit scrambled, remainder)
+  } else {
+    undo_burst(edit scrambled, folded, remainder)
+  }
+
+  is_good = xor_of(scrambled) == 0 and bch.remainder_of(scrambled) == 0
+  if is_good { :repaired } else { :beyond_repair }
+}
+
+fn undo_flips(edit scrambled: Scrambled, remainder: u64) {
+  bch.find_flips(remainder, bits_after => {
+    if 0 <= bits_after < covered_bits {
+      at = covered_bits - 1 - bits_after
+      scrambled[at / 8] ^= u8(1) << (at % 8)
+    }
+  })
+}
+
+// Tries the burst in the last two words, and then a word earlier each time.
+fn undo_burst(edit scrambled: Scrambled, folded: u64, remainder: u64) {
+  (first, second) = split_burst(folded) else return
+  var expected = bch.remainder_of(second.le_bytes(), bch.remainder_of(first.le_bytes()))
+  for word in reverse 0..frame_blocks + 1 {
+    if expected == remainder {
+      if word > 0 { flip(edit scrambled, 8 * (word - 1), first) }
+      flip(edit scrambled, 8 * word, second)
+      return
+    }
+
+    expected = bch.remainder_of([u8(0); 8], expected)
+  }
+}
+
+// A burst either lies in one word, or runs from the top of one into the bottom of the next.
+fn split_burst(folded: u64) -> (u64, u64)? {
+  if is_short(folded) { return (0, folded) }
+  if not is_short(folded.rotate_left(32)) { return none }
+  (folded & 0xffff_ffff_0000_0000, folded & 0xffff_ffff)
+}
+
+fn is_short(bits: u64) -> Bool {
+  64 - bits.leading_zeros() - bits.trailing_zeros() <= burst_bits
+}
+
+// The descrambler never looks at the first six bits of the word before the frame.
+fn clear_unused_bits(edit scrambled: Scrambled) { scrambled[0] &= 0b1100_0000 }
+
+simd fn xor_of(scrambled: Scrambled) -> u64 {
+  var folded = scrambled.load_le64(last_word)
+  for word in 0..frame_blocks { folded ^= scrambled.load_le64(8 * word) }
+  folded
+}
+
+fn flip(edit scrambled: Scrambled, at: Size, bits: u64) {
+  require at <= last_word
+
+  scrambled.store_le64(at, scrambled.load_le64(at) ^ bits)
+}
