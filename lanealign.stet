@@ -16,6 +16,8 @@ import ./link/health { Reported }
 import ./link/progress { Progress }
 import ./link/sender
 
+pub type RowSize = frame.RowSize
+
 pub type Sender = sender.Sender
 pub type Gap = progress.Gap
 pub type Health = health.Health

@@ -11,6 +11,10 @@
 //
 // All lanes send a frame at the same moment, and that set of frames is a row. A row's bytes are
 // dealt out a word to each lane in turn, and padded with zeros.
+//
+// With repair on, bytes 4 to 31 are inverted, which makes the two kinds of marker too unlike for
+// small damage to turn one into the other. The last two words are then padding as far as the
+// checksum goes, and the checks of repair.stet are sent in their place.
 
 must only panic explicitly
 
@@ -23,6 +27,7 @@ pub const max_counter = (1 << 62) - 1
 const marker_bytes = 32
 const payload_words = 124
 pub const payload_bytes = 8 * payload_words
+pub const check_bytes = 16
 
 pub type LaneCount = Int where 1 <= it <= max_lanes
 pub type Lane = Int where 0 <= it < max_lanes
@@ -40,10 +45,16 @@ pub data Row {
   time: Counter,      // How many bits each lane had sent before this row.
   position: Counter,  // How many bytes of the stream came before it.
   size: RowSize,      // How many bytes of the stream it holds.
+  has_repair: Bool = false,
 }
 
 pub data Marker { lane: Lane, lane_count: LaneCount, row: Row }
-  where lane < lane_count and row.size <= lane_count * payload_bytes
+  where lane < lane_count and row.size <= full_row(lane_count, row.has_repair)
+
+// How many bytes of the stream fill a row.
+pub fn full_row(lane_count: LaneCount, has_repair: Bool) -> RowSize {
+  lane_count * if has_repair { payload_bytes - check_bytes } else { payload_bytes }
+}
 
 pub fn advanced(counter: Counter, step: Size) -> Counter {
   Counter.of(counter + step) else counter_is_full()
@@ -66,12 +77,23 @@ pub spec fn is_sealed(words: Words, marker: Marker) -> Bool {
 pub spec fn has_marker(words: Words, marker: Marker) -> Bool {
   opaque
 
-  words.load_le16(4) == marker.row.size
-    and words[6] == marker.lane
-    and words[7] == marker.lane_count
-    and words.load_le64(8) == marker.row.time
-    and words.load_le64(16) == marker.row.position
-    and words.load_le64(24) == marker.row.stream_id
+  mask = if marker.row.has_repair { u64.max_value() } else { 0 }
+  words.load_le16(4) ^ u16.wrap(mask) == marker.row.size
+    and words[6] ^ u8.wrap(mask) == marker.lane
+    and words[7] ^ u8.wrap(mask) == marker.lane_count
+    and words.load_le64(8) ^ mask == marker.row.time
+    and words.load_le64(16) ^ mask == marker.row.position
+    and words.load_le64(24) ^ mask == marker.row.stream_id
+}
+
+// These 34 bits are all set with repair on, and all clear with it off. They're too many for four
+// flips to clear, and too far apart for a burst.
+pub fn may_have_repair(words: Words) -> Bool {
+  words[7] >> 6 != 0 or words.load_le64(24) >> 32 != 0
+}
+
+fn marker_mask(has_repair: Bool) -> u64 {
+  if has_repair { u64.max_value() } else { 0 }
 }
 
 // Writes the marker, with a checksum that also covers the payload that's already there.
@@ -101,12 +123,13 @@ pub fn unseal(edit words: Words) -> Marker? {
 fn write_fields(edit words: Words, marker: Marker) {
   claim read_fields(words) == marker
 
-  words.store_le16(4, u16(marker.row.size))
-  words[6] = u8(marker.lane)
-  words[7] = u8(marker.lane_count)
-  words.store_le64(8, u64(marker.row.time))
-  words.store_le64(16, u64(marker.row.position))
-  words.store_le64(24, u64(marker.row.stream_id))
+  mask = marker_mask(marker.row.has_repair)
+  words.store_le16(4, u16(marker.row.size) ^ u16.wrap(mask))
+  words[6] = u8(marker.lane) ^ u8.wrap(mask)
+  words[7] = u8(marker.lane_count) ^ u8.wrap(mask)
+  words.store_le64(8, u64(marker.row.time) ^ mask)
+  words.store_le64(16, u64(marker.row.position) ^ mask)
+  words.store_le64(24, u64(marker.row.stream_id) ^ mask)
 }
 
 fn read_fields(words: Words) -> Marker? {
@@ -115,14 +138,16 @@ fn read_fields(words: Words) -> Marker? {
     if has_marker(words, marker) { result == marker }
   }
 
-  lane_count = try LaneCount.of(words[7])
-  lane = Int(words[6])
-  size = Int(words.load_le16(4))
-  if lane >= lane_count or size > lane_count * payload_bytes { return none }
-  time = try Counter.of(words.load_le64(8))
-  position = try Counter.of(words.load_le64(16))
-  stream_id = try StreamId.of(words.load_le64(24))
-  Marker { lane, lane_count, row: Row { stream_id, time, position, size } }
+  has_repair = may_have_repair(words)
+  mask = marker_mask(has_repair)
+  lane_count = try LaneCount.of(words[7] ^ u8.wrap(mask))
+  lane = Int(words[6] ^ u8.wrap(mask))
+  size = Int(words.load_le16(4) ^ u16.wrap(mask))
+  if lane >= lane_count or size > full_row(lane_count, has_repair) { return none }
+  time = try Counter.of(words.load_le64(8) ^ mask)
+  position = try Counter.of(words.load_le64(16) ^ mask)
+  stream_id = try StreamId.of(words.load_le64(24) ^ mask)
+  Marker { lane, lane_count, row: Row { stream_id, time, position, size, has_repair } }
 }
 
 // Which lane carries a byte of a row, and where in its frame.

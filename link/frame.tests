@@ -48,6 +48,14 @@ test "an impossible marker is refused even with the right checksum" {
   expect unseal(edit words) is none
 }
 
+test "with repair on, a row can't reach into the checks" {
+  var words =
+    sealed(Marker { ..sample, row: Row { ..sample.row, size: 3 * 976, has_repair: true } })
+  expect read_fields(words)?.row.size == 3 * 976
+  words[4] ^= 1
+  expect read_fields(words) is none
+}
+
 test "words are dealt to each lane in turn, and gathered back" (lane_count: LaneCount) {
   var rng = random.new(lane_count), words: Words = [0; 1024]
   row = rng.bytes(lane_count * 992)

@@ -12,7 +12,8 @@
 must not panic
 
 import ./bch
-import ./blocks { Scrambled, frame_blocks }
+import ./blocks { Scrambled, Words, frame_blocks }
+import ./scrambler { descramble, scramble }
 
 const last_word = 8 * frame_blocks
 const covered_bits = 64 * (frame_blocks + 1)
@@ -20,8 +21,24 @@ const burst_bits = 32
 
 pub type Outcome = intact | repaired | beyond_repair
 
-// Changes the last two words so that the frame passes both checks.
-pub fn protect(edit scrambled: Scrambled) {
+// Changes a frame's last two words, so that it passes both checks once it's scrambled. `previous`
+// is the last word that was put on its line.
+pub fn add_checks(edit words: Words, previous: u64) {
+  var scrambled: Scrambled = [0; 1032], state = previous
+  scrambled.store_le64(0, state)
+  for block in 0..frame_blocks {
+    state = scramble(words.load_le64(8 * block), state)
+    scrambled.store_le64(8 * block + 8, state)
+  }
+
+  protect(edit scrambled)
+  for block in frame_blocks - 2..frame_blocks {
+    at = 8 * block
+    words.store_le64(at, descramble(scrambled.load_le64(at + 8), scrambled.load_le64(at)))
+  }
+}
+
+fn protect(edit scrambled: Scrambled) {
   clear_unused_bits(edit scrambled)
   flip(edit scrambled, last_word, xor_of(scrambled))
 
