@@ -4,7 +4,7 @@
 import ./lanealign { Receiver }
 import ./link/bits { same_bits }
 import ./link/blocks {
-  Shift, Words, block_bits, frame_bits, frame_blocks, has_frame, read_bits, window_bytes,
+  Scrambled, Shift, Words, block_bits, frame_bits, frame_blocks, has_frame, read_bits, window_bytes,
 }
 import ./link/frame { LaneCount, Marker, Row, lane_of, payload_bytes }
 import ./link/progress { Progress }
@@ -73,7 +73,8 @@ pub fn frame_reads_back(
   spec first = line
   spec between = previous
   blocks.write_frame(words, edit previous, edit line)
-  wrong_headers = blocks.read_frame(window, shift, edit read)
+  var scrambled: Scrambled = [0; 1032]
+  wrong_headers = blocks.read_frame(window, shift, edit scrambled, edit read)
 
   spec has_arrived = same_bits(window, shift, line, frame_bits - block_bits, read_bits)
   proof if has_arrived {

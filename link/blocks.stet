@@ -120,23 +120,28 @@ pub fn write_frame(words: Words, edit previous: u64, edit line: List<u8>) {
   }
 }
 
-// Descrambles the frame that follows the window's first block. Returns how many of its headers are
-// wrong.
-pub simd fn read_frame(window: [u8], shift: Shift, edit words: Words) -> HeaderCount {
+// Reads the frame that follows the window's first block, both as it is and descrambled. Returns how
+// many of its headers are wrong.
+pub simd fn read_frame(
+  window: [u8],
+  shift: Shift,
+  edit scrambled: Scrambled,
+  edit words: Words,
+) -> HeaderCount {
   require window.size == window_bytes
 
   spec start = shift + block_bits
   claim descrambles_to(window, start, words)
   claim result == wrong_headers(window, start)
 
-  var scrambled = [u64(0); frame_blocks + 1], differences = [u64(0); group_blocks]
+  var differences = [u64(0); group_blocks]
   var expected = [marker_header, data_header, data_header, data_header]
-  scrambled[0] = word_at(window, shift + 2)
+  scrambled.store_le64(0, word_at(window, shift + 2))
   for group in 0..frame_groups {
     at = 8 + group * group_bytes
     for k in 0..group_blocks {
       invariant every block in 0..1 + group * group_blocks + k {
-        scrambled[block] == scrambled_word(window, start, block - 1)
+        scrambled.load_le64(8 * block) == scrambled_word(window, start, block - 1)
       }
 
       invariant every j in 0..group_blocks {
@@ -152,21 +157,33 @@ pub simd fn read_frame(window: [u8], shift: Shift, edit words: Words) -> HeaderC
       low = window.load_le64(at + 8 * k)
       high = window.load_le64(at + 8 * k + 8)
       proof block_in_words(window, at + 8 * k, offset)
-      scrambled[1 + group * group_blocks + k] = (low >> (offset + 2)) | (high <<% (62 - offset))
+      word = (low >> (offset + 2)) | (high <<% (62 - offset))
+      scrambled.store_le64(8 * (1 + group * group_blocks + k), word)
       differences[k] |= ((low >> offset) & 3) ^ expected[k]
       expected[k] = data_header
     }
   }
 
-  for block in 0..frame_blocks {
-    invariant every done in 0..block {
-      words.load_le64(8 * done) == descramble(scrambled[done + 1], scrambled[done])
-    }
+  descramble_frame(scrambled, edit words)
+  if differences.all(bits => bits == 0) { 0 } else { count_wrong_headers(window, shift) }
+}
 
-    words.store_le64(8 * block, descramble(scrambled[block + 1], scrambled[block]))
+pub inline fn descramble_frame(scrambled: Scrambled, edit words: Words) {
+  claim every block in 0..frame_blocks {
+    words.load_le64(8 * block) == plain_word(scrambled, block)
   }
 
-  if differences.all(bits => bits == 0) { 0 } else { count_wrong_headers(window, shift) }
+  for block in 0..frame_blocks {
+    invariant every done in 0..block { words.load_le64(8 * done) == plain_word(scrambled, done) }
+
+    words.store_le64(8 * block, plain_word(scrambled, block))
+  }
+}
+
+pub inline fn plain_word(scrambled: Scrambled, block: Size) -> u64 {
+  require block < frame_blocks
+
+  descramble(scrambled.load_le64(8 * (block + 1)), scrambled.load_le64(8 * block))
 }
 
 fn count_wrong_headers(window: [u8], shift: Shift) -> HeaderCount {

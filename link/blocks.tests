@@ -27,18 +27,20 @@ test "writing matches the plain version" (seed: u32, previous: u64) {
 
 test "reading undoes the plain version" (seed: u32, previous: u64, shift: Shift) {
   window = plain.bytes_of(window_bits(random_words(seed), previous, shift))
-  var words: Words = [0; 1024]
-  expect read_frame(window, shift, edit words) == 0
+  var words: Words = [0; 1024], scrambled: Scrambled = [0; 1032]
+  expect read_frame(window, shift, edit scrambled, edit words) == 0
   expect words == random_words(seed)
 }
 
 test "each wrong header counts once, and harms no word" {
   shift = each(0..8)
   flips = each([1, 0], [0, 1], [1, 1])
-  var bits = window_bits(random_words(1), 7, shift), words: Words = [0; 1024]
+  var bits = window_bits(random_words(1), 7, shift)
+  var words: Words = [0; 1024]
+  var scrambled: Scrambled = [0; 1032]
   for block in 1..=128 {
     for i, flip in flips { bits[shift + 66 * block + i] ^= u8(flip) }
-    expect read_frame(plain.bytes_of(bits), shift, edit words) == block
+    expect read_frame(plain.bytes_of(bits), shift, edit scrambled, edit words) == block
     expect words == random_words(1)
   }
 }

@@ -3,10 +3,11 @@
 must only panic explicitly
 
 import ./blame { DelayLimit, Lag, Timing }
-import ./blocks { Words, frame_bits }
+import ./blocks { Scrambled, Words, frame_bits }
 import ./fading { Fading }
 import ./frame { Counter, Marker, StreamId }
 import ./queue { Capacity, Queue }
+import ./repair
 import ./rivals { Run }
 
 // Either of these loses the lock. A slip spoils the headers, unless it's by a whole number of
@@ -17,6 +18,7 @@ const damaged_frames_to_unlock = 3
 // Totals since the receiver was made. They only count what was read while the fiber was locked.
 pub data Counts {
   good_frames: Counter = 0,
+  repaired_frames: Counter = 0,  // These count as good too.
   damaged_frames: Counter = 0,
   wrong_headers: Counter = 0,
   lock_losses: Counter = 0,
@@ -204,18 +206,23 @@ fn Fiber.read(edit self) {
 
   spec window = @queue.window()
   clock = @queue.clock
-  wrong_headers = blocks.read_frame(@queue.window(), @queue.shift(), edit @words)
+  var scrambled: Scrambled = [0; 1032]
+  wrong_headers = blocks.read_frame(@queue.window(), @queue.shift(), edit scrambled, edit @words)
   proof blocks.reads_alike(signal, start, window, @queue.shift(), @words)
   @queue.skip(frame_bits)
   has_edges = wrong_headers < wrong_headers_to_unlock
-  marker = if has_edges { frame.unseal(edit @words) } else { none }
+  opened = if has_edges { repair.open(edit scrambled, edit @words) } else { none }
 
-  if marker is some(good) {
-    @hold(Arrival { marker: good, clock })
+  if opened is some(good) {
+    @hold(Arrival { marker: good.marker, clock })
     @damaged_in_a_row = 0
     @counts.good_frames = frame.advanced(@counts.good_frames, 1)
     @counts.wrong_headers = frame.advanced(@counts.wrong_headers, wrong_headers)
-    @fading.add_frame(is_flawed: false)
+    if good.was_repaired {
+      @counts.repaired_frames = frame.advanced(@counts.repaired_frames, 1)
+    }
+
+    @fading.add_frame(is_flawed: good.was_repaired)
   } else if @lock() is none {
     @state = :hunting
   } else {

@@ -13,13 +13,16 @@ must not panic
 
 import ./bch
 import ./blocks { Scrambled, Words, frame_blocks }
-import ./scrambler { descramble, scramble }
+import ./frame { Marker, check_bytes }
+import ./scrambler { scramble }
 
 const last_word = 8 * frame_blocks
 const covered_bits = 64 * (frame_blocks + 1)
 const burst_bits = 32
 
-pub type Outcome = intact | repaired | beyond_repair
+type Outcome = intact | repaired | beyond_repair
+
+pub data GoodFrame { marker: Marker, was_repaired: Bool }
 
 // Changes a frame's last two words, so that it passes both checks once it's scrambled. `previous`
 // is the last word that was put on its line.
@@ -33,8 +36,7 @@ pub fn add_checks(edit words: Words, previous: u64) {
 
   protect(edit scrambled)
   for block in frame_blocks - 2..frame_blocks {
-    at = 8 * block
-    words.store_le64(at, descramble(scrambled.load_le64(at + 8), scrambled.load_le64(at)))
+    words.store_le64(8 * block, blocks.plain_word(scrambled, block))
   }
 }
 
@@ -48,8 +50,26 @@ fn protect(edit scrambled: Scrambled) {
   flip(edit scrambled, last_word, bits)
 }
 
+// Unseals a frame of either kind, which is given both ways. Returns none if it's damaged.
+//
+// A frame with repair on can't be trusted on its checksum alone, which misses some sets of four
+// flips. So it's always mended first, and either kind gets just one try at the checksum.
+pub fn open(edit scrambled: Scrambled, edit words: Words) -> GoodFrame? {
+  if not frame.may_have_repair(words) {
+    return GoodFrame { marker: try frame.unseal(edit words), was_repaired: false }
+  }
+
+  outcome = mend(edit scrambled)
+  if outcome is :beyond_repair { return none }
+  if outcome is :repaired { blocks.descramble_frame(scrambled, edit words) }
+  words[words.size - check_bytes..].fill(0)
+  marker = try frame.unseal(edit words)
+  if not marker.row.has_repair { return none }
+  GoodFrame { marker, was_repaired: outcome is :repaired }
+}
+
 // A frame that's beyond repair may be left worse than it was.
-pub fn mend(edit scrambled: Scrambled) -> Outcome {
+fn mend(edit scrambled: Scrambled) -> Outcome {
   clear_unused_bits(edit scrambled)
   (folded, remainder) = (xor_of(scrambled), bch.remainder_of(scrambled))
   if folded == 0 and remainder == 0 { return :intact }

@@ -11,13 +11,22 @@ pub const frame_bytes = 1056
 // How many bytes of the stream fill this many rows.
 pub fn rows(count: Int, lane_count: Int = 2) -> Int { count * lane_count * 992 }
 
+// The same with repair on.
+pub fn repair_rows(count: Int, lane_count: Int = 2) -> Int { count * lane_count * 976 }
+
 pub fn random_bytes(size: Size, seed: Int = 1) -> List<u8> {
   var rng = random.new(seed)
   rng.bytes(size)
 }
 
-pub fn lanes_of(bytes: [u8], lane_count: Int, stream_id: Int = 1) -> List<List<u8>> {
-  var sender = Sender(lane_count, stream_id), lanes = List.filled(lane_count, List<u8>())
+pub fn lanes_of(
+  bytes: [u8],
+  lane_count: Int,
+  stream_id: Int = 1,
+  has_repair: Bool = false,
+) -> List<List<u8>> {
+  var sender = Sender(lane_count, stream_id, has_repair)
+  var lanes = List.filled(lane_count, List<u8>())
   sender.send(bytes, edit lanes)
   lanes
 }

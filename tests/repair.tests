@@ -1,0 +1,136 @@
+import ../cable { Strand }
+import ../lanealign { Counts, Receiver }
+import ./rig { flip, frame_bits, hit, lanes_of, play, random_bytes, repair_rows, statuses }
+
+fn counts(receiver: Receiver) -> List<Counts> { receiver.health().map(health => health.counts) }
+
+test "four flips in every frame of every lane cost nothing" {
+  bytes = random_bytes(repair_rows(60, 4))
+  var lanes = lanes_of(bytes, 4, has_repair: true), receiver = Receiver(4, 1000)
+  for edit lane in lanes {
+    for frame in 0..68 {
+      for bit in [2, 70, 4000, 8000] { flip(edit lane, frame * frame_bits + bit) }
+    }
+  }
+
+  delays = [0, 333, 999, 1000]
+  strands = List.filled_by(4, i => Strand { lane: 3 - i, delay: delays[i] })
+  recording = play(edit receiver, cable.carry(lanes, strands))
+  expect recording.flow == ["aligned", "{bytes.size} bytes"] and recording.bytes == bytes
+  for i, health in receiver.health() {
+    expect health.status == :ok and health.is_fading and health.delay == delays[i]
+    good_frames = health.counts.good_frames
+    expect health.counts == Counts { good_frames, repaired_frames: good_frames }
+  }
+}
+
+test "damage at the edge of two frames is repaired in both" {
+  bytes = random_bytes(repair_rows(60))
+  var fibers = lanes_of(bytes, 2, has_repair: true), receiver = Receiver(2, 1000)
+  for bit in -4..0 { flip(edit fibers[0], 21 * frame_bits + bit) }
+  for bit in -16..16 { flip(edit fibers[1], 31 * frame_bits + bit) }
+  recording = play(edit receiver, fibers)
+  expect recording.flow == ["aligned", "{bytes.size} bytes"] and recording.bytes == bytes
+  expect recording.fading == []
+  expect counts(receiver) == [
+    Counts { good_frames: 67, repaired_frames: 2 },
+    Counts { good_frames: 67, repaired_frames: 2, wrong_headers: 1 },
+  ]
+}
+
+test "a repaired frame ends a run of damaged ones" {
+  bytes = random_bytes(repair_rows(60))
+  var fibers = lanes_of(bytes, 2, has_repair: true), receiver = Receiver(2, 1000)
+  for frame in [20, 21, 23, 24] {
+    noise = random_bytes(frame_bits, frame)
+    for bit in 10 * 66..110 * 66 {
+      if bit % 66 >= 2 and noise[bit] < 128 { flip(edit fibers[0], frame * frame_bits + bit) }
+    }
+  }
+
+  hit(edit fibers[0], 22)
+  recording = play(edit receiver, fibers)
+  row = repair_rows(1)
+  expect recording.flow.filter(line => line.starts_with("lost"))
+    == ["lost {12 * row}..{14 * row}", "lost {15 * row}..{17 * row}"]
+  expect recording.bytes
+    == concat([bytes[..12 * row], bytes[14 * row..15 * row], bytes[17 * row..]])
+  expect counts(receiver) == [
+    Counts { good_frames: 63, repaired_frames: 1, damaged_frames: 4 },
+    Counts { good_frames: 67 },
+  ]
+}
+
+test "four flips that the checksum misses are repaired too" {
+  bytes = random_bytes(900)
+  has_repair = each(false, true)
+  var fibers = lanes_of(bytes, 1, has_repair: has_repair), receiver = Receiver(1, 0)
+  for offset in each([0, 767, 2524, 5275], [0, 7, 989, 6756]) {
+    at = 300 + offset
+    flip(edit fibers[0], 8 * frame_bits + at / 64 * 66 + 2 + at % 64)
+  }
+
+  recording = play(edit receiver, fibers)
+  expect recording.flow == ["aligned", "900 bytes"]
+  expect (recording.bytes == bytes) == has_repair
+}
+
+test "no burst over the marker makes a frame pass for one without repair" {
+  bytes = random_bytes(repair_rows(660, 1))
+  var fibers = lanes_of(bytes, 1, has_repair: true), receiver = Receiver(1, 0)
+  size = each(2, 8, 32)
+
+  // They're in every other row, since some are in the frame before too.
+  for start in 0..330 {
+    for bit in 0..size {
+      flip(edit fibers[0], rig.row_start(2 * start) + start - 58 + bit)
+    }
+  }
+
+  expect play(edit receiver, fibers).bytes == bytes
+}
+
+test "sixteen wrong headers still lose the lock" {
+  var fibers = lanes_of([], 1, has_repair: true), receiver = Receiver(1, 0)
+  expected = each(
+    Counts { good_frames: 7, repaired_frames: 1, wrong_headers: 15 },
+    Counts { good_frames: 6, damaged_frames: 1, wrong_headers: 16, lock_losses: 1 },
+  )
+
+  hit(edit fibers[0], 7)
+  for block in 0..expected.wrong_headers { flip(edit fibers[0], 7 * frame_bits + 66 * block) }
+  _ = play(edit receiver, fibers)
+  expect counts(receiver) == [expected]
+}
+
+test "restarts are followed from either kind of stream to the other" {
+  streams = [
+    random_bytes(rig.rows(20), 1),
+    random_bytes(repair_rows(20), 2),
+    random_bytes(rig.rows(20), 3),
+  ]
+  var fibers = List.filled(2, List<u8>()), receiver = Receiver(2, 1000)
+  for i, bytes in streams {
+    for lane, signal in lanes_of(bytes, 2, i + 1, has_repair: i == 1) {
+      fibers[lane].extend(signal)
+    }
+  }
+
+  for frame in 36..56 { hit(edit fibers[0], frame) }
+  recording = play(edit receiver, fibers)
+  expect recording.bytes == streams[0] + streams[1] + streams[2]
+  expect recording.flow == [
+    "aligned", "39680 bytes", "stalled at 39680",
+    "aligned", "rewound to 0", "39040 bytes", "stalled at 39040",
+    "aligned", "rewound to 0", "39680 bytes",
+  ]
+  expect receiver.health().map(health => health.is_fading) == [true, false]
+}
+
+test "frames of different kinds make no row, though all else in their markers matches" {
+  bytes = random_bytes(100)
+  fibers = [lanes_of(bytes, 2)[0], lanes_of(bytes, 2, has_repair: true)[1]]
+  var receiver = Receiver(2, each(0, 1000, 3 * frame_bits))
+  expect play(edit receiver, fibers).flow == []
+  expect statuses(receiver) == [:ok, :ok]
+}
