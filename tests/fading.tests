@@ -1,5 +1,6 @@
+import ../cable { Strand }
 import ../lanealign { Receiver }
-import ./rig { frame_bytes, hit, lanes_of, play, random_bytes, rows }
+import ./rig { frame_bytes, hit, lanes_of, play, random_bytes, repair_rows, rows }
 
 test "with repair off, a fiber that keeps costing rows is fading, and still ok" {
   var fibers = lanes_of(random_bytes(rows(60)), 2), receiver = Receiver(2, 1000)
@@ -38,4 +39,66 @@ test "a frame that loses the lock and starts the fading brings one event" {
   recording = play(edit receiver, fibers)
   expect recording.statuses == ["0 ok", "1 ok", "1 unlocked"]
   expect recording.fading == ["1 starts after {rows(27)} bytes"]
+}
+
+test "fading starts and stops just before the row that causes it, while the stream flows" {
+  bytes = random_bytes(repair_rows(300))
+  var fibers = lanes_of(bytes, 2, has_repair: true), receiver = Receiver(2, 1000)
+  for frame in 20..=35 { hit(edit fibers[1], frame) }
+  recording = play(edit receiver, fibers)
+  expect recording.flow == ["aligned", "{bytes.size} bytes"] and recording.bytes == bytes
+  expect recording.statuses == ["0 ok", "1 ok", "1 ok", "1 ok"]
+  expect recording.fading
+    == ["1 starts after {repair_rows(27)} bytes", "1 stops after {repair_rows(283)} bytes"]
+  expect receiver.health().map(health => health.counts.repaired_frames) == [0, 16]
+}
+
+test "the warning waits for its row, on a fiber that's many frames ahead or behind" {
+  var lanes = lanes_of(random_bytes(repair_rows(60)), 2, has_repair: true)
+  for frame in 20..=35 { hit(edit lanes[0], frame) }
+  (first, second) = each((0, 50_000), (50_000, 0))
+  fibers = cable.carry(lanes, [Strand { lane: 1, delay: first }, Strand { lane: 0, delay: second }])
+  var receiver = Receiver(2, 50_000)
+  expect play(edit receiver, fibers).fading == ["1 starts after {repair_rows(27)} bytes"]
+}
+
+test "the sixteen frames have to be among the last 64" {
+  var fibers = lanes_of(random_bytes(repair_rows(100)), 2, has_repair: true)
+  (last, expected) = each((83, 1), (84, 0))
+  for frame in 20..=34 { hit(edit fibers[1], frame) }
+  hit(edit fibers[1], last)
+  var receiver = Receiver(2, 1000)
+  expect play(edit receiver, fibers).fading
+    == List.filled(expected, "1 starts after {repair_rows(75)} bytes")
+}
+
+test "a fiber is still fading after it loses its lock" {
+  bytes = random_bytes(repair_rows(60))
+  var fibers = lanes_of(bytes, 2, has_repair: true), receiver = Receiver(2, 1000)
+  for frame in 10..=25 { hit(edit fibers[0], frame) }
+  fibers[0][30 * frame_bytes..40 * frame_bytes].fill(0)
+  recording = play(edit receiver, fibers)
+  expect recording.flow == [
+    "aligned",
+    "{repair_rows(22)} bytes",
+    "stalled at {repair_rows(22)}",
+    "aligned",
+    "lost {repair_rows(22)}..{repair_rows(33)}",
+    "{repair_rows(27)} bytes",
+  ]
+  expect recording.bytes == concat([bytes[..repair_rows(22)], bytes[repair_rows(33)..]])
+  expect recording.statuses == ["0 ok", "1 ok", "0 ok", "0 unlocked", "0 ok"]
+  expect recording.fading == ["0 starts after {repair_rows(17)} bytes"]
+  expect receiver.health()[0].is_fading and receiver.health()[0].counts.lock_losses == 1
+}
+
+test "fading doesn't change who's late" {
+  var lanes = lanes_of(random_bytes(repair_rows(30)), 2, has_repair: true)
+  fading = each(0, 1)
+  for frame in 10..30 { hit(edit lanes[fading], frame) }
+  var receiver = Receiver(2, 1000)
+  fibers = cable.carry(lanes, [Strand { lane: 0 }, Strand { lane: 1, delay: 1001 }])
+  recording = play(edit receiver, fibers)
+  expect recording.statuses == ["0 ok", "1 late", ["0 ok", "1 late"][fading]]
+  expect recording.fading == ["{fading} starts after 0 bytes"]
 }
