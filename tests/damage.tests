@@ -104,15 +104,29 @@ pub data Link { streams: List<List<u8>>, lines: List<Line> }
 
 pub fn Link.fibers(self) -> List<List<u8>> { @lines.map(line => line.signal) }
 
+// Whether each of the sender's runs has repair on.
+pub type Repairs = [Bool; 6]
+
 // The lanes are shuffled, and start within the limit of each other.
-pub fn damaged_link(lanes: Lanes, limit: Limit, faults: Faults, seed: u32) -> Link {
+pub fn damaged_link(
+  lanes: Lanes,
+  limit: Limit,
+  faults: Faults,
+  repairs: Repairs,
+  seed: u32,
+) -> Link {
   var rng = random.new(seed), order = List.filled_by(lanes, lane => lane)
   rng.shuffle(edit order)
   restarts = faults.count(fault => fault.kind is :restart)
-  streams = List.filled_by(restarts + 1, _ => rng.bytes(rig.rows(rows, lanes)))
+  streams = List.filled_by(
+    restarts + 1,
+    stream => rng.bytes(
+      if repairs[stream] { rig.repair_rows(rows, lanes) } else { rig.rows(rows, lanes) }
+    ),
+  )
   var lines = order.map(_ => Line { signal: [], sources: [] })
   for stream, bytes in streams {
-    signals = rig.lanes_of(bytes, lanes, id_of(stream))
+    signals = rig.lanes_of(bytes, lanes, id_of(stream), repairs[stream])
 
     // The sender stops within a frame, at a block's edge or between two frames, and may stay dark.
     cut = if stream == restarts { 0 } else { rng.below(longest_cut) }

@@ -2,7 +2,7 @@
 
 import random
 import ../lanealign { Receiver }
-import ./damage { Faults, Lanes, Limit, damaged_link }
+import ./damage { Faults, Lanes, Limit, Repairs, damaged_link }
 import ./rig { Recording, random_bytes }
 import ./watcher { Watcher }
 
@@ -10,10 +10,11 @@ test "every event is true, and every byte is in its place and comes while all fi
   lanes: Lanes,
   limit: Limit,
   faults: Faults,
+  repairs: Repairs,
   seed: u32,
 ) {
   set_time_limit(120s)
-  link = damaged_link(lanes, limit, faults, seed)
+  link = damaged_link(lanes, limit, faults, repairs, seed)
   fibers = link.fibers()
   var receiver = Receiver(lanes, limit, max_lead: 0)
   var watcher = Watcher(link, limit)
@@ -33,11 +34,12 @@ test "the events don't depend on the chunks" (
   lanes: Lanes,
   limit: Limit,
   faults: Faults,
+  repairs: Repairs,
   seed: u32,
   lead: u8,
 ) {
   set_time_limit(120s)
-  fibers = damaged_link(lanes, limit, faults, seed).fibers()
+  fibers = damaged_link(lanes, limit, faults, repairs, seed).fibers()
   var on_demand = Receiver(lanes, limit), uneven = Receiver(lanes, limit, max_lead: lead)
   expected = rig.play(edit on_demand, fibers)
 
@@ -58,12 +60,13 @@ test "the stream comes back after any damage that changes no delay, and nobody i
   lanes: Lanes,
   limit: Limit,
   faults: Faults,
+  repairs: Repairs,
   seed: u32,
 ) {
   set_time_limit(120s)
   harmless = faults.filter(fault => fault.kind is :flip | :noise | :dark | :outage | :restart)
   var receiver = Receiver(lanes, limit, max_lead: 0)
-  link = damaged_link(lanes, limit, harmless, seed)
+  link = damaged_link(lanes, limit, harmless, repairs, seed)
   sent = link.streams[link.streams.size - 1]
   recording = rig.play(edit receiver, link.fibers())
   expect receiver.position() == sent.size

@@ -1,6 +1,11 @@
+import random
 import ../cable { Strand }
-import ../lanealign { Counts, Receiver }
-import ./rig { flip, frame_bits, hit, lanes_of, play, random_bytes, repair_rows, statuses }
+import ../lanealign { Counts, LaneCount, Receiver }
+import ../link/blocks { Words }
+import ../link/repair
+import ./rig {
+  flip, frame_bits, frame_bytes, hit, lanes_of, play, random_bytes, repair_rows, statuses,
+}
 
 fn counts(receiver: Receiver) -> List<Counts> { receiver.health().map(health => health.counts) }
 
@@ -22,6 +27,65 @@ test "four flips in every frame of every lane cost nothing" {
     good_frames = health.counts.good_frames
     expect health.counts == Counts { good_frames, repaired_frames: good_frames }
   }
+}
+
+// Chooses bits to flip in each frame after the empty rows, often at the frame's ends.
+fn small_damage(frames: Int, edit rng: random.Rng) -> List<Int> {
+  var flips = List<Int>(), frame = 8
+  while frame < frames {
+    places = List.filled_by(1 + rng.below(4), _ => {
+      frame * frame_bits
+        + [rng.below(frame_bits), rng.below(270), frame_bits - 1 - rng.below(200)][rng.below(3)]
+    })
+
+    burst = List.filled_by(40, _ => min(places[0] + rng.below(32), frames * frame_bits - 1))
+    more = Set.of(flips + if rng.chance(0.5) { places } else { burst }).keys()
+    if is_small(more, frame) {
+      (flips, frame) = (more, frame + 1)
+    } else if rng.chance(0.2) {
+      frame += 1
+    }
+  }
+
+  flips
+}
+
+fn damage_to(frame: Int, flips: [Int]) -> List<Int> {
+  flips.filter(bit => -58 <= bit - frame * frame_bits < frame_bits).sorted()
+}
+
+fn is_small(flips: [Int], frame: Int) -> Bool {
+  damage = damage_to(frame, flips)
+  damage.size <= 4 or damage[damage.size - 1] - damage[0] < 32
+}
+
+test "small damage anywhere in every frame costs no byte and no lock" (
+  lane_count: LaneCount,
+  limit: u16,
+  seed: u32,
+) {
+  set_time_limit(120s)
+  bytes = random_bytes(repair_rows(8, lane_count), seed)
+  var rng = random.new(seed)
+  var lanes = lanes_of(bytes, lane_count, has_repair: true)
+  var repaired = List<Int>()
+  for edit lane in lanes {
+    flips = small_damage(16, edit rng)
+    for bit in flips { flip(edit lane, bit) }
+    outside_headers = flips.filter(bit => bit % 66 >= 2)
+    repaired.push(
+      List
+        .filled_by(16, frame => damage_to(frame, outside_headers))
+        .count(damage => damage.size > 0)
+    )
+  }
+
+  strands = List.filled_by(lane_count, lane => Strand { lane, delay: rng.below(Int(limit) + 1) })
+  var receiver = Receiver(lane_count, limit)
+  recording = play(edit receiver, cable.carry(lanes, strands))
+  expect recording.flow == ["aligned", "{bytes.size} bytes"] and recording.bytes == bytes
+  expect counts(receiver).map(total => Int(total.repaired_frames)) == repaired
+  expect counts(receiver).all(total => total.damaged_frames == 0 and total.lock_losses == 0)
 }
 
 test "damage at the edge of two frames is repaired in both" {
@@ -88,6 +152,24 @@ test "no burst over the marker makes a frame pass for one without repair" {
   }
 
   expect play(edit receiver, fibers).bytes == bytes
+}
+
+test "a repaired frame is refused if it then fails its checksum" {
+  // The XOR of three signals has the right headers and checks. The last two change one byte of the
+  // first, and leave its checksum alone.
+  var signal = lanes_of("data", 1, has_repair: true)[0], words: Words = [0; 1024]
+  for byte in [u8(0), 1] {
+    var line = List<u8>(), previous = u64(0)
+    words[33] = byte
+    repair.add_checks(edit words, previous)
+    blocks.write_frame(words, edit previous, edit line)
+    for i, bits in line { signal[8 * frame_bytes + i] ^= bits }
+  }
+
+  if each(false, true) { hit(edit signal, 8) }
+  var receiver = Receiver(1, 0)
+  expect play(edit receiver, [signal]).flow == ["aligned", "stalled at 0"]
+  expect counts(receiver) == [Counts { good_frames: 7, damaged_frames: 1 }]
 }
 
 test "sixteen wrong headers still lose the lock" {
