@@ -10,7 +10,7 @@ import ./fiber { Arrival, Fiber }
 import ./frame { Counter, Row }
 import ./queue { Capacity }
 import ./blame { DelayLimit }
-import ./blocks
+import ./blocks { Scrambled }
 import ./restart
 
 // The most that a queue has to hold while a round waits, if all have been given as many bytes.
@@ -48,6 +48,7 @@ fn step_due(edit fibers: [Fiber], limit: DelayLimit) {
   claim has_advanced(fibers, old fibers) or none_is_due(fibers, limit)
 
   earliest = earliest_clock(fibers)
+  var scrambled: Scrambled = [0; 1032]
   for at, edit fiber in fibers {
     invariant every i in at..fibers.size { identical(fibers[i], (old fibers)[i]) }
     invariant every i in 0..at {
@@ -59,7 +60,7 @@ fn step_due(edit fibers: [Fiber], limit: DelayLimit) {
         }
     }
 
-    if is_due(fiber, earliest, limit) { fiber.step() }
+    if is_due(fiber, earliest, limit) { fiber.step(edit scrambled) }
   }
 }
 

@@ -147,13 +147,14 @@ pub spec fn Fiber.follows(self, earlier: Fiber) -> Bool {
     and @work_left() <= earlier.work_left()
 }
 
-// Searches or reads the next frame's worth of signal.
-pub fn Fiber.step(edit self) {
+// Searches or reads the next frame's worth of signal. `scrambled` is scratch space, which fibers
+// share because that's faster than clearing it for each frame.
+pub fn Fiber.step(edit self, edit scrambled: Scrambled) {
   require @held() is none, @can_step()
 
   claim @follows(old self) and @work_left() < (old self).work_left()
 
-  if @state is :hunting { @hunt() } else { @read() }
+  if @state is :hunting { @hunt() } else { @read(edit scrambled) }
 }
 
 fn Fiber.hunt(edit self) {
@@ -175,7 +176,7 @@ fn Fiber.hold(edit self, arrival: Arrival) {
   @state = :holding(arrival)
 }
 
-fn Fiber.read(edit self) {
+fn Fiber.read(edit self, edit scrambled: Scrambled) {
   require @queue.has(blocks.read_bits)
   proved require @held() is none
 
@@ -206,7 +207,6 @@ fn Fiber.read(edit self) {
 
   spec window = @queue.window()
   clock = @queue.clock
-  var scrambled: Scrambled = [0; 1032]
   wrong_headers = blocks.read_frame(@queue.window(), @queue.shift(), edit scrambled, edit @words)
   proof blocks.reads_alike(signal, start, window, @queue.shift(), @words)
   @queue.skip(frame_bits)
