@@ -275,6 +275,13 @@ fn Receiver.gather(edit self, row: Row) {
     every b in old @fibers { a.stream_id() == b.stream_id() }
   }
 
+  // Nor from frames with repair on and off.
+  claim every a in old @fibers {
+    every b in old @fibers {
+      a.held()?.marker.row.has_repair == b.held()?.marker.row.has_repair
+    }
+  }
+
   // Each byte comes from the frame of its own lane, so none is left over from an earlier row.
   claim every fiber in old @fibers { fiber.holds_share_of(@output) }
   claim every at in 0..@output.size {

@@ -131,7 +131,7 @@ pub simd fn read_frame(
   require window.size == window_bytes
 
   spec start = shift + block_bits
-  claim descrambles_to(window, start, words)
+  claim descrambles_to(window, start, words) and is_descrambled(scrambled, words)
   claim result == wrong_headers(window, start)
 
   var differences = [u64(0); group_blocks]
@@ -168,10 +168,12 @@ pub simd fn read_frame(
   if differences.all(bits => bits == 0) { 0 } else { count_wrong_headers(window, shift) }
 }
 
+pub spec fn is_descrambled(scrambled: Scrambled, words: Words) -> Bool {
+  every block in 0..frame_blocks { words.load_le64(8 * block) == plain_word(scrambled, block) }
+}
+
 pub inline fn descramble_frame(scrambled: Scrambled, edit words: Words) {
-  claim every block in 0..frame_blocks {
-    words.load_le64(8 * block) == plain_word(scrambled, block)
-  }
+  claim is_descrambled(scrambled, words)
 
   for block in 0..frame_blocks {
     invariant every done in 0..block { words.load_le64(8 * done) == plain_word(scrambled, done) }

@@ -24,6 +24,12 @@ pub data Counts {
   lock_losses: Counter = 0,
 }
 
+// Whether the frame that one read added to the totals was flawed. It's empty if none was added.
+spec fn Counts.frames_since(self, before: Counts) -> [Bool] {
+  if @damaged_frames > before.damaged_frames { return [true] }
+  if @good_frames > before.good_frames { [@repaired_frames > before.repaired_frames] } else { [] }
+}
+
 // A good frame's marker, and when it came by the fiber's own clock.
 pub data Arrival { marker: Marker, clock: Counter }
 
@@ -184,14 +190,20 @@ fn Fiber.read(edit self, edit scrambled: Scrambled) {
   spec start = (old self).queue.shift() + blocks.block_bits
   spec keeps_edges = blocks.wrong_headers(signal, start) < 16
 
-  // It holds a frame exactly when the next one on the fiber passes its checksum and has few enough
-  // wrong headers, and then it has that frame's marker and payload.
+  // It holds a frame with repair off exactly when the next one on the fiber passes its checksum and
+  // has few enough wrong headers, and then it has that frame's marker and payload.
   claim every words: Words {
     if blocks.descrambles_to(signal, start, words) {
       (every marker: Marker {
-        (@held()?.marker == marker) == (keeps_edges and frame.is_sealed(words, marker))
-      }) and if @held() is not none { @words[4..] == words[4..] }
+        marker.row.has_repair
+          or (@held()?.marker == marker) == (keeps_edges and frame.is_sealed(words, marker))
+      }) and if @held()?.marker.row.has_repair == false { @words[4..] == words[4..] }
     }
+  }
+
+  // One with repair on needs as few wrong headers, and has to pass its checksum once it's mended.
+  claim if @held() is some(arrival) and arrival.marker.row.has_repair {
+    keeps_edges and repair.is_restored(scrambled, @words, arrival.marker)
   }
 
   claim if @held() is some(arrival) {
@@ -204,6 +216,9 @@ fn Fiber.read(edit self, edit scrambled: Scrambled) {
         == ((old self).lock() is not none and keeps_edges and old @damaged_in_a_row < 2)
       and if @lock() is not none { @damaged_in_a_row == old @damaged_in_a_row + 1 }
   }
+
+  // Fading sees exactly the frames that go into the totals, and which were repaired or damaged.
+  claim @fading.frames() == (old @fading).frames() + @counts.frames_since(old @counts)
 
   spec window = @queue.window()
   clock = @queue.clock

@@ -9,7 +9,7 @@
 // if at most four bits are set, then at most four were flipped, and the BCH code finds them.
 // Otherwise it's the burst's pattern, and only one place for that gives the BCH remainder.
 
-must not panic
+must only panic explicitly
 
 import ./bch
 import ./blocks { Scrambled, Words, frame_blocks }
@@ -50,11 +50,40 @@ fn protect(edit scrambled: Scrambled) {
   flip(edit scrambled, last_word, bits)
 }
 
+// The words have this marker, and the payload of a frame that passes both checks and its checksum.
+pub spec fn is_restored(scrambled: Scrambled, words: Words, marker: Marker) -> Bool {
+  opaque
+
+  passes_checks(scrambled)
+    and frame.has_marker(words, marker)
+    and frame.checksum_of(words) == u32.wrap(blocks.plain_word(scrambled, 0))
+    and every block in 1..frame_blocks - 2 {
+      words.load_le64(8 * block) == blocks.plain_word(scrambled, block)
+    }
+}
+
 // Unseals a frame of either kind, which is given both ways. Returns none if it's damaged.
 //
 // A frame with repair on can't be trusted on its checksum alone, which misses some sets of four
 // flips. So it's always mended first, and either kind gets just one try at the checksum.
 pub fn open(edit scrambled: Scrambled, edit words: Words) -> GoodFrame? {
+  proved require blocks.is_descrambled(scrambled, words)
+
+  // A frame with repair off is never changed, and is good exactly if it passes its checksum.
+  claim every marker: Marker {
+    marker.row.has_repair or (result?.marker == marker) == frame.is_sealed(old words, marker)
+  }
+
+  claim if result is some(good) {
+    if good.marker.row.has_repair {
+      is_restored(scrambled, words, good.marker)
+    } else {
+      not good.was_repaired and words[4..] == (old words)[4..]
+    }
+  }
+
+  claim frame.unseal.calls.size <= 1
+
   if not frame.may_have_repair(words) {
     return GoodFrame { marker: try frame.unseal(edit words), was_repaired: false }
   }
@@ -62,14 +91,35 @@ pub fn open(edit scrambled: Scrambled, edit words: Words) -> GoodFrame? {
   outcome = mend(edit scrambled)
   if outcome is :beyond_repair { return none }
   if outcome is :repaired { blocks.descramble_frame(scrambled, edit words) }
+  GoodFrame { marker: try unseal_mended(edit words), was_repaired: outcome is :repaired }
+}
+
+// It leaves zeros in place of the checks.
+fn unseal_mended(edit words: Words) -> Marker? {
+  claim if result is some(marker) {
+    marker.row.has_repair
+      and frame.has_marker(words, marker)
+      and frame.checksum_of(words) == (old words).load_le32(0)
+  }
+
+  claim every block in 1..frame_blocks - 2 {
+    words.load_le64(8 * block) == (old words).load_le64(8 * block)
+  }
+
   words[words.size - check_bytes..].fill(0)
   marker = try frame.unseal(edit words)
-  if not marker.row.has_repair { return none }
-  GoodFrame { marker, was_repaired: outcome is :repaired }
+  if marker.row.has_repair { marker } else { none }
 }
 
 // A frame that's beyond repair may be left worse than it was.
 fn mend(edit scrambled: Scrambled) -> Outcome {
+  claim result is :beyond_repair or passes_checks(scrambled)
+  claim if result is :intact {
+    every block in 0..frame_blocks {
+      blocks.plain_word(scrambled, block) == blocks.plain_word(old scrambled, block)
+    }
+  }
+
   clear_unused_bits(edit scrambled)
   (folded, remainder) = (xor_of(scrambled), bch.remainder_of(scrambled))
   if folded == 0 and remainder == 0 { return :intact }
@@ -80,8 +130,11 @@ fn mend(edit scrambled: Scrambled) -> Outcome {
     undo_burst(edit scrambled, folded, remainder)
   }
 
-  is_good = xor_of(scrambled) == 0 and bch.remainder_of(scrambled) == 0
-  if is_good { :repaired } else { :beyond_repair }
+  if passes_checks(scrambled) { :repaired } else { :beyond_repair }
+}
+
+fn passes_checks(scrambled: Scrambled) -> Bool {
+  xor_of(scrambled) == 0 and bch.remainder_of(scrambled) == 0
 }
 
 fn undo_flips(edit scrambled: Scrambled, remainder: u64) {
