@@ -1,5 +1,5 @@
 # lanealign
-Rebuilds one stream of bytes from up to 32 lanes, which may be unevenly delayed and plugged in in any order. The receiver finds each lane's 66-bit blocks, undoes its scrambling, and lines up the lanes' markers in fixed queues. There's also a sender, and a simulated cable to put between them.
+Rebuilds one stream of bytes from up to 32 lanes, which may be unevenly delayed and plugged in in any order. The receiver finds each lane's 66-bit blocks, undoes its scrambling, and lines up the lanes' markers in fixed queues. It can repair flipped bits, and warns of a fiber that's fading. There's also a sender, and a simulated cable to put between them.
 
 Add it with `stet add DIR telescope/lanealign`, where DIR is this folder.
 
@@ -26,7 +26,7 @@ fn main() {
 }
 ```
 
-demo/main.stet shows a link with a dark fiber and an overlong one. Build it with `stet build demo/main.stet -o tmp/demo`, and run tmp/demo.
+demo/main.stet shows a link with a dark fiber and an overlong one, and then a fading fiber that loses nothing. Build it with `stet build demo/main.stet -o tmp/demo`, and run tmp/demo.
 
 ## Calls
 A *lane* is one of the sender's outputs, and a *fiber* is one of the receiver's inputs. Sample every fiber from the same moment and at the same rate, even while it's dark, so that a delay shows as extra bits in front of its signal.
@@ -36,13 +36,40 @@ A *lane* is one of the sender's outputs, and a *fiber* is one of the receiver's 
 | `Receiver(lane_count, max_delay, max_lead)` | `max_delay` is how many bits a lane may be behind the earliest, up to 2^30. `max_lead` is how many more bytes one fiber may have been given than another: 4,096 unless you say. |
 | `receive(chunks, visit)` | Takes a chunk of any size for each fiber, and calls `visit` with each event. If that would exceed `max_lead`, it takes nothing and fails with `InputBehind`, which names the fiber. |
 | `push(fiber, chunk)`, `poll(visit)`, `waiting_for()` | The same in steps, for reading fibers on demand. `push` returns how many bytes fitted. |
-| `health()` | Each fiber's lane, stream id, delay, error counts and status: `ok`, `unlocked`, `late`, `early`, `duplicate_lane`, `wrong_stream` or `wrong_lane_count`. |
+| `health()` | Each fiber's lane, stream id, delay, error counts, whether it's fading, and its status: `ok`, `unlocked`, `late`, `early`, `duplicate_lane`, `wrong_stream` or `wrong_lane_count`. |
 | `position()`, `is_aligned` | How far the stream has got, and whether it's flowing. |
-| `Sender(lane_count, stream_id)`, `send(bytes, edit lanes)`, `idle(rows, edit lanes)` | Appends each lane's signal to its list. Call `idle` to keep the lanes lit while there's nothing to send. |
+| `Sender(lane_count, stream_id, has_repair)`, `send(bytes, edit lanes)`, `idle(rows, edit lanes)` | Appends each lane's signal to its list. Call `idle` to keep the lanes lit while there's nothing to send. Repair is off unless you say. |
+| `row_size()` | How many bytes of the stream fill one of a sender's rows. |
 
-The stream travels in *rows*. A row is one frame on each lane, and a frame is 1,056 bytes on the wire for up to 992 of the stream. A row is delivered whole or not at all. The format is described at the top of link/blocks.stet and link/frame.stet. It borrows Ethernet's blocks and scrambler, but isn't compatible with Ethernet.
+The stream travels in *rows*. A row is one frame on each lane, and a frame is 1,056 bytes on the wire for up to 992 of the stream, or 976 with repair on. A row is delivered whole or not at all. The format is described at the top of link/blocks.stet, link/frame.stet and link/repair.stet. It borrows Ethernet's blocks and scrambler, but isn't compatible with Ethernet.
 
-For each lane, a receiver takes about 5 KB, plus a quarter of a byte for each bit of `max_delay`, plus twice `max_lead`. On one 2.7 GHz core, four lanes are received at 2 to 2.5 GB/s from main memory and 4 GB/s from cache. test/full_size.stet is the benchmark. A miswired link is slower: on 32 lanes, two senders take about twice as long, and 17 or more take up to 20 times.
+For each lane, a receiver takes about 5 KB, plus a quarter of a byte for each bit of `max_delay`, plus twice `max_lead`. The program also has 256 KB of constant tables for repair.
+
+## Repair
+`Sender(4, stream_id, has_repair: true)` turns repair on for its whole stream. That costs 16 of each frame's 992 bytes, or 1.6%. A receiver needs no setting, and reads both kinds.
+
+It undoes up to four flipped bits in a frame, or any damage within 32 bits in a row. That's counted on the wire, over the frame and the 58 bits before it. Such a frame is good, and counts in both `good_frames` and `repaired_frames`. Worse damage nearly always costs its row.
+
+| Flipped bits | Lost with repair off | With it on |
+|-|-|-|
+| 1 in 100,000, on 4 lanes | 28% | none of 400 MB |
+| 1 in 100,000, on 12 lanes | 63% | none of 400 MB |
+| The same on 4 lanes, but 1 in 10,000 on one of them | 66% | 0.16% |
+
+## Fading fibers
+A fiber's `is_fading` turns on when 16 of its last 64 frames were repaired or damaged, and off after 256 in a row that were neither. Each change brings a `status` event, even while the stream flows, and with repair on or off. It's only a warning, so a fading fiber can be `ok`. At 1 flipped bit in 100,000 it comes and goes, and at 1 in 10,000 it stays on.
+
+## Speed
+These are for four lanes, from main memory, on one Xeon core. They were up to 45% lower while the machine was busy. test/full_size.stet is the benchmark.
+
+| | Repair off | Repair on |
+|-|-|-|
+| Sending | 1.6 GB/s | 0.85 GB/s |
+| Receiving a clean link | 3.9 GB/s | 3.3 GB/s |
+| Receiving a flip or a burst in every frame | | 1.5 GB/s |
+| Receiving four flips in every frame | | 1.2 GB/s |
+
+A miswired link is slower: on 32 lanes, two senders take about twice as long, and 17 or more take up to 20 times.
 
 ## Stream ids
 Give each new sender an id from 0 to 2^32 - 1, which neither another sender nor an earlier run of this one has used. Either draw it at random on each start, as above, or put the sender's own number in the high bits and a saved count of its starts in the low ones. Ids have no order.
@@ -51,7 +78,7 @@ When a row's id differs from the last delivered row's, you get `rewound` to 0, a
 
 If the fibers carry different streams, you get nothing. Once that has lasted longer than `max_delay`, a fiber is `wrong_stream` unless its stream is on more fibers than any other is.
 
-## Which fiber to repair
+## Which fiber is to blame for a delay
 A fiber that's more than `max_delay` behind the earliest is `late`. But one that jumps that far ahead of a working link is `early` instead, and that's remembered until the link next aligns.
 
 A receiver only sees differences between fibers, so it has to see the jump against a fiber that's locked and hasn't moved since the link last delivered. If it never does, the others are called `late`. That happens if the link has never aligned, or if the sender restarts or all the others slip before the jump is seen.
@@ -62,9 +89,10 @@ The rules are in NOTES.md. The claims that span several calls are in proved.stet
 **The right bytes**
 - A frame reads back as it was written, at any bit offset, if its bits and the block before it arrive intact.
 - A row comes back whole when it's dealt to the lanes, sealed, unsealed and gathered in any order.
-- When a fiber reads a frame, it keeps it exactly if it has a possible marker, passes its checksum and has under 16 wrong headers. What it keeps is that frame's marker and payload.
+- When a fiber reads a frame with repair off, it keeps it exactly if it has a possible marker, passes its checksum and has under 16 wrong headers. What it keeps is that frame's marker and payload.
+- It only keeps one with repair on if that has under 16 wrong headers, and the marker and payload that it keeps pass the checksum after any repair. No frame gets a second try at its checksum. That small damage is always undone, and that such a frame is kept, are only tested.
 - A row is only put together while every fiber is locked and holds a different lane of it, and those frames arrived within the delay limit of each other. Each byte of the row is then taken from its own lane's frame.
-- No row is made from streams with different ids.
+- No row is made from streams with different ids, or from frames with repair on and off.
 - A fiber's queue takes all that fits, and keeps its bytes in order.
 
 No proof joins these steps into a whole stream. That the sender builds its frames this way, that a fiber locks in time, that a good frame is kept until the rest of its row comes, and that you're handed just that row's bytes, are only tested.
@@ -86,16 +114,23 @@ Sending you `gap`, `rewound` and `stalled` is only tested.
 
 Those are the rules that decide. What they're given is only tested: which fibers are wired right, which haven't moved, which are suspects, and how long each has carried its stream. So is passing a `wrong_stream` verdict on to you, and sending each change as an event.
 
+**Fading**
+- Fading starts exactly when 16 of the last 64 frames were repaired or damaged, and stops exactly after 256 in a row that were neither. A clean frame never starts it, and no other stops it.
+- A read counts a frame toward fading exactly as it counts it in the totals.
+
+Which frames count as repaired, and passing fading on to you in `health` and in events, are only tested.
+
 **No crash, hang or growth**
 - Whatever arrives, `receive`, `push`, `poll`, `waiting_for` and `health` finish, and don't panic until a counter passes 2^62. All but `health` never allocate. That's for a `visit` that does nothing, and for calls that give a valid fiber or a chunk for each. That a forged marker can't fill a counter is only tested. How long they take is only measured.
 - `receive` fails exactly when its input would exceed `max_lead`, and then changes nothing. Otherwise it takes every byte, so a queue is never too small.
 
 ## What's only tested
 - That the original bytes come out, for any lane order, delays within the limit and chunk sizes. The sender and the block reader are also compared with a version that works a bit at a time.
+- That small damage costs no byte and no lock. The tests try one flip at every place, two at every distance, bursts at every place, and random damage to every frame of up to 32 lanes. link/repair.stet says why it works for all of it.
 - That a fiber locks again after damage, and that the link comes back.
-- That under random flips, noise, darkness, long outages, pauses, slips, swaps and restarts, every byte is right and in its place, every gap is reported, and the events don't depend on the chunks. Each `status` and `rewound` is checked against what really happened to the fibers.
+- That under random flips, noise, darkness, long outages, pauses, slips, swaps and restarts, with repair on or off, every byte is right and in its place, every gap is reported, and the events don't depend on the chunks. Each `status` and `rewound` is checked against what really happened to the fibers.
 - That the blame matches a model, as fibers get longer and shorter and the sender restarts.
 - That a restart with every delay within the limit gets nobody blamed, and costs nothing of the new stream. NOTES.md gives a case in which a very short stream costs a gap in the next.
 
 ## What's checked at run time
-Each frame's CRC-32C is checked before it's delivered, which misses about one damaged frame in 2^32, and is no defense against forgery. A call with the wrong number of chunks or a fiber that doesn't exist panics.
+Each frame's CRC-32C is checked before it's delivered, which misses about one damaged frame in 2^32, and is no defense against forgery. With repair off, as few as four flips can be such a miss. With it on, each frame also has to pass repair's own 128 check bits, after any repair. A call with the wrong number of chunks or a fiber that doesn't exist panics.
