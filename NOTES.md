@@ -1,5 +1,9 @@
 # Notes
 
+## Open questions
+- **May memory lag behind a lower limit?** A fiber can have more signal waiting than the new limit has room for: after `push` with no `poll`, or beside a fiber that's dark or later than that limit. Dropping it would cost bytes, locks or counts (rules 1, 6 and 11), and reading it in the call could clear a lock or a warning, or need an event. So it's kept until it's been read, and only then is memory just what a new receiver's would be.
+- **Who is to blame when the limit drops below a working link's delays?** Nothing has moved, so the old rules would both call the earliest fiber `early` and say that it can't be. I call the ones behind it `late`, as a new receiver would (rule 4).
+
 ## Rules that must always hold
 1. However the fibers are plugged in, and with any delays within the limit, I get exactly the bytes that were sent.
 2. I get nothing while a lane is known to be unlocked.
@@ -11,10 +15,15 @@
 8. I never get a row made from streams with different ids, or from frames with repair on and off.
 9. With repair on and the fibers locked, small damage costs me no byte and no lock, even in every frame of every fiber.
 10. Repair never gives me wrong or misplaced bytes, or anything while a lane is known to be unlocked.
+11. Setting the limit clears no lock, total or fading warning, and doesn't move my position in the stream.
+12. Setting the limit to the value that it already has makes no difference to what I get.
 
 ## Other rules
 - The wire format is the package's own: Ethernet's 66-bit blocks and its scrambler, on each lane separately, and a marker with a clock and a stream id. A frame carries 992 bytes in its 1,056, or 976 with repair on.
-- The caller sets the limit on delay, in bits.
+- The caller sets the limit on delay, in bits, and can change it between any two calls. *The limit* is always the latest one.
+- Setting the limit sends no event, and health follows it at once. A changed status gets its event when the receiver next gets further in the signal, before any other event. So a limit that's set and put back before then leaves no trace.
+- If a higher limit makes every fiber `ok`, I get `aligned`, a `gap`, and at least every intact row of which no fiber had yet been given any part.
+- After the limit is set, the receiver takes the memory that a new one would, plus the waiting signal of any fiber that has more than fits. That fiber takes no more until what's left fits, and the extra memory is then freed.
 - A fiber locks when just one of the 66 possible edges has 64 valid headers in a row, and the next frame passes its checksum. Data that's crafted to imitate headers can put off a lock for as long as it lasts, but can't break one.
 - A fiber loses its lock at 16 wrong headers in one frame, or at three damaged frames in a row. Less damage than that leaves it `ok`, and only shows in its counts and as a gap.
 - A damaged frame costs its whole row. A flipped bit in a frame's last 58 also costs the next row, since the descrambler spreads it.
@@ -33,7 +42,9 @@
 - Blame is measured from the earliest fiber that isn't `early`. Each fiber that's more than the limit behind it is `late`, even if that's most of them.
 - A fiber becomes `early` when it's more than the limit ahead of one that's just where it last worked. That sticks until the link next aligns, through slips, lost locks and restarts: it's `early` whenever it's more than the limit ahead of a fiber that would be `ok` with all such fibers left out.
 - A fiber that's just where it last worked is never `late` or `early`, and if it was seen back there, a restart doesn't make it `early` again. But a slip can, if another fiber's delay has kept the link from aligning.
+- A fiber doesn't count as being where it last worked if that place was more than the present limit behind the earliest fiber's. So a lower limit makes it `late`, and it makes no other `early`.
 - When different streams run side by side for longer than the limit, a fiber is `wrong_stream` unless its stream is on more fibers than any other is. Only locked fibers with the right lane count are counted. The time is measured between good frames, and starts again with a new id, or after a break of more than the limit and two frames. A `wrong_stream` fiber has no delay.
+- A `wrong_stream` fiber stays so through restarts while it's outvoted, unless the limit is raised to the longest that it has run beside another stream. A break is judged by the limit at the time that it ends.
 - A restart with every delay within the limit makes no fiber `wrong_stream`, `late` or `early`. So for as long as the limit, a fiber that has changed streams still counts in favor of those on its old one. With a delay past the limit, the two streams can run side by side for long enough, and then on two lanes both fibers are `wrong_stream` until the restart has reached both.
 - A fiber reads nothing while it holds a frame, which can be for as long as the limit. So its status can be that old, and two fibers that are swapped can be `duplicate_lane` meanwhile. After a fiber has carried another link's signal, up to the limit's worth of intact rows can be lost too, as part of the gap.
 - Before the link has ever aligned, a stream that was only seen on fibers which are late by more than its whole length is taken for the newer of two. Up to twice the limit's worth of the next stream is then lost, and reported as a gap. The same can happen later if the delays change by more than a stream's length.
