@@ -73,7 +73,7 @@ pub fn Receiver.new(
   max_lead: LeadLimit = 4096,
 ) -> Receiver {
   capacity = deskew.bytes_in_flight(max_delay) + max_lead
-  fibers = List.filled_by(lane_count, _ => Fiber(capacity, max_delay))
+  fibers = List.filled_by(lane_count, _ => Fiber(capacity))
   output = List.filled(lane_count * payload_bytes, u8(0))
   Receiver { lane_count, max_delay, max_lead, fibers, output }
 }

@@ -60,7 +60,7 @@ fn step_due(edit fibers: [Fiber], limit: DelayLimit) {
         }
     }
 
-    if is_due(fiber, earliest, limit) { fiber.step(edit scrambled) }
+    if is_due(fiber, earliest, limit) { fiber.step(limit, edit scrambled) }
   }
 }
 

@@ -45,7 +45,6 @@ type State =
 
 pub type Fiber {
   pub readonly queue: Queue,
-  limit: DelayLimit,
   words: Words = [0; 1024],
   pub readonly counts: Counts = Counts {},
   pub readonly fading: Fading = Fading(),
@@ -57,9 +56,7 @@ pub type Fiber {
 }
   claim if @state is :holding(arrival) { arrival.clock <= @queue.clock }
 
-pub fn Fiber.new(capacity: Capacity, limit: DelayLimit) -> Fiber {
-  Fiber { queue: Queue(capacity), limit }
-}
+pub fn Fiber.new(capacity: Capacity) -> Fiber { Fiber { queue: Queue(capacity) } }
 
 // Takes as much of the chunk as fits, and returns how much that was.
 pub fn Fiber.push(edit self, chunk: [u8]) -> Size {
@@ -155,12 +152,12 @@ pub spec fn Fiber.follows(self, earlier: Fiber) -> Bool {
 
 // Searches or reads the next frame's worth of signal. `scrambled` is scratch space, which fibers
 // share because that's faster than clearing it for each frame.
-pub fn Fiber.step(edit self, edit scrambled: Scrambled) {
+pub fn Fiber.step(edit self, limit: DelayLimit, edit scrambled: Scrambled) {
   require @held() is none, @can_step()
 
   claim @follows(old self) and @work_left() < (old self).work_left()
 
-  if @state is :hunting { @hunt() } else { @read(edit scrambled) }
+  if @state is :hunting { @hunt() } else { @read(limit, edit scrambled) }
 }
 
 fn Fiber.hunt(edit self) {
@@ -171,18 +168,18 @@ fn Fiber.hunt(edit self) {
   if skip is not none { @state = :confirming }
 }
 
-fn Fiber.hold(edit self, arrival: Arrival) {
+fn Fiber.hold(edit self, arrival: Arrival, limit: DelayLimit) {
   proved require arrival.clock <= @queue.clock
 
   if @last_delivered is some(last) and last.stream_id() == arrival.stream_id() {
     @is_in_place = arrival.lag() == last.lag()
   }
 
-  @run = rivals.extend(@run, arrival.stream_id(), arrival.clock, @limit)
+  @run = rivals.extend(@run, arrival.stream_id(), arrival.clock, limit)
   @state = :holding(arrival)
 }
 
-fn Fiber.read(edit self, edit scrambled: Scrambled) {
+fn Fiber.read(edit self, limit: DelayLimit, edit scrambled: Scrambled) {
   require @queue.has(blocks.read_bits)
   proved require @held() is none
 
@@ -229,7 +226,7 @@ fn Fiber.read(edit self, edit scrambled: Scrambled) {
   opened = if has_edges { repair.open(edit scrambled, edit @words) } else { none }
 
   if opened is some(good) {
-    @hold(Arrival { marker: good.marker, clock })
+    @hold(Arrival { marker: good.marker, clock }, limit)
     @damaged_in_a_row = 0
     @counts.good_frames = frame.advanced(@counts.good_frames, 1)
     @counts.wrong_headers = frame.advanced(@counts.wrong_headers, wrong_headers)

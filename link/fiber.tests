@@ -11,10 +11,10 @@ fn idle_bits(rows: Size) -> List<u8> {
 // Runs a fiber over the bits. Returns it with the number of each row that it read.
 fn run(bits: [u8]) -> (Fiber, List<Int>) {
   signal = plain.bytes_of(bits)
-  var fiber = Fiber(signal.size, 0), rows = List<Int>(), scrambled: Scrambled = [0; 1032]
+  var fiber = Fiber(signal.size), rows = List<Int>(), scrambled: Scrambled = [0; 1032]
   _ = fiber.queue.push(signal)
   while fiber.can_step() {
-    fiber.step(edit scrambled)
+    fiber.step(0, edit scrambled)
     if fiber.held() is some(arrival) { rows.push(arrival.marker.row.time / 8448) }
     fiber.release()
   }
