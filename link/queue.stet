@@ -1,4 +1,4 @@
-// A fixed queue of a fiber's signal. Bytes go in, and bits come out.
+// A bounded queue of a fiber's signal. Bytes go in, and bits come out.
 
 must only panic explicitly
 
@@ -9,25 +9,49 @@ pub type Capacity = Int where 0 <= it <= 1 << 30
 
 // It isn't a ring, so that a frame can be read in one piece. The storage is twice the capacity,
 // which lets it move its contents to the front only after it has passed as many bytes as it moves.
+//
+// A queue that's resized to less than it holds is overfull. Its storage is then just its contents,
+// and it moves to `spare` as soon as they fit. So only `new` and `resize` allocate.
 pub type Queue {
   pub readonly capacity: Capacity,
   pub readonly clock: Counter = 0,  // How many bits have been skipped.
   storage: List<u8>,
   start: Size = 0,
   end: Size = 0,
+  spare: List<u8> = [],
 }
-  where start <= end <= 2 * capacity
-    and end - start <= capacity
-    and storage.size == 2 * capacity + window_bytes
+  where start <= end <= storage.size - window_bytes
+    and if end - start <= capacity {
+      storage.size == storage_size(capacity) and spare.size == 0
+    } else {
+      spare.size == storage_size(capacity)
+    }
+
+fn storage_size(capacity: Capacity) -> Size { 2 * capacity + window_bytes }
 
 pub fn Queue.new(capacity: Capacity) -> Queue {
-  Queue { capacity, storage: List.filled(2 * capacity + window_bytes, u8(0)) }
+  Queue { capacity, storage: List.filled(storage_size(capacity), u8(0)) }
 }
+
+// Keeps all of its contents, even if they don't fit.
+pub fn Queue.resize(edit self, capacity: Capacity) {
+  held = @end - @start
+  var storage = List.filled(storage_size(capacity), u8(0)), spare = List<u8>()
+  if held > capacity {
+    spare = replace(edit storage, List.filled(held + window_bytes, u8(0)))
+  }
+
+  storage[..held].copy_from(@contents())
+  self = Queue { capacity, clock: @clock, storage, end: held, spare }
+}
+
+// How many bytes it has allocated.
+pub fn Queue.memory(self) -> Int { @storage.size + @spare.size }
 
 // The bytes that haven't been wholly skipped.
 pub fn Queue.contents(self) -> [u8] { @storage[@start..@end] }
 
-pub fn Queue.room(self) -> Size { @capacity - (@end - @start) }
+pub fn Queue.room(self) -> Size { max(@capacity - (@end - @start), 0) }
 
 pub fn Queue.bytes_pushed(self) -> Int { @clock / 8 + (@end - @start) }
 
@@ -66,6 +90,17 @@ pub fn Queue.skip(edit self, bits: Size) {
   claim @clock == old @clock + bits
   claim @contents() == (old self).contents()[@clock / 8 - (old @clock) / 8..]
 
-  @start += (@shift() + bits) / 8
+  start = @start + (@shift() + bits) / 8
+  if @spare.size > 0 and @end - start <= @capacity { @move_to_spare(start) } else { @start = start }
   @clock = frame.advanced(@clock, bits)
+}
+
+// Keeps the contents from `start` on, and frees the storage that they were in.
+fn Queue.move_to_spare(edit self, start: Size) {
+  proved require @spare.size > 0, 0 <= @end - start <= @capacity
+
+  held = @end - start
+  @spare[..held].copy_from(@storage[start..@end])
+  @storage = replace(edit @spare, [])
+  (@start, @end) = (0, held)
 }
