@@ -50,7 +50,7 @@ InputBehind is Shown {
   }
 }
 
-// All of its memory is allocated when it's made.
+// All of its memory is allocated when it's made, or when its limit is set.
 pub type Receiver {
   pub readonly lane_count: LaneCount,
   pub readonly max_delay: DelayLimit,
@@ -58,7 +58,7 @@ pub type Receiver {
   pub readonly is_aligned: Bool = false,
   progress: Progress = Progress(),
   fibers: List<Fiber>,
-  reported: Reported = Reported(),
+  reported: Reported,
   output: List<u8>,
 } where fibers.size == lane_count and output.size == lane_count * payload_bytes
   claim every fiber in @fibers {
@@ -75,7 +75,17 @@ pub fn Receiver.new(
   capacity = deskew.bytes_in_flight(max_delay) + max_lead
   fibers = List.filled_by(lane_count, _ => Fiber(capacity))
   output = List.filled(lane_count * payload_bytes, u8(0))
-  Receiver { lane_count, max_delay, max_lead, fibers, output }
+  Receiver { lane_count, max_delay, max_lead, fibers, reported: Reported(max_delay), output }
+}
+
+// Changes the limit on delay, and the queues' size with it. Health follows at once, and any events
+// come when the receiver next gets further in the signal. If a fiber has more signal waiting than
+// now fits, that takes extra memory until it's been read.
+pub fn Receiver.set_max_delay(edit self, max_delay: DelayLimit) {
+  if max_delay == @max_delay { return }
+  capacity = deskew.bytes_in_flight(max_delay) + @max_lead
+  for edit fiber in @fibers { fiber.resize(capacity) }
+  @max_delay = max_delay
 }
 
 // Takes the next chunk of each fiber, and calls `visit` with each event. The chunks can be of any
@@ -208,6 +218,11 @@ pub fn Receiver.poll(edit self, visit: fn(Event)) {
 
   while @waiting_for() is none {
     decreases deskew.work_left(@fibers)
+
+    // What a new limit has changed is reported first, since the round could change it again.
+    if @reported.limit != @max_delay {
+      @reported.update(@fibers, @max_delay, report => visit(:status(report)))
+    }
 
     spec before = @fibers
     complete = deskew.run_round(edit @fibers, @max_delay)

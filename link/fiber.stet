@@ -58,6 +58,8 @@ pub type Fiber {
 
 pub fn Fiber.new(capacity: Capacity) -> Fiber { Fiber { queue: Queue(capacity) } }
 
+pub fn Fiber.resize(edit self, capacity: Capacity) { @queue.resize(capacity) }
+
 // Takes as much of the chunk as fits, and returns how much that was.
 pub fn Fiber.push(edit self, chunk: [u8]) -> Size {
   claim result == min(chunk.size, (old self).queue.room())

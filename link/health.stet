@@ -31,12 +31,13 @@ pub data Health {
 
 // What the caller has been told about each fiber.
 pub type Reported {
+  pub readonly limit: DelayLimit,  // The one that these statuses were judged by.
   statuses: [Status; max_lanes] = [:unlocked; max_lanes],
   was_early: [Bool; max_lanes] = [false; max_lanes],  // Since the link last aligned.
   is_fading: [Bool; max_lanes] = [false; max_lanes],
 }
 
-pub fn Reported.new() -> Reported { Reported {} }
+pub fn Reported.new(limit: DelayLimit) -> Reported { Reported { limit } }
 
 pub fn Reported.forget_blame(edit self) { @was_early = [false; max_lanes] }
 
@@ -54,6 +55,7 @@ pub fn Reported.has_fading_changed(self, fibers: [Fiber]) -> Bool {
 pub fn Reported.update(edit self, fibers: [Fiber], limit: DelayLimit, visit: fn(Health)) {
   require fibers.size <= max_lanes
 
+  @limit = limit
   before = copy self
   survey(fibers, before, limit, report => {
     if report.status != @statuses[report.fiber] or report.is_fading != @is_fading[report.fiber] {

@@ -1,0 +1,134 @@
+// Changes the limit on delay while a receiver runs.
+
+import ../lanealign { Receiver, Status }
+import ./rig {
+  Recording, fibers_of, frame_bits, frame_bytes, lanes_of, random_bytes, repair_rows, rows, splice,
+}
+
+// A receiver that's partway through its signals.
+data Session { receiver: Receiver, fibers: List<List<u8>>, given: Size = 0 }
+
+// Gives it every fiber up to the start of a frame, in one call, and returns that call's events.
+fn Session.run_to(edit self, frame: Size) -> Recording {
+  var recording = Recording {}
+  chunks = @fibers.map(fiber => fiber[@given..].first_items(frame * frame_bytes - @given))
+  @receiver.receive(chunks, event => recording.add(event))
+  @given = frame * frame_bytes
+  recording
+}
+
+fn Session.finish(edit self) -> Recording { @run_to(1_000_000) }
+
+fn Session.verdicts(self) -> List<(Status, Int?)> {
+  @receiver.health().map(health => (health.status, health.delay))
+}
+
+fn stream() -> List<u8> { random_bytes(rows(100)) }
+
+// Fiber 1 is `delay` bits behind.
+fn delayed_link(delay: Size, limit: Size = 1000, max_lead: Size = 4096) -> Session {
+  Session {
+    receiver: Receiver(2, limit, max_lead),
+    fibers: fibers_of(stream(), [0, 1], [0, delay]),
+  }
+}
+
+// The link aligns, one gap is reported, and all the rest of the stream comes.
+fn resumes(recording: Recording, sent: [u8], gap_start: Size, gap_size: Size) -> Bool {
+  end = gap_start + gap_size
+  recording.flow == ["aligned", "lost {gap_start}..{end}", "{sent.size - end} bytes"]
+    and recording.bytes == sent[end..]
+}
+
+test "a higher limit makes a late fiber ok at once, and the stream flows" {
+  var link = delayed_link(5000)
+  expect link.run_to(30).flow == [] and link.verdicts() == [(:ok, 0), (:late, 5000)]
+
+  link.receiver.set_max_delay(5000)
+  expect link.receiver.max_delay == 5000 and link.receiver.max_lead == 4096
+  expect link.verdicts() == [(:ok, 0), (:ok, 5000)]
+  expect link.run_to(30) == Recording {}
+
+  rest = link.finish()
+  expect rest.statuses == ["1 ok"] and resumes(rest, stream(), 0, rows(22))
+  expect link.receiver.health().all(health => health.counts.lock_losses == 0)
+}
+
+test "a limit that's still a bit too low brings no event" {
+  var link = delayed_link(5000)
+  _ = link.run_to(30)
+  link.receiver.set_max_delay(4999)
+  expect link.verdicts() == [(:ok, 0), (:late, 5000)]
+  expect link.finish() == Recording {} and link.verdicts() == [(:ok, 0), (:late, 5000)]
+}
+
+test "the queues grow with the limit" {
+  var link = delayed_link(200_000, max_lead: 0)
+  _ = link.run_to(50)
+  link.receiver.set_max_delay(200_000)
+  expect resumes(link.finish(), stream(), 0, rows(42))
+}
+
+test "limits that the delays are within make no difference" {
+  var link = delayed_link(700), untouched = delayed_link(700), bytes = List<u8>()
+  for (frame, limit) in [(20, 1_000_000), (40, 700), (60, 700)] {
+    recording = link.run_to(frame)
+    expect recording == untouched.run_to(frame)
+    bytes.extend(recording.bytes)
+    link.receiver.set_max_delay(limit)
+  }
+
+  rest = link.finish()
+  expect rest == untouched.finish() and bytes + rest.bytes == stream()
+  expect link.receiver.health() == untouched.receiver.health()
+}
+
+test "totals, fading and the position outlast a change of limit" {
+  bytes = random_bytes(repair_rows(100))
+  var fibers = lanes_of(bytes, 2, has_repair: true)
+  for frame in 10..=25 { rig.hit(edit fibers[0], frame) }
+  splice(edit fibers[1], 30 * frame_bits, 0, 3000)
+  var link = Session { receiver: Receiver(2, 1000), fibers }
+  expect link.run_to(45).flow == ["aligned", "42944 bytes", "stalled at 42944"]
+  expect link.verdicts() == [(:ok, 0), (:late, 3000)]
+
+  link.receiver.set_max_delay(4000)
+  expect link.receiver.position() == 42_944
+  expect resumes(link.finish(), bytes, 42_944, repair_rows(15))
+  health = link.receiver.health()
+  expect link.verdicts() == [(:ok, 0), (:ok, 3000)]
+  expect health[0].is_fading and health[0].counts.repaired_frames == 16
+  expect health[1].counts.lock_losses == 1
+}
+
+test "a higher limit makes an early fiber ok" {
+  var link = delayed_link(0)
+  splice(edit link.fibers[0], 20 * frame_bits, 3000, 0)
+  expect link.run_to(45).flow == ["aligned", "23808 bytes", "stalled at 23808"]
+  expect link.verdicts() == [(:early, -3000), (:ok, 0)]
+
+  link.receiver.set_max_delay(3000)
+  expect link.verdicts() == [(:ok, 0), (:ok, 3000)]
+  expect resumes(link.finish(), stream(), 23_808, rows(25))
+}
+
+test "a status that the limit changed gets its event, though the next frame changes it again" {
+  var link = delayed_link(2 * frame_bits)
+  link.fibers[1][30 * frame_bytes..].fill(0)
+  _ = link.run_to(30)
+  link.receiver.set_max_delay(2 * frame_bits)
+  expect link.run_to(31).statuses == ["1 ok", "1 unlocked"]
+}
+
+test "signal that was pushed and not yet polled survives a lower limit" {
+  fibers = fibers_of(stream(), [0, 1], [0, 700])
+  var receiver = Receiver(2, 1_000_000, max_lead: 0)
+  pushed = 90 * frame_bytes
+  for i, fiber in fibers { expect receiver.push(i, fiber[..pushed]) == pushed }
+  receiver.set_max_delay(700)
+  expect receiver.push(0, fibers[0][pushed..]) == 0
+
+  receiver.set_max_delay(each(700, 701, 2_000_000))
+  recording = rig.play(edit receiver, fibers.map(fiber => copy fiber[pushed..]))
+  expect recording.flow == ["aligned", "{rows(100)} bytes"] and recording.bytes == stream()
+}
