@@ -14,7 +14,9 @@ pub type Lag = Int where -max_counter <= it <= max_counter
 pub data Timing {
   stream_id: StreamId,
   lag: Lag,
-  is_steady: Bool,  // Its stream and its lag are what they were when the link last delivered a row.
+  // Its stream and its lag are what they were when the link last delivered a row, and its frame of
+  // that row came within the present limit of the first.
+  is_steady: Bool,
   is_suspect: Bool,  // It has been called early since then, and isn't known to be back in place.
 } where not (is_steady and is_suspect)
 

@@ -119,12 +119,15 @@ pub fn Fiber.deliver(edit self, edit row: [u8]) {
   @release()
 }
 
-pub fn Fiber.timing(self, was_early: Bool) -> Timing? {
+// A place with a lag over `max_lag` only worked under a higher limit, so it doesn't count.
+pub fn Fiber.timing(self, was_early: Bool, max_lag: Int) -> Timing? {
   arrival = try @lock()
   Timing {
     stream_id: arrival.stream_id(),
     lag: arrival.lag(),
-    is_steady: @is_in_place and arrival.stream_id() == @last_delivered?.stream_id(),
+    is_steady: @is_in_place
+      and arrival.stream_id() == @last_delivered?.stream_id()
+      and arrival.lag() <= max_lag,
     is_suspect: was_early and not @is_in_place,
   }
 }

@@ -77,13 +77,14 @@ pub fn survey(fibers: [Fiber], reported: Reported, limit: DelayLimit, visit: fn(
     if fiber.lock()?.marker.lane_count == fibers.size { runs[i] = fiber.run }
   }
 
+  max_lag = max_working_lag(fibers, limit)
   var wiring: [Status; max_lanes] = [:unlocked; max_lanes]
   var timings: [Timing?; max_lanes] = [none; max_lanes]
   for i, fiber in fibers {
     was_wrong = reported.statuses[i] is :wrong_stream
     is_wrong = runs[i] is some(run) and rivals.is_wrong(run, was_wrong, runs[..fibers.size], limit)
     wiring[i] = wiring_status(fibers, fiber, is_wrong)
-    timings[i] = timing_of(fiber, wiring[i], reported.was_early[i])
+    timings[i] = timing_of(fiber, wiring[i], reported.was_early[i], max_lag)
   }
 
   // The fibers seldom have more than one stream, so its baseline is kept from one to the next.
@@ -102,8 +103,18 @@ pub fn survey(fibers: [Fiber], reported: Reported, limit: DelayLimit, visit: fn(
   }
 }
 
+// The largest lag that this limit would have allowed in the last row that was delivered.
+fn max_working_lag(fibers: [Fiber], limit: DelayLimit) -> Int {
+  var earliest: Lag = frame.max_counter
+  for fiber in fibers {
+    if fiber.last_delivered is some(arrival) { earliest = min(earliest, arrival.lag()) }
+  }
+
+  earliest + limit
+}
+
 // Returns none if its lag can't be compared with any other's.
-fn timing_of(fiber: Fiber, wiring: Status, was_early: Bool) -> Timing? {
+fn timing_of(fiber: Fiber, wiring: Status, was_early: Bool, max_lag: Int) -> Timing? {
   claim (result is not none) == (wiring is :ok and fiber.lock() is not none)
   claim if result is some(timing) {
     fiber.lock() is some(arrival)
@@ -111,7 +122,7 @@ fn timing_of(fiber: Fiber, wiring: Status, was_early: Bool) -> Timing? {
       and timing.stream_id == arrival.marker.row.stream_id
   }
 
-  if wiring is :ok { fiber.timing(was_early) } else { none }
+  if wiring is :ok { fiber.timing(was_early, max_lag) } else { none }
 }
 
 fn health_of(
@@ -126,7 +137,9 @@ fn health_of(
   proved require (wiring[i] is :unlocked) == (fibers[i].lock() is none)
   proved require wiring[i] is not :late | :early
   proved require every j, fiber in fibers {
-    any was_early in [false, true] { timings[j] == timing_of(fiber, wiring[j], was_early) }
+    any was_early in [false, true] {
+      timings[j] == timing_of(fiber, wiring[j], was_early, max_working_lag(fibers, limit))
+    }
   }
 
   proved require if timings[i] is some(mine) {

@@ -1,12 +1,13 @@
-// Changes the fibers' lengths again and again, and compares the blame with a model from NOTES.md.
+// Changes the fibers' lengths and the limit again and again, and compares the blame with a model
+// from NOTES.md.
 
 import ../lanealign { Receiver, Sender, Status }
 import ./rig { frame_bits, frame_bytes, lanes_of, play, random_bytes, rows, splice }
 
 type Limit = Int where 0 <= it <= frame_bits
 type Length = short | one_bit | at_limit | over_limit | twice_over | frames_over
-type Change = lengths([Length; 3]) | restart
-type Changes = List<Change> where it.size <= 8
+type Change = lengths([Length; 3]) | restart | limit(Length)
+type Changes = List<Change> where it.size <= 12
 
 // Each change has settled within this many rows.
 const phase_rows = 16
@@ -23,7 +24,7 @@ fn bits(length: Length, limit: Limit) -> Int {
 }
 
 data Model {
-  limit: Limit,
+  limit: Int,
   delays: List<Int> = [0, 0, 0],
   working: List<Int> = [],  // The delays when the link last worked, if that was in this stream.
   is_in_place: [Bool; 3] = [false; 3],  // As far as was seen in the stream that last worked.
@@ -48,7 +49,10 @@ fn Model.is_far_ahead(self, i: Size, of_which: [Bool]) -> Bool {
 }
 
 fn Model.verdicts(self) -> List<(Status, Int?)> {
-  is_unmoved = List.filled_by(3, i => @working.get(i) == @delays[i])
+  is_unmoved = List.filled_by(
+    3,
+    i => @working.get(i) == @delays[i] and @working.all(other => @delays[i] - other <= @limit),
+  )
   has_jumped = List.filled_by(3, i => @is_far_ahead(i, is_unmoved))
   sticks = List.filled_by(3, i => @was_early[i] and not @is_in_place[i])
   left_out = List.filled_by(3, i => has_jumped[i] or sticks[i])
@@ -62,10 +66,11 @@ fn verdicts(receiver: Receiver) -> List<(Status, Int?)> {
   receiver.health().map(health => (health.status, health.delay))
 }
 
-test "after each change of length or restart, exactly the right fibers are late or early" (
+test "after each new length, limit or stream, exactly the right fibers are late or early" (
   changes: Changes,
   limit: Limit,
 ) {
+  set_time_limit(120s)
   var sender = Sender(3, stream_id: 0)
   var fibers = List.filled(3, List<u8>())
   var phases = List<List<Int>>()
@@ -74,7 +79,7 @@ test "after each change of length or restart, exactly the right fibers are late 
     sender.idle(phase_rows, edit fibers)
     phases.push(match change {
       :lengths(lengths) => lengths.map(length => bits(length, limit))
-      :restart => phases.last() else [0, 0, 0]
+      :restart | :limit(_) => phases.last() else [0, 0, 0]
     })
   }
 
@@ -91,6 +96,12 @@ test "after each change of length or restart, exactly the right fibers are late 
   var receiver = Receiver(3, limit, max_lead: 0), model = Model { limit }
   var reported: List<Status> = [:unlocked, :unlocked, :unlocked]
   for phase, delays in phases {
+    if changes[phase] is :limit(length) {
+      model.limit = bits(length, limit)
+      receiver.set_max_delay(model.limit)
+      if phase > 0 { expect verdicts(receiver) == model.verdicts() }
+    }
+
     size = phase_rows * frame_bytes
     receiver.receive(fibers.map(fiber => fiber[phase * size..][..size]), event => {
       :status(health) = event else return
@@ -98,10 +109,10 @@ test "after each change of length or restart, exactly the right fibers are late 
       if health.status is :early { model.was_early[health.fiber] = true }
     })
 
-    is_within_limit = delays.all(a => delays.all(b => a - b <= limit))
+    is_within_limit = delays.all(a => delays.all(b => a - b <= model.limit))
     expect receiver.is_aligned == is_within_limit
     if changes[phase] is :restart { model.working = [] }
-    if is_within_limit { model = Model { limit, working: delays } }
+    if is_within_limit { model = Model { limit: model.limit, working: delays } }
     model.delays = delays
     for i, delay in model.working { model.is_in_place[i] = delays[i] == delay }
 

@@ -1,6 +1,6 @@
 // Changes the limit on delay while a receiver runs.
 
-import ../lanealign { Receiver, Status }
+import ../lanealign { Counts, Health, Receiver, Status }
 import ./rig {
   Recording, fibers_of, frame_bits, frame_bytes, lanes_of, random_bytes, repair_rows, rows, splice,
 }
@@ -131,4 +131,47 @@ test "signal that was pushed and not yet polled survives a lower limit" {
   receiver.set_max_delay(each(700, 701, 2_000_000))
   recording = rig.play(edit receiver, fibers.map(fiber => copy fiber[pushed..]))
   expect recording.flow == ["aligned", "{rows(100)} bytes"] and recording.bytes == stream()
+}
+
+test "a limit below a working link's delay makes the later fiber late, until it's raised again" {
+  var link = delayed_link(200_000, limit: 200_000, max_lead: 0)
+  expect link.run_to(50).flow == ["aligned", "{rows(18)} bytes"]
+  before = link.receiver.health()
+
+  // The higher the limit, the more of the punctual fiber's rows are still waiting when it's raised.
+  (limit, lost) = each((0, rows(34)), (199_999, rows(11)))
+  link.receiver.set_max_delay(limit)
+  expect link.receiver.health() == [before[0], Health { ..before[1], status: :late }]
+  recording = link.run_to(60)
+  expect recording.statuses == ["1 late"] and recording.flow == ["stalled at {rows(18)}"]
+
+  link.receiver.set_max_delay(200_000)
+  expect resumes(link.finish(), stream(), rows(18), lost)
+  expect link.receiver.health().all(health => health.counts == Counts { good_frames: 107 })
+}
+
+test "a fiber that a lower limit made late stays so when the other slips" {
+  var link = delayed_link(5000, limit: 5000)
+  splice(edit link.fibers[0], 40 * frame_bits, 7, 0)
+  _ = link.run_to(30)
+  link.receiver.set_max_delay(1000)
+  _ = link.run_to(60)
+  expect link.verdicts() == [(:ok, 0), (:late, 5007)]
+}
+
+test "a fiber that jumped ahead stays early under a lower limit" {
+  var link = delayed_link(5000, limit: 5000)
+  splice(edit link.fibers[0], 20 * frame_bits, 3000, 0)
+  _ = link.run_to(30)
+  link.receiver.set_max_delay(1000)
+  expect link.run_to(60) == Recording {} and link.verdicts() == [(:early, -8000), (:ok, 0)]
+}
+
+test "a limit that's put back before the receiver gets further leaves no trace" {
+  var link = delayed_link(200_000, limit: each(1000, 200_000))
+  _ = link.run_to(50)
+  var untouched = copy link
+  link.receiver.set_max_delay(each(0, 1_000_000))
+  link.receiver.set_max_delay(untouched.receiver.max_delay)
+  expect link.finish() == untouched.finish()
 }
