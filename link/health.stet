@@ -35,6 +35,9 @@ pub type Reported {
   statuses: [Status; max_lanes] = [:unlocked; max_lanes],
   was_early: [Bool; max_lanes] = [false; max_lanes],  // Since the link last aligned.
   is_fading: [Bool; max_lanes] = [false; max_lanes],
+  // How many bits a `wrong_stream` fiber's stream is known to have run beside another, or else 0.
+  // Its verdict only sticks while that's over the limit.
+  rivalry: [Int; max_lanes] = [0; max_lanes],
 }
 
 pub fn Reported.new(limit: DelayLimit) -> Reported { Reported { limit } }
@@ -57,6 +60,7 @@ pub fn Reported.update(edit self, fibers: [Fiber], limit: DelayLimit, visit: fn(
 
   @limit = limit
   before = copy self
+  runs = counted_runs(fibers)
   survey(fibers, before, limit, report => {
     if report.status != @statuses[report.fiber] or report.is_fading != @is_fading[report.fiber] {
       visit(report)
@@ -65,6 +69,12 @@ pub fn Reported.update(edit self, fibers: [Fiber], limit: DelayLimit, visit: fn(
     @statuses[report.fiber] = report.status
     @is_fading[report.fiber] = report.is_fading
     if report.status is :early { @was_early[report.fiber] = true }
+    if report.status is :wrong_stream and runs[report.fiber] is some(run) {
+      known = max(@rivalry[report.fiber], limit + 1)
+      @rivalry[report.fiber] = max(known, rivals.longest_rivalry(run, runs[..fibers.size]))
+    } else {
+      @rivalry[report.fiber] = 0
+    }
   })
 }
 
@@ -72,16 +82,12 @@ pub fn Reported.update(edit self, fibers: [Fiber], limit: DelayLimit, visit: fn(
 pub fn survey(fibers: [Fiber], reported: Reported, limit: DelayLimit, visit: fn(Health)) {
   require fibers.size <= max_lanes
 
-  var runs: [Run?; max_lanes] = [none; max_lanes]
-  for i, fiber in fibers {
-    if fiber.lock()?.marker.lane_count == fibers.size { runs[i] = fiber.run }
-  }
-
+  runs = counted_runs(fibers)
   max_lag = max_working_lag(fibers, limit)
   var wiring: [Status; max_lanes] = [:unlocked; max_lanes]
   var timings: [Timing?; max_lanes] = [none; max_lanes]
   for i, fiber in fibers {
-    was_wrong = reported.statuses[i] is :wrong_stream
+    was_wrong = reported.rivalry[i] > limit
     is_wrong = runs[i] is some(run) and rivals.is_wrong(run, was_wrong, runs[..fibers.size], limit)
     wiring[i] = wiring_status(fibers, fiber, is_wrong)
     timings[i] = timing_of(fiber, wiring[i], reported.was_early[i], max_lag)
@@ -101,6 +107,18 @@ pub fn survey(fibers: [Fiber], reported: Reported, limit: DelayLimit, visit: fn(
 
     visit(health_of(fibers, i, wiring[..fibers.size], timings[..fibers.size], baseline, limit))
   }
+}
+
+// The run of each fiber that's locked, with the right lane count.
+fn counted_runs(fibers: [Fiber]) -> [Run?; max_lanes] {
+  require fibers.size <= max_lanes
+
+  var runs: [Run?; max_lanes] = [none; max_lanes]
+  for i, fiber in fibers {
+    if fiber.lock()?.marker.lane_count == fibers.size { runs[i] = fiber.run }
+  }
+
+  runs
 }
 
 // The largest lag that this limit would have allowed in the last row that was delivered.

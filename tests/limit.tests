@@ -1,8 +1,10 @@
 // Changes the limit on delay while a receiver runs.
 
+import ../cable { Strand }
 import ../lanealign { Counts, Health, Receiver, Status }
 import ./rig {
   Recording, fibers_of, frame_bits, frame_bytes, lanes_of, random_bytes, repair_rows, rows, splice,
+  statuses,
 }
 
 // A receiver that's partway through its signals.
@@ -174,4 +176,54 @@ test "a limit that's put back before the receiver gets further leaves no trace" 
   link.receiver.set_max_delay(each(0, 1_000_000))
   link.receiver.set_max_delay(untouched.receiver.max_delay)
   expect link.finish() == untouched.finish()
+}
+
+// Each fiber carries another sender's lane.
+fn miswired_link(limit: Size) -> Session {
+  fibers = List.filled_by(2, i => lanes_of(stream(), 2, stream_id: i)[i])
+  Session { receiver: Receiver(2, limit), fibers }
+}
+
+test "streams are wrong just if they've run side by side for longer than the new limit" {
+  var link = miswired_link(1000)
+  _ = link.run_to(20)
+  expect statuses(link.receiver) == [:wrong_stream, :wrong_stream]
+
+  // The first frame only serves to lock on.
+  link.receiver.set_max_delay(19 * frame_bits - 1)
+  expect statuses(link.receiver) == [:wrong_stream, :wrong_stream]
+  link.receiver.set_max_delay(19 * frame_bits)
+  expect statuses(link.receiver) == [:ok, :ok]
+  expect link.finish().statuses == ["0 ok", "1 ok", "0 wrong_stream", "1 wrong_stream"]
+}
+
+test "a lower limit finds streams that have run side by side" {
+  var link = miswired_link(1_000_000)
+  expect link.run_to(20).blames_nobody()
+  link.receiver.set_max_delay(1000)
+  expect link.run_to(21).statuses == ["0 wrong_stream", "1 wrong_stream"]
+}
+
+test "a restart doesn't hide from a higher limit how long a fiber was wrong" {
+  var link = miswired_link(1000)
+  link.fibers[0] = concat([link.fibers[0][..40 * frame_bytes], lanes_of(stream(), 2, 7)[0][..]])
+  _ = link.run_to(45)
+  link.receiver.set_max_delay(39 * frame_bits - 1)
+  expect statuses(link.receiver) == [:wrong_stream, :wrong_stream]
+  expect link.run_to(100) == Recording {}
+}
+
+test "a restart is nobody's fault once the limit is raised to the delay" {
+  second = random_bytes(rows(60), 2)
+  var lanes = lanes_of(random_bytes(rows(32)), 2, stream_id: 1)
+  for lane, signal in lanes_of(second, 2, stream_id: 2) { lanes[lane].extend(signal) }
+  fibers = cable.carry(lanes, [Strand { lane: 0 }, Strand { lane: 1, delay: 200_000 }])
+  var link = Session { receiver: Receiver(2, 1000), fibers }
+  _ = link.run_to(55)
+  expect statuses(link.receiver) == [:wrong_stream, :wrong_stream]
+
+  link.receiver.set_max_delay(200_000)
+  expect statuses(link.receiver) == [:ok, :ok]
+  rest = link.finish()
+  expect rest.statuses == ["0 ok", "1 ok"] and resumes(rest, second, 0, rows(7))
 }
