@@ -8,8 +8,10 @@ pub data Watcher {
   streams: List<List<u8>>,
   lines: List<Line>,
   limit: Int,
+  highest_limit: Int,
   is_ok: List<Bool>,
-  start: Size = 0,  // The chunk that's being received.
+  aligned_limit: Int = 0,  // The limit when the link was last known to work.
+  start: Size = 0,         // The chunk that's being received.
   end: Size = 0,
   stream: Size = 0,       // The one that the latest bytes were from.
   is_fresh: Bool = true,  // Whether the position has been put back to 0 since then.
@@ -21,7 +23,11 @@ pub data Watcher {
 
 pub fn Watcher.new(link: Link, limit: Int) -> Watcher {
   is_ok = link.lines.map(_ => false)
-  Watcher { streams: link.streams, lines: link.lines, limit, is_ok }
+  Watcher { streams: link.streams, lines: link.lines, limit, highest_limit: limit, is_ok }
+}
+
+pub fn Watcher.set_limit(edit self, limit: Int) {
+  (@limit, @highest_limit) = (limit, max(@highest_limit, limit))
 }
 
 pub fn Watcher.accepts(edit self, event: Event) -> Bool {
@@ -29,6 +35,7 @@ pub fn Watcher.accepts(edit self, event: Event) -> Bool {
   match event {
     :bytes(bytes) => {
       @position += bytes.size
+      @aligned_limit = @limit
       stream = @streams.find_where(sent => sent[position..].starts_with(bytes)) else return false
 
       // Each stream is counted from its first byte, so all before these were delivered or in a gap.
@@ -37,7 +44,7 @@ pub fn Watcher.accepts(edit self, event: Event) -> Bool {
       was_aligned and not @is_ok.has(false) and follows
     }
     :aligned => {
-      (@is_aligned, @has_aligned) = (true, true)
+      (@is_aligned, @has_aligned, @aligned_limit) = (true, true, @limit)
       not was_aligned and not @is_ok.has(false)
     }
     :stalled(at) => {
@@ -77,7 +84,8 @@ fn setbacks(sources: [Source?]) -> Int {
 // What a fiber has carried lately. Its signal can wait for the limit and a frame before it's read,
 // and its last good frame can have two damaged ones after it.
 fn Watcher.recent(self, fiber: Size) -> List<Source?> {
-  var sources = copy @lines[fiber].sources[max(@start - @limit / 8 - 5 * frame_bytes, 0)..@end]
+  oldest = max(@start - @highest_limit / 8 - 5 * frame_bytes, 0)
+  var sources = copy @lines[fiber].sources[oldest..@end]
   sources.dedup()
   sources
 }
@@ -135,7 +143,8 @@ fn Watcher.is_true(self, health: Health) -> Bool {
   delay = health.delay else return false
   if delay != 0 and not @was_behind(health, bits => bits == delay) { return false }
 
-  // Once a stream has flowed, only a change in a fiber's own delay can get it blamed.
+  // Once a stream has flowed, only a change in a fiber's own delay or a lower limit can get it
+  // blamed.
   sources = @lines[fiber].sources[..@end].filter_map(entry => entry)
   since = sources.filter(source => source.stream >= @stream)
   is_steady = @has_aligned
@@ -143,7 +152,7 @@ fn Watcher.is_true(self, health: Health) -> Bool {
   has_shrunk = not sources.map(source => source.delay).is_sorted()
   match health.status {
     :ok => 0 <= delay <= @limit
-    :late => delay > @limit and not is_steady
+    :late => delay > @limit and (not is_steady or @limit < @aligned_limit)
     :early =>
       delay < 0 and @has_aligned and has_shrunk and @was_behind(health, bits => bits < -@limit)
     :unlocked | :duplicate_lane | :wrong_lane_count | :wrong_stream => false
