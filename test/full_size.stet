@@ -34,6 +34,7 @@ fn main() {
   time_link(stream, 4, 10_000, 4096, :four_flips)
   time_link(stream, 4, 10_000, 4096, :burst)
   time_link(stream, 32, 10_000, 4096, :four_flips)
+  time_limits(stream)
 
   var receiver = Receiver(4, 10_000)
   noise = List.filled_by(4, fiber => stream[fiber * stream_bytes / 4..][..stream_bytes / 4])
@@ -82,6 +83,28 @@ fn time_link(
   Console.print(
     "{setup}, {trial.title}: sent at {rate(send_time)}, received at {rate(receive_time)}"
   )
+}
+
+// Raises the limit to the largest, queues the whole stream, and reads it under the smallest.
+fn time_limits(stream: [u8]) {
+  var sender = Sender(1, stream_id: 1), lanes = [List<u8>()]
+  sender.send(stream, edit lanes)
+
+  var receiver = Receiver(1, 0), checksum = u32(0)
+  receiver.set_max_delay(1 << 30)
+  taken = receiver.push(0, lanes[0])
+  start = Clock.monotonic()
+  receiver.set_max_delay(0)
+  lower_time = Clock.monotonic() - start
+  receiver.receive([lanes[0][taken..]], event => {
+    if event is :bytes(bytes) { checksum = crc.crc32(checksum, bytes) }
+  })
+
+  if taken < (1 << 30) / 8 or checksum != crc.crc32(0, stream) {
+    fail WrongOutput { lane_count: 1 }
+  }
+
+  Console.print("1 lane with {taken / 1_000_000} MB waiting: limit lowered in {lower_time.ms()} ms")
 }
 
 // It keeps clear of each frame's last 58 bits, which count against the next frame too.
