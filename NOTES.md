@@ -44,7 +44,7 @@
 - A fiber that's just where it last worked is never `late` or `early`, and if it was seen back there, a restart doesn't make it `early` again. But a slip can, if another fiber's delay has kept the link from aligning.
 - A fiber doesn't count as being where it last worked if that place was more than the present limit behind the earliest fiber's. So a lower limit makes it `late`, and it makes no other `early`.
 - When different streams run side by side for longer than the limit, a fiber is `wrong_stream` unless its stream is on more fibers than any other is. Only locked fibers with the right lane count are counted. The time is measured between good frames, and starts again with a new id, or after a break of more than the limit and two frames. A `wrong_stream` fiber has no delay.
-- A `wrong_stream` fiber stays so through restarts while it's outvoted, unless the limit is raised to the longest that it has run beside another stream. A break is judged by the limit at the time that it ends.
+- A `wrong_stream` fiber stays so through restarts while it's outvoted, unless the limit is raised to the time that it's known to have run beside another stream. Across a restart, that's only remembered against one rival fiber at a time. A break is judged by the limit at the time that it ends.
 - A restart with every delay within the limit makes no fiber `wrong_stream`, `late` or `early`. So for as long as the limit, a fiber that has changed streams still counts in favor of those on its old one. With a delay past the limit, the two streams can run side by side for long enough, and then on two lanes both fibers are `wrong_stream` until the restart has reached both.
 - A fiber reads nothing while it holds a frame, which can be for as long as the limit. So its status can be that old, and two fibers that are swapped can be `duplicate_lane` meanwhile. After a fiber has carried another link's signal, up to the limit's worth of intact rows can be lost too, as part of the gap.
 - Before the link has ever aligned, a stream that was only seen on fibers which are late by more than its whole length is taken for the newer of two. Up to twice the limit's worth of the next stream is then lost, and reported as a gap. The same can happen later if the delays change by more than a stream's length.

@@ -60,7 +60,6 @@ pub fn Reported.update(edit self, fibers: [Fiber], limit: DelayLimit, visit: fn(
 
   @limit = limit
   before = copy self
-  runs = counted_runs(fibers)
   survey(fibers, before, limit, report => {
     if report.status != @statuses[report.fiber] or report.is_fading != @is_fading[report.fiber] {
       visit(report)
@@ -69,11 +68,10 @@ pub fn Reported.update(edit self, fibers: [Fiber], limit: DelayLimit, visit: fn(
     @statuses[report.fiber] = report.status
     @is_fading[report.fiber] = report.is_fading
     if report.status is :early { @was_early[report.fiber] = true }
-    if report.status is :wrong_stream and runs[report.fiber] is some(run) {
-      known = max(@rivalry[report.fiber], limit + 1)
-      @rivalry[report.fiber] = max(known, rivals.longest_rivalry(run, runs[..fibers.size]))
+    @rivalry[report.fiber] = if report.status is :wrong_stream {
+      max(@rivalry[report.fiber], rivalry_of(fibers[report.fiber], fibers, limit))
     } else {
-      @rivalry[report.fiber] = 0
+      0
     }
   })
 }
@@ -82,7 +80,11 @@ pub fn Reported.update(edit self, fibers: [Fiber], limit: DelayLimit, visit: fn(
 pub fn survey(fibers: [Fiber], reported: Reported, limit: DelayLimit, visit: fn(Health)) {
   require fibers.size <= max_lanes
 
-  runs = counted_runs(fibers)
+  var runs: [Run?; max_lanes] = [none; max_lanes]
+  for i, fiber in fibers {
+    if fiber.lock()?.marker.lane_count == fibers.size { runs[i] = fiber.run }
+  }
+
   max_lag = max_working_lag(fibers, limit)
   var wiring: [Status; max_lanes] = [:unlocked; max_lanes]
   var timings: [Timing?; max_lanes] = [none; max_lanes]
@@ -109,16 +111,18 @@ pub fn survey(fibers: [Fiber], reported: Reported, limit: DelayLimit, visit: fn(
   }
 }
 
-// The run of each fiber that's locked, with the right lane count.
-fn counted_runs(fibers: [Fiber]) -> [Run?; max_lanes] {
-  require fibers.size <= max_lanes
-
-  var runs: [Run?; max_lanes] = [none; max_lanes]
-  for i, fiber in fibers {
-    if fiber.lock()?.marker.lane_count == fibers.size { runs[i] = fiber.run }
+// How long a `wrong_stream` fiber's stream is known to have run beside another, which its verdict
+// shows is over the limit. Asking every rival would make a miswired link a fifth slower.
+fn rivalry_of(fiber: Fiber, fibers: [Fiber], limit: DelayLimit) -> Int {
+  for other in fibers {
+    if other.lock()?.marker.lane_count != fibers.size { continue }
+    if fiber.run is some(mine) and other.run is some(theirs) {
+      time = rivals.time_beside(mine, theirs)
+      if time > limit { return time }
+    }
   }
 
-  runs
+  limit + 1
 }
 
 // The largest lag that this limit would have allowed in the last row that was delivered.

@@ -82,19 +82,10 @@ fn has_rival(stream_id: StreamId, runs: [Run?], limit: DelayLimit) -> Bool {
 
 fn are_rivals(a: Run, b: Run, limit: DelayLimit) -> Bool { time_beside(a, b) > limit }
 
-fn time_beside(a: Run, b: Run) -> Int {
+// For how many bits two runs of different streams have gone on together.
+pub fn time_beside(a: Run, b: Run) -> Int {
   if a.stream_id == b.stream_id { return 0 }
   min(a.last, b.last) + frame_bits - max(a.first, b.first)
-}
-
-// The longest that a run has gone on beside another stream's, in bits.
-pub fn longest_rivalry(mine: Run, runs: [Run?]) -> Int {
-  var longest = 0
-  for entry in runs {
-    if entry is some(theirs) { longest = max(longest, time_beside(mine, theirs)) }
-  }
-
-  longest
 }
 
 // Whether another stream is on as many fibers as this one.
