@@ -82,6 +82,13 @@ pub fn Receiver.new(
 // come when the receiver next gets further in the signal. If a fiber has more signal waiting than
 // now fits, that takes extra memory until it's been read.
 pub fn Receiver.set_max_delay(edit self, max_delay: DelayLimit) {
+  claim @max_delay == max_delay and @max_lead == old @max_lead
+  claim if max_delay == old @max_delay { identical(self, old self) }
+
+  // Nothing is cleared or lost.
+  claim @position() == (old self).position() and @is_aligned == old @is_aligned
+  claim every i, fiber in @fibers { fiber.is_resized((old @fibers)[i]) }
+
   if max_delay == @max_delay { return }
   capacity = deskew.bytes_in_flight(max_delay) + @max_lead
   for edit fiber in @fibers { fiber.resize(capacity) }
@@ -102,6 +109,11 @@ pub fn Receiver.receive(edit self, chunks: [[u8]], visit: fn(Event)) fails Input
     }
   }
 
+  // Any extra memory that a lower limit left has been freed.
+  claim if succeeds {
+    every fiber in @fibers { not fiber.queue.is_overfull() }
+  }
+
   @check_balance(chunks)
   var offsets: [Size; max_lanes] = [0; max_lanes]
   loop {
@@ -118,6 +130,7 @@ pub fn Receiver.receive(edit self, chunks: [[u8]], visit: fn(Event)) fails Input
       // more.
       prove every i in 0..chunks.size {
         chunks[i].size - offsets[i] <= @fibers[i].queue.room()
+          and not @fibers[i].queue.is_overfull()
       } by {
         deskew.queue_has_room(@fibers, @max_delay, fiber, i)
       }
@@ -129,6 +142,7 @@ pub fn Receiver.receive(edit self, chunks: [[u8]], visit: fn(Event)) fails Input
   }
 
   for fiber, chunk in chunks {
+    invariant every i in 0..chunks.size { not @fibers[i].queue.is_overfull() }
     invariant every i in 0..fiber {
       @bytes_taken(i) == (old self).bytes_taken(i) + chunks[i].size
     }

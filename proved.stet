@@ -1,7 +1,7 @@
 // This file is only here for its proofs. It isn't a pub module, so the package's users can't import
 // it.
 
-import ./lanealign { Receiver }
+import ./lanealign { DelayLimit, Receiver }
 import ./link/bits { same_bits }
 import ./link/blocks {
   Scrambled, Shift, Words, block_bits, frame_bits, frame_blocks, has_frame, read_bits, window_bytes,
@@ -32,6 +32,14 @@ pub fn push_and_poll(edit receiver: Receiver, fiber: Size, chunk: [u8]) -> Size?
   _ = receiver.push(fiber, chunk)
   receiver.poll(_ => {})
   receiver.waiting_for()
+}
+
+// Whatever it holds, any limit can be set.
+pub fn set_any_limit(edit receiver: Receiver, limit: DelayLimit) {
+  claim never panics
+  claim terminates
+
+  receiver.set_max_delay(limit)
 }
 
 pub fn ask_health(receiver: Receiver) -> Size {

@@ -58,7 +58,18 @@ pub type Fiber {
 
 pub fn Fiber.new(capacity: Capacity) -> Fiber { Fiber { queue: Queue(capacity) } }
 
-pub fn Fiber.resize(edit self, capacity: Capacity) { @queue.resize(capacity) }
+pub fn Fiber.resize(edit self, capacity: Capacity) {
+  claim @queue.capacity == capacity and @is_resized(old self)
+
+  @queue.resize(capacity)
+}
+
+// It has an earlier fiber's lock, totals, fading and waiting signal, in a queue of any size.
+pub spec fn Fiber.is_resized(self, earlier: Fiber) -> Bool {
+  identical(self, Fiber { ..earlier, queue: @queue })
+    and @queue.contents() == earlier.queue.contents()
+    and @queue.clock == earlier.queue.clock
+}
 
 // Takes as much of the chunk as fits, and returns how much that was.
 pub fn Fiber.push(edit self, chunk: [u8]) -> Size {

@@ -35,6 +35,9 @@ pub fn Queue.new(capacity: Capacity) -> Queue {
 
 // Keeps all of its contents, even if they don't fit.
 pub fn Queue.resize(edit self, capacity: Capacity) {
+  claim @capacity == capacity
+  claim @contents() == (old self).contents() and @clock == old @clock
+
   held = @end - @start
   var storage = List.filled(storage_size(capacity), u8(0)), spare = List<u8>()
   if held > capacity {
@@ -46,7 +49,13 @@ pub fn Queue.resize(edit self, capacity: Capacity) {
 }
 
 // How many bytes it has allocated.
-pub fn Queue.memory(self) -> Int { @storage.size + @spare.size }
+pub fn Queue.memory(self) -> Int {
+  claim @is_overfull() or result == Queue(@capacity).storage.size
+
+  @storage.size + @spare.size
+}
+
+pub spec fn Queue.is_overfull(self) -> Bool { @contents().size > @capacity }
 
 // The bytes that haven't been wholly skipped.
 pub fn Queue.contents(self) -> [u8] { @storage[@start..@end] }
