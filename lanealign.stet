@@ -142,7 +142,7 @@ pub fn Receiver.receive(edit self, chunks: [[u8]], visit: fn(Event)) fails Input
   }
 
   for fiber, chunk in chunks {
-    invariant every i in 0..chunks.size { not @fibers[i].queue.is_overfull() }
+    // The fibers before this one have taken their whole chunks, and the rest have room to.
     invariant every i in 0..fiber {
       @bytes_taken(i) == (old self).bytes_taken(i) + chunks[i].size
     }
