@@ -37,6 +37,7 @@ A *lane* is one of the sender's outputs, and a *fiber* is one of the receiver's 
 | `receive(chunks, visit)` | Takes a chunk of any size for each fiber, and calls `visit` with each event. If that would exceed `max_lead`, it takes nothing and fails with `InputBehind`, which names the fiber. |
 | `push(fiber, chunk)`, `poll(visit)`, `waiting_for()` | The same in steps, for reading fibers on demand. `push` returns how many bytes fitted. |
 | `health()` | Each fiber's lane, stream id, delay, error counts, whether it's fading, and its status: `ok`, `unlocked`, `late`, `early`, `duplicate_lane`, `wrong_stream` or `wrong_lane_count`. |
+| `set_max_delay(bits)`, `max_delay` | Changes the limit on delay, up or down, and reads it back. |
 | `position()`, `is_aligned` | How far the stream has got, and whether it's flowing. |
 | `Sender(lane_count, stream_id, has_repair)`, `send(bytes, edit lanes)`, `idle(rows, edit lanes)` | Appends each lane's signal to its list. Call `idle` to keep the lanes lit while there's nothing to send. Repair is off unless you say. |
 | `row_size()` | How many bytes of the stream fill one of a sender's rows. |
@@ -44,6 +45,16 @@ A *lane* is one of the sender's outputs, and a *fiber* is one of the receiver's 
 The stream travels in *rows*. A row is one frame on each lane, and a frame is 1,056 bytes on the wire for up to 992 of the stream, or 976 with repair on. A row is delivered whole or not at all. The format is described at the top of link/blocks.stet, link/frame.stet and link/repair.stet. It borrows Ethernet's blocks and scrambler, but isn't compatible with Ethernet.
 
 For each lane, a receiver takes about 5 KB, plus a quarter of a byte for each bit of `max_delay`, plus twice `max_lead`. The program also has 256 KB of constant tables for repair.
+
+## Changing the delay limit
+`receiver.set_max_delay(5000)` takes any limit that a new receiver would, between any two other calls. It keeps the locks, totals, fading warnings, your position and `max_lead`. Setting the limit that it already has does nothing.
+
+The call sends no event, but `health()` follows it at once. If a status has changed, its event comes when the receiver next gets further in the signal, before any row.
+
+- **Raising it.** If that makes every fiber `ok`, you get `aligned`, a `gap` for what was missed, and at least every intact row of which no fiber had yet been given any part.
+- **Lowering it.** If the delays are still within it, you lose nothing. Otherwise you get `stalled`, and the fibers that are too far behind are `late`.
+
+The call replaces the queues, one at a time, so the receiver then takes what a new one with that limit would. **The exception is a fiber with more signal waiting than its new queue holds,** as after `push` with no `poll`, or beside a fiber that's dark or now late. That signal is kept in extra memory, and `push` takes no more of that fiber, until what's left fits. The next `receive` that succeeds frees it, even with empty chunks.
 
 ## Repair
 `Sender(4, stream_id, has_repair: true)` turns repair on for its whole stream. That costs 16 of each frame's 992 bytes, or 1.6%. A receiver needs no setting, and reads both kinds.
@@ -79,7 +90,7 @@ When a row's id differs from the last delivered row's, you get `rewound` to 0, a
 If the fibers carry different streams, you get nothing. Once that has lasted longer than `max_delay`, a fiber is `wrong_stream` unless its stream is on more fibers than any other is.
 
 ## Which fiber is to blame for a delay
-A fiber that's more than `max_delay` behind the earliest is `late`. But one that jumps that far ahead of a working link is `early` instead, and that's remembered until the link next aligns.
+A fiber that's more than `max_delay` behind the earliest is `late`. But one that jumps that far ahead of a working link is `early` instead, and that's remembered until the link next aligns. Lowering the limit isn't a jump.
 
 A receiver only sees differences between fibers, so it has to see the jump against a fiber that's locked and hasn't moved since the link last delivered. If it never does, the others are called `late`. That happens if the link has never aligned, or if the sender restarts or all the others slip before the jump is seen.
 
@@ -108,17 +119,23 @@ No proof joins these steps into a whole stream. That the sender builds its frame
 Sending you `gap`, `rewound` and `stalled` is only tested.
 
 **Blame**
-- Among the fibers of one stream, a fiber is `early` exactly when it's more than the limit ahead of one that was working and hasn't moved, or is a *suspect* and that far ahead of one that would be `ok` without the suspects. A suspect has been called `early` since the link last aligned, and isn't known to be back in its place.
+- Among the fibers of one stream, a fiber is `early` exactly when it's more than the limit ahead of one that was working within the present limit and hasn't moved, or is a *suspect* and that far ahead of one that would be `ok` without the suspects. A suspect has been called `early` since the link last aligned, and isn't known to be back in its place.
 - A fiber is `late` exactly when it's more than the limit behind one of its stream that isn't early, and its delay is from the earliest of those. So nobody is blamed if all are within the limit. Nor are fibers that were within it and haven't moved, or that would be `ok` without the suspects.
 - A fiber only becomes `wrong_stream` if its stream has run beside another for longer than the limit. Once the fiber itself has, it's wrong exactly when another stream is on as many fibers, unless some fiber has only just left its stream.
 
-Those are the rules that decide. What they're given is only tested: which fibers are wired right, which haven't moved, which are suspects, and how long each has carried its stream. So is passing a `wrong_stream` verdict on to you, and sending each change as an event.
+Those are the rules that decide. What they're given is only tested: which fibers are wired right, which were working within the limit and haven't moved, which are suspects, and how long each has carried its stream. So is passing a `wrong_stream` verdict on to you, and sending each change as an event.
 
 **Fading**
 - Fading starts exactly when 16 of the last 64 frames were repaired or damaged, and stops exactly after 256 in a row that were neither. A clean frame never starts it, and no other stops it.
 - A read counts a frame toward fading exactly as it counts it in the totals.
 
 Which frames count as repaired, and passing fading on to you in `health` and in events, are only tested.
+
+**Changing the limit**
+- `set_max_delay` finishes without a panic, and you read back what you set. It keeps `max_lead`, your position, and each fiber's lock, totals, fading and waiting signal. With the limit that it already has, it changes nothing at all.
+- Each queue then has a new receiver's capacity, and takes just as much memory unless it holds more than that. None does after a `receive` that succeeds.
+
+The events that follow, the rows that you then get, and whether a `wrong_stream` verdict outlasts a higher limit, are only tested.
 
 **No crash, hang or growth**
 - Whatever arrives, `receive`, `push`, `poll`, `waiting_for` and `health` finish, and don't panic until a counter passes 2^62. All but `health` never allocate. That's for a `visit` that does nothing, and for calls that give a valid fiber or a chunk for each. That a forged marker can't fill a counter is only tested. How long they take is only measured.
@@ -129,7 +146,8 @@ Which frames count as repaired, and passing fading on to you in `health` and in 
 - That small damage costs no byte and no lock. The tests try one flip at every place, two at every distance, bursts at every place, and random damage to every frame of up to 32 lanes. link/repair.stet says why it works for all of it.
 - That a fiber locks again after damage, and that the link comes back.
 - That under random flips, noise, darkness, long outages, pauses, slips, swaps and restarts, with repair on or off, every byte is right and in its place, every gap is reported, and the events don't depend on the chunks. Each `status` and `rewound` is checked against what really happened to the fibers.
-- That the blame matches a model, as fibers get longer and shorter and the sender restarts.
+- That the blame matches a model, as fibers get longer and shorter, the limit changes and the sender restarts.
+- That the checks under random faults also pass while the limit changes at random, and that limits which the delays are within cost no byte.
 - That a restart with every delay within the limit gets nobody blamed, and costs nothing of the new stream. NOTES.md gives a case in which a very short stream costs a gap in the next.
 
 ## What's checked at run time
