@@ -97,16 +97,18 @@ A receiver only sees differences between fibers, so it has to see the jump again
 ## What's proved
 The rules are in NOTES.md. The claims that span several calls are in proved.stet.
 
+Most of the proofs are about single steps inside the receiver. **That their results reach you, in events and in `health()`, is only tested.**
+
 **The right bytes**
 - A frame reads back as it was written, at any bit offset, if its bits and the block before it arrive intact.
 - A row comes back whole when it's dealt to the lanes, sealed, unsealed and gathered in any order.
-- When a fiber reads a frame with repair off, it keeps it exactly if it has a possible marker, passes its checksum and has under 16 wrong headers. What it keeps is that frame's marker and payload.
-- It only keeps one with repair on if that has under 16 wrong headers, and the marker and payload that it keeps pass the checksum after any repair. No frame gets a second try at its checksum. That small damage is always undone, and that such a frame is kept, are only tested.
+- With repair off, a frame that's read is kept exactly when it has a valid marker, passes its checksum and has under 16 wrong headers. Its marker and bytes are kept unchanged.
+- With repair on, a frame is only kept if it has under 16 wrong headers, and passes its checksum after any repair. It gets one try at that. That a frame which should pass is kept, whether it's intact or has small damage, is only tested.
 - A row is only put together while every fiber is locked and holds a different lane of it, and those frames arrived within the delay limit of each other. Each byte of the row is then taken from its own lane's frame.
 - No row is made from streams with different ids, or from frames with repair on and off.
 - A fiber's queue takes all that fits, and keeps its bytes in order.
 
-No proof joins these steps into a whole stream. That the sender builds its frames this way, that a fiber locks in time, that a good frame is kept until the rest of its row comes, and that you're handed just that row's bytes, are only tested.
+No proof joins these steps into a whole stream. It's only tested that the sender builds its frames this way, that a fiber locks in time, and that a good frame is kept until the rest of its row comes.
 
 **Locks**
 - A search finds a frame exactly when just one of the 66 edges has 64 valid headers in a row and a marker's header follows on it.
@@ -116,26 +118,31 @@ No proof joins these steps into a whole stream. That the sender builds its frame
 - Within one stream, each row is classed correctly as following on, coming after a gap or going back, and a gap is exactly the bytes between two rows. A row that comes twice never passes for the next one.
 - A stream is taken for a new one exactly when its id differs from the last delivered row's, and is then counted from byte 0.
 
-Sending you `gap`, `rewound` and `stalled` is only tested.
+Noticing a stall, and remembering the last row through it, are only tested.
 
 **Blame**
-- Among the fibers of one stream, a fiber is `early` exactly when it's more than the limit ahead of one that was working within the present limit and hasn't moved, or is a *suspect* and that far ahead of one that would be `ok` without the suspects. A suspect has been called `early` since the link last aligned, and isn't known to be back in its place.
-- A fiber is `late` exactly when it's more than the limit behind one of its stream that isn't early, and its delay is from the earliest of those. So nobody is blamed if all are within the limit. Nor are fibers that were within it and haven't moved, or that would be `ok` without the suspects.
-- A fiber only becomes `wrong_stream` if its stream has run beside another for longer than the limit. Once the fiber itself has, it's wrong exactly when another stream is on as many fibers, unless some fiber has only just left its stream.
 
-Those are the rules that decide. What they're given is only tested: which fibers are wired right, which were working within the limit and haven't moved, which are suspects, and how long each has carried its stream. So is passing a `wrong_stream` verdict on to you, and sending each change as an event.
+Delays are only compared between fibers of one stream.
+- A fiber is `early` in just two cases:
+  - It's more than the limit ahead of a fiber that hasn't moved since the link last worked, and whose delay then was within the present limit.
+  - It's a *suspect*, and is more than the limit ahead of a fiber that would be `ok` with the suspects left out. A suspect has been called `early` since the link last aligned, and isn't known to be back in its place.
+- Delay is measured from the earliest fiber that isn't `early`, and a fiber is `late` exactly when its delay is over the limit.
+- No fiber is `late` or `early` if all are within the limit of each other. Nor is one that worked within it and hasn't moved, or that would be `ok` with the suspects left out.
+- A fiber only becomes `wrong_stream` if its stream has run beside another for longer than the limit. Once that fiber has itself run so long, it's `wrong_stream` exactly when another stream is on at least as many fibers. That last part isn't proved just after another fiber has left its stream, as in a restart.
+
+These rules work from what the receiver has recorded of each fiber. It's only tested that the record is right and up to date: when its last good frame came, whether it's wired right, whether it has moved or is a suspect, and how long it has carried its stream.
 
 **Fading**
-- Fading starts exactly when 16 of the last 64 frames were repaired or damaged, and stops exactly after 256 in a row that were neither. A clean frame never starts it, and no other stops it.
-- A read counts a frame toward fading exactly as it counts it in the totals.
+- As frames are counted, fading starts exactly when 16 of the last 64 were repaired or damaged, and stops exactly after 256 in a row that were neither. A clean frame never starts it, and a repaired or damaged one never stops it.
+- A frame counts toward fading exactly as it counts in the totals.
 
-Which frames count as repaired, and passing fading on to you in `health` and in events, are only tested.
+Which frames count as repaired is only tested. So is that the warning lasts while a fiber searches for its lock.
 
 **Changing the limit**
 - `set_max_delay` finishes without a panic, and you read back what you set. It keeps `max_lead`, your position, and each fiber's lock, totals, fading and waiting signal. With the limit that it already has, it changes nothing at all.
-- Each queue then has a new receiver's capacity, and takes just as much memory unless it holds more than that. None does after a `receive` that succeeds.
+- Each queue then takes the memory that a new receiver's would, unless it has more signal waiting than fits. After a `receive` that succeeds, none has.
 
-The events that follow, the rows that you then get, and whether a `wrong_stream` verdict outlasts a higher limit, are only tested.
+It's only tested that health follows the new limit at once, including whether a higher one clears `wrong_stream`. So are the rows that you then get.
 
 **No crash, hang or growth**
 - Whatever arrives, `receive`, `push`, `poll`, `waiting_for` and `health` finish, and don't panic until a counter passes 2^62. All but `health` never allocate. That's for a `visit` that does nothing, and for calls that give a valid fiber or a chunk for each. That a forged marker can't fill a counter is only tested. How long they take is only measured.
