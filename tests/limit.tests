@@ -6,24 +6,7 @@ import ./rig {
   Recording, fibers_of, frame_bits, frame_bytes, lanes_of, random_bytes, repair_rows, rows, splice,
   statuses,
 }
-
-// A receiver that's partway through its signals.
-data Session { receiver: Receiver, fibers: List<List<u8>>, given: Size = 0 }
-
-// Gives it every fiber up to the start of a frame, in one call, and returns that call's events.
-fn Session.run_to(edit self, frame: Size) -> Recording {
-  var recording = Recording {}
-  chunks = @fibers.map(fiber => fiber[@given..].first_items(frame * frame_bytes - @given))
-  @receiver.receive(chunks, event => recording.add(event))
-  @given = frame * frame_bytes
-  recording
-}
-
-fn Session.finish(edit self) -> Recording { @run_to(1_000_000) }
-
-fn Session.verdicts(self) -> List<(Status, Int?)> {
-  @receiver.health().map(health => (health.status, health.delay))
-}
+import ./session { Session, resumes }
 
 fn stream() -> List<u8> { random_bytes(rows(100)) }
 
@@ -33,13 +16,6 @@ fn delayed_link(delay: Size, limit: Size = 1000, max_lead: Size = 4096) -> Sessi
     receiver: Receiver(2, limit, max_lead),
     fibers: fibers_of(stream(), [0, 1], [0, delay]),
   }
-}
-
-// The link aligns, one gap is reported, and all the rest of the stream comes.
-fn resumes(recording: Recording, sent: [u8], gap_start: Size, gap_size: Size) -> Bool {
-  end = gap_start + gap_size
-  recording.flow == ["aligned", "lost {gap_start}..{end}", "{sent.size - end} bytes"]
-    and recording.bytes == sent[end..]
 }
 
 test "a higher limit makes a late fiber ok at once, and the stream flows" {
