@@ -37,6 +37,35 @@ pub fn fibers_of(bytes: [u8], order: [Int], delays: [Int]) -> List<List<u8>> {
   cable.carry(lanes_of(bytes, order.size), strands)
 }
 
+// The bytes of a stream that `back_to_back` sends.
+pub fn stream_bytes(stream_id: Int, row_count: Int, lane_count: Int = 2) -> List<u8> {
+  random_bytes(rows(row_count, lane_count), stream_id)
+}
+
+// Streams with these numbers of full rows, whose ids count up. The last goes on with empty rows.
+pub fn back_to_back(
+  row_counts: [Int],
+  lane_count: Int = 2,
+  first_id: Int = 1,
+  empty_rows: Size = 0,
+) -> List<List<u8>> {
+  var lanes = List.filled(lane_count, List<u8>())
+  for i, count in row_counts {
+    var sender = Sender(lane_count, first_id + i)
+    sender.send(stream_bytes(first_id + i, count, lane_count), edit lanes)
+    if i == row_counts.size - 1 { sender.idle(empty_rows, edit lanes) }
+  }
+
+  lanes
+}
+
+// Delays each lane, and ends the signals before any goes dark.
+pub fn delayed(lanes: [List<u8>], delays: [Int]) -> List<List<u8>> {
+  size = lanes.map(lane => lane.size).min() else return []
+  strands = List.filled_by(lanes.size, lane => Strand { lane, delay: delays[lane] })
+  cable.carry(lanes, strands).map(fiber => copy fiber[..size])
+}
+
 // Replaces `removed` bits of a signal with `added` dark ones.
 pub fn splice(edit signal: List<u8>, at: Size, removed: Size, added: Size) {
   bits = plain.bits_of(signal)
