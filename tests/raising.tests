@@ -1,7 +1,8 @@
 // Raises the limit while the fibers carry different streams.
 
+import random
 import ../lanealign { Receiver }
-import ./rig { back_to_back, delayed, frame_bytes, rows, statuses, stream_bytes }
+import ./rig { back_to_back, delayed, frame_bits, frame_bytes, rows, statuses, stream_bytes }
 import ./session { Session, resumes }
 
 test "a higher limit costs no row though a fiber is two restarts behind" {
@@ -22,4 +23,78 @@ test "a higher limit costs no row though a fiber has had another link's signal" 
 
   link.receiver.set_max_delay(each(10_000, 1_000_000, 1 << 30))
   expect resumes(link.finish(), stream_bytes(1, 200), 0, 45_632)
+}
+
+type Lanes = Int where 2 <= it <= 4
+
+// How far a limit is raised past what the link needs. The most outlasts any signal here.
+fn random_excess(edit rng: random.Rng) -> Size { rng.below([1, 100_000, 10_000_000][rng.below(3)]) }
+
+test "however many restarts a fiber is behind, every row comes that no fiber had been given" (
+  lanes: Lanes,
+  seed: u32,
+) {
+  set_time_limit(120s)
+  var rng = random.new(seed)
+  spread = rng.below([30, 150][rng.below(2)] * frame_bits)
+  var delays = List.filled_by(lanes, i => [0, spread].get(i) else rng.below(spread + 1))
+  rng.shuffle(edit delays)
+
+  // A fiber may miss the first stream, if all of them are then on the second together.
+  frames_apart = spread.ceil_div(frame_bits)
+  var counts = List.filled_by(20, _ => rng.below(6)), raised_at = frames_apart + 3 + rng.below(20)
+  misses_first = rng.chance(0.5)
+  if misses_first {
+    counts.insert(0, frames_apart)
+    counts.insert(0, 0)
+    raised_at += 8 + frames_apart
+  }
+
+  var signals = back_to_back(counts, lanes, empty_rows: frames_apart)
+  if misses_first { signals[rng.below(lanes)][..8 * frame_bytes].fill(0) }
+  var link = Session { receiver: Receiver(lanes, 1000), fibers: delayed(signals, delays) }
+  _ = link.run_to(raised_at)
+  link.receiver.set_max_delay(max(spread, 1000) + random_excess(edit rng))
+  expect statuses(link.receiver).all(status => status == :ok)
+
+  var promised = List<u8>(), frame = 0
+  for i, count in counts {
+    rows_begun = (raised_at - frame - 8).clamp(0, count)
+    promised.extend(stream_bytes(i + 1, count, lanes)[rows(rows_begun, lanes)..])
+    frame += 8 + count
+  }
+
+  expect link.finish().bytes.ends_with(promised)
+}
+
+test "whenever a fiber has another link's signal, a higher limit costs no row after it" (
+  lanes: Lanes,
+  seed: u32,
+) {
+  set_time_limit(120s)
+  var rng = random.new(seed), signals = back_to_back([60], lanes, empty_rows: 1)
+  start = [0, 3 + rng.below(20)][rng.below(2)]
+  size = 5 + rng.below(25)
+
+  // The other sender may restart too. Before its signal has come, the limit is only raised if that
+  // signal can't pass for a restart of ours.
+  is_raised_first = start > 0 and rng.chance(0.5)
+  (age, length, raised_at) = if is_raised_first {
+    (2 + rng.below(30), 60, rng.below(start))
+  } else {
+    (rng.below(30), rng.below(60), start + 5 + rng.below(size - 4))
+  }
+
+  foreign = back_to_back([length, 60], lanes, first_id: 8)[0][age * frame_bytes..]
+  signals[rng.below(lanes)][start * frame_bytes..][..size * frame_bytes].copy_from(
+    foreign[..size * frame_bytes]
+  )
+  delays = List.filled_by(lanes, _ => rng.below(frame_bits))
+  var link = Session { receiver: Receiver(lanes, frame_bits), fibers: delayed(signals, delays) }
+  _ = link.run_to(raised_at)
+  link.receiver.set_max_delay(frame_bits + random_excess(edit rng))
+
+  // Our first frame after it is scrambled against bits that never came.
+  first_intact = max(start + size + 1 - 8, 0)
+  expect link.finish().bytes.ends_with(stream_bytes(1, 60, lanes)[rows(first_intact, lanes)..])
 }
