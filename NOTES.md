@@ -17,12 +17,13 @@
 10. Repair never gives me wrong or misplaced bytes, or anything while a lane is known to be unlocked.
 11. Setting the limit clears no lock, total or fading warning, and doesn't move my position in the stream.
 12. Setting the limit to the value that it already has makes no difference to what I get.
+13. Raising the limit further than the link needs doesn't cost me rows that I'm promised.
 
 ## Other rules
 - The wire format is the package's own: Ethernet's 66-bit blocks and its scrambler, on each lane separately, and a marker with a clock and a stream id. A frame carries 992 bytes in its 1,056, or 976 with repair on.
 - The caller sets the limit on delay, in bits, and can change it between any two calls. *The limit* is always the latest one.
 - Setting the limit sends no event, and health follows it at once. A changed status gets its event when the receiver next gets further in the signal, before any other event. So a limit that's set and put back before then brings no event and costs no row.
-- If a higher limit makes every fiber `ok`, I get `aligned`, a `gap`, and at least every intact row of which no fiber had yet been given any part.
+- If a higher limit makes every fiber `ok`, I get `aligned`, a `gap`, and at least every intact row of which no fiber had yet been given any part. README.md gives the limit of that, where the fibers carry different streams.
 - After the limit is set, the receiver takes the memory that a new one would, plus the waiting signal of any fiber that has more than fits. That fiber takes no more until what's left fits, and the extra memory is then freed.
 - A fiber locks when just one of the 66 possible edges has 64 valid headers in a row, and the next frame passes its checksum. Data that's crafted to imitate headers can put off a lock for as long as it lasts, but can't break one.
 - A fiber loses its lock at 16 wrong headers in one frame, or at three damaged frames in a row. Less damage than that leaves it `ok`, and only shows in its counts and as a gap.
@@ -47,5 +48,6 @@
 - A `wrong_stream` fiber stays so through restarts while it's outvoted, unless the limit is raised to the time that it's known to have run beside another stream. Across a restart, that's only remembered against one rival fiber at a time. A break is judged by the limit at the time that it ends.
 - A restart with every delay within the limit makes no fiber `wrong_stream`, `late` or `early`. So for as long as the limit, a fiber that has changed streams still counts in favor of those on its old one. With a delay past the limit, the two streams can run side by side for long enough, and then on two lanes both fibers are `wrong_stream` until the restart has reached both.
 - A fiber reads nothing while it holds a frame, which can be for as long as the limit. So its status can be that old, or as old as an earlier limit until what was waiting has been read, and two fibers that are swapped can be `duplicate_lane` meanwhile. After a fiber has carried another link's signal, up to the limit's worth of intact rows can be lost too, as part of the gap.
+- Which of two streams is the newer is only ever guessed under the lowest limit at which the link has been down, as it is before it first aligns. Any higher limit counts as raised, and adds nothing to the losses in the lines before and after this one.
 - Before the link has ever aligned, a stream that was only seen on fibers which are late by more than its whole length is taken for the newer of two. Up to twice the limit's worth of the next stream is then lost, and reported as a gap. The same can happen later if the delays change by more than a stream's length.
 - Clocks, positions and error counts go up to 2^62, which is 14 years at 10 Gb/s on a lane. Past that, either end panics.

@@ -51,7 +51,9 @@ For each lane, a receiver takes about 5 KB, plus a quarter of a byte for each bi
 
 The call sends no event, but `health()` follows it at once. If a status has changed, its event comes when the receiver next gets further in the signal, before any row.
 
-- **Raising it.** If that makes every fiber `ok`, you get `aligned`, a `gap` for what was missed, and at least every intact row of which no fiber had yet been given any part.
+- **Raising it.** If that makes every fiber `ok`, you get `aligned`, a `gap` for what was missed, and at least every intact row of which no fiber had yet been given any part. Raising it further than the link needs costs none of them.
+  - **The limit of that promise** is where the fibers carry different streams, since ids don't say which to wait for. After a raise, frames are given up in the order that they were sent, going by the delay that was last measured between the two fibers. If that has changed unseen, you can lose as many rows as it changed by.
+  - A delay has been measured if the two fibers began on the same stream, if one was on the other's stream just before its own, or if all the fibers were once on a stream together. Otherwise a frame waits no longer than it did before the raise, and you can lose the real delay's worth of rows, plus what the old limit would have cost. Any loss is reported as a gap.
 - **Lowering it.** If the delays are still within it, you lose nothing. Otherwise you get `stalled`, and the fibers that are too far behind are `late`.
 
 The call replaces the queues, one at a time, so the receiver then takes what a new one with that limit would. **The exception is a fiber with more signal waiting than its new queue holds,** as after `push` with no `poll`, or beside a fiber that's dark or now late. That signal is kept in extra memory, and `push` takes no more of that fiber, until what's left fits. The next `receive` that succeeds frees it, even with empty chunks.
@@ -155,6 +157,7 @@ It's only tested that health follows the new limit at once, including whether a 
 - That under random flips, noise, darkness, long outages, pauses, slips, swaps and restarts, with repair on or off, every byte is right and in its place, every gap is reported, and the events don't depend on the chunks. Each `status` and `rewound` is checked against what really happened to the fibers.
 - That the blame matches a model, as fibers get longer and shorter, the limit changes and the sender restarts.
 - That the checks under random faults also pass while the limit changes at random, and that limits which the delays are within cost no byte.
+- That a higher limit gives the rows that it promises, however many restarts a fiber is behind, and after a fiber has had another link's signal.
 - That a restart with every delay within the limit gets nobody blamed, and costs nothing of the new stream. NOTES.md gives a case in which a very short stream costs a gap in the next.
 
 ## What's checked at run time

@@ -14,6 +14,7 @@ import ./link/fiber { Fiber }
 import ./link/frame { Row, max_lanes, payload_bytes }
 import ./link/health { Reported }
 import ./link/progress { Progress }
+import ./link/restart { History }
 import ./link/sender
 
 pub type RowSize = frame.RowSize
@@ -58,6 +59,7 @@ pub type Receiver {
   pub readonly is_aligned: Bool = false,
   progress: Progress = Progress(),
   fibers: List<Fiber>,
+  history: History = History(),
   reported: Reported,
   output: List<u8>,
 } where fibers.size == lane_count and output.size == lane_count * payload_bytes
@@ -239,7 +241,7 @@ pub fn Receiver.poll(edit self, visit: fn(Event)) {
     }
 
     spec before = @fibers
-    complete = deskew.run_round(edit @fibers, @max_delay)
+    complete = deskew.run_round(edit @fibers, edit @history, @max_delay)
 
     // From one complete row to the next, every fiber stays `ok`, so only fading can change.
     if complete is none or not @is_aligned or @reported.has_fading_changed(@fibers) {

@@ -7,11 +7,11 @@
 must only panic explicitly
 
 import ./fiber { Arrival, Fiber }
-import ./frame { Counter, Row }
+import ./frame { Counter, Row, max_lanes }
 import ./queue { Capacity }
 import ./blame { DelayLimit }
 import ./blocks { Scrambled }
-import ./restart
+import ./restart { History }
 
 // The most that a queue has to hold while a round waits, if all have been given as many bytes.
 pub fn bytes_in_flight(limit: DelayLimit) -> Capacity { (limit + blocks.search_bits) / 8 + 2 }
@@ -26,8 +26,8 @@ pub fn starved(fibers: [Fiber], limit: DelayLimit) -> Size? {
 
 // Steps each fiber that's due. Returns the row that they then hold, if it's complete, and otherwise
 // lets go of frames that can't become part of one.
-pub fn run_round(edit fibers: [Fiber], limit: DelayLimit) -> Row? {
-  require starved(fibers, limit) is none
+pub fn run_round(edit fibers: [Fiber], edit history: History, limit: DelayLimit) -> Row? {
+  require fibers.size <= max_lanes, starved(fibers, limit) is none
 
   claim if result is some(row) { is_complete(row, fibers, limit) }
 
@@ -37,7 +37,11 @@ pub fn run_round(edit fibers: [Fiber], limit: DelayLimit) -> Row? {
 
   step_due(edit fibers, limit)
   row = complete_row(fibers, limit)
-  if row is none { release_unmatched(edit fibers, limit) }
+  if row is none {
+    history.update(fibers, limit)
+    release_unmatched(edit fibers, history, limit)
+  }
+
   row
 }
 
@@ -110,7 +114,7 @@ fn complete_row(fibers: [Fiber], limit: DelayLimit) -> Row? {
   }
 
   first = try (try fibers.first()).held()
-  var is_taken = [false; frame.max_lanes]
+  var is_taken = [false; max_lanes]
   for fiber in fibers {
     marker = (try fiber.held()).marker
     if marker.row != first.marker.row or marker.lane_count != fibers.size { return none }
@@ -123,12 +127,14 @@ fn complete_row(fibers: [Fiber], limit: DelayLimit) -> Row? {
 
 // A frame is released when another fiber has gone more than the limit past it. If all are holding
 // frames, one row has to be given up.
-fn release_unmatched(edit fibers: [Fiber], limit: DelayLimit) {
+fn release_unmatched(edit fibers: [Fiber], history: History, limit: DelayLimit) {
+  require fibers.size <= max_lanes
+
   claim all_follow(fibers, old fibers)
   claim if fibers.size > 0 and none_is_due(old fibers, limit) { has_advanced(fibers, old fibers) }
 
   latest = latest_clock(fibers)
-  oldest = oldest_row_if_all_hold(fibers, limit)
+  oldest = oldest_row_if_all_hold(fibers, history, limit)
   proof if fibers.size > 0 and none_is_due(fibers, limit) {
     one_is_unmatched(fibers, limit, earliest_clock(fibers), latest, oldest)
   }
@@ -169,7 +175,9 @@ proof fn one_is_unmatched(
   claim any fiber in fibers { is_unmatched(fiber, latest, oldest, limit) }
 }
 
-fn oldest_row_if_all_hold(fibers: [Fiber], limit: DelayLimit) -> Row? {
+fn oldest_row_if_all_hold(fibers: [Fiber], history: History, limit: DelayLimit) -> Row? {
+  require fibers.size <= max_lanes
+
   claim (result is none) == (fibers.is_empty() or any fiber in fibers { fiber.held() is none })
   claim if result is some(row) {
     any fiber in fibers { fiber.held()?.marker.row == row }
@@ -187,8 +195,8 @@ fn oldest_row_if_all_hold(fibers: [Fiber], limit: DelayLimit) -> Row? {
   if is_one_stream { return first_sent.marker.row }
 
   // Different streams' times can't be compared.
-  for fiber in fibers {
-    if restart.is_superseded(fiber, fibers, limit) { return fiber.held()?.marker.row }
+  for i, fiber in fibers {
+    if history.is_superseded(i, fibers, limit) { return fiber.held()?.marker.row }
   }
 
   first_come.marker.row

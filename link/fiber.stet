@@ -191,7 +191,7 @@ fn Fiber.hold(edit self, arrival: Arrival, limit: DelayLimit) {
     @is_in_place = arrival.lag() == last.lag()
   }
 
-  @run = rivals.extend(@run, arrival.stream_id(), arrival.clock, limit)
+  @run = rivals.extend(@run, arrival.stream_id(), arrival.clock, arrival.lag(), limit)
   @state = :holding(arrival)
 }
 

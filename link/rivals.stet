@@ -4,7 +4,7 @@
 
 must only panic explicitly
 
-import ./blame { DelayLimit }
+import ./blame { DelayLimit, Lag }
 import ./blocks { frame_bits }
 import ./frame { Counter, StreamId }
 
@@ -13,6 +13,7 @@ pub data Run {
   stream_id: StreamId,
   first: Counter,
   last: Counter,
+  lag: Lag,                    // That of its last frame.
   previous_stream: StreamId?,  // The one that the fiber carried before.
 }
 
@@ -20,13 +21,13 @@ pub data Run {
 const spare_bits = 3 * frame_bits
 
 // Returns the run that a fiber is on after a good frame.
-pub fn extend(run: Run?, stream_id: StreamId, clock: Counter, limit: DelayLimit) -> Run {
+pub fn extend(run: Run?, stream_id: StreamId, clock: Counter, lag: Lag, limit: DelayLimit) -> Run {
   if run is some(same) and same.stream_id == stream_id {
     is_unbroken = clock - same.last <= limit + spare_bits
-    return Run { ..same, first: if is_unbroken { same.first } else { clock }, last: clock }
+    return Run { ..same, first: if is_unbroken { same.first } else { clock }, last: clock, lag }
   }
 
-  Run { stream_id, first: clock, last: clock, previous_stream: run?.stream_id }
+  Run { stream_id, first: clock, last: clock, lag, previous_stream: run?.stream_id }
 }
 
 // For how many bits two different streams' good frames have been coming together.

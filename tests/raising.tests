@@ -72,27 +72,27 @@ test "whenever a fiber has another link's signal, a higher limit costs no row af
   seed: u32,
 ) {
   set_time_limit(120s)
-  var rng = random.new(seed), signals = back_to_back([60], lanes, empty_rows: 1)
+  var rng = random.new(seed), signals = back_to_back([60], lanes, empty_rows: 24)
   start = [0, 3 + rng.below(20)][rng.below(2)]
   size = 5 + rng.below(25)
 
-  // The other sender may restart too. Before its signal has come, the limit is only raised if that
-  // signal can't pass for a restart of ours.
-  is_raised_first = start > 0 and rng.chance(0.5)
-  (age, length, raised_at) = if is_raised_first {
-    (2 + rng.below(30), 60, rng.below(start))
-  } else {
-    (rng.below(30), rng.below(60), start + 5 + rng.below(size - 4))
-  }
-
-  foreign = back_to_back([length, 60], lanes, first_id: 8)[0][age * frame_bytes..]
+  // The other sender may have only just started, and may restart.
+  age = [0, rng.below(30)][rng.below(2)]
+  foreign = back_to_back([rng.below(60), 60], lanes, first_id: 8)[0][age * frame_bytes..]
   signals[rng.below(lanes)][start * frame_bytes..][..size * frame_bytes].copy_from(
     foreign[..size * frame_bytes]
   )
-  delays = List.filled_by(lanes, _ => rng.below(frame_bits))
-  var link = Session { receiver: Receiver(lanes, frame_bits), fibers: delayed(signals, delays) }
-  _ = link.run_to(raised_at)
-  link.receiver.set_max_delay(frame_bits + random_excess(edit rng))
+
+  // Rows can only wait out a long delay if it could be measured.
+  spread = if start == 0 { frame_bits } else { 1 + rng.below(24 * frame_bits) }
+  delays = List.filled_by(lanes, _ => rng.below(spread))
+  var link = Session {
+    receiver: Receiver(lanes, min(spread, frame_bits) - 1),
+    fibers: delayed(signals, delays),
+  }
+
+  _ = link.run_to(2 + rng.below(start + size - 1))
+  link.receiver.set_max_delay(spread + random_excess(edit rng))
 
   // Our first frame after it is scrambled against bits that never came.
   first_intact = max(start + size + 1 - 8, 0)

@@ -27,4 +27,3 @@ pub fn resumes(recording: Recording, sent: [u8], gap_start: Size, gap_size: Size
   recording.flow == ["aligned", "lost {gap_start}..{end}", "{sent.size - end} bytes"]
     and recording.bytes == sent[end..]
 }
-
