@@ -1,0 +1,28 @@
+// Flips the same bit of every frame, so that a search meets it each time that it's tried.
+
+import ../lanealign { Receiver }
+import ./rig { flip, frame_bits, frame_bytes, lanes_of, play, random_bytes, repair_rows }
+
+fn flip_in_each_frame(edit lane: [u8], bit: Size, first_frame: Size = 0) {
+  for frame in first_frame..lane.size / frame_bytes { flip(edit lane, frame * frame_bits + bit) }
+}
+
+test "a fiber with a flipped header in each frame locks, loses nothing and is fading" {
+  bytes = random_bytes(repair_rows(200))
+  var fibers = lanes_of(bytes, 2, has_repair: true), receiver = Receiver(2, 1000)
+  flip_in_each_frame(edit fibers[1], each(660, 0, 4158))
+  recording = play(edit receiver, fibers)
+  expect recording.flow == ["aligned", "390400 bytes"] and recording.bytes == bytes
+  expect receiver.health()[1].status == :ok and receiver.health()[1].is_fading
+}
+
+test "a fiber with a flipped header in each frame comes back after it's dark" {
+  bytes = random_bytes(repair_rows(200))
+  var fibers = lanes_of(bytes, 2, has_repair: true), receiver = Receiver(2, 1000)
+  flip_in_each_frame(edit fibers[1], each(660, 0, 4158), first_frame: 20)
+  fibers[1][50 * frame_bytes..53 * frame_bytes].fill(0)
+  recording = play(edit receiver, fibers)
+  expect recording.flow.filter(line => line.starts_with("lost"))
+    == ["lost 81984..{repair_rows(46)}"]
+  expect recording.bytes == concat([bytes[..81_984], bytes[repair_rows(46)..]])
+}
