@@ -1,5 +1,7 @@
 // Flips the same bit of every frame, so that a search meets it each time that it's tried.
 
+import random
+import ../cable { Strand }
 import ../lanealign { Receiver }
 import ./rig { flip, frame_bits, frame_bytes, lanes_of, play, random_bytes, repair_rows }
 
@@ -25,4 +27,32 @@ test "a fiber with a flipped header in each frame comes back after it's dark" {
   expect recording.flow.filter(line => line.starts_with("lost"))
     == ["lost 81984..{repair_rows(46)}"]
   expect recording.bytes == concat([bytes[..81_984], bytes[repair_rows(46)..]])
+}
+
+test "wherever the flip is, a receiver that's listening gets the first byte" {
+  lanes = lanes_of("first", 1, has_repair: true)
+  var rng = random.new(1)
+  for bit in 0..frame_bits {
+    var flipped = copy lanes, receiver = Receiver(1, 0)
+    flip_in_each_frame(edit flipped[0], bit)
+    fibers = cable.carry(flipped, [Strand { lane: 0, delay: rng.below(frame_bits) }])
+    expect play(edit receiver, fibers).bytes == "first".bytes
+  }
+}
+
+test "whatever came before, and whatever the delay, a flip in any header costs no byte" (
+  seed: u32,
+) {
+  var rng = random.new(seed)
+  earlier = lanes_of([], 1, stream_id: 2, has_repair: true)[0]
+  lane = lanes_of("first", 1, has_repair: true)[0]
+  for header in 0..128 {
+    // An earlier stream that ends at a block's edge takes longest to notice.
+    size = rng.below(6 * frame_bytes).round_up([1, 33][rng.below(2)])
+    before = [List.filled(size, u8(0)), rng.bytes(size), copy earlier[..size]][rng.below(3)]
+    var flipped = copy lane, receiver = Receiver(1, 0)
+    flip_in_each_frame(edit flipped, 66 * header + rng.below(2))
+    fibers = cable.carry([before + flipped], [Strand { lane: 0, delay: rng.below(66) }])
+    expect play(edit receiver, fibers).bytes == "first".bytes
+  }
 }
