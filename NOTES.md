@@ -1,8 +1,7 @@
 # Notes
 
 ## Open questions
-- **May memory lag behind a lower limit?** A fiber can have more signal waiting than the new limit has room for: after `push` with no `poll`, or beside a fiber that's dark or later than that limit. Dropping it would cost bytes, locks or counts (rules 1, 6 and 11), and reading it in the call could clear a lock or a warning, or need an event. So it's kept until it's been read, and only then is memory just what a new receiver's would be.
-- **Who is to blame when the limit drops below a working link's delays?** Nothing has moved, so the old rules would both call the earliest fiber `early` and say that it can't be. I call the ones behind it `late`, as a new receiver would (rule 4).
+- **Should a flipped header count as a repair?** Until now it only counted in `wrong_headers`, but the ticket's case 3 flips nothing but headers, and wants the fiber to be fading. So with repair on, such a frame now counts toward fading. It still isn't in `repaired_frames`, and with repair off it still doesn't count toward fading.
 
 ## Rules that must always hold
 1. However the fibers are plugged in, and with any delays within the limit, I get exactly the bytes that were sent.
@@ -25,14 +24,14 @@
 - Setting the limit sends no event, and health follows it at once. A changed status gets its event when the receiver next gets further in the signal, before any other event. So a limit that's set and put back before then brings no event and costs no row.
 - If a higher limit makes every fiber `ok`, I get `aligned`, a `gap`, and at least every intact row of which no fiber had yet been given any part. README.md gives the limit of that, where the fibers carry different streams.
 - After the limit is set, the receiver takes the memory that a new one would, plus the waiting signal of any fiber that has more than fits. That fiber takes no more until what's left fits, and the extra memory is then freed.
-- A fiber locks when just one of the 66 possible edges has 64 valid headers in a row, and the next frame passes its checksum. Data that's crafted to imitate headers can put off a lock for as long as it lasts, but can't break one.
+- A fiber locks when just one of the 66 possible edges has 64 valid headers in a row, or else just one has 63 of the 64, and the next frame passes its checksum. If no block has a marker's header, the only one with an invalid header is taken for the marker. Data that's crafted to imitate headers can put off a lock for as long as it lasts, but can't break one.
 - A fiber loses its lock at 16 wrong headers in one frame, or at three damaged frames in a row. Less damage than that leaves it `ok`, and only shows in its counts and as a gap.
 - A damaged frame costs its whole row. A flipped bit in a frame's last 58 also costs the next row, since the descrambler spreads it.
-- Damage is *small* if it's at most four flipped bits, or lies within 32 bits in a row, counted on the wire over a frame's 8,448 bits and the 58 before them. With repair on, such a frame is good in every rule and total, and can confirm a lock. Its wrong headers count as ever, and can still spoil a search for edges.
+- Damage is *small* if it's at most four flipped bits, or lies within 32 bits in a row, counted on the wire over a frame's 8,448 bits and the 58 before them. With repair on, such a frame is good in every rule and total, and can confirm a lock. Its wrong headers count as ever. One flip in each frame never keeps a fiber from locking, but more that hit its headers can.
 - Worse damage is repaired exactly, or else the frame is damaged. A repaired frame has to pass its checksum too, and gets one try at it.
 - A frame counts as repaired if any bit but a header's was put right, even one that's only there for repair. So a flipped bit in a frame's last 58 makes two repaired frames.
 - A stream's first frame is scrambled against bits that were never sent, so a fiber that's still locked at a restart counts it as damaged, with repair on or off. Its row is empty.
-- A fiber becomes fading when 16 of its last 64 frames were repaired or damaged, even if it hasn't had 64, and stops after 256 in a row that were neither. Only frames that go into its totals count. Lost locks and restarts clear nothing.
+- A fiber becomes fading when 16 of its last 64 frames were repaired or damaged, even if it hasn't had 64, and stops after 256 in a row that were neither. With repair on, a good frame with a wrong header counts here as if it were repaired. Only frames that go into its totals count. Lost locks and restarts clear nothing.
 - Fading isn't a status, and changes neither delivery nor blame. Each change of it brings a `status` event, before the row of the frame that caused it. If that frame changes the status too, one event tells of both.
 - A stream starts with eight empty rows, so that a receiver that's already listening gets its first byte. One that starts later reports what it missed as a gap from byte 0.
 - `stalled` comes as soon as a row is missed, and `gap` when the link is back and the size is known. If only empty rows were missed, there's no `gap`. A link that has never aligned doesn't report `stalled`.

@@ -63,6 +63,8 @@ The call replaces the queues, one at a time, so the receiver then takes what a n
 
 It undoes up to four flipped bits in a frame, or any damage within 32 bits in a row. That's counted on the wire, over the frame and the 58 bits before it. Such a frame is good, and counts in both `good_frames` and `repaired_frames`. Worse damage nearly always costs its row.
 
+A fiber with one flip at the same place in every frame still locks in time for a stream's first byte. Two or more that keep hitting its headers can stop it from locking, though they don't break a lock.
+
 | Flipped bits | Lost with repair off | With it on |
 |-|-|-|
 | 1 in 100,000, on 4 lanes | 28% | none of 400 MB |
@@ -70,7 +72,7 @@ It undoes up to four flipped bits in a frame, or any damage within 32 bits in a 
 | The same on 4 lanes, but 1 in 10,000 on one of them | 66% | 0.16% |
 
 ## Fading fibers
-A fiber's `is_fading` turns on when 16 of its last 64 frames were repaired or damaged, and off after 256 in a row that were neither. Each change brings a `status` event, even while the stream flows, and with repair on or off. It's only a warning, so a fading fiber can be `ok`. At 1 flipped bit in 100,000 it comes and goes, and at 1 in 10,000 it stays on.
+A fiber's `is_fading` turns on when 16 of its last 64 frames were repaired or damaged, and off after 256 in a row that were neither. With repair on, a frame with a wrong header counts here too, though not in `repaired_frames`. Each change brings a `status` event, even while the stream flows, and with repair on or off. It's only a warning, so a fading fiber can be `ok`. At 1 flipped bit in 100,000 it comes and goes, and at 1 in 10,000 it stays on.
 
 ## Speed
 These are for four lanes, from main memory, on one Xeon core. They were up to 45% lower while the machine was busy. test/full_size.stet is the benchmark.
@@ -113,7 +115,7 @@ Most of the proofs are about single steps inside the receiver. **That their resu
 No proof joins these steps into a whole stream. It's only tested that the sender builds its frames this way, that a fiber locks in time, and that a good frame is kept until the rest of its row comes.
 
 **Locks**
-- A search finds a frame exactly when just one of the 66 edges has 64 valid headers in a row and a marker's header follows on it.
+- A search finds a frame exactly when just one of the 66 edges has 64 valid headers in a row, or just one has at least 63 of them, and a marker follows on it. That's a block with a marker's header, or the only one of 128 without a data block's.
 - A read loses the lock exactly at 16 wrong headers, or at the third damaged frame in a row.
 
 **Gaps**
@@ -136,7 +138,7 @@ These rules work from what the receiver has recorded of each fiber. It's only te
 
 **Fading**
 - As frames are counted, fading starts exactly when 16 of the last 64 were repaired or damaged, and stops exactly after 256 in a row that were neither. A clean frame never starts it, and a repaired or damaged one never stops it.
-- A frame counts toward fading exactly as it counts in the totals.
+- A frame counts toward fading exactly as it counts in the totals, except that with repair on, a wrong header counts like a repair.
 
 Which frames count as repaired is only tested. So is that the warning lasts while a fiber searches for its lock.
 
@@ -153,7 +155,7 @@ It's only tested that health follows the new limit at once, including whether a 
 ## What's only tested
 - That the original bytes come out, for any lane order, delays within the limit and chunk sizes. The sender and the block reader are also compared with a version that works a bit at a time.
 - That small damage costs no byte and no lock. The tests try one flip at every place, two at every distance, bursts at every place, and random damage to every frame of up to 32 lanes. link/repair.stet says why it works for all of it.
-- That a fiber locks again after damage, and that the link comes back.
+- That a fiber locks again after damage, and that the link comes back. That it locks in time with a flip in every frame is tried at every place.
 - That under random flips, noise, darkness, long outages, pauses, slips, swaps and restarts, with repair on or off, every byte is right and in its place, every gap is reported, and the events don't depend on the chunks. Each `status` and `rewound` is checked against what really happened to the fibers.
 - That the blame matches a model, as fibers get longer and shorter, the limit changes and the sender restarts.
 - That the checks under random faults also pass while the limit changes at random, and that limits which the delays are within cost no byte.

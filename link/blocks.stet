@@ -201,50 +201,118 @@ fn count_wrong_headers(window: [u8], shift: Shift) -> HeaderCount {
   wrong
 }
 
-// Each of `count` blocks from bit `start` on begins with two bits that differ.
-pub spec fn has_valid_headers(signal: [u8], start: Int, count: Int) -> Bool {
+// A block, counted from bit `start`, begins with two bits that differ.
+pub spec fn has_valid_header(signal: [u8], start: Int, block: Int) -> Bool {
+  bits.bit(signal, start + 66 * block) != bits.bit(signal, start + 66 * block + 1)
+}
+
+// So do all of the first `count` blocks, or if `spares_one`, all but at most one.
+pub spec fn has_valid_headers(signal: [u8], start: Int, count: Int, spares_one: Bool) -> Bool {
   every block in 0..count {
-    bits.bit(signal, start + 66 * block) != bits.bit(signal, start + 66 * block + 1)
+    has_valid_header(signal, start, block)
+      or (spares_one and every earlier in 0..block { has_valid_header(signal, start, earlier) })
   }
 }
 
-// Of the 66 places for an edge, just this one has 64 valid headers in a row. The numbers are from
+// Of the 66 places for an edge, just this one has 64 such headers in a row. The numbers are from
 // NOTES.md, so that a change to `lock_blocks` shows.
-pub spec fn is_only_edge(signal: [u8], start: Int, edge: Int) -> Bool {
+pub spec fn is_only_edge(signal: [u8], start: Int, edge: Int, spares_one: Bool) -> Bool {
   0 <= edge < 66 and every place in 0..66 {
-    has_valid_headers(signal, start + place, 64) == (place == edge)
+    has_valid_headers(signal, start + place, 64, spares_one) == (place == edge)
   }
+}
+
+pub spec fn is_best_edge(signal: [u8], start: Int, edge: Int) -> Bool {
+  is_only_edge(signal, start, edge, false) or is_only_edge(signal, start, edge, true)
+}
+
+// Of a frame's worth of blocks from bit `start`, this one has a marker's header, or is the only one
+// that lacks a data block's.
+pub spec fn may_be_marker(signal: [u8], start: Int, block: Int) -> Bool {
+  header(signal, start, block) == 1
+    or every other in 0..frame_blocks { (header(signal, start, other) != 2) == (other == block) }
 }
 
 // Looks for a frame in the window. Returns how many bits to skip before `read_frame` can read it.
+//
+// It allows for one flipped bit, since the next search would meet one that's in every frame again.
 pub fn find_frame(window: [u8], shift: Shift) -> Size? {
   require window.size == window_bytes
 
   claim if result is some(skip) { skip < frame_bits }
 
-  // It finds the first marker on the only edge, and nothing else.
+  // It finds the first marker on the best edge, and nothing else.
   claim if result is some(skip) {
-    is_only_edge(window, shift, skip % block_bits)
-      and has_right_header(window, shift + skip + block_bits, 0)
+    is_best_edge(window, shift, skip % block_bits)
+      and may_be_marker(window, shift + skip % block_bits + block_bits, skip / block_bits)
   }
 
-  claim every skip in 0..frame_bits {
-    if is_only_edge(window, shift, skip % block_bits)
-        and has_right_header(window, shift + skip + block_bits, 0) {
-      result is some(found) and found <= skip
+  claim every edge in 0..block_bits {
+    every block in 0..frame_blocks {
+      if is_best_edge(window, shift, edge)
+          and may_be_marker(window, shift + edge + block_bits, block) {
+        result is some(found) and found <= edge + block * block_bits
+      }
     }
   }
 
   edge = try find_edge(window, shift)
-  for block in 0..frame_blocks {
-    skip = edge + block * block_bits
-    if header_at(window, shift + skip + block_bits) == marker_header { return skip }
+  block = try find_marker(window, shift + edge + block_bits)
+  edge + block * block_bits
+}
+
+fn find_marker(window: [u8], start: Size) -> Size? {
+  require window.size == window_bytes, start < 8 + 2 * block_bits
+
+  claim if result is some(found) { found < frame_blocks and may_be_marker(window, start, found) }
+  claim every block in 0..frame_blocks {
+    if may_be_marker(window, start, block) { result is some(found) and found <= block }
   }
 
+  var first_invalid: Size? = none, last_invalid: Size? = none
+  for block in 0..frame_blocks {
+    invariant if first_invalid is some(first) and last_invalid is some(last) {
+      first <= last < block
+        and header(window, start, first) != 2
+        and header(window, start, last) != 2
+        and every done in 0..block { first <= done <= last or header(window, start, done) == 2 }
+    } else {
+      first_invalid is none and every done in 0..block { header(window, start, done) == 2 }
+    }
+
+    found = header_at(window, start + block * block_bits)
+    if found == marker_header { return block }
+    if found != data_header {
+      first_invalid = first_invalid else block
+      last_invalid = block
+    }
+  }
+
+  if first_invalid == last_invalid { first_invalid } else { none }
+}
+
+// A bit for each of the 66 places where a block's edge could be.
+data Places { first_64: u64 = u64.max_value(), last_2: u64 = 0b11 }
+
+inline fn Places.both(self, other: Places) -> Places {
+  Places { first_64: @first_64 & other.first_64, last_2: @last_2 & other.last_2 }
+}
+
+inline fn Places.either(self, other: Places) -> Places {
+  Places { first_64: @first_64 | other.first_64, last_2: @last_2 | other.last_2 }
+}
+
+fn Places.only_one(self) -> Size? {
+  claim if result is some(edge) { edge < 66 }
+  claim every edge in 0..66 { (result == edge) == is_only_mark(@first_64, @last_2, edge) }
+
+  if @last_2 == 0 and @first_64.is_power_of_two() { return @first_64.trailing_zeros() }
+  if @first_64 == 0 and @last_2 == 0b01 { return 64 }
+  if @first_64 == 0 and @last_2 == 0b10 { return 65 }
   none
 }
 
-// Tries all 66 places for a block's edge at once, with a bit for each.
+// Tries all 66 places for a block's edge at once.
 //
 // Data can be crafted to look like headers once it's scrambled, but it can't spoil the real ones.
 // So an edge only counts if it's the only one left.
@@ -252,26 +320,34 @@ fn find_edge(window: [u8], shift: Shift) -> Size? {
   require window.size == window_bytes
 
   claim if result is some(edge) { edge < block_bits }
-  claim every edge in 0..block_bits { (result == edge) == is_only_edge(window, shift, edge) }
+  claim every edge in 0..block_bits { (result == edge) == is_best_edge(window, shift, edge) }
 
-  var first_64 = u64.max_value(), last_2 = u64(0b11)
+  // The places with no invalid header so far, and those with at most one.
+  var perfect = Places {}, nearly = Places {}
   for block in 0..lock_blocks {
-    // A place keeps its bit for as long as its headers have been valid.
-    invariant marks_edges(window, shift, block, first_64, last_2)
+    invariant marks_edges(window, shift, block, perfect, false)
+    invariant marks_edges(window, shift, block, nearly, true)
 
     bit = shift + block * block_bits
-    proof narrows_edges(window, shift, block, first_64, last_2)
-    first_64 &= word_at(window, bit) ^ word_at(window, bit + 1)
-    last_2 &= header_at(window, bit + 64) ^ header_at(window, bit + 65)
-    proof no_edge_is_left(window, shift, block + 1, first_64, last_2)
-    if first_64 | last_2 == 0 { return none }
+    valid = Places {
+      first_64: word_at(window, bit) ^ word_at(window, bit + 1),
+      last_2: header_at(window, bit + 64) ^ header_at(window, bit + 65),
+    }
+
+    proof marks_valid_headers(window, shift, block, valid)
+    proof narrows_edges(window, shift, block, perfect, nearly, valid)
+    nearly = nearly.both(valid).either(perfect)
+    perfect = perfect.both(valid)
+    proof no_edge_is_left(window, shift, block + 1, nearly)
+    if nearly.first_64 | nearly.last_2 == 0 { return none }
   }
 
-  proof one_edge_is_left(window, shift, first_64, last_2)
-  if last_2 == 0 and first_64.is_power_of_two() { return first_64.trailing_zeros() }
-  if first_64 == 0 and last_2 == 0b01 { return 64 }
-  if first_64 == 0 and last_2 == 0b10 { return 65 }
-  none
+  proof one_edge_is_left(window, shift, perfect, false)
+  proof one_edge_is_left(window, shift, nearly, true)
+  proof one_edge_is_best(window, shift)
+  edge = try (perfect.only_one() else nearly.only_one())
+  prove is_best_edge(window, shift, edge)
+  edge
 }
 
 inline fn header_of(block: Int) -> u64 {

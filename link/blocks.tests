@@ -85,14 +85,27 @@ test "data that imitates headers isn't taken for an edge" {
   expect find_frame(plain.bytes_of(bits)[..window_bytes], each(0, 1, 2)) is none
 }
 
-test "a lock takes 64 valid headers in a row, and no more" {
+test "a lock takes 63 valid headers of the first 64, and no more" {
   edge = each(0, 1, 63, 64, 65)
   var bits = three_frames(4)[2 * 66 - edge..][..8 * window_bytes].list()
+  other = each(0, 63)
+  bits[edge + 66 * other] ^= 1
+  expect find_frame(plain.bytes_of(bits), 0) == edge + 125 * 66
   for block in 0..=64 {
+    if block == other { continue }
     bits[edge + 66 * block] ^= 1
     expect find_frame(plain.bytes_of(bits), 0) == if block < 64 { none } else { edge + 125 * 66 }
     bits[edge + 66 * block] ^= 1
   }
+}
+
+test "a marker with a flipped header is found, if all the other headers are right" {
+  var bits = three_frames(4)[2 * 66..][..8 * window_bytes].list()
+  bits[126 * 66 + each(0, 1)] ^= 1
+  expect find_frame(plain.bytes_of(bits), 0) == 125 * 66
+
+  bits[each(1, 64, 128) * 66] ^= 1
+  expect find_frame(plain.bytes_of(bits), 0) is none
 }
 
 test "imitated headers only put off a lock if they last for all 64 blocks" {

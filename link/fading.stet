@@ -1,5 +1,5 @@
 // Decides when a fiber has had enough trouble to warn of. A frame is flawed if it was repaired or
-// damaged.
+// damaged, or if it has repair on and a wrong header.
 
 must not panic
 

@@ -25,9 +25,11 @@ pub data Counts {
 }
 
 // Whether the frame that one read added to the totals was flawed. It's empty if none was added.
-spec fn Counts.frames_since(self, before: Counts) -> [Bool] {
+spec fn Counts.frames_since(self, before: Counts, has_repair: Bool) -> [Bool] {
   if @damaged_frames > before.damaged_frames { return [true] }
-  if @good_frames > before.good_frames { [@repaired_frames > before.repaired_frames] } else { [] }
+  if @good_frames <= before.good_frames { return [] }
+  has_wrong_header = @wrong_headers > before.wrong_headers
+  [@repaired_frames > before.repaired_frames or (has_repair and has_wrong_header)]
 }
 
 // A good frame's marker, and when it came by the fiber's own clock.
@@ -230,8 +232,10 @@ fn Fiber.read(edit self, limit: DelayLimit, edit scrambled: Scrambled) {
       and if @lock() is not none { @damaged_in_a_row == old @damaged_in_a_row + 1 }
   }
 
-  // Fading sees exactly the frames that go into the totals, and which were repaired or damaged.
-  claim @fading.frames() == (old @fading).frames() + @counts.frames_since(old @counts)
+  // Fading sees exactly the frames that go into the totals, and which were flawed.
+  claim @fading.frames()
+    == (old @fading).frames()
+      + @counts.frames_since(old @counts, @held()?.marker.row.has_repair == true)
 
   spec window = @queue.window()
   clock = @queue.clock
@@ -250,7 +254,8 @@ fn Fiber.read(edit self, limit: DelayLimit, edit scrambled: Scrambled) {
       @counts.repaired_frames = frame.advanced(@counts.repaired_frames, 1)
     }
 
-    @fading.add_frame(is_flawed: good.was_repaired)
+    is_flawed = good.was_repaired or (good.marker.row.has_repair and wrong_headers > 0)
+    @fading.add_frame(is_flawed)
   } else if @lock() is none {
     @state = :hunting
   } else {

@@ -26,7 +26,7 @@ pub data Health {
   // right.
   delay: Int?,
   counts: Counts,
-  is_fading: Bool,  // Many of its frames have lately been repaired or damaged, whatever its status.
+  is_fading: Bool,  // Many of its frames have lately had flipped bits, whatever its status.
 }
 
 // What the caller has been told about each fiber.

@@ -102,3 +102,14 @@ test "fading doesn't change who's late" {
   expect recording.statuses == ["0 ok", "1 late", ["0 ok", "1 late"][fading]]
   expect recording.fading == ["{fading} starts after 0 bytes"]
 }
+
+test "wrong headers alone make a fiber fade just if repair is on, and aren't counted as repairs" {
+  has_repair = each(false, true)
+  var fibers = lanes_of(random_bytes(rows(30)), 2, has_repair: has_repair)
+  var receiver = Receiver(2, 0)
+  for row in 0..16 { rig.flip(edit fibers[1], rig.row_start(row) + 660) }
+  _ = play(edit receiver, fibers)
+  health = receiver.health()[1]
+  expect health.is_fading == has_repair
+  expect health.counts.wrong_headers == 16 and health.counts.repaired_frames == 0
+}

@@ -149,31 +149,64 @@ spec fn is_marked(first_64: u64, last_2: u64, place: Int) -> Bool {
   if place < 64 { is_set(first_64, place) } else { is_set(last_2, place - 64) }
 }
 
-// The two masks mark the places whose first `count` headers are valid.
-spec fn marks_edges(window: [u8], shift: Shift, count: Int, first_64: u64, last_2: u64) -> Bool {
-  last_2 < 4 and every place in 0..66 {
-    is_marked(first_64, last_2, place) == has_valid_headers(window, shift + place, count)
+spec fn Places.has(self, place: Int) -> Bool { is_marked(@first_64, @last_2, place) }
+
+// These are the places whose first `count` headers are valid.
+spec fn marks_edges(
+  window: [u8],
+  shift: Shift,
+  count: Int,
+  places: Places,
+  spares_one: Bool,
+) -> Bool {
+  places.last_2 < 4 and every place in 0..66 {
+    places.has(place) == has_valid_headers(window, shift + place, count, spares_one)
   }
 }
 
-proof fn narrows_edges(window: [u8], shift: Shift, count: Size, first_64: u64, last_2: u64) {
-  require marks_edges(window, shift, count, first_64, last_2)
+proof fn marks_valid_headers(window: [u8], shift: Shift, block: Size, valid: Places) {
+  require valid.first_64
+    == number(window, shift + 66 * block, 64) ^ number(window, shift + 66 * block + 1, 64)
+  require valid.last_2
+    == number(window, shift + 66 * block + 64, 2) ^ number(window, shift + 66 * block + 65, 2)
 
-  spec at = shift + 66 * count
-  spec first = first_64 & (number(window, at, 64) ^ number(window, at + 1, 64))
-  spec last = last_2 & (number(window, at + 64, 2) ^ number(window, at + 65, 2))
-  claim marks_edges(window, shift, count + 1, first, last)
+  claim every place in 0..66 {
+    valid.has(place) == has_valid_header(window, shift + place, block)
+  }
+}
+
+proof fn narrows_edges(
+  window: [u8],
+  shift: Shift,
+  count: Size,
+  perfect: Places,
+  nearly: Places,
+  valid: Places,
+) {
+  require marks_edges(window, shift, count, perfect, false)
+  require marks_edges(window, shift, count, nearly, true)
+  require every place in 0..66 {
+    valid.has(place) == has_valid_header(window, shift + place, count)
+  }
+
+  claim marks_edges(window, shift, count + 1, perfect.both(valid), false)
+  claim marks_edges(window, shift, count + 1, nearly.both(valid).either(perfect), true)
 
   prove every place in 0..66 {
-    is_marked(first, last, place) == has_valid_headers(window, shift + place, count + 1)
+    perfect.both(valid).has(place) == has_valid_headers(window, shift + place, count + 1, false)
+  }
+
+  prove every place in 0..66 {
+    nearly.both(valid).either(perfect).has(place)
+      == has_valid_headers(window, shift + place, count + 1, true)
   }
 }
 
-proof fn no_edge_is_left(window: [u8], shift: Shift, count: Size, first_64: u64, last_2: u64) {
-  require marks_edges(window, shift, count, first_64, last_2), count <= 64
+proof fn no_edge_is_left(window: [u8], shift: Shift, count: Size, nearly: Places) {
+  require marks_edges(window, shift, count, nearly, true), count <= 64
 
-  claim if first_64 | last_2 == 0 {
-    every edge in 0..66 { not is_only_edge(window, shift, edge) }
+  claim if nearly.first_64 | nearly.last_2 == 0 {
+    every edge in 0..66 { not is_best_edge(window, shift, edge) }
   }
 }
 
@@ -192,12 +225,27 @@ proof fn only_mark(first_64: u64, last_2: u64, edge: Int) {
     == every place in 0..66 { is_marked(first_64, last_2, place) == (place == edge) } by bits
 }
 
-proof fn one_edge_is_left(window: [u8], shift: Shift, first_64: u64, last_2: u64) {
-  require marks_edges(window, shift, 64, first_64, last_2)
+proof fn one_edge_is_left(window: [u8], shift: Shift, places: Places, spares_one: Bool) {
+  require marks_edges(window, shift, 64, places, spares_one)
 
   claim every edge in 0..66 {
-    is_only_mark(first_64, last_2, edge) == is_only_edge(window, shift, edge)
+    is_only_mark(places.first_64, places.last_2, edge)
+      == is_only_edge(window, shift, edge, spares_one)
   } by {
-    only_mark(first_64, last_2, edge)
+    only_mark(places.first_64, places.last_2, edge)
+  }
+}
+
+proof fn one_edge_is_best(window: [u8], shift: Shift) {
+  claim every a in 0..66 {
+    every b in 0..66 {
+      if is_best_edge(window, shift, a) and is_best_edge(window, shift, b) { a == b }
+    }
+  }
+
+  prove every place in 0..66 {
+    if has_valid_headers(window, shift + place, 64, false) {
+      has_valid_headers(window, shift + place, 64, true)
+    }
   }
 }
