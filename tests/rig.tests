@@ -126,6 +126,10 @@ pub fn Recording.blames_nobody(self) -> Bool {
   @statuses.all(line => line.ends_with(" ok") or line.ends_with(" unlocked"))
 }
 
+pub fn Recording.never_blames(self, fiber: Size) -> Bool {
+  @statuses.all(line => line.strip_prefix("{fiber} ") is none | some("ok") | some("unlocked"))
+}
+
 // Gives the receiver whichever fiber it asks for, in chunks of up to `chunk_size`, until one ends.
 pub fn play(edit receiver: Receiver, fibers: [List<u8>], chunk_size: Size = 1 << 20) -> Recording {
   var recording = Recording {}, offsets = List.filled(fibers.size, 0)
