@@ -98,6 +98,8 @@ A fiber that's more than `max_delay` behind the earliest is `late`. But one that
 
 A receiver only sees differences between fibers, so it has to see the jump against a fiber that's locked and hasn't moved since the link last delivered. If it never does, the others are called `late`. That happens if the link has never aligned, or if the sender restarts or all the others slip before the jump is seen.
 
+Once a fiber has been `early`, it never gets an untouched one blamed until the link next aligns, however often it's mended or the sender restarts. The signal leaves two cases open. If a restart hides which fiber moved, it's taken to be that one. And a pause of exactly the bits that it dropped looks as if it was mended and all the others grew, so they're `late`.
+
 ## What's proved
 The rules are in NOTES.md. The claims that span several calls are in proved.stet.
 
@@ -158,6 +160,7 @@ It's only tested that health follows the new limit at once, including whether a 
 - That a fiber locks again after damage, and that the link comes back. That it locks in time with a flip in every frame is tried at every place.
 - That under random flips, noise, darkness, long outages, pauses, slips, swaps and restarts, with repair on or off, every byte is right and in its place, every gap is reported, and the events don't depend on the chunks. Each `status` and `rewound` is checked against what really happened to the fibers.
 - That the blame matches a model, as fibers get longer and shorter, the limit changes and the sender restarts.
+- That a fiber which has been `early` gets no untouched one blamed, through repairs, relapses, darkness and restarts.
 - That the checks under random faults also pass while the limit changes at random, and that limits which the delays are within cost no byte.
 - That a higher limit gives the rows that it promises, however many restarts a fiber is behind, and after a fiber has had another link's signal.
 - That a restart with every delay within the limit gets nobody blamed, and costs nothing of the new stream. NOTES.md gives a case in which a very short stream costs a gap in the next.

@@ -53,7 +53,10 @@ pub type Fiber {
   state: State = :hunting,
   damaged_in_a_row: Counter = 0,
   pub readonly last_delivered: Arrival? = none,
-  is_in_place: Bool = false,      // Its lag was still that frame's, when last seen on that stream.
+  is_in_place: Bool = false,  // Its lag was still that frame's, when last seen on that stream.
+  // How much its lag has changed by from one stream to the next, in all since that frame. Only
+  // forged markers can make that too large to hold.
+  pub readonly restart_shift: Int? = 0,
   pub readonly run: Run? = none,  // This outlasts the lock.
 }
   claim if @state is :holding(arrival) { arrival.clock <= @queue.clock }
@@ -128,20 +131,27 @@ pub fn Fiber.deliver(edit self, edit row: [u8]) {
   arrival = @held() else panic("only a held frame can be delivered")
   frame.gather(@words, arrival.marker.lane, arrival.marker.lane_count, edit row)
   @last_delivered = arrival
-  @is_in_place = true
+  (@is_in_place, @restart_shift) = (true, 0)
   @release()
 }
 
+// It's where it last worked, unless it moved just as its stream changed.
+pub fn Fiber.seems_in_place(self) -> Bool {
+  run = @run else return false
+  @is_in_place and @last_delivered is some(last) and @restart_shift == run.lag - last.lag()
+}
+
 // A place with a lag over `max_lag` only worked under a higher limit, so it doesn't count.
-pub fn Fiber.timing(self, was_early: Bool, max_lag: Int) -> Timing? {
+pub fn Fiber.timing(self, is_suspect: Bool, max_lag: Int) -> Timing? {
   arrival = try @lock()
+  is_steady = @is_in_place
+    and arrival.stream_id() == @last_delivered?.stream_id()
+    and arrival.lag() <= max_lag
   Timing {
     stream_id: arrival.stream_id(),
     lag: arrival.lag(),
-    is_steady: @is_in_place
-      and arrival.stream_id() == @last_delivered?.stream_id()
-      and arrival.lag() <= max_lag,
-    is_suspect: was_early and not @is_in_place,
+    is_steady,
+    is_suspect: is_suspect and not is_steady,
   }
 }
 
@@ -190,7 +200,9 @@ fn Fiber.hold(edit self, arrival: Arrival, limit: DelayLimit) {
   proved require arrival.clock <= @queue.clock
 
   if @last_delivered is some(last) and last.stream_id() == arrival.stream_id() {
-    @is_in_place = arrival.lag() == last.lag()
+    (@is_in_place, @restart_shift) = (arrival.lag() == last.lag(), 0)
+  } else if @run is some(run) and run.stream_id != arrival.stream_id() {
+    @restart_shift = @restart_shift?.checked_add(arrival.lag() - run.lag)
   }
 
   @run = rivals.extend(@run, arrival.stream_id(), arrival.clock, arrival.lag(), limit)

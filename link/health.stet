@@ -76,6 +76,33 @@ pub fn Reported.update(edit self, fibers: [Fiber], limit: DelayLimit, visit: fn(
   })
 }
 
+// Whether a fiber has been early, and isn't known to be back in its place. A restart changes every
+// lag alike, so if its own changed otherwise than a trusted fiber's, one of the two has moved.
+fn Reported.suspects(self, i: Size, fibers: [Fiber]) -> Bool {
+  require i < fibers.size <= max_lanes
+
+  if not @was_early[i] { return false }
+  for j, other in fibers {
+    is_trusted = not @was_early[j] and other.stream_id() == fibers[i].stream_id()
+    if is_trusted and other.restart_shift != fibers[i].restart_shift { return true }
+  }
+
+  not fibers[i].seems_in_place()
+}
+
+// A fiber that has been early can reach a restart long before the others, so it doesn't count
+// against one that hasn't been.
+fn Reported.is_surely_wrong(self, i: Size, runs: [Run?], limit: DelayLimit) -> Bool {
+  require i < runs.size <= max_lanes
+
+  var trusted: [Run?; max_lanes] = [none; max_lanes]
+  for j, run in runs {
+    if @was_early[i] or not @was_early[j] { trusted[j] = run }
+  }
+
+  runs[i] is some(mine) and rivals.is_wrong(mine, false, trusted[..runs.size], limit)
+}
+
 // Calls `visit` with each fiber's health.
 pub fn survey(fibers: [Fiber], reported: Reported, limit: DelayLimit, visit: fn(Health)) {
   require fibers.size <= max_lanes
@@ -90,9 +117,11 @@ pub fn survey(fibers: [Fiber], reported: Reported, limit: DelayLimit, visit: fn(
   var timings: [Timing?; max_lanes] = [none; max_lanes]
   for i, fiber in fibers {
     was_wrong = reported.rivalry[i] > limit
-    is_wrong = runs[i] is some(run) and rivals.is_wrong(run, was_wrong, runs[..fibers.size], limit)
+    is_wrong = runs[i] is some(run)
+      and rivals.is_wrong(run, was_wrong, runs[..fibers.size], limit)
+      and (was_wrong or reported.is_surely_wrong(i, runs[..fibers.size], limit))
     wiring[i] = wiring_status(fibers, fiber, is_wrong)
-    timings[i] = timing_of(fiber, wiring[i], reported.was_early[i], max_lag)
+    timings[i] = timing_of(fiber, wiring[i], reported.suspects(i, fibers), max_lag)
   }
 
   // The fibers seldom have more than one stream, so its baseline is kept from one to the next.
@@ -136,7 +165,7 @@ fn max_working_lag(fibers: [Fiber], limit: DelayLimit) -> Int {
 }
 
 // Returns none if its lag can't be compared with any other's.
-fn timing_of(fiber: Fiber, wiring: Status, was_early: Bool, max_lag: Int) -> Timing? {
+fn timing_of(fiber: Fiber, wiring: Status, is_suspect: Bool, max_lag: Int) -> Timing? {
   claim (result is not none) == (wiring is :ok and fiber.lock() is not none)
   claim if result is some(timing) {
     fiber.lock() is some(arrival)
@@ -144,7 +173,7 @@ fn timing_of(fiber: Fiber, wiring: Status, was_early: Bool, max_lag: Int) -> Tim
       and timing.stream_id == arrival.marker.row.stream_id
   }
 
-  if wiring is :ok { fiber.timing(was_early, max_lag) } else { none }
+  if wiring is :ok { fiber.timing(is_suspect, max_lag) } else { none }
 }
 
 fn health_of(
@@ -159,8 +188,8 @@ fn health_of(
   proved require (wiring[i] is :unlocked) == (fibers[i].lock() is none)
   proved require wiring[i] is not :late | :early
   proved require every j, fiber in fibers {
-    any was_early in [false, true] {
-      timings[j] == timing_of(fiber, wiring[j], was_early, max_working_lag(fibers, limit))
+    any is_suspect in [false, true] {
+      timings[j] == timing_of(fiber, wiring[j], is_suspect, max_working_lag(fibers, limit))
     }
   }
 

@@ -28,6 +28,7 @@ data Model {
   delays: List<Int> = [0, 0, 0],
   working: List<Int> = [],  // The delays when the link last worked, if that was in this stream.
   is_in_place: [Bool; 3] = [false; 3],  // As far as was seen in the stream that last worked.
+  places: List<Int> = [],  // The delays when the link last worked, in any stream.
   was_early: [Bool; 3] = [false; 3],
 }
 
@@ -54,7 +55,8 @@ fn Model.verdicts(self) -> List<(Status, Int?)> {
     i => @working.get(i) == @delays[i] and @working.all(other => @delays[i] - other <= @limit),
   )
   has_jumped = List.filled_by(3, i => @is_far_ahead(i, is_unmoved))
-  sticks = List.filled_by(3, i => @was_early[i] and not @is_in_place[i])
+  sticks =
+    List.filled_by(3, i => @was_early[i] and not (@is_in_place[i] and @places.get(i) == @delays[i]))
   left_out = List.filled_by(3, i => has_jumped[i] or sticks[i])
   would_be_ok = @verdicts_if(left_out).map(verdict => verdict.0 is :ok)
   @verdicts_if(
@@ -112,7 +114,10 @@ test "after each new length, limit or stream, exactly the right fibers are late 
     is_within_limit = delays.all(a => delays.all(b => a - b <= model.limit))
     expect receiver.is_aligned == is_within_limit
     if changes[phase] is :restart { model.working = [] }
-    if is_within_limit { model = Model { limit: model.limit, working: delays } }
+    if is_within_limit {
+      model = Model { limit: model.limit, working: delays, places: delays }
+    }
+
     model.delays = delays
     for i, delay in model.working { model.is_in_place[i] = delays[i] == delay }
 

@@ -19,6 +19,14 @@ test "a mended fiber is early again when its fault comes back after a restart" {
   expect link.verdicts() == [(:early, -5000), (:ok, 0), (status, delay)]
 }
 
+test "a fiber that's many frames early doesn't make the other wrong at a restart" {
+  var fibers = back_to_back([60, 60])
+  splice(edit fibers[0], 20 * frame_bits, 200_000, 0)
+  var link = Session { receiver: Receiver(2, 1000), fibers }
+  expect link.run_to(100).never_blames(1)
+  expect link.verdicts() == [(:early, -200_000), (:ok, 0)]
+}
+
 test "a fiber that has been early never gets an untouched one blamed" (seed: u32) {
   set_time_limit(120s)
   var rng = random.new(seed), roles = [0, 1, 2]
