@@ -1,7 +1,8 @@
 // What happens to all of a sender's fibers alike gets none of them blamed.
 
+import random
 import ../lanealign { Receiver }
-import ./rig { back_to_back, delayed, frame_bits, play, splice, statuses }
+import ./rig { back_to_back, delayed, frame_bits, frame_bytes, play, splice, statuses }
 
 test "a restart beside a miswired fiber gets only that one blamed" {
   (limit, row_count, dark_frames, delays) =
@@ -16,4 +17,69 @@ test "a restart beside a miswired fiber gets only that one blamed" {
   recording = play(edit receiver, delayed(lanes, delays))
   expect recording.flow == [] and statuses(receiver) == [:ok, :ok, :ok, :wrong_stream]
   expect [0, 1, 2].all(fiber => recording.never_blames(fiber))
+}
+
+// The first three happen at the sender. An overrun loses the same samples of every fiber.
+type Mishap = restart | darkness | pause | overrun
+type Mishaps = List<Mishap> where it.size <= 4
+
+fn random_bits(edit rng: random.Rng) -> Size {
+  rng.below([100, frame_bits, 4 * frame_bits, 20 * frame_bits][rng.below(4)])
+}
+
+// A link's signals, with delays within the limit. Its last `foreign` fibers have another sender's.
+// Mishaps are often close together, and there's time after them for any verdict.
+fn shaken_link(
+  lane_count: Int,
+  foreign: Size,
+  limit: Size,
+  mishaps: Mishaps,
+  edit rng: random.Rng,
+) -> List<List<u8>> {
+  frames = 30 + 3 * limit / frame_bits + 45 * mishaps.size
+  var lanes = back_to_back([0], lane_count, empty_rows: frames)
+  var at = 0
+  var overruns = List<(Int, Int)>()
+  for i, mishap in mishaps {
+    // Whole blocks and whole frames leave the edges where they were, and take longest to notice.
+    at += rng.below([4, 25][rng.below(2)] * frame_bytes)
+    bits = random_bits(edit rng).round_up([1, 264, frame_bits][rng.below(3)])
+    at = at.round_up([1, 33, frame_bytes][rng.below(3)])
+    match mishap {
+      :restart => for lane, next in back_to_back([0], lane_count, i + 2, frames) {
+        lanes[lane] = concat([lanes[lane][..at], next[..]])
+      }
+      :darkness => for edit lane in lanes { lane[at..][..bits / 8].fill(0) }
+      :pause => for edit lane in lanes { splice(edit lane, 8 * at, 0, bits) }
+      :overrun => overruns.push((at, at + bits / 8))
+    }
+
+    if mishap is not :restart { at += bits / 8 }
+  }
+
+  others = back_to_back([0], lane_count, first_id: 9, empty_rows: frames + 40)
+  age = [0, rng.below(40 * frame_bytes)][rng.below(2)]
+  for i in lane_count - foreign..lane_count { lanes[i] = copy others[i][age..] }
+  var fibers = delayed(lanes, lanes.map(_ => [0, limit, rng.below(limit + 1)][rng.below(3)]))
+  for (start, end) in reverse overruns {
+    for edit fiber in fibers { fiber.remove_range(start, end) }
+  }
+
+  fibers
+}
+
+test "whatever happens to a sender's fibers alike, only the fewer of another's are wrong" (
+  mishaps: Mishaps,
+  seed: u32,
+) {
+  set_time_limit(120s)
+  var rng = random.new(seed)
+  (ours, limit) = (2 + rng.below(3), random_bits(edit rng))
+  foreign = 1 + rng.below(ours - 1)
+  var receiver = Receiver(ours + foreign, limit)
+  recording = play(edit receiver, shaken_link(ours + foreign, foreign, limit, mishaps, edit rng))
+  for i, status in statuses(receiver) {
+    expect status == if i < ours { :ok } else { :wrong_stream }
+    expect i >= ours or not recording.statuses.has("{i} wrong_stream")
+  }
 }
