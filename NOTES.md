@@ -18,6 +18,7 @@
 12. Setting the limit to the value that it already has makes no difference to what I get.
 13. Raising the limit further than the link needs doesn't cost me rows that I'm promised.
 14. Until the link next aligns, a fiber that has been `early` never gets an untouched one blamed, however often it's mended or the sender restarts.
+15. With every delay within the limit, a restart, a pause or lost samples that affect all of a sender's fibers alike get none of them blamed.
 
 ## Other rules
 - The wire format is the package's own: Ethernet's 66-bit blocks and its scrambler, on each lane separately, and a marker with a clock and a stream id. A frame carries 992 bytes in its 1,056, or 976 with repair on.
@@ -45,8 +46,9 @@
 - A fiber that's just where it last worked is never `late` or `early`, and if it was seen back there, a restart doesn't make it `early` again. But until the link aligns, a slip can, in any stream. So can a change in the delays that's hidden by a restart, since that's put down to the fiber that has been `early`.
 - A fiber doesn't count as being where it last worked if that place was more than the present limit behind the earliest fiber's. So a lower limit makes it `late`, and it makes no other `early`.
 - When different streams run side by side for longer than the limit, a fiber is `wrong_stream` unless its stream is on more fibers than any other is. Only locked fibers with the right lane count are counted, and one that has been `early` since the link last aligned can't make one that hasn't `wrong_stream`. The time is measured between good frames, and starts again with a new id, or after a break of more than the limit and two frames. A `wrong_stream` fiber has no delay.
+- To become `wrong_stream`, a fiber also has to be outvoted with every fiber that may be from its own sender counted in its favor. That's one whose stream hasn't yet run beside its own for longer than the limit. If that one is unlocked, it only counts for the limit and two frames, from its last good frame or from when this fiber last locked or slipped. If it was on this fiber's stream, a damaged frame here starts that time again too.
 - A `wrong_stream` fiber stays so through restarts while it's outvoted, unless the limit is raised to the time that it's known to have run beside another stream. Across a restart, that's only remembered against one rival fiber at a time. A break is judged by the limit at the time that it ends.
-- A restart with every delay within the limit makes no fiber `wrong_stream`, `late` or `early`. So for as long as the limit, a fiber that has changed streams still counts in favor of those on its old one. With a delay past the limit, the two streams can run side by side for long enough, and then on two lanes both fibers are `wrong_stream` until the restart has reached both, unless one is to blame as `early`.
+- For as long as the limit, a fiber that has changed streams still counts in favor of those on its old one. With a delay past the limit, the two streams can run side by side for long enough, and then on two lanes both fibers are `wrong_stream` until the restart has reached both, unless one is to blame as `early`.
 - A fiber reads nothing while it holds a frame, which can be for as long as the limit. So its status can be that old, or as old as an earlier limit until what was waiting has been read, and two fibers that are swapped can be `duplicate_lane` meanwhile. After a fiber has carried another link's signal, up to the limit's worth of intact rows can be lost too, as part of the gap.
 - Which of two streams is the newer is only ever guessed under the lowest limit at which the link has been down, as it is before it first aligns. Any higher limit counts as raised, and adds nothing to the losses in the lines before and after this one.
 - Before the link has ever aligned, a stream that was only seen on fibers which are late by more than its whole length is taken for the newer of two. Up to twice the limit's worth of the next stream is then lost, and reported as a gap. The same can happen later if the delays change by more than a stream's length.

@@ -93,6 +93,8 @@ When a row's id differs from the last delivered row's, you get `rewound` to 0, a
 
 If the fibers carry different streams, you get nothing. Once that has lasted longer than `max_delay`, a fiber is `wrong_stream` unless its stream is on more fibers than any other is.
 
+A restart or a pause beside a miswired fiber doesn't make a healthy one `wrong_stream`. For that, the verdict waits while it hangs on a fiber that has just lost its lock, has yet to lock or is on a new stream. That wait is the limit and up to three frames of signal.
+
 ## Which fiber is to blame for a delay
 A fiber that's more than `max_delay` behind the earliest is `late`. But one that jumps that far ahead of a working link is `early` instead, and that's remembered until the link next aligns. Lowering the limit isn't a jump.
 
@@ -134,7 +136,7 @@ Delays are only compared between fibers of one stream.
   - It's a *suspect*, and is more than the limit ahead of a fiber that would be `ok` with the suspects left out. A suspect has been called `early` since the link last aligned, and isn't known to be back in its place.
 - Delay is measured from the earliest fiber that isn't `early`, and a fiber is `late` exactly when its delay is over the limit.
 - No fiber is `late` or `early` if all are within the limit of each other. Nor is one that worked within it and hasn't moved, or that would be `ok` with the suspects left out.
-- A fiber only becomes `wrong_stream` if its stream has run beside another for longer than the limit. Once that fiber has itself run so long, it's `wrong_stream` exactly when another stream is on at least as many fibers. That last part isn't proved just after another fiber has left its stream, as in a restart.
+- A fiber only becomes `wrong_stream` if its stream has run beside another for longer than the limit. Once that fiber has itself run so long, it loses the vote exactly when another stream is on at least as many fibers. That last part isn't proved just after another fiber has left its stream, as in a restart. It's only tested that the verdict then waits for fibers that may be from its own sender, and comes in the end.
 
 These rules work from what the receiver has recorded of each fiber. It's only tested that the record is right and up to date: when its last good frame came, whether it's wired right, whether it has moved or is a suspect, and how long it has carried its stream.
 
@@ -163,6 +165,7 @@ It's only tested that health follows the new limit at once, including whether a 
 - That a fiber which has been `early` gets no untouched one blamed, through repairs, relapses, darkness and restarts.
 - That the checks under random faults also pass while the limit changes at random, and that limits which the delays are within cost no byte.
 - That a higher limit gives the rows that it promises, however many restarts a fiber is behind, and after a fiber has had another link's signal.
+- That restarts, darkness, pauses and lost samples get none of a sender's fibers blamed, even beside fewer of another's.
 - That a restart with every delay within the limit gets nobody blamed, and costs nothing of the new stream. NOTES.md gives a case in which a very short stream costs a gap in the next.
 
 ## What's checked at run time

@@ -15,6 +15,9 @@ import ./rivals { Run }
 const wrong_headers_to_unlock = 16
 const damaged_frames_to_unlock = 3
 
+// After the same break, one fiber can take this much longer to lock than another.
+const lock_spread_bits = 2 * frame_bits
+
 // Totals since the receiver was made. They only count what was read while the fiber was locked.
 pub data Counts {
   good_frames: Counter = 0,
@@ -51,6 +54,8 @@ pub type Fiber {
   pub readonly counts: Counts = Counts {},
   pub readonly fading: Fading = Fading(),
   state: State = :hunting,
+  locked_at: Counter = 0,   // Or when it last slipped, if that was later.
+  resumed_at: Counter = 0,  // The same, or its first good frame since a damaged one.
   damaged_in_a_row: Counter = 0,
   pub readonly last_delivered: Arrival? = none,
   is_in_place: Bool = false,  // Its lag was still that frame's, when last seen on that stream.
@@ -135,6 +140,17 @@ pub fn Fiber.deliver(edit self, edit row: [u8]) {
   @release()
 }
 
+// Whether it's unlocked by a break that another fiber may have yet to reach, or may just have
+// passed.
+pub fn Fiber.may_share_break_with(self, other: Fiber, limit: DelayLimit) -> Bool {
+  theirs = other.lock() else return false
+
+  // A short break in one stream needn't cost every fiber its lock.
+  passed_at = if @run?.stream_id == theirs.stream_id() { other.resumed_at } else { other.locked_at }
+  time_apart = min(@clock(), theirs.clock) - max(passed_at, @run?.last else 0)
+  @lock() is none and time_apart <= limit + lock_spread_bits
+}
+
 // It's where it last worked, unless it moved just as its stream changed.
 pub fn Fiber.seems_in_place(self) -> Bool {
   run = @run else return false
@@ -205,6 +221,8 @@ fn Fiber.hold(edit self, arrival: Arrival, limit: DelayLimit) {
     @restart_shift = @restart_shift?.checked_add(arrival.lag() - run.lag)
   }
 
+  if @lock()?.lag() != arrival.lag() { @locked_at = arrival.clock }
+  if @locked_at == arrival.clock or @damaged_in_a_row > 0 { @resumed_at = arrival.clock }
   @run = rivals.extend(@run, arrival.stream_id(), arrival.clock, arrival.lag(), limit)
   @state = :holding(arrival)
 }

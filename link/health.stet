@@ -90,17 +90,37 @@ fn Reported.suspects(self, i: Size, fibers: [Fiber]) -> Bool {
   not fibers[i].seems_in_place()
 }
 
-// A fiber that has been early can reach a restart long before the others, so it doesn't count
-// against one that hasn't been.
-fn Reported.is_surely_wrong(self, i: Size, runs: [Run?], limit: DelayLimit) -> Bool {
-  require i < runs.size <= max_lanes
+// Whether a fiber is outvoted even if it gets the vote of every fiber that may be from its sender.
+// A restart or a pause reaches those at different moments, so they can be unlocked, or on another
+// stream, for as long as the limit.
+fn Reported.is_surely_wrong(
+  self,
+  i: Size,
+  fibers: [Fiber],
+  runs: [Run?],
+  limit: DelayLimit,
+) -> Bool {
+  require i < fibers.size <= max_lanes, runs.size == fibers.size
 
+  // A fiber that has been early can be away for longer, so it doesn't count against one that
+  // hasn't.
   var trusted: [Run?; max_lanes] = [none; max_lanes]
   for j, run in runs {
     if @was_early[i] or not @was_early[j] { trusted[j] = run }
   }
 
-  runs[i] is some(mine) and rivals.is_wrong(mine, false, trusted[..runs.size], limit)
+  mine = runs[i] else return false
+  var votes: [StreamId?; max_lanes] = [none; max_lanes]
+  for j, other in fibers {
+    if other.run?.stream_id is some(theirs)
+        and rivals.are_rival_streams(mine.stream_id, theirs, trusted[..runs.size], limit) {
+      votes[j] = trusted[j]?.stream_id
+    } else if runs[j] is not none or other.may_share_break_with(fibers[i], limit) {
+      votes[j] = mine.stream_id
+    }
+  }
+
+  rivals.loses(mine.stream_id, votes[..runs.size])
 }
 
 // Calls `visit` with each fiber's health.
@@ -119,7 +139,7 @@ pub fn survey(fibers: [Fiber], reported: Reported, limit: DelayLimit, visit: fn(
     was_wrong = reported.rivalry[i] > limit
     is_wrong = runs[i] is some(run)
       and rivals.is_wrong(run, was_wrong, runs[..fibers.size], limit)
-      and (was_wrong or reported.is_surely_wrong(i, runs[..fibers.size], limit))
+      and (was_wrong or reported.is_surely_wrong(i, fibers, runs[..fibers.size], limit))
     wiring[i] = wiring_status(fibers, fiber, is_wrong)
     timings[i] = timing_of(fiber, wiring[i], reported.suspects(i, fibers), max_lag)
   }

@@ -81,6 +81,30 @@ fn has_rival(stream_id: StreamId, runs: [Run?], limit: DelayLimit) -> Bool {
   )
 }
 
+// Whether two streams have run side by side for longer than a restart can take.
+pub fn are_rival_streams(
+  first: StreamId,
+  second: StreamId,
+  runs: [Run?],
+  limit: DelayLimit,
+) -> Bool {
+  first != second and runs.any(a => {
+    ours = a else return false
+    ours.stream_id == first
+      and runs.any(
+        b => b is some(theirs) and theirs.stream_id == second and are_rivals(ours, theirs, limit)
+      )
+  })
+}
+
+// Whether another stream has as many of these votes.
+pub fn loses(stream_id: StreamId, votes: [StreamId?]) -> Bool {
+  own = votes.count(vote => vote == stream_id)
+  votes.any(
+    other => other is some(id) and id != stream_id and votes.count(vote => vote == id) >= own
+  )
+}
+
 fn are_rivals(a: Run, b: Run, limit: DelayLimit) -> Bool { time_beside(a, b) > limit }
 
 // For how many bits two runs of different streams have gone on together.

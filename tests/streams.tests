@@ -85,3 +85,19 @@ test "a restart beside a wrong fiber changes no status" {
   recording = play(edit receiver, fibers.map(fiber => copy fiber[..lanes[0].size]))
   expect recording.statuses[4..] == ["3 wrong_stream"]
 }
+
+test "a fiber whose partners stay dark loses their votes after the limit and two frames" {
+  limit_frames = each(0, 10)
+  var fibers = stream(1, 4, 80), receiver = Receiver(4, limit_frames * frame_bits)
+  fibers[3] = stream(9, 4, 80)[3]
+  for i in 0..2 { fibers[i][30 * frame_bytes..].fill(0) }
+  var last_frames = List<Int>()
+  receiver.receive(fibers.map(fiber => fiber[..]), event => {
+    if event is :status(health) and health.fiber == 2 and health.status is :wrong_stream {
+      last_frames.push(health.counts.good_frames)
+    }
+  })
+
+  expect last_frames == [32 + limit_frames]
+  expect statuses(receiver) == [:unlocked, :unlocked, :wrong_stream, :wrong_stream]
+}
