@@ -2,7 +2,10 @@
 
 import random
 import ../lanealign { Receiver }
-import ./rig { back_to_back, delayed, frame_bits, frame_bytes, play, splice, statuses }
+import ./rig {
+  back_to_back, delayed, frame_bits, frame_bytes, play, splice, statuses, stream_bytes,
+}
+import ./session { Session }
 
 test "a restart beside a miswired fiber gets only that one blamed" {
   (limit, row_count, dark_frames, delays) =
@@ -17,6 +20,26 @@ test "a restart beside a miswired fiber gets only that one blamed" {
   recording = play(edit receiver, delayed(lanes, delays))
   expect recording.flow == [] and statuses(receiver) == [:ok, :ok, :ok, :wrong_stream]
   expect [0, 1, 2].all(fiber => recording.never_blames(fiber))
+}
+
+test "samples that every fiber loses cost a gap, and get nobody blamed" {
+  var fibers = delayed(back_to_back([200], empty_rows: 1), [0, 500]), receiver = Receiver(2, 1000)
+  for edit fiber in fibers { fiber.remove_range(21_120, 22_176) }
+  recording = play(edit receiver, fibers)
+  sent = stream_bytes(1, 200)
+  expect recording.flow.filter(line => line.starts_with("lost")) == ["lost 21824..27776"]
+  expect recording.bytes == concat([sent[..21_824], sent[27_776..]])
+  expect recording.blames_nobody()
+}
+
+test "samples that just one fiber loses make it early" {
+  var fibers = delayed(back_to_back([200], empty_rows: 1), [0, 500])
+  fibers[1].remove_range(21_120, 22_176)
+  var link = Session { receiver: Receiver(2, 1000), fibers }
+  recording = link.run_to(22)
+  expect recording.flow == ["aligned", "21824 bytes", "stalled at 21824"]
+  expect recording.statuses == ["0 ok", "1 ok", "1 early"]
+  expect link.finish() == rig.Recording {} and link.verdicts() == [(:ok, 0), (:early, -7948)]
 }
 
 // The first three happen at the sender. An overrun loses the same samples of every fiber.
