@@ -1,7 +1,7 @@
 // What happens to all of a sender's fibers alike gets none of them blamed.
 
 import random
-import ../lanealign { Receiver }
+import ../lanealign { Receiver, Status }
 import ./rig {
   back_to_back, delayed, frame_bits, frame_bytes, play, splice, statuses, stream_bytes,
 }
@@ -105,4 +105,39 @@ test "whatever happens to a sender's fibers alike, only the fewer of another's a
     expect status == if i < ours { :ok } else { :wrong_stream }
     expect i >= ours or not recording.statuses.has("{i} wrong_stream")
   }
+}
+
+test "whatever happens to a sender's fibers alike, none is late or early" (
+  mishaps: Mishaps,
+  seed: u32,
+) {
+  set_time_limit(120s)
+  var rng = random.new(seed)
+  (ours, others, limit) = (2 + rng.below(3), rng.below(2), random_bits(edit rng))
+  var fibers = shaken_link(ours + others, others, limit, mishaps, edit rng)
+
+  // A dark fiber or a miswired one changes the order in which the rest are read.
+  if others > 0 and rng.chance(0.5) { fibers[ours].fill(0) }
+  var receiver = Receiver(fibers.size, limit)
+  recording = play(edit receiver, fibers)
+  for i in 0..ours { expect recording.never_blames(i) }
+}
+
+test "a fiber that slips alone is blamed within three frames of when the slip can be seen" (
+  seed: u32,
+) {
+  var rng = random.new(seed)
+  limit = random_bits(edit rng)
+  (delay, slip, fiber) = (rng.below(limit + 1), 1 + random_bits(edit rng), rng.below(2))
+  behind = [-delay, delay][fiber]
+  (removed, added) = [(limit + behind + slip, 0), (0, limit - behind + slip)][rng.below(2)]
+  var lanes = back_to_back([0], empty_rows: 150)
+  splice(edit lanes[fiber], 30 * frame_bits + rng.below(frame_bits), removed, added)
+  var link = Session { receiver: Receiver(2, limit), fibers: delayed(lanes, [0, delay]) }
+
+  // The slip has passed on both fibers, and it can take five frames to lock again.
+  seen_at = 31 + (delay + added).ceil_div(frame_bits) + 5
+  expect link.run_to(seen_at + 3).never_blames(1 - fiber)
+  status = if added > 0 { Status.late } else { :early }
+  expect link.verdicts()[fiber] == (status, behind + added - removed)
 }
