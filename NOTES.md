@@ -41,12 +41,13 @@
 - Rows of one id that come again on every fiber are `rewound` to their own position.
 - Streams that share an id are one stream for `rewound` and for every status, even if only one has repair on. So side by side they give nothing, and no fiber is `wrong_stream`.
 - Delays and `duplicate_lane` only compare fibers that are locked on one stream at the same time. Until a very late signal arrives, its fiber is `unlocked` and not `late`. A `late` or `early` fiber is `ok` while it has none to be compared with, as when a restart has yet to reach them all.
+- A fiber only becomes `late` or `early` going by fibers that have been read past its last break in good frames, and past whose own it has been read. Until then it's `ok`, with a delay of 0. README.md says how long that can take.
 - Blame is measured from the earliest fiber that isn't `early`. Each fiber that's more than the limit behind it is `late`, even if that's most of them.
 - A fiber becomes `early` when it's more than the limit ahead of one that's just where it last worked. That sticks until the link next aligns, through slips, lost locks and restarts: it's `early` whenever it's more than the limit ahead of a fiber that would be `ok` with all such fibers left out.
 - A fiber that's just where it last worked is never `late` or `early`, and if it was seen back there, a restart doesn't make it `early` again. But until the link aligns, a slip can, in any stream. So can a change in the delays that's hidden by a restart, since that's put down to the fiber that has been `early`.
 - A fiber doesn't count as being where it last worked if that place was more than the present limit behind the earliest fiber's. So a lower limit makes it `late`, and it makes no other `early`.
 - When different streams run side by side for longer than the limit, a fiber is `wrong_stream` unless its stream is on more fibers than any other is. Only locked fibers with the right lane count are counted, and one that has been `early` since the link last aligned can't make one that hasn't `wrong_stream`. The time is measured between good frames, and starts again with a new id, or after a break of more than the limit and two frames. A `wrong_stream` fiber has no delay.
-- To become `wrong_stream`, a fiber also has to be outvoted with every fiber that may be from its own sender counted in its favor. That's one whose stream hasn't yet run beside its own for longer than the limit. If that one is unlocked, it only counts for the limit and two frames, from its last good frame or from when this fiber last locked or slipped. If it was on this fiber's stream, a damaged frame here starts that time again too.
+- To become `wrong_stream`, a fiber also has to be outvoted with every fiber that may be from its own sender counted in its favor. That's one whose stream hasn't yet run beside its own for longer than the limit. If that one is unlocked, it only counts for the limit and two frames, from when it lost its lock or from when this fiber last locked or slipped. If it was on this fiber's stream, a damaged frame here starts that time again too.
 - A `wrong_stream` fiber stays so through restarts while it's outvoted, unless the limit is raised to the time that it's known to have run beside another stream. Across a restart, that's only remembered against one rival fiber at a time. A break is judged by the limit at the time that it ends.
 - For as long as the limit, a fiber that has changed streams still counts in favor of those on its old one. With a delay past the limit, the two streams can run side by side for long enough, and then on two lanes both fibers are `wrong_stream` until the restart has reached both, unless one is to blame as `early`.
 - A fiber reads nothing while it holds a frame, which can be for as long as the limit. So its status can be that old, or as old as an earlier limit until what was waiting has been read, and two fibers that are swapped can be `duplicate_lane` meanwhile. After a fiber has carried another link's signal, up to the limit's worth of intact rows can be lost too, as part of the gap.

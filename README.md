@@ -100,6 +100,10 @@ A fiber that's more than `max_delay` behind the earliest is `late`. But one that
 
 A receiver only sees differences between fibers, so it has to see the jump against a fiber that's locked and hasn't moved since the link last delivered. If it never does, the others are called `late`. That happens if the link has never aligned, or if the sender restarts or all the others slip before the jump is seen.
 
+A restart, a pause or a capture overrun that affects every fiber alike gets none blamed. So a fiber that seems to have moved stays `ok`, with a delay of 0, until the others have been read past the same point. On a link that was flowing, that puts off a true verdict by at most three frames. On one that's already down it can take as long as the limit, since the same break could reach another fiber that much later.
+
+Samples that a capture *adds* to every fiber at one moment aren't covered. With delays of several frames, they can still bring a brief false `late` or `wrong_stream`. So can a sender that drops bits just after another break, with `late` or `early`.
+
 Once a fiber has been `early`, it never gets an untouched one blamed until the link next aligns, however often it's mended or the sender restarts. The signal leaves two cases open. If a restart hides which fiber moved, it's taken to be that one. And a pause of exactly the bits that it dropped looks as if it was mended and all the others grew, so they're `late`.
 
 ## What's proved
@@ -130,13 +134,13 @@ Noticing a stall, and remembering the last row through it, are only tested.
 
 **Blame**
 
-Delays are only compared between fibers of one stream.
+Delays are only compared between fibers of one stream. These verdicts are proved as they're first worked out. A new one is then held back while a restart, a pause or an overrun could explain it, and that step is only tested.
 - A fiber is `early` in just two cases:
   - It's more than the limit ahead of a fiber that hasn't moved since the link last worked, and whose delay then was within the present limit.
   - It's a *suspect*, and is more than the limit ahead of a fiber that would be `ok` with the suspects left out. A suspect has been called `early` since the link last aligned, and isn't known to be back in its place.
 - Delay is measured from the earliest fiber that isn't `early`, and a fiber is `late` exactly when its delay is over the limit.
 - No fiber is `late` or `early` if all are within the limit of each other. Nor is one that worked within it and hasn't moved, or that would be `ok` with the suspects left out.
-- A fiber only becomes `wrong_stream` if its stream has run beside another for longer than the limit. Once that fiber has itself run so long, it loses the vote exactly when another stream is on at least as many fibers. That last part isn't proved just after another fiber has left its stream, as in a restart. It's only tested that the verdict then waits for fibers that may be from its own sender, and comes in the end.
+- A fiber only becomes `wrong_stream` if its stream has run beside another for longer than the limit. Once that fiber has itself run so long, it loses the vote exactly when another stream is on at least as many fibers. That last part isn't proved just after another fiber has left its stream, as in a restart.
 
 These rules work from what the receiver has recorded of each fiber. It's only tested that the record is right and up to date: when its last good frame came, whether it's wired right, whether it has moved or is a suspect, and how long it has carried its stream.
 
@@ -165,7 +169,7 @@ It's only tested that health follows the new limit at once, including whether a 
 - That a fiber which has been `early` gets no untouched one blamed, through repairs, relapses, darkness and restarts.
 - That the checks under random faults also pass while the limit changes at random, and that limits which the delays are within cost no byte.
 - That a higher limit gives the rows that it promises, however many restarts a fiber is behind, and after a fiber has had another link's signal.
-- That restarts, darkness, pauses and lost samples get none of a sender's fibers blamed, even beside fewer of another's.
+- That restarts, darkness, pauses and lost samples get none of a sender's fibers blamed, even beside fewer of another's, and that true verdicts still come.
 - That a restart with every delay within the limit gets nobody blamed, and costs nothing of the new stream. NOTES.md gives a case in which a very short stream costs a gap in the next.
 
 ## What's checked at run time

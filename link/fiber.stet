@@ -4,6 +4,7 @@ must only panic explicitly
 
 import ./blame { DelayLimit, Lag, Timing }
 import ./blocks { Scrambled, Words, frame_bits }
+import ./breaks { Break }
 import ./fading { Fading }
 import ./frame { Counter, Marker, StreamId }
 import ./queue { Capacity, Queue }
@@ -54,8 +55,7 @@ pub type Fiber {
   pub readonly counts: Counts = Counts {},
   pub readonly fading: Fading = Fading(),
   state: State = :hunting,
-  locked_at: Counter = 0,   // Or when it last slipped, if that was later.
-  resumed_at: Counter = 0,  // The same, or its first good frame since a damaged one.
+  lock_changed_at: Counter = 0,  // When it last gained or lost its lock, or slipped.
   damaged_in_a_row: Counter = 0,
   pub readonly last_delivered: Arrival? = none,
   is_in_place: Bool = false,  // Its lag was still that frame's, when last seen on that stream.
@@ -63,6 +63,7 @@ pub type Fiber {
   // forged markers can make that too large to hold.
   pub readonly restart_shift: Int? = 0,
   pub readonly run: Run? = none,  // This outlasts the lock.
+  last_break: Break = Break {},
 }
   claim if @state is :holding(arrival) { arrival.clock <= @queue.clock }
 
@@ -140,15 +141,23 @@ pub fn Fiber.deliver(edit self, edit row: [u8]) {
   @release()
 }
 
-// Whether it's unlocked by a break that another fiber may have yet to reach, or may just have
-// passed.
+// Whether it's unlocked by a break that another fiber may be about to reach, or just past.
 pub fn Fiber.may_share_break_with(self, other: Fiber, limit: DelayLimit) -> Bool {
   theirs = other.lock() else return false
 
   // A short break in one stream needn't cost every fiber its lock.
-  passed_at = if @run?.stream_id == theirs.stream_id() { other.resumed_at } else { other.locked_at }
-  time_apart = min(@clock(), theirs.clock) - max(passed_at, @run?.last else 0)
+  is_one_stream = @run?.stream_id == theirs.stream_id()
+  passed_at = if is_one_stream { other.last_break.end } else { other.lock_changed_at }
+  time_apart = min(@clock(), theirs.clock) - max(@lock_changed_at, passed_at)
   @lock() is none and time_apart <= limit + lock_spread_bits
+}
+
+// Whether each of two fibers has been read past the other's last break.
+pub fn Fiber.is_comparable_with(self, other: Fiber, limit: DelayLimit) -> Bool {
+  mine = @run else return false
+  theirs = other.run else return false
+  @last_break.is_passed_by(theirs, mine, limit)
+    and other.last_break.is_passed_by(mine, theirs, limit)
 }
 
 // It's where it last worked, unless it moved just as its stream changed.
@@ -221,8 +230,15 @@ fn Fiber.hold(edit self, arrival: Arrival, limit: DelayLimit) {
     @restart_shift = @restart_shift?.checked_add(arrival.lag() - run.lag)
   }
 
-  if @lock()?.lag() != arrival.lag() { @locked_at = arrival.clock }
-  if @locked_at == arrival.clock or @damaged_in_a_row > 0 { @resumed_at = arrival.clock }
+  if @lock()?.lag() != arrival.lag() { @lock_changed_at = arrival.clock }
+  if @run?.stream_id != arrival.stream_id() {
+    @last_break = Break { end: arrival.clock }
+  } else if @run?.lag != arrival.lag() {
+    @last_break = Break { end: arrival.clock, before_slip: @run }
+  } else if @damaged_in_a_row > 0 {
+    @last_break.end = arrival.clock
+  }
+
   @run = rivals.extend(@run, arrival.stream_id(), arrival.clock, arrival.lag(), limit)
   @state = :holding(arrival)
 }
@@ -295,6 +311,7 @@ fn Fiber.read(edit self, limit: DelayLimit, edit scrambled: Scrambled) {
     @fading.add_frame(is_flawed: true)
     if not has_edges or @damaged_in_a_row >= damaged_frames_to_unlock {
       @state = :hunting
+      @lock_changed_at = clock
       @counts.lock_losses = frame.advanced(@counts.lock_losses, 1)
     }
   }

@@ -156,8 +156,33 @@ pub fn survey(fibers: [Fiber], reported: Reported, limit: DelayLimit, visit: fn(
       baseline = blame.baseline(timings[..fibers.size], timing.stream_id, limit)
     }
 
-    visit(health_of(fibers, i, wiring[..fibers.size], timings[..fibers.size], baseline, limit))
+    report = health_of(fibers, i, wiring[..fibers.size], timings[..fibers.size], baseline, limit)
+    is_new_blame = report.status is :late | :early and report.status != reported.statuses[i]
+    if is_new_blame and confirmed_status(i, fibers, timings, limit) != report.status {
+      visit(Health { ..report, status: :ok, delay: 0 })
+    } else {
+      visit(report)
+    }
   }
+}
+
+// What a fiber's delay makes it, going by just the fibers that it can be compared with yet.
+fn confirmed_status(
+  i: Size,
+  fibers: [Fiber],
+  timings: [Timing?; max_lanes],
+  limit: DelayLimit,
+) -> Status? {
+  require i < fibers.size <= max_lanes
+
+  var comparable = copy timings
+  for j, other in fibers {
+    if j != i and not other.is_comparable_with(fibers[i], limit) { comparable[j] = none }
+  }
+
+  mine = try timings[i]
+  baseline = try blame.baseline(comparable[..fibers.size], mine.stream_id, limit)
+  delay_status(mine.lag - baseline, limit)
 }
 
 // How long a `wrong_stream` fiber's stream is known to have run beside another, which its verdict

@@ -17,6 +17,9 @@ pub data Run {
   previous_stream: StreamId?,  // The one that the fiber carried before.
 }
 
+// When its last frame was sent, by its sender's clock.
+pub fn Run.last_sent(self) -> Int { @last - @lag }
+
 // A run's good frames can be this much more than the limit apart, so that a slip doesn't end it.
 const spare_bits = 3 * frame_bits
 

@@ -42,6 +42,25 @@ test "samples that just one fiber loses make it early" {
   expect link.finish() == rig.Recording {} and link.verdicts() == [(:ok, 0), (:early, -7948)]
 }
 
+test "an overrun before every fiber has locked doesn't make the first one back wrong" {
+  var lanes = back_to_back([40], 5), receiver = Receiver(5, 3882)
+  for i in 3..5 { lanes[i] = back_to_back([40], 5, first_id: 9)[i] }
+  var fibers = delayed(lanes, [0, 0, 1335, 3882, 2521])
+  for edit fiber in fibers { fiber.remove_range(2 * frame_bytes, 14 * frame_bytes - 33) }
+  recording = play(edit receiver, fibers)
+  expect [0, 1, 2].all(fiber => recording.never_blames(fiber))
+}
+
+test "a pause that an overrun just cancels gets nobody blamed" {
+  var lanes = back_to_back([40], 4), receiver = Receiver(4, 49)
+  for edit lane in lanes { splice(edit lane, 20 * frame_bits, 0, frame_bits) }
+  lanes[3] = back_to_back([40], 4, first_id: 9)[3]
+  var fibers = delayed(lanes, [49, 0, 38, 0])
+  for edit fiber in fibers { fiber.remove_range(23 * frame_bytes, 24 * frame_bytes) }
+  recording = play(edit receiver, fibers)
+  expect [0, 1, 2].all(fiber => recording.never_blames(fiber))
+}
+
 // The first three happen at the sender. An overrun loses the same samples of every fiber.
 type Mishap = restart | darkness | pause | overrun
 type Mishaps = List<Mishap> where it.size <= 4

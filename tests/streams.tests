@@ -91,13 +91,13 @@ test "a fiber whose partners stay dark loses their votes after the limit and two
   var fibers = stream(1, 4, 80), receiver = Receiver(4, limit_frames * frame_bits)
   fibers[3] = stream(9, 4, 80)[3]
   for i in 0..2 { fibers[i][30 * frame_bytes..].fill(0) }
-  var last_frames = List<Int>()
+  var good_frames = List<Int>()
   receiver.receive(fibers.map(fiber => fiber[..]), event => {
     if event is :status(health) and health.fiber == 2 and health.status is :wrong_stream {
-      last_frames.push(health.counts.good_frames)
+      good_frames.push(health.counts.good_frames)
     }
   })
 
-  expect last_frames == [32 + limit_frames]
+  expect good_frames == [33 + limit_frames]
   expect statuses(receiver) == [:unlocked, :unlocked, :wrong_stream, :wrong_stream]
 }
