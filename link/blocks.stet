@@ -322,11 +322,11 @@ fn find_edge(window: [u8], shift: Shift) -> Size? {
   claim if result is some(edge) { edge < block_bits }
   claim every edge in 0..block_bits { (result == edge) == is_best_edge(window, shift, edge) }
 
-  // The places with no invalid header so far, and those with at most one.
   var perfect = Places {}, nearly = Places {}
   for block in 0..lock_blocks {
+    // A place stays in one set until its first invalid header, and in the other until its second.
     invariant marks_edges(window, shift, block, perfect, false)
-    invariant marks_edges(window, shift, block, nearly, true)
+      and marks_edges(window, shift, block, nearly, true)
 
     bit = shift + block * block_bits
     valid = Places {

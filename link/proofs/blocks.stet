@@ -191,15 +191,6 @@ proof fn narrows_edges(
 
   claim marks_edges(window, shift, count + 1, perfect.both(valid), false)
   claim marks_edges(window, shift, count + 1, nearly.both(valid).either(perfect), true)
-
-  prove every place in 0..66 {
-    perfect.both(valid).has(place) == has_valid_headers(window, shift + place, count + 1, false)
-  }
-
-  prove every place in 0..66 {
-    nearly.both(valid).either(perfect).has(place)
-      == has_valid_headers(window, shift + place, count + 1, true)
-  }
 }
 
 proof fn no_edge_is_left(window: [u8], shift: Shift, count: Size, nearly: Places) {
