@@ -51,6 +51,6 @@
 - A `wrong_stream` fiber stays so through restarts while it's outvoted, unless the limit is raised to the time that it's known to have run beside another stream. Across a restart, that's only remembered against one rival fiber at a time. A break is judged by the limit at the time that it ends.
 - For as long as the limit, a fiber that has changed streams still counts in favor of those on its old one. With a delay past the limit, the two streams can run side by side for long enough, and then on two lanes both fibers are `wrong_stream` until the restart has reached both, unless one is to blame as `early`.
 - A fiber reads nothing while it holds a frame, which can be for as long as the limit. So its status can be that old, or as old as an earlier limit until what was waiting has been read, and two fibers that are swapped can be `duplicate_lane` meanwhile. After a fiber has carried another link's signal, up to the limit's worth of intact rows can be lost too, as part of the gap.
-- Which of two streams is the newer is only ever guessed under the lowest limit at which the link has been down, as it is before it first aligns. Any higher limit counts as raised, and adds nothing to the losses in the lines before and after this one.
+- Which of two streams is the newer is only ever guessed under the lowest limit at which the link has been down, as it is before it first aligns. Any higher limit counts as raised, and doesn't make a wrong guess cost more.
 - Before the link has ever aligned, a stream that was only seen on fibers which are late by more than its whole length is taken for the newer of two. Up to twice the limit's worth of the next stream is then lost, and reported as a gap. The same can happen later if the delays change by more than a stream's length.
 - Clocks, positions and error counts go up to 2^62, which is 14 years at 10 Gb/s on a lane. Past that, either end panics.

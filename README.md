@@ -63,7 +63,7 @@ The call replaces the queues, one at a time, so the receiver then takes what a n
 
 It undoes up to four flipped bits in a frame, or any damage within 32 bits in a row. That's counted on the wire, over the frame and the 58 bits before it. Such a frame is good, and counts in both `good_frames` and `repaired_frames`. Worse damage nearly always costs its row.
 
-A fiber with one flip at the same place in every frame still locks in time for a stream's first byte. Two or more that keep hitting its headers can stop it from locking, though they don't break a lock.
+A fiber with one flip at the same place in every frame still locks in time for a stream's first byte. Small damage that keeps flipping two or more header bits can stop it from locking, though it doesn't break a lock.
 
 | Flipped bits | Lost with repair off | With it on |
 |-|-|-|
@@ -84,7 +84,7 @@ These are for four lanes, from main memory, on one Xeon core. They were up to 45
 | Receiving a flip or a burst in every frame | | 1.5 GB/s |
 | Receiving four flips in every frame | | 1.2 GB/s |
 
-A miswired link is slower: on 32 lanes, two senders take about twice as long, and 17 or more take up to 20 times.
+A miswired link is slower: on 32 lanes, two senders take about twice as long, and 17 or more take up to 20 times. With a limit of many frames, that many senders can take far longer.
 
 ## Stream ids
 Give each new sender an id from 0 to 2^32 - 1, which neither another sender nor an earlier run of this one has used. Either draw it at random on each start, as above, or put the sender's own number in the high bits and a saved count of its starts in the low ones. Ids have no order.
@@ -100,7 +100,7 @@ A fiber that's more than `max_delay` behind the earliest is `late`. But one that
 
 A receiver only sees differences between fibers, so it has to see the jump against a fiber that's locked and hasn't moved since the link last delivered. If it never does, the others are called `late`. That happens if the link has never aligned, or if the sender restarts or all the others slip before the jump is seen.
 
-A restart, a pause or a capture overrun that affects every fiber alike gets none blamed. So a fiber that seems to have moved stays `ok`, with a delay of 0, until the others have been read past the same point. On a link that was flowing, that puts off a true verdict by at most three frames. On one that's already down it can take as long as the limit, since the same break could reach another fiber that much later.
+With every delay within the limit, a restart, a pause or a capture overrun that affects every fiber alike gets none blamed. So a fiber that seems to have moved stays `ok`, with a delay of 0, until the others have been read past the same point. On a link that was flowing, that puts off a true verdict by at most three frames. On one that's already down it can take as long as the limit, since the same break could reach another fiber that much later.
 
 Samples that a capture *adds* to every fiber at one moment aren't covered. With delays of several frames, they can still bring a brief false `late` or `wrong_stream`. So can a sender that drops bits just after another break, with `late` or `early`.
 
