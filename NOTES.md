@@ -1,24 +1,22 @@
 # Notes
 
-## Open questions
-- **Should a flipped header count as a repair?** Until now it only counted in `wrong_headers`, but the ticket's case 3 flips nothing but headers, and wants the fiber to be fading. So with repair on, such a frame now counts toward fading. It still isn't in `repaired_frames`, and with repair off it still doesn't count toward fading.
-
 ## Rules that must always hold
 1. However the fibers are plugged in, and with any delays within the limit, I get exactly the bytes that were sent.
-2. I get nothing while a lane is known to be unlocked.
-3. No byte goes missing silently: I'm told when delivery stops, of every change of stream, and exactly which bytes were lost, however long the link was down.
-4. Excess delay is reported against the fiber that caused it, however long it is, and stays so.
-5. I never get damaged bytes, or bytes in the wrong place, as far as a 32-bit checksum can tell.
+2. With repair on or off, I never get damaged or misplaced bytes, or any bytes while a lane is known to be unlocked. No row mixes streams with different ids, or frames with repair on and off.
+   *Limit:* damage is only caught as far as a 32-bit checksum can tell, and streams that share an id can't be told apart.
+3. No byte goes missing silently. I'm told when delivery stops, when it goes on with another stream, and exactly which bytes were lost, however long the link was down.
+   *Limit:* I'm not told how much an old stream sent after it stalled, or of a stream that never gave a whole row.
+4. Excess delay is reported against the fiber that caused it, however long it is, and stays so. Until the link next aligns, a fiber that has been `early` never gets an untouched one blamed, however often it's mended or the sender restarts.
+   *Limit:* a jump ahead has to be seen against a fiber that hasn't moved, or else the others are `late`. They're also `late` after a pause of exactly the bits that an `early` fiber dropped. A move that a restart hides is put down to the fiber that has been `early`.
+5. With every delay within the limit, a restart, a pause or lost samples that affect all of a sender's fibers alike get none of them blamed.
+   *Limit:* samples that a capture adds, or bits that a sender drops just after another break, can bring a brief false verdict.
 6. How I cut the input into chunks makes no difference to what I get.
 7. Nothing that arrives on a fiber can crash the receiver, hang it or make it use more memory.
-8. I never get a row made from streams with different ids, or from frames with repair on and off.
-9. With repair on and the fibers locked, small damage costs me no byte and no lock, even in every frame of every fiber.
-10. Repair never gives me wrong or misplaced bytes, or anything while a lane is known to be unlocked.
-11. Setting the limit clears no lock, total or fading warning, and doesn't move my position in the stream.
-12. Setting the limit to the value that it already has makes no difference to what I get.
-13. Raising the limit further than the link needs doesn't cost me rows that I'm promised.
-14. Until the link next aligns, a fiber that has been `early` never gets an untouched one blamed, however often it's mended or the sender restarts.
-15. With every delay within the limit, a restart, a pause or lost samples that affect all of a sender's fibers alike get none of them blamed.
+   *Limit:* either end panics when one of its own counters passes 2^62.
+8. With repair on and the fibers locked, small damage costs me no byte and no lock, even in every frame of every fiber.
+9. Setting the limit clears no lock, total or fading warning, and doesn't move my position in the stream. Setting the value that it already has makes no difference at all.
+10. If a higher limit makes every fiber `ok`, I get every intact row of which no fiber had yet been given any part, however much further it's raised than the link needs.
+    *Limit:* where the fibers carry different streams, rows can be lost, as a reported gap, if the delay between them was never measured or has changed unseen.
 
 ## Other rules
 - The wire format is the package's own: Ethernet's 66-bit blocks and its scrambler, on each lane separately, and a marker with a clock and a stream id. A frame carries 992 bytes in its 1,056, or 976 with repair on.
