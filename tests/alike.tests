@@ -61,6 +61,16 @@ test "a pause that an overrun just cancels gets nobody blamed" {
   expect [0, 1, 2].all(fiber => recording.never_blames(fiber))
 }
 
+test "a pause just after one fiber has been dark gets nobody blamed" {
+  var lanes = back_to_back([200], empty_rows: 1), receiver = Receiver(2, 1000)
+  lanes[1][15 * frame_bytes..20 * frame_bytes].fill(0)
+  for edit lane in lanes { splice(edit lane, 20 * frame_bits + 4000, 0, 660) }
+  recording = play(edit receiver, delayed(lanes, [0, 900]))
+  expect recording.gaps() == ["lost 13888..{13_888 + 15_872}"]
+  expect recording.bytes == rig.without(stream_bytes(1, 200), 13_888, 15_872)
+  expect recording.blames_nobody()
+}
+
 // The first three happen at the sender. An overrun loses the same samples of every fiber.
 type Mishap = restart | darkness | pause | overrun
 type Mishaps = List<Mishap> where it.size <= 4

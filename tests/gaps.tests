@@ -107,3 +107,14 @@ test "a sender that restarts is reported, and its new stream is whole" {
   expect recording.blames_nobody()
   expect recording.bytes == concat([first[..rows(2)], second[..]])
 }
+
+test "swapping two unevenly delayed fibers and back loses intact rows, as part of the gap" {
+  var fibers = rig.delayed(rig.back_to_back([200], empty_rows: 24), [0, 200_000])
+  (start, end) = (40 * rig.frame_bytes, 43 * rig.frame_bytes)
+  before = copy fibers
+  for i, edit fiber in fibers { fiber[start..end].copy_from(before[1 - i][start..end]) }
+  var receiver = Receiver(2, 200_000)
+  recording = play(edit receiver, fibers)
+  expect recording.gaps() == ["lost 15872..{15_872 + 55_552}"]
+  expect recording.bytes == rig.without(rig.stream_bytes(1, 200), 15_872, 55_552)
+}

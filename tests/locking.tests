@@ -29,6 +29,22 @@ test "a fiber with a flipped header in each frame comes back after it's dark" {
   expect recording.bytes == concat([bytes[..81_984], bytes[repair_rows(46)..]])
 }
 
+test "two flipped headers in each frame prevent a lock, but don't break one" {
+  bytes = random_bytes(repair_rows(200))
+  var fibers = lanes_of(bytes, 2, has_repair: true), receiver = Receiver(2, 1000)
+  first_frame = each(0, 20)
+  for bit in [660, 1320] { flip_in_each_frame(edit fibers[1], bit, first_frame) }
+  recording = play(edit receiver, fibers)
+  health = receiver.health()[1]
+  if first_frame == 0 {
+    expect recording.flow == [] and recording.statuses == ["0 ok"] and health.status == :unlocked
+  } else {
+    expect recording.flow == ["aligned", "390400 bytes"] and recording.bytes == bytes
+    expect health.status == :ok and health.is_fading
+    expect health.counts.wrong_headers == 376 and health.counts.repaired_frames == 0
+  }
+}
+
 test "wherever the flip is, a receiver that's listening gets the first byte" {
   lanes = lanes_of("first", 1, has_repair: true)
   var rng = random.new(1)

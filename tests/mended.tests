@@ -64,3 +64,18 @@ test "a fiber that has been early never gets an untouched one blamed" (seed: u32
     if delay == 0 { expect link.verdicts()[faulty] == (:ok, 0) }
   }
 }
+
+test "a pause only gets the others blamed if it's exactly the bits that an early fiber dropped" {
+  pause = each(5001, 5000)
+  var fibers = back_to_back([200], 3)
+  for edit fiber in fibers { splice(edit fiber, 40 * frame_bits, 0, pause) }
+  splice(edit fibers[0], 20 * frame_bits, 5000, 0)
+  var link = Session { receiver: Receiver(3, 1000), fibers }
+  recording = link.run_to(100)
+  if pause == 5000 {
+    expect link.verdicts() == [(:ok, 0), (:late, 5000), (:late, 5000)]
+  } else {
+    expect link.verdicts() == [(:early, -5000), (:ok, 0), (:ok, 0)]
+    expect recording.never_blames(1) and recording.never_blames(2)
+  }
+}

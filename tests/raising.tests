@@ -98,3 +98,30 @@ test "whenever a fiber has another link's signal, a higher limit costs no row af
   first_intact = max(start + size + 1 - 8, 0)
   expect link.finish().bytes.ends_with(stream_bytes(1, 60, lanes)[rows(first_intact, lanes)..])
 }
+
+test "a moment of another link's signal costs more under a generous limit, unless it was raised" {
+  (first_limit, limit, gap_size) =
+    each((1000, 1000, 7936), (1_000_000, 1_000_000, 196_416), (1000, 1_000_000, 7936))
+  var fibers = back_to_back([200])
+  foreign = back_to_back([200], first_id: 2)[1]
+  fibers[1][20 * frame_bytes..23 * frame_bytes].copy_from(
+    foreign[20 * frame_bytes..23 * frame_bytes]
+  )
+  var link = Session { receiver: Receiver(2, first_limit), fibers }
+  start = link.run_to(10)
+  link.receiver.set_max_delay(limit)
+  rest = link.finish()
+  expect start.gaps() + rest.gaps() == ["lost 23808..{23_808 + gap_size}"]
+  expect start.bytes + rest.bytes == rig.without(stream_bytes(1, 200), 23_808, gap_size)
+  if first_limit == 1_000_000 { expect rest.statuses == [] }
+}
+
+test "a higher limit doesn't wait out a delay that was never measured" {
+  var lanes = back_to_back([200], empty_rows: 24)
+  lanes[1][..30 * frame_bytes].copy_from(back_to_back([22], first_id: 2)[1])
+  var link = Session { receiver: Receiver(2, 1000), fibers: delayed(lanes, [0, 200_000]) }
+  expect link.run_to(30).flow == []
+
+  link.receiver.set_max_delay(1_000_000)
+  expect resumes(link.finish(), stream_bytes(1, 200), 0, 89_280)
+}

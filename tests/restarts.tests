@@ -165,6 +165,21 @@ test "a short stream that the punctual fiber missed costs nothing of the next" {
   expect play(edit receiver, cable.carry(lanes, strands)).bytes == first + last
 }
 
+test "a stream that never gives a whole row is lost with no event of its own" {
+  var fibers = rig.back_to_back([50, 50, 50]), receiver = Receiver(2, 1000)
+  fibers[1][58 * frame_bytes..116 * frame_bytes].fill(0)
+  recording = play(edit receiver, fibers)
+  expect recording.flow == [
+    "aligned",
+    "{rows(50)} bytes",
+    "stalled at {rows(50)}",
+    "aligned",
+    "rewound to 0",
+    "{rows(50)} bytes",
+  ]
+  expect recording.bytes == rig.stream_bytes(1, 50) + rig.stream_bytes(3, 50)
+}
+
 test "a fiber that grows by more than the stream's age is late only if it's over the limit" {
   bytes = random_bytes(rows(60))
   (limit, status) = each((20 * frame_bits, Status.ok), (20 * frame_bits - 1, Status.late))

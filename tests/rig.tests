@@ -19,6 +19,11 @@ pub fn random_bytes(size: Size, seed: Int = 1) -> List<u8> {
   rng.bytes(size)
 }
 
+// What's left of a stream after a gap.
+pub fn without(sent: [u8], gap_start: Size, gap_size: Size) -> List<u8> {
+  concat([sent[..gap_start], sent[gap_start + gap_size..]])
+}
+
 pub fn lanes_of(
   bytes: [u8],
   lane_count: Int,
@@ -121,6 +126,8 @@ pub fn Recording.add(edit self, event: Event) {
     :status(_) => return
   })
 }
+
+pub fn Recording.gaps(self) -> List<Text> { @flow.filter(line => line.starts_with("lost")) }
 
 pub fn Recording.blames_nobody(self) -> Bool {
   @statuses.all(line => line.ends_with(" ok") or line.ends_with(" unlocked"))
