@@ -8,7 +8,7 @@ must only panic explicitly
 import ./blame { DelayLimit }
 import ./blocks { block_bits, frame_bits }
 import ./frame { Counter }
-import ./rivals { Run }
+import ./run { Run }
 
 // An earlier fiber can be read as much as the limit behind, which is too long to keep back `late`.
 const max_wait_bits = 3 * frame_bits

@@ -6,7 +6,7 @@
 
 must only panic explicitly
 
-import ./fiber { Arrival, Fiber }
+import ./fiber { Fiber }
 import ./frame { Counter, Row, max_lanes }
 import ./queue { Capacity }
 import ./blame { DelayLimit }

@@ -9,7 +9,7 @@ import ./fading { Fading }
 import ./frame { Counter, Marker, StreamId }
 import ./queue { Capacity, Queue }
 import ./repair
-import ./rivals { Run }
+import ./run { Arrival, Run }
 
 // Either of these loses the lock. A slip spoils the headers, unless it's by a whole number of
 // blocks, while a flipped bit spoils one header or at most two frames.
@@ -35,13 +35,6 @@ spec fn Counts.frames_since(self, before: Counts, has_repair: Bool) -> [Bool] {
   has_wrong_header = @wrong_headers > before.wrong_headers
   [@repaired_frames > before.repaired_frames or (has_repair and has_wrong_header)]
 }
-
-// A good frame's marker, and when it came by the fiber's own clock.
-pub data Arrival { marker: Marker, clock: Counter }
-
-pub fn Arrival.lag(self) -> Lag { @clock - @marker.row.time }
-
-pub fn Arrival.stream_id(self) -> StreamId { @marker.row.stream_id }
 
 type State =
   | hunting
@@ -239,7 +232,12 @@ fn Fiber.hold(edit self, arrival: Arrival, limit: DelayLimit) {
     @last_break.end = arrival.clock
   }
 
-  @run = rivals.extend(@run, arrival.stream_id(), arrival.clock, arrival.lag(), limit)
+  @run = if @run is some(same) and same.stream_id == arrival.stream_id() {
+    same.then(arrival, limit)
+  } else {
+    Run(arrival, @run?.stream_id)
+  }
+
   @state = :holding(arrival)
 }
 

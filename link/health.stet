@@ -5,7 +5,8 @@ must only panic explicitly
 import ./blame { DelayLimit, Lag, Timing, is_early }
 import ./fiber { Counts, Fiber }
 import ./frame { Lane, StreamId, max_lanes }
-import ./rivals { Run }
+import ./rivals
+import ./run { Run }
 
 // The first that applies, in this order. Rows are only delivered while every fiber is `ok`.
 pub type Status =

@@ -6,9 +6,9 @@
 must only panic explicitly
 
 import ./blame { DelayLimit }
-import ./fiber { Arrival, Fiber }
+import ./fiber { Fiber }
 import ./frame { max_lanes }
-import ./rivals { Run }
+import ./run { Arrival, Run }
 
 // The runs that are remembered of one fiber. Each is the last on its stream.
 data Past {

@@ -4,34 +4,10 @@
 
 must only panic explicitly
 
-import ./blame { DelayLimit, Lag }
+import ./blame { DelayLimit }
 import ./blocks { frame_bits }
-import ./frame { Counter, StreamId }
-
-// A stretch for which a fiber has carried one stream, by when its first and last good frames came.
-pub data Run {
-  stream_id: StreamId,
-  first: Counter,
-  last: Counter,
-  lag: Lag,                    // That of its last frame.
-  previous_stream: StreamId?,  // The one that the fiber carried before.
-}
-
-// When its last frame was sent, by its sender's clock.
-pub fn Run.last_sent(self) -> Int { @last - @lag }
-
-// A run's good frames can be this much more than the limit apart, so that a slip doesn't end it.
-const spare_bits = 3 * frame_bits
-
-// Returns the run that a fiber is on after a good frame.
-pub fn extend(run: Run?, stream_id: StreamId, clock: Counter, lag: Lag, limit: DelayLimit) -> Run {
-  if run is some(same) and same.stream_id == stream_id {
-    is_unbroken = clock - same.last <= limit + spare_bits
-    return Run { ..same, first: if is_unbroken { same.first } else { clock }, last: clock, lag }
-  }
-
-  Run { stream_id, first: clock, last: clock, lag, previous_stream: run?.stream_id }
-}
+import ./frame { StreamId }
+import ./run { Run }
 
 // For how many bits two different streams' good frames have been coming together.
 spec fn overlap(a: Run, b: Run) -> Int {
