@@ -8,7 +8,7 @@ must only panic explicitly
 import ./blame { DelayLimit }
 import ./blocks { block_bits, frame_bits }
 import ./frame { Counter }
-import ./run { Run }
+import ./run { Arrival, Run }
 
 // An earlier fiber can be read as much as the limit behind, which is too long to keep back `late`.
 const max_wait_bits = 3 * frame_bits
@@ -18,6 +18,15 @@ pub data Break {
   end: Counter = 0,  // When the first good frame after it came.
   // The fiber's run until its lag last changed, if that was on this stream.
   before_slip: Run? = none,
+}
+
+// Records a good frame that goes on with the stream of `run`.
+pub fn Break.add_frame(edit self, arrival: Arrival, run: Run, follows_damage: Bool) {
+  if arrival.lag() != run.lag {
+    self = Break { end: arrival.clock, before_slip: run }
+  } else if follows_damage {
+    @end = arrival.clock
+  }
 }
 
 // Whether a witness has had a good frame since it would have met the same break. `own` is the run

@@ -2,14 +2,14 @@
 
 must only panic explicitly
 
-import ./blame { DelayLimit, Lag, Timing }
+import ./blame { DelayLimit, Timing }
 import ./blocks { Scrambled, Words, frame_bits }
-import ./breaks { Break }
 import ./fading { Fading }
 import ./frame { Counter, Marker, StreamId }
+import ./past { Past }
 import ./queue { Capacity, Queue }
 import ./repair
-import ./run { Arrival, Run }
+import ./run { Arrival }
 
 // Either of these loses the lock. A slip spoils the headers, unless it's by a whole number of
 // blocks, while a flipped bit spoils one header or at most two frames.
@@ -47,16 +47,9 @@ pub type Fiber {
   words: Words = [0; 1024],
   pub readonly counts: Counts = Counts {},
   pub readonly fading: Fading = Fading(),
+  pub readonly past: Past = Past(),
   state: State = :hunting,
-  lock_changed_at: Counter = 0,  // When it last gained or lost its lock, or slipped.
   damaged_in_a_row: Counter = 0,
-  pub readonly last_delivered: Arrival? = none,
-  is_in_place: Bool = false,  // Its lag was still that frame's, when last seen on that stream.
-  // How much its lag has changed by from one stream to the next, in all since that frame. Only
-  // forged markers can make that too large to hold.
-  pub readonly restart_shift: Int? = 0,
-  pub readonly run: Run? = none,  // This outlasts the lock.
-  last_break: Break = Break {},
 }
   claim if @state is :holding(arrival) { arrival.clock <= @queue.clock }
 
@@ -129,8 +122,7 @@ pub fn Fiber.deliver(edit self, edit row: [u8]) {
 
   arrival = @held() else panic("only a held frame can be delivered")
   frame.gather(@words, arrival.marker.lane, arrival.marker.lane_count, edit row)
-  @last_delivered = arrival
-  (@is_in_place, @restart_shift) = (true, 0)
+  @past.add_delivery(arrival)
   @release()
 }
 
@@ -139,32 +131,16 @@ pub fn Fiber.may_share_break_with(self, other: Fiber, limit: DelayLimit) -> Bool
   theirs = other.lock() else return false
 
   // A short break in one stream needn't cost every fiber its lock.
-  is_one_stream = @run?.stream_id == theirs.stream_id()
-  passed_at = if is_one_stream { other.last_break.end } else { other.lock_changed_at }
-  time_apart = min(@clock(), theirs.clock) - max(@lock_changed_at, passed_at)
+  is_one_stream = @past.run?.stream_id == theirs.stream_id()
+  passed_at = if is_one_stream { other.past.last_break.end } else { other.past.lock_changed_at }
+  time_apart = min(@clock(), theirs.clock) - max(@past.lock_changed_at, passed_at)
   @lock() is none and time_apart <= limit + lock_spread_bits
-}
-
-// Whether each of two fibers has been read past the other's last break.
-pub fn Fiber.is_comparable_with(self, other: Fiber, limit: DelayLimit) -> Bool {
-  mine = @run else return false
-  theirs = other.run else return false
-  @last_break.is_passed_by(theirs, mine, limit)
-    and other.last_break.is_passed_by(mine, theirs, limit)
-}
-
-// It's where it last worked, unless it moved just as its stream changed.
-pub fn Fiber.seems_in_place(self) -> Bool {
-  run = @run else return false
-  @is_in_place and @last_delivered is some(last) and @restart_shift == run.lag - last.lag()
 }
 
 // A place with a lag over `max_lag` only worked under a higher limit, so it doesn't count.
 pub fn Fiber.timing(self, is_suspect: Bool, max_lag: Int) -> Timing? {
   arrival = try @lock()
-  is_steady = @is_in_place
-    and arrival.stream_id() == @last_delivered?.stream_id()
-    and arrival.lag() <= max_lag
+  is_steady = @past.place.movement(arrival) is :unmoved and arrival.lag() <= max_lag
   Timing {
     stream_id: arrival.stream_id(),
     lag: arrival.lag(),
@@ -212,33 +188,6 @@ fn Fiber.hunt(edit self) {
   skip = blocks.find_frame(@queue.window(), @queue.shift())
   @queue.skip(skip else frame_bits)
   if skip is not none { @state = :confirming }
-}
-
-fn Fiber.hold(edit self, arrival: Arrival, limit: DelayLimit) {
-  proved require arrival.clock <= @queue.clock
-
-  if @last_delivered is some(last) and last.stream_id() == arrival.stream_id() {
-    (@is_in_place, @restart_shift) = (arrival.lag() == last.lag(), 0)
-  } else if @run is some(run) and run.stream_id != arrival.stream_id() {
-    @restart_shift = @restart_shift?.checked_add(arrival.lag() - run.lag)
-  }
-
-  if @lock()?.lag() != arrival.lag() { @lock_changed_at = arrival.clock }
-  if @run?.stream_id != arrival.stream_id() {
-    @last_break = Break { end: arrival.clock }
-  } else if @run?.lag != arrival.lag() {
-    @last_break = Break { end: arrival.clock, before_slip: @run }
-  } else if @damaged_in_a_row > 0 {
-    @last_break.end = arrival.clock
-  }
-
-  @run = if @run is some(same) and same.stream_id == arrival.stream_id() {
-    same.then(arrival, limit)
-  } else {
-    Run(arrival, @run?.stream_id)
-  }
-
-  @state = :holding(arrival)
 }
 
 fn Fiber.read(edit self, limit: DelayLimit, edit scrambled: Scrambled) {
@@ -290,7 +239,10 @@ fn Fiber.read(edit self, limit: DelayLimit, edit scrambled: Scrambled) {
   opened = if has_edges { repair.open(edit scrambled, edit @words) } else { none }
 
   if opened is some(good) {
-    @hold(Arrival { marker: good.marker, clock }, limit)
+    arrival = Arrival { marker: good.marker, clock }
+    was_locked = @lock() is not none
+    @past.add_frame(arrival, was_locked, follows_damage: @damaged_in_a_row > 0, limit: limit)
+    @state = :holding(arrival)
     @damaged_in_a_row = 0
     @counts.good_frames = frame.advanced(@counts.good_frames, 1)
     @counts.wrong_headers = frame.advanced(@counts.wrong_headers, wrong_headers)
@@ -309,7 +261,7 @@ fn Fiber.read(edit self, limit: DelayLimit, edit scrambled: Scrambled) {
     @fading.add_frame(is_flawed: true)
     if not has_edges or @damaged_in_a_row >= damaged_frames_to_unlock {
       @state = :hunting
-      @lock_changed_at = clock
+      @past.add_lock_loss(clock)
       @counts.lock_losses = frame.advanced(@counts.lock_losses, 1)
     }
   }

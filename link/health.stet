@@ -85,10 +85,12 @@ fn Reported.suspects(self, i: Size, fibers: [Fiber]) -> Bool {
   if not @was_early[i] { return false }
   for j, other in fibers {
     is_trusted = not @was_early[j] and other.stream_id() == fibers[i].stream_id()
-    if is_trusted and other.restart_shift != fibers[i].restart_shift { return true }
+    if is_trusted and other.past.place.restart_shift != fibers[i].past.place.restart_shift {
+      return true
+    }
   }
 
-  not fibers[i].seems_in_place()
+  fibers[i].lock() is some(latest) and fibers[i].past.place.movement(latest) is :moved
 }
 
 // Whether a fiber is outvoted even if it gets the vote of every fiber that may be from its sender.
@@ -113,7 +115,7 @@ fn Reported.is_surely_wrong(
   mine = runs[i] else return false
   var votes: [StreamId?; max_lanes] = [none; max_lanes]
   for j, other in fibers {
-    if other.run?.stream_id is some(theirs)
+    if other.past.run?.stream_id is some(theirs)
         and rivals.are_rival_streams(mine.stream_id, theirs, trusted[..runs.size], limit) {
       votes[j] = trusted[j]?.stream_id
     } else if runs[j] is not none or other.may_share_break_with(fibers[i], limit) {
@@ -130,7 +132,7 @@ pub fn survey(fibers: [Fiber], reported: Reported, limit: DelayLimit, visit: fn(
 
   var runs: [Run?; max_lanes] = [none; max_lanes]
   for i, fiber in fibers {
-    if fiber.lock()?.marker.lane_count == fibers.size { runs[i] = fiber.run }
+    if fiber.lock()?.marker.lane_count == fibers.size { runs[i] = fiber.past.run }
   }
 
   max_lag = max_working_lag(fibers, limit)
@@ -178,7 +180,7 @@ fn confirmed_status(
 
   var comparable = copy timings
   for j, other in fibers {
-    if j != i and not other.is_comparable_with(fibers[i], limit) { comparable[j] = none }
+    if j != i and not other.past.is_comparable_with(fibers[i].past, limit) { comparable[j] = none }
   }
 
   mine = try timings[i]
@@ -191,7 +193,7 @@ fn confirmed_status(
 fn rivalry_of(fiber: Fiber, fibers: [Fiber], limit: DelayLimit) -> Int {
   for other in fibers {
     if other.lock()?.marker.lane_count != fibers.size { continue }
-    if fiber.run is some(mine) and other.run is some(theirs) {
+    if fiber.past.run is some(mine) and other.past.run is some(theirs) {
       time = rivals.time_beside(mine, theirs)
       if time > limit { return time }
     }
@@ -204,7 +206,7 @@ fn rivalry_of(fiber: Fiber, fibers: [Fiber], limit: DelayLimit) -> Int {
 fn max_working_lag(fibers: [Fiber], limit: DelayLimit) -> Int {
   var earliest: Lag = frame.max_counter
   for fiber in fibers {
-    if fiber.last_delivered is some(arrival) { earliest = min(earliest, arrival.lag()) }
+    if fiber.past.place.working is some(working) { earliest = min(earliest, working.lag) }
   }
 
   earliest + limit

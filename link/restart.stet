@@ -55,9 +55,9 @@ pub fn History.update(edit self, fibers: [Fiber], limit: DelayLimit) {
   require fibers.size <= max_lanes
 
   @lowest_limit = min(@lowest_limit, limit)
-  is_one_stream = fibers.all(fiber => fiber.run?.stream_id == fibers[0].run?.stream_id)
+  is_one_stream = fibers.all(fiber => fiber.past.run?.stream_id == fibers[0].past.run?.stream_id)
   for i, fiber in fibers {
-    run = fiber.run else continue
+    run = fiber.past.run else continue
     @pasts[i] = if @pasts[i] is some(past) and not is_one_stream {
       past.then(run)
     } else {
@@ -106,7 +106,8 @@ fn can_precede(first: Arrival, second: Arrival, limit: DelayLimit) -> Bool {
 
 fn has_switched(fibers: [Fiber], from: Arrival, to: Arrival) -> Bool {
   fibers.any(
-    fiber => fiber.run?.previous_stream == from.stream_id() and fiber.stream_id() == to.stream_id()
+    fiber => fiber.past.run?.previous_stream == from.stream_id()
+      and fiber.stream_id() == to.stream_id()
   )
 }
 
@@ -116,7 +117,7 @@ fn start_of(arrival: Arrival, fibers: [Fiber]) -> Int {
   var start = Int.max_value()
   for fiber in fibers {
     if fiber.lock() is some(latest) and latest.stream_id() == arrival.stream_id() {
-      start = min(start, latest.lag() - (fiber.last_delivered?.lag() else 0))
+      start = min(start, latest.lag() - (fiber.past.place.working?.lag else 0))
     }
   }
 

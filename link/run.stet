@@ -16,6 +16,9 @@ pub fn Arrival.lag(self) -> Lag { @clock - @marker.row.time }
 
 pub fn Arrival.stream_id(self) -> StreamId { @marker.row.stream_id }
 
+// A fiber's lag on one stream.
+pub data Reading { stream_id: StreamId, lag: Lag }
+
 // A stretch for which a fiber has carried one stream, by when its first and last good frames came.
 pub data Run {
   stream_id: StreamId,
