@@ -2,7 +2,7 @@
 
 must only panic explicitly
 
-import ./blame { DelayLimit, Timing }
+import ./blame { DelayLimit }
 import ./blocks { Scrambled, Words, frame_bits }
 import ./fading { Fading }
 import ./frame { Counter, Marker, StreamId }
@@ -135,18 +135,6 @@ pub fn Fiber.may_share_break_with(self, other: Fiber, limit: DelayLimit) -> Bool
   passed_at = if is_one_stream { other.past.last_break.end } else { other.past.lock_changed_at }
   time_apart = min(@clock(), theirs.clock) - max(@past.lock_changed_at, passed_at)
   @lock() is none and time_apart <= limit + lock_spread_bits
-}
-
-// A place with a lag over `max_lag` only worked under a higher limit, so it doesn't count.
-pub fn Fiber.timing(self, is_suspect: Bool, max_lag: Int) -> Timing? {
-  arrival = try @lock()
-  is_steady = @past.place.movement(arrival) is :unmoved and arrival.lag() <= max_lag
-  Timing {
-    stream_id: arrival.stream_id(),
-    lag: arrival.lag(),
-    is_steady,
-    is_suspect: is_suspect and not is_steady,
-  }
 }
 
 // The soonest that any frame which it has yet to release can have arrived.

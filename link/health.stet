@@ -7,6 +7,7 @@ import ./fiber { Counts, Fiber }
 import ./frame { Lane, StreamId, max_lanes }
 import ./rivals
 import ./run { Run }
+import ./trust { EarlyFibers, max_working_lag }
 
 // The first that applies, in this order. Rows are only delivered while every fiber is `ok`.
 pub type Status =
@@ -34,7 +35,7 @@ pub data Health {
 pub type Reported {
   pub readonly limit: DelayLimit,  // The one that these statuses were judged by.
   statuses: [Status; max_lanes] = [:unlocked; max_lanes],
-  was_early: [Bool; max_lanes] = [false; max_lanes],  // Since the link last aligned.
+  early: EarlyFibers = EarlyFibers(),
   is_fading: [Bool; max_lanes] = [false; max_lanes],
   // How many bits a `wrong_stream` fiber's stream is known to have run beside another, or else 0.
   // Its verdict only sticks while that's over the limit.
@@ -43,7 +44,7 @@ pub type Reported {
 
 pub fn Reported.new(limit: DelayLimit) -> Reported { Reported { limit } }
 
-pub fn Reported.forget_blame(edit self) { @was_early = [false; max_lanes] }
+pub fn Reported.forget_blame(edit self) { @early = EarlyFibers() }
 
 pub fn Reported.has_fading_changed(self, fibers: [Fiber]) -> Bool {
   require fibers.size <= max_lanes
@@ -68,29 +69,13 @@ pub fn Reported.update(edit self, fibers: [Fiber], limit: DelayLimit, visit: fn(
 
     @statuses[report.fiber] = report.status
     @is_fading[report.fiber] = report.is_fading
-    if report.status is :early { @was_early[report.fiber] = true }
+    if report.status is :early { @early.add(report.fiber) }
     @rivalry[report.fiber] = if report.status is :wrong_stream {
       max(@rivalry[report.fiber], rivalry_of(fibers[report.fiber], fibers, limit))
     } else {
       0
     }
   })
-}
-
-// Whether a fiber has been early, and isn't known to be back in its place. A restart changes every
-// lag alike, so if its own changed otherwise than a trusted fiber's, one of the two has moved.
-fn Reported.suspects(self, i: Size, fibers: [Fiber]) -> Bool {
-  require i < fibers.size <= max_lanes
-
-  if not @was_early[i] { return false }
-  for j, other in fibers {
-    is_trusted = not @was_early[j] and other.stream_id() == fibers[i].stream_id()
-    if is_trusted and other.past.place.restart_shift != fibers[i].past.place.restart_shift {
-      return true
-    }
-  }
-
-  fibers[i].lock() is some(latest) and fibers[i].past.place.movement(latest) is :moved
 }
 
 // Whether a fiber is outvoted even if it gets the vote of every fiber that may be from its sender.
@@ -109,7 +94,7 @@ fn Reported.is_surely_wrong(
   // hasn't.
   var trusted: [Run?; max_lanes] = [none; max_lanes]
   for j, run in runs {
-    if @was_early[i] or not @was_early[j] { trusted[j] = run }
+    if @early.has(i) or not @early.has(j) { trusted[j] = run }
   }
 
   mine = runs[i] else return false
@@ -144,7 +129,7 @@ pub fn survey(fibers: [Fiber], reported: Reported, limit: DelayLimit, visit: fn(
       and rivals.is_wrong(run, was_wrong, runs[..fibers.size], limit)
       and (was_wrong or reported.is_surely_wrong(i, fibers, runs[..fibers.size], limit))
     wiring[i] = wiring_status(fibers, fiber, is_wrong)
-    timings[i] = timing_of(fiber, wiring[i], reported.suspects(i, fibers), max_lag)
+    timings[i] = timing_of(fiber, wiring[i], reported.early.suspects(i, fibers), max_lag)
   }
 
   // The fibers seldom have more than one stream, so its baseline is kept from one to the next.
@@ -202,16 +187,6 @@ fn rivalry_of(fiber: Fiber, fibers: [Fiber], limit: DelayLimit) -> Int {
   limit + 1
 }
 
-// The largest lag that this limit would have allowed in the last row that was delivered.
-fn max_working_lag(fibers: [Fiber], limit: DelayLimit) -> Int {
-  var earliest: Lag = frame.max_counter
-  for fiber in fibers {
-    if fiber.past.place.working is some(working) { earliest = min(earliest, working.lag) }
-  }
-
-  earliest + limit
-}
-
 // Returns none if its lag can't be compared with any other's.
 fn timing_of(fiber: Fiber, wiring: Status, is_suspect: Bool, max_lag: Int) -> Timing? {
   claim (result is not none) == (wiring is :ok and fiber.lock() is not none)
@@ -221,7 +196,7 @@ fn timing_of(fiber: Fiber, wiring: Status, is_suspect: Bool, max_lag: Int) -> Ti
       and timing.stream_id == arrival.marker.row.stream_id
   }
 
-  if wiring is :ok { fiber.timing(is_suspect, max_lag) } else { none }
+  if wiring is :ok { trust.timing(fiber, is_suspect, max_lag) } else { none }
 }
 
 fn health_of(

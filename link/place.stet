@@ -5,7 +5,7 @@ must only panic explicitly
 
 import ./run { Arrival, Reading, Run }
 
-// What one fiber's own signal says about whether it's in its place.
+// What one fiber's own signal says about whether it's in its place. trust.stet draws conclusions.
 pub type Movement =
   // It's on the stream that last worked, with the same lag.
   | unmoved
