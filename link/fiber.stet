@@ -16,9 +16,6 @@ import ./run { Arrival }
 const wrong_headers_to_unlock = 16
 const damaged_frames_to_unlock = 3
 
-// After the same break, one fiber can take this much longer to lock than another.
-const lock_spread_bits = 2 * frame_bits
-
 // Totals since the receiver was made. They only count what was read while the fiber was locked.
 pub data Counts {
   good_frames: Counter = 0,
@@ -124,17 +121,6 @@ pub fn Fiber.deliver(edit self, edit row: [u8]) {
   frame.gather(@words, arrival.marker.lane, arrival.marker.lane_count, edit row)
   @past.add_delivery(arrival)
   @release()
-}
-
-// Whether it's unlocked by a break that another fiber may be about to reach, or just past.
-pub fn Fiber.may_share_break_with(self, other: Fiber, limit: DelayLimit) -> Bool {
-  theirs = other.lock() else return false
-
-  // A short break in one stream needn't cost every fiber its lock.
-  is_one_stream = @past.run?.stream_id == theirs.stream_id()
-  passed_at = if is_one_stream { other.past.last_break.end } else { other.past.lock_changed_at }
-  time_apart = min(@clock(), theirs.clock) - max(@past.lock_changed_at, passed_at)
-  @lock() is none and time_apart <= limit + lock_spread_bits
 }
 
 // The soonest that any frame which it has yet to release can have arrived.

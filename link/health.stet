@@ -5,8 +5,7 @@ must only panic explicitly
 import ./blame { DelayLimit, Lag, Timing, is_early }
 import ./fiber { Counts, Fiber }
 import ./frame { Lane, StreamId, max_lanes }
-import ./rivals
-import ./run { Run }
+import ./rivals { Rivalries }
 import ./trust { EarlyFibers, max_working_lag }
 
 // The first that applies, in this order. Rows are only delivered while every fiber is `ok`.
@@ -37,9 +36,7 @@ pub type Reported {
   statuses: [Status; max_lanes] = [:unlocked; max_lanes],
   early: EarlyFibers = EarlyFibers(),
   is_fading: [Bool; max_lanes] = [false; max_lanes],
-  // How many bits a `wrong_stream` fiber's stream is known to have run beside another, or else 0.
-  // Its verdict only sticks while that's over the limit.
-  rivalry: [Int; max_lanes] = [0; max_lanes],
+  rivalries: Rivalries = Rivalries(),
 }
 
 pub fn Reported.new(limit: DelayLimit) -> Reported { Reported { limit } }
@@ -70,65 +67,20 @@ pub fn Reported.update(edit self, fibers: [Fiber], limit: DelayLimit, visit: fn(
     @statuses[report.fiber] = report.status
     @is_fading[report.fiber] = report.is_fading
     if report.status is :early { @early.add(report.fiber) }
-    @rivalry[report.fiber] = if report.status is :wrong_stream {
-      max(@rivalry[report.fiber], rivalry_of(fibers[report.fiber], fibers, limit))
-    } else {
-      0
-    }
+    @rivalries.set(report.fiber, report.status is :wrong_stream, fibers, limit)
   })
-}
-
-// Whether a fiber is outvoted even if it gets the vote of every fiber that may be from its sender.
-// A restart or a pause reaches those at different moments, so they can be unlocked, or on another
-// stream, for as long as the limit.
-fn Reported.is_surely_wrong(
-  self,
-  i: Size,
-  fibers: [Fiber],
-  runs: [Run?],
-  limit: DelayLimit,
-) -> Bool {
-  require i < fibers.size <= max_lanes, runs.size == fibers.size
-
-  // A fiber that has been early can be away for longer, so it doesn't count against one that
-  // hasn't.
-  var trusted: [Run?; max_lanes] = [none; max_lanes]
-  for j, run in runs {
-    if @early.has(i) or not @early.has(j) { trusted[j] = run }
-  }
-
-  mine = runs[i] else return false
-  var votes: [StreamId?; max_lanes] = [none; max_lanes]
-  for j, other in fibers {
-    if other.past.run?.stream_id is some(theirs)
-        and rivals.are_rival_streams(mine.stream_id, theirs, trusted[..runs.size], limit) {
-      votes[j] = trusted[j]?.stream_id
-    } else if runs[j] is not none or other.may_share_break_with(fibers[i], limit) {
-      votes[j] = mine.stream_id
-    }
-  }
-
-  rivals.loses(mine.stream_id, votes[..runs.size])
 }
 
 // Calls `visit` with each fiber's health.
 pub fn survey(fibers: [Fiber], reported: Reported, limit: DelayLimit, visit: fn(Health)) {
   require fibers.size <= max_lanes
 
-  var runs: [Run?; max_lanes] = [none; max_lanes]
-  for i, fiber in fibers {
-    if fiber.lock()?.marker.lane_count == fibers.size { runs[i] = fiber.past.run }
-  }
-
+  is_wrong = rivals.find_wrong(fibers, reported.rivalries, reported.early, limit)
   max_lag = max_working_lag(fibers, limit)
   var wiring: [Status; max_lanes] = [:unlocked; max_lanes]
   var timings: [Timing?; max_lanes] = [none; max_lanes]
   for i, fiber in fibers {
-    was_wrong = reported.rivalry[i] > limit
-    is_wrong = runs[i] is some(run)
-      and rivals.is_wrong(run, was_wrong, runs[..fibers.size], limit)
-      and (was_wrong or reported.is_surely_wrong(i, fibers, runs[..fibers.size], limit))
-    wiring[i] = wiring_status(fibers, fiber, is_wrong)
+    wiring[i] = wiring_status(fibers, fiber, is_wrong[i])
     timings[i] = timing_of(fiber, wiring[i], reported.early.suspects(i, fibers), max_lag)
   }
 
@@ -171,20 +123,6 @@ fn confirmed_status(
   mine = try timings[i]
   baseline = try blame.baseline(comparable[..fibers.size], mine.stream_id, limit)
   delay_status(mine.lag - baseline, limit)
-}
-
-// How long a `wrong_stream` fiber's stream is known to have run beside another, which its verdict
-// shows is over the limit. Asking every rival would make a miswired link a fifth slower.
-fn rivalry_of(fiber: Fiber, fibers: [Fiber], limit: DelayLimit) -> Int {
-  for other in fibers {
-    if other.lock()?.marker.lane_count != fibers.size { continue }
-    if fiber.past.run is some(mine) and other.past.run is some(theirs) {
-      time = rivals.time_beside(mine, theirs)
-      if time > limit { return time }
-    }
-  }
-
-  limit + 1
 }
 
 // Returns none if its lag can't be compared with any other's.
