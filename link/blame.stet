@@ -49,6 +49,33 @@ pub spec fn is_early(mine: Timing, timings: [Timing?], limit: DelayLimit) -> Boo
     })
 }
 
+// It's more than the limit behind a fiber that isn't early.
+pub spec fn is_late(mine: Timing, timings: [Timing?], limit: DelayLimit) -> Bool {
+  any entry in timings {
+    entry is some(other)
+      and other.stream_id == mine.stream_id
+      and not is_early(other, timings, limit)
+      and mine.lag - other.lag > limit
+  }
+}
+
+// It's this far behind the earliest fiber that isn't early.
+pub spec fn is_delay_of(mine: Timing, delay: Int, timings: [Timing?], limit: DelayLimit) -> Bool {
+  (any entry in timings {
+    entry is some(other)
+      and other.stream_id == mine.stream_id
+      and not is_early(other, timings, limit)
+      and delay == mine.lag - other.lag
+  })
+    and every entry in timings {
+      if entry is some(other)
+          and other.stream_id == mine.stream_id
+          and not is_early(other, timings, limit) {
+        delay >= mine.lag - other.lag
+      }
+    }
+}
+
 // Returns the lag that one stream's delays are measured from. A fiber with a smaller lag is early,
 // and one whose lag is more than the limit above it is late. A fiber with no timing plays no part.
 //
