@@ -12,7 +12,8 @@ import ./link/blame
 import ./link/deskew
 import ./link/fiber { Fiber }
 import ./link/frame { Row, max_lanes, payload_bytes }
-import ./link/health { Reported }
+import ./link/health
+import ./link/monitor { Monitor }
 import ./link/progress { Progress }
 import ./link/restart { History }
 import ./link/sender
@@ -60,7 +61,7 @@ pub type Receiver {
   progress: Progress = Progress(),
   fibers: List<Fiber>,
   history: History = History(),
-  reported: Reported,
+  monitor: Monitor,
   output: List<u8>,
 } where fibers.size == lane_count and output.size == lane_count * payload_bytes
   claim every fiber in @fibers {
@@ -77,7 +78,7 @@ pub fn Receiver.new(
   capacity = deskew.bytes_in_flight(max_delay) + max_lead
   fibers = List.filled_by(lane_count, _ => Fiber(capacity))
   output = List.filled(lane_count * payload_bytes, u8(0))
-  Receiver { lane_count, max_delay, max_lead, fibers, reported: Reported(max_delay), output }
+  Receiver { lane_count, max_delay, max_lead, fibers, monitor: Monitor(max_delay), output }
 }
 
 // Changes the limit on delay, and the queues' size with it. Health follows at once, and any events
@@ -236,16 +237,16 @@ pub fn Receiver.poll(edit self, visit: fn(Event)) {
     decreases deskew.work_left(@fibers)
 
     // What a new limit has changed is reported first, since the round could change it again.
-    if @reported.limit != @max_delay {
-      @reported.update(@fibers, @max_delay, report => visit(:status(report)))
+    if @monitor.reported.limit != @max_delay {
+      @monitor.update(@fibers, @max_delay, report => visit(:status(report)))
     }
 
     spec before = @fibers
     complete = deskew.run_round(edit @fibers, edit @history, @max_delay)
 
     // From one complete row to the next, every fiber stays `ok`, so only fading can change.
-    if complete is none or not @is_aligned or @reported.has_fading_changed(@fibers) {
-      @reported.update(@fibers, @max_delay, report => visit(:status(report)))
+    if complete is none or not @is_aligned or @monitor.reported.has_fading_changed(@fibers) {
+      @monitor.update(@fibers, @max_delay, report => visit(:status(report)))
     }
 
     if complete is some(row) {
@@ -262,7 +263,7 @@ pub fn Receiver.poll(edit self, visit: fn(Event)) {
 // Each fiber's health, as far as its signal has been read.
 pub fn Receiver.health(self) -> List<Health> {
   var all = List<Health>()
-  health.survey(@fibers, @reported, @max_delay, report => all.push(report))
+  @monitor.survey(@fibers, @max_delay, report => all.push(report))
   all
 }
 
@@ -277,7 +278,7 @@ fn Receiver.deliver(edit self, row: Row, visit: fn(Event)) {
 
   if not @is_aligned {
     @is_aligned = true
-    @reported.forget_blame()
+    @monitor.forget_blame()
     visit(:aligned)
   }
 

@@ -5,10 +5,6 @@ must only panic explicitly
 import ./blame { DelayLimit }
 import ./fiber { Counts, Fiber }
 import ./frame { Lane, StreamId, max_lanes }
-import ./lateness
-import ./rivals { Rivalries }
-import ./trust { EarlyFibers }
-import ./wiring { wiring_status }
 
 // The first that applies, in this order. Rows are only delivered while every fiber is `ok`.
 pub type Status =
@@ -53,9 +49,7 @@ pub fn health_of(i: Size, fiber: Fiber, verdict: Verdict) -> Health {
 pub type Reported {
   pub readonly limit: DelayLimit,  // The one that these statuses were judged by.
   statuses: [Status; max_lanes] = [:unlocked; max_lanes],
-  early: EarlyFibers = EarlyFibers(),
   is_fading: [Bool; max_lanes] = [false; max_lanes],
-  rivalries: Rivalries = Rivalries(),
 }
 
 pub fn Reported.new(limit: DelayLimit) -> Reported { Reported { limit } }
@@ -66,7 +60,17 @@ pub fn Reported.status(self, i: Size) -> Status {
   @statuses[i]
 }
 
-pub fn Reported.forget_blame(edit self) { @early = EarlyFibers() }
+pub fn Reported.set_limit(edit self, limit: DelayLimit) { @limit = limit }
+
+// Records a fiber's health, and returns whether its status or fading is news.
+pub fn Reported.add(edit self, health: Health) -> Bool {
+  require health.fiber < max_lanes
+
+  i = health.fiber
+  is_news = health.status != @statuses[i] or health.is_fading != @is_fading[i]
+  (@statuses[i], @is_fading[i]) = (health.status, health.is_fading)
+  is_news
+}
 
 pub fn Reported.has_fading_changed(self, fibers: [Fiber]) -> Bool {
   require fibers.size <= max_lanes
@@ -76,34 +80,4 @@ pub fn Reported.has_fading_changed(self, fibers: [Fiber]) -> Bool {
   }
 
   false
-}
-
-// Calls `visit` with the health of each fiber whose status or fading has changed.
-pub fn Reported.update(edit self, fibers: [Fiber], limit: DelayLimit, visit: fn(Health)) {
-  require fibers.size <= max_lanes
-
-  @limit = limit
-  before = copy self
-  survey(fibers, before, limit, report => {
-    if report.status != @statuses[report.fiber] or report.is_fading != @is_fading[report.fiber] {
-      visit(report)
-    }
-
-    @statuses[report.fiber] = report.status
-    @is_fading[report.fiber] = report.is_fading
-    if report.status is :early { @early.add(report.fiber) }
-    @rivalries.set(report.fiber, report.status is :wrong_stream, fibers, limit)
-  })
-}
-
-// Calls `visit` with each fiber's health.
-pub fn survey(fibers: [Fiber], reported: Reported, limit: DelayLimit, visit: fn(Health)) {
-  require fibers.size <= max_lanes
-
-  is_wrong = rivals.find_wrong(fibers, reported.rivalries, reported.early, limit)
-  var wiring: [Status; max_lanes] = [:unlocked; max_lanes]
-  for i, fiber in fibers { wiring[i] = wiring_status(fibers, fiber, is_wrong[i]) }
-  lateness.judge(fibers, wiring[..fibers.size], reported.early, reported, limit, (i, verdict) => {
-    visit(health_of(i, fibers[i], verdict))
-  })
 }
