@@ -6,15 +6,13 @@
 
 must only panic explicitly
 
+import ./allowances { lock_spread_bits }
 import ./blame { DelayLimit }
 import ./blocks { frame_bits }
 import ./fiber { Fiber }
 import ./frame { StreamId, max_lanes }
 import ./run { Run }
 import ./trust { EarlyFibers }
-
-// After the same break, one fiber can take this much longer to lock than another.
-const lock_spread_bits = 2 * frame_bits
 
 // For each `wrong_stream` fiber, how many bits its stream is known to have run beside another. It's
 // 0 for the rest. A verdict only stands while that's over the limit, which may have been raised.

@@ -2,12 +2,9 @@
 
 must only panic explicitly
 
+import ./allowances { run_spare_bits }
 import ./blame { DelayLimit, Lag }
-import ./blocks { frame_bits }
 import ./frame { Counter, Marker, StreamId }
-
-// A run's good frames can be this much more than the limit apart, so that a slip doesn't end it.
-const spare_bits = 3 * frame_bits
 
 // A good frame's marker, and when it came by the fiber's own clock.
 pub data Arrival { marker: Marker, clock: Counter }
@@ -40,7 +37,7 @@ pub fn Run.new(arrival: Arrival, previous_stream: StreamId?) -> Run {
 
 // Adds a good frame of the same stream. After a long break, the stretch starts again.
 pub fn Run.then(self, arrival: Arrival, limit: DelayLimit) -> Run {
-  is_unbroken = arrival.clock - @last <= limit + spare_bits
+  is_unbroken = arrival.clock - @last <= limit + run_spare_bits
   first = if is_unbroken { @first } else { arrival.clock }
   Run { ..self, first, last: arrival.clock, lag: arrival.lag() }
 }
