@@ -8,31 +8,36 @@ must only panic explicitly
 import ./blame { DelayLimit }
 import ./fiber { Fiber }
 import ./frame { max_lanes }
-import ./run { Arrival, Run }
+import ./run { Arrival, Reading }
 
-// The runs that are remembered of one fiber. Each is the last on its stream.
-data Past {
-  latest: Run,
-  previous: Run? = none,
+// A fiber's lags on up to three streams. Its delay can be measured against any fiber that has a lag
+// on one of the same.
+data Lags {
+  latest: Reading,
+  // On the stream before, unless all the fibers have been on one stream since. This can't stand in
+  // for a run's `previous_stream`, which is never cleared and which sees every change. These are
+  // only taken while the link is down, and forged frames can change streams without bringing it
+  // down.
+  earlier: Reading? = none,
   // On the last stream that every fiber carried at once, or else on this fiber's first. So two
   // fibers have a stream in common, however many restarts apart they get.
-  common: Run,
+  common: Reading,
 }
 
-fn Past.then(self, run: Run) -> Past {
-  Past {
-    latest: run,
-    previous: if run.stream_id == @latest.stream_id { @previous } else { @latest },
-    common: if run.stream_id == @common.stream_id { run } else { @common },
+fn Lags.then(self, reading: Reading) -> Lags {
+  Lags {
+    latest: reading,
+    earlier: if reading.stream_id == @latest.stream_id { @earlier } else { @latest },
+    common: if reading.stream_id == @common.stream_id { reading } else { @common },
   }
 }
 
-fn Past.runs(self) -> [Run?; 3] { [@latest, @previous, @common] }
+fn Lags.readings(self) -> [Reading?; 3] { [@latest, @earlier, @common] }
 
 // How far one fiber was behind another, on the last stream that both are known to have carried.
-fn delay_between(mine: Past?, theirs: Past?) -> Int? {
-  for a in try mine?.runs() {
-    for b in try theirs?.runs() {
+fn delay_between(mine: Lags?, theirs: Lags?) -> Int? {
+  for a in try mine?.readings() {
+    for b in try theirs?.readings() {
       if a is some(ours) and b is some(other) and ours.stream_id == other.stream_id {
         return ours.lag - other.lag
       }
@@ -42,34 +47,32 @@ fn delay_between(mine: Past?, theirs: Past?) -> Int? {
   none
 }
 
-// Which streams the fibers have carried.
+// What has been seen of the link while it was down.
 pub type History {
-  pasts: [Past?; max_lanes] = [none; max_lanes],
-  lowest_limit: DelayLimit = 1 << 30,  // Of those under which the link has been down.
+  lags: [Lags?; max_lanes] = [none; max_lanes],
+  lowest_limit: DelayLimit? = none,  // A limit that's higher than this counts as raised.
 }
 
 pub fn History.new() -> History { History {} }
 
-// It's enough to call this in each round that makes no row, since a new stream costs one.
+// It's enough to call this in each round that makes no row, since a sender's new stream costs one.
 pub fn History.update(edit self, fibers: [Fiber], limit: DelayLimit) {
   require fibers.size <= max_lanes
 
-  @lowest_limit = min(@lowest_limit, limit)
+  @lowest_limit = min(@lowest_limit else limit, limit)
   is_one_stream = fibers.all(fiber => fiber.past.run?.stream_id == fibers[0].past.run?.stream_id)
   for i, fiber in fibers {
     run = fiber.past.run else continue
-    @pasts[i] = if @pasts[i] is some(past) and not is_one_stream {
-      past.then(run)
+    reading = Reading { stream_id: run.stream_id, lag: run.lag }
+    @lags[i] = if @lags[i] is some(lags) and not is_one_stream {
+      lags.then(reading)
     } else {
-      Past { latest: run, common: run }
+      Lags { latest: reading, common: reading }
     }
   }
 }
 
 // Whether fiber `i` holds a frame that was sent before one of another stream.
-//
-// A wrong guess costs rows for as long as the limit that it's made under. So a limit that's been
-// raised is never used for guessing, and only lets a frame wait out a delay that was measured.
 pub fn History.is_superseded(self, i: Size, fibers: [Fiber], limit: DelayLimit) -> Bool {
   require i < fibers.size <= max_lanes
 
@@ -77,14 +80,33 @@ pub fn History.is_superseded(self, i: Size, fibers: [Fiber], limit: DelayLimit) 
   for j, other in fibers {
     theirs = other.held() else continue
     if theirs.stream_id() == mine.stream_id() { continue }
-    if limit > @lowest_limit and delay_between(@pasts[i], @pasts[j]) is some(delay) {
-      if mine.clock - theirs.clock < delay { return true }
-    } else if seems_older(mine, theirs, fibers, @lowest_limit) {
-      return true
-    }
+    if @way_to_order(i, j, limit).puts_first(mine, theirs, fibers) { return true }
   }
 
   false
+}
+
+// How to tell which of two fibers' frames was sent first, when their streams differ.
+type Ordering =
+  | measure(Int)       // Allow for this delay of the first fiber behind the second.
+  | guess(DelayLimit)  // Suppose that one stream follows the other, with delays within this limit.
+
+// A wrong guess costs rows for as long as the limit that it's made under. So a limit that's been
+// raised is never used for guessing, and only lets a frame wait out a delay that was measured.
+fn History.way_to_order(self, i: Size, j: Size, limit: DelayLimit) -> Ordering {
+  require i < max_lanes, j < max_lanes
+
+  lowest = @lowest_limit else limit
+  is_raised = limit > lowest
+  if is_raised and delay_between(@lags[i], @lags[j]) is some(delay) { return :measure(delay) }
+  :guess(lowest)
+}
+
+fn Ordering.puts_first(self, mine: Arrival, theirs: Arrival, fibers: [Fiber]) -> Bool {
+  match self {
+    :measure(delay) => mine.clock - theirs.clock < delay
+    :guess(limit) => seems_older(mine, theirs, fibers, limit)
+  }
 }
 
 // Guesses whether a frame is from before a restart that has already reached another's fiber.

@@ -1,26 +1,36 @@
-// The proof that a receiver doesn't panic lets off a counter that's full. These markers pass their
-// checksums and have the largest numbers, to show that none of them reaches such a counter.
+// Signals that no sender makes, though their frames pass their checksums.
 
 import ../lanealign { Receiver }
 import ../link/blocks { Words }
 import ../link/frame { Marker, Row, max_counter }
-import ./rig { frame_bits, play }
+import ./rig { delayed, frame_bits, play }
+import ./session { Session }
 
-// Two lanes that each repeat a row four times, and then go on to their next.
-fn forged(rows: [[Row; 2]]) -> List<List<u8>> {
-  var lanes = List.filled(2, List<u8>()), scramblers = [u64(1), 1], words: Words = [0; 1024]
-  for pair in rows {
-    for lane, row in pair {
-      frame.seal(edit words, Marker { lane, lane_count: 2, row })
-      for _ in 0..4 {
-        blocks.write_frame(words, edit scramblers[lane], edit lanes[lane])
-      }
+// One lane of two. Its scrambler runs on from each frame to the next, so every one of them is good.
+fn forged_lane(lane: Int, rows: [Row]) -> List<u8> {
+  var signal = List<u8>(), scrambler = u64(1), words: Words = [0; 1024]
+  for row in rows {
+    frame.seal(edit words, Marker { lane, lane_count: 2, row })
+    blocks.write_frame(words, edit scrambler, edit signal)
+  }
+
+  signal
+}
+
+// Streams with these numbers of rows, whose ids count up. Each row has one byte.
+fn rows_of(row_counts: [Int]) -> List<Row> {
+  var rows = List<Row>()
+  for i, count in row_counts {
+    for n in 0..count {
+      rows.push(Row { stream_id: i + 1, time: n * frame_bits, position: n, size: 1 })
     }
   }
 
-  lanes
+  rows
 }
 
+// The proof that a receiver doesn't panic lets off a counter that's full. These markers have the
+// largest numbers, to show that none of them reaches such a counter.
 test "no marker can crash the receiver, however far it's from the last one or the other lane's" {
   first = Row {
     stream_id: 0,
@@ -36,8 +46,20 @@ test "no marker can crash the receiver, however far it's from the last one or th
     size: 1984,
   }
 
-  fibers = forged([[first, first], [first, second], [second, second], [second, second]])
+  fibers = [
+    forged_lane(0, [first].repeat(8) + [second].repeat(8)),
+    forged_lane(1, [first].repeat(4) + [second].repeat(12)),
+  ]
   var receiver = Receiver(2, each(0, 2 * frame_bits))
   _ = play(edit receiver, fibers)
   expect receiver.is_aligned and receiver.position() == second.position + 1984
+}
+
+// Stream 2 begins without bringing the link down, so no delay is measured on it.
+test "streams that change with no damaged frame lose nothing of the last, under a raised limit" {
+  lanes = [forged_lane(0, rows_of([7, 4, 9])), forged_lane(1, rows_of([7, 5, 8]))]
+  var link = Session { receiver: Receiver(2, 1000), fibers: delayed(lanes, [0, 1000]) }
+  _ = link.run_to(5)
+  link.receiver.set_max_delay(100_000)
+  expect link.finish().flow.last_items(3) == ["aligned", "rewound to 0", "7 bytes"]
 }
