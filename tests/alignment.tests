@@ -1,7 +1,8 @@
 import random
 import ../cable { Strand }
 import ../lanealign { LaneCount, Receiver, Sender }
-import ./rig { fibers_of, frame_bits, play, random_bytes }
+import ./helpers/recording { play }
+import ./helpers/signals { fibers_of, frame_bits, lanes_of, random_bytes }
 
 test "any order and any delays within the limit give the original bytes" (
   lane_count: LaneCount,
@@ -55,7 +56,7 @@ test "short sends and idle rows add no padding" {
 }
 
 test "a stream of one repeated byte, or of another link's signal, comes through" {
-  signal = rig.lanes_of(random_bytes(1000), 1)[0]
+  signal = lanes_of(random_bytes(1000), 1)[0]
   bytes =
     each(List.filled(9000, u8(0)), List.filled(9000, u8(0xff)), List.filled(9000, u8(0x55)), signal)
   var receiver = Receiver(1, 0)
@@ -63,7 +64,7 @@ test "a stream of one repeated byte, or of another link's signal, comes through"
 }
 
 test "a lane that's plugged in twice gives nothing" {
-  lanes = rig.lanes_of(random_bytes(9000), 3)
+  lanes = lanes_of(random_bytes(9000), 3)
   fibers = cable.carry(lanes, [Strand { lane: 0 }, Strand { lane: 2 }, Strand { lane: 2 }])
   var receiver = Receiver(3, 100)
   expect play(edit receiver, fibers).bytes.is_empty()
@@ -71,5 +72,5 @@ test "a lane that's plugged in twice gives nothing" {
 
 test "some of a wider link's lanes give nothing" {
   var receiver = Receiver(2, 100)
-  expect play(edit receiver, rig.lanes_of(random_bytes(9000), 3)[..2]).bytes.is_empty()
+  expect play(edit receiver, lanes_of(random_bytes(9000), 3)[..2]).bytes.is_empty()
 }

@@ -2,10 +2,10 @@
 
 import random
 import ../lanealign { Receiver, Status }
-import ./rig {
-  back_to_back, delayed, frame_bits, frame_bytes, play, splice, statuses, stream_bytes,
+import ./helpers/recording { Recording, Session, play, statuses }
+import ./helpers/signals {
+  back_to_back, delayed, frame_bits, frame_bytes, row_start, splice, stream_bytes, without,
 }
-import ./session { Session }
 
 test "a restart beside a miswired fiber gets only that one blamed" {
   (limit, row_count, dark_frames, delays) =
@@ -13,7 +13,7 @@ test "a restart beside a miswired fiber gets only that one blamed" {
 
   var lanes = back_to_back([row_count, 200], 4, empty_rows: 24), receiver = Receiver(4, limit)
   for edit lane in lanes {
-    splice(edit lane, rig.row_start(row_count), 0, dark_frames * frame_bits)
+    splice(edit lane, row_start(row_count), 0, dark_frames * frame_bits)
   }
 
   lanes[3] = back_to_back([200], 4, first_id: 9, empty_rows: 200)[3]
@@ -39,7 +39,7 @@ test "samples that just one fiber loses make it early" {
   recording = link.run_to(22)
   expect recording.flow == ["aligned", "21824 bytes", "stalled at 21824"]
   expect recording.statuses == ["0 ok", "1 ok", "1 early"]
-  expect link.finish() == rig.Recording {} and link.verdicts() == [(:ok, 0), (:early, -7948)]
+  expect link.finish() == Recording {} and link.verdicts() == [(:ok, 0), (:early, -7948)]
 }
 
 test "an overrun before every fiber has locked doesn't make the first one back wrong" {
@@ -67,7 +67,7 @@ test "a pause just after one fiber has been dark gets nobody blamed" {
   for edit lane in lanes { splice(edit lane, 20 * frame_bits + 4000, 0, 660) }
   recording = play(edit receiver, delayed(lanes, [0, 900]))
   expect recording.gaps() == ["lost 13888..{13_888 + 15_872}"]
-  expect recording.bytes == rig.without(stream_bytes(1, 200), 13_888, 15_872)
+  expect recording.bytes == without(stream_bytes(1, 200), 13_888, 15_872)
   expect recording.blames_nobody()
 }
 

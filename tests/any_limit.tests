@@ -2,9 +2,10 @@
 
 import random
 import ../lanealign { Health, Receiver }
-import ./damage { Faults, Lanes, Limit, Repairs, damaged_link }
-import ./rig { Recording, fibers_of, frame_bits, frame_bytes, rows, statuses }
-import ./watcher { Watcher }
+import ./helpers/faulty_link { Faults, Lanes, Limit, Repairs, damaged_link }
+import ./helpers/recording { Recording, play, statuses }
+import ./helpers/signals { fibers_of, frame_bits, frame_bytes, row_start, rows }
+import ./helpers/watcher { Watcher }
 
 // Small limits are as likely as ones that hold many frames.
 fn random_limit(edit rng: random.Rng) -> Size {
@@ -106,7 +107,7 @@ test "limits that the delays are within cost no byte, between any two calls" (
     }
   }
 
-  rest = rig.play(edit receiver, List.filled_by(lanes, i => copy link.fibers[i][given[i]..]))
+  rest = play(edit receiver, List.filled_by(lanes, i => copy link.fibers[i][given[i]..]))
   expect recording.bytes + rest.bytes == link.sent
   expect recording.blames_nobody() and rest.blames_nobody()
 }
@@ -134,7 +135,7 @@ test "once the limit is high enough, every row comes that no fiber had been give
 
   var rows_begun = 0
   for i, delay in link.delays {
-    rows_begun = max(rows_begun, (8 * given[i] - delay - rig.row_start(0)).ceil_div(frame_bits))
+    rows_begun = max(rows_begun, (8 * given[i] - delay - row_start(0)).ceil_div(frame_bits))
   }
 
   lost = link.sent.size - recording.bytes.size

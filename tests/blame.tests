@@ -2,7 +2,8 @@
 // from NOTES.md.
 
 import ../lanealign { Receiver, Sender, Status }
-import ./rig { frame_bits, frame_bytes, lanes_of, play, random_bytes, rows, splice }
+import ./helpers/recording { play }
+import ./helpers/signals { frame_bits, frame_bytes, lanes_of, random_bytes, rows, splice }
 
 type Limit = Int where 0 <= it <= frame_bits
 type Length = short | one_bit | at_limit | over_limit | twice_over | frames_over

@@ -1,6 +1,9 @@
 import ../cable { Strand }
 import ../lanealign { Receiver }
-import ./rig { frame_bytes, hit, lanes_of, play, random_bytes, repair_rows, rows }
+import ./helpers/recording { play }
+import ./helpers/signals {
+  flip, frame_bytes, hit, lanes_of, random_bytes, repair_rows, row_start, rows,
+}
 
 test "with repair off, a fiber that keeps costing rows is fading, and still ok" {
   var fibers = lanes_of(random_bytes(rows(60)), 2), receiver = Receiver(2, 1000)
@@ -107,7 +110,7 @@ test "wrong headers alone make a fiber fade just if repair is on, and aren't cou
   has_repair = each(false, true)
   var fibers = lanes_of(random_bytes(rows(30)), 2, has_repair: has_repair)
   var receiver = Receiver(2, 0)
-  for row in 0..16 { rig.flip(edit fibers[1], rig.row_start(row) + 660) }
+  for row in 0..16 { flip(edit fibers[1], row_start(row) + 660) }
   _ = play(edit receiver, fibers)
   health = receiver.health()[1]
   expect health.is_fading == has_repair

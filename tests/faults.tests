@@ -2,9 +2,10 @@
 
 import random
 import ../lanealign { Receiver }
-import ./damage { Faults, Lanes, Limit, Repairs, damaged_link }
-import ./rig { Recording, random_bytes }
-import ./watcher { Watcher }
+import ./helpers/faulty_link { Faults, Lanes, Limit, Repairs, damaged_link }
+import ./helpers/recording { Recording, play }
+import ./helpers/signals { random_bytes, rows }
+import ./helpers/watcher { Watcher }
 
 test "every event is true, and every byte is in its place and comes while all fibers are ok" (
   lanes: Lanes,
@@ -41,7 +42,7 @@ test "the events don't depend on the chunks" (
   set_time_limit(120s)
   fibers = damaged_link(lanes, limit, faults, repairs, seed).fibers()
   var on_demand = Receiver(lanes, limit), uneven = Receiver(lanes, limit, max_lead: lead)
-  expected = rig.play(edit on_demand, fibers)
+  expected = play(edit on_demand, fibers)
 
   var rng = random.new(seed), recording = Recording {}, starts = List.filled(lanes, 0)
   size = fibers[0].size
@@ -68,14 +69,14 @@ test "the stream comes back after any damage that changes no delay, and nobody i
   var receiver = Receiver(lanes, limit, max_lead: 0)
   link = damaged_link(lanes, limit, harmless, repairs, seed)
   sent = link.streams[link.streams.size - 1]
-  recording = rig.play(edit receiver, link.fibers())
+  recording = play(edit receiver, link.fibers())
   expect receiver.position() == sent.size
-  expect recording.bytes.ends_with(sent.last_items(rig.rows(6, lanes)))
+  expect recording.bytes.ends_with(sent.last_items(rows(6, lanes)))
   expect recording.blames_nobody()
 }
 
 test "noise gives no events" (chunks: [List<u8>; 2], seed: u32) {
   fibers = chunks.map(chunk => (chunk + random_bytes(50, seed)).repeat(100))
   var receiver = Receiver(2, 100)
-  expect rig.play(edit receiver, fibers) == Recording {}
+  expect play(edit receiver, fibers) == Recording {}
 }

@@ -3,8 +3,8 @@
 import ../lanealign { Receiver }
 import ../link/blocks { Words }
 import ../link/frame { Marker, Row, max_counter }
-import ./rig { delayed, frame_bits, play }
-import ./session { Session }
+import ./helpers/recording { Session, play }
+import ./helpers/signals { delayed, frame_bits }
 
 // One lane of two. Its scrambler runs on from each frame to the next, so every one of them is good.
 fn forged_lane(lane: Int, rows: [Row]) -> List<u8> {

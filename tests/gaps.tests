@@ -1,5 +1,9 @@
 import ../lanealign { Receiver }
-import ./rig { fibers_of, flip, frame_bits, lanes_of, play, random_bytes, row_start, rows, splice }
+import ./helpers/recording { play }
+import ./helpers/signals {
+  back_to_back, delayed, fibers_of, flip, frame_bits, frame_bytes, lanes_of, random_bytes,
+  row_start, rows, splice, stream_bytes, without,
+}
 
 test "a clean link reports only that it has aligned" {
   var receiver = Receiver(2, 500)
@@ -109,12 +113,12 @@ test "a sender that restarts is reported, and its new stream is whole" {
 }
 
 test "swapping two unevenly delayed fibers and back loses intact rows, as part of the gap" {
-  var fibers = rig.delayed(rig.back_to_back([200], empty_rows: 24), [0, 200_000])
-  (start, end) = (40 * rig.frame_bytes, 43 * rig.frame_bytes)
+  var fibers = delayed(back_to_back([200], empty_rows: 24), [0, 200_000])
+  (start, end) = (40 * frame_bytes, 43 * frame_bytes)
   before = copy fibers
   for i, edit fiber in fibers { fiber[start..end].copy_from(before[1 - i][start..end]) }
   var receiver = Receiver(2, 200_000)
   recording = play(edit receiver, fibers)
   expect recording.gaps() == ["lost 15872..{15_872 + 55_552}"]
-  expect recording.bytes == rig.without(rig.stream_bytes(1, 200), 15_872, 55_552)
+  expect recording.bytes == without(stream_bytes(1, 200), 15_872, 55_552)
 }

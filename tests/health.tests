@@ -1,7 +1,8 @@
 import ../cable { Strand }
 import ../lanealign { Counts, Receiver }
-import ./rig {
-  fibers_of, flip, frame_bits, lanes_of, play, random_bytes, row_start, rows, splice, statuses,
+import ./helpers/recording { play, statuses }
+import ./helpers/signals {
+  fibers_of, flip, frame_bits, lanes_of, random_bytes, row_start, rows, splice,
 }
 
 // The same fibers, ending before any goes dark.

@@ -1,12 +1,11 @@
 // Changes the limit on delay while a receiver runs.
 
 import ../cable { Strand }
-import ../lanealign { Counts, Health, Receiver, Status }
-import ./rig {
-  Recording, fibers_of, frame_bits, frame_bytes, lanes_of, random_bytes, repair_rows, rows, splice,
-  statuses,
+import ../lanealign { Counts, Health, Receiver }
+import ./helpers/recording { Recording, Session, play, resumes, statuses }
+import ./helpers/signals {
+  fibers_of, frame_bits, frame_bytes, hit, lanes_of, random_bytes, repair_rows, rows, splice,
 }
-import ./session { Session, resumes }
 
 fn stream() -> List<u8> { random_bytes(rows(100)) }
 
@@ -64,7 +63,7 @@ test "limits that the delays are within make no difference" {
 test "totals, fading and the position outlast a change of limit" {
   bytes = random_bytes(repair_rows(100))
   var fibers = lanes_of(bytes, 2, has_repair: true)
-  for frame in 10..=25 { rig.hit(edit fibers[0], frame) }
+  for frame in 10..=25 { hit(edit fibers[0], frame) }
   splice(edit fibers[1], 30 * frame_bits, 0, 3000)
   var link = Session { receiver: Receiver(2, 1000), fibers }
   expect link.run_to(45).flow == ["aligned", "42944 bytes", "stalled at 42944"]
@@ -107,7 +106,7 @@ test "signal that was pushed and not yet polled survives a lower limit" {
   expect receiver.push(0, fibers[0][pushed..]) == 0
 
   receiver.set_max_delay(each(700, 701, 2_000_000))
-  recording = rig.play(edit receiver, fibers.map(fiber => copy fiber[pushed..]))
+  recording = play(edit receiver, fibers.map(fiber => copy fiber[pushed..]))
   expect recording.flow == ["aligned", "{rows(100)} bytes"] and recording.bytes == stream()
 }
 

@@ -3,7 +3,8 @@
 import random
 import ../cable { Strand }
 import ../lanealign { Receiver }
-import ./rig { flip, frame_bits, frame_bytes, lanes_of, play, random_bytes, repair_rows }
+import ./helpers/recording { play }
+import ./helpers/signals { flip, frame_bits, frame_bytes, lanes_of, random_bytes, repair_rows }
 
 fn flip_in_each_frame(edit lane: [u8], bit: Size, first_frame: Size = 0) {
   for frame in first_frame..lane.size / frame_bytes { flip(edit lane, frame * frame_bits + bit) }

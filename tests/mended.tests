@@ -2,8 +2,8 @@
 
 import random
 import ../lanealign { Receiver, Status }
-import ./rig { back_to_back, frame_bits, frame_bytes, splice }
-import ./session { Session }
+import ./helpers/recording { Session }
+import ./helpers/signals { back_to_back, frame_bits, frame_bytes, splice }
 
 test "a mended fiber is early again when its fault comes back after a restart" {
   var fibers = back_to_back([60, 200], 3)

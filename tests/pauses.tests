@@ -2,7 +2,8 @@
 
 import random
 import ../lanealign { Receiver }
-import ./rig { frame_bits, lanes_of, play, random_bytes, rows, splice }
+import ./helpers/recording { play }
+import ./helpers/signals { frame_bits, lanes_of, random_bytes, row_start, rows, splice }
 
 test "a fiber that grows by more than the stream's age only costs the row that was damaged" {
   bytes = random_bytes(rows(60))
@@ -19,7 +20,7 @@ test "any growth within the limit only costs the row that it falls in" (seed: u3
   var rng = random.new(seed)
   (bytes, row, growth) = (random_bytes(rows(20)), rng.below(10), 1 + rng.below(40))
   var fibers = lanes_of(bytes, 2), receiver = Receiver(2, growth * frame_bits + rng.below(2000))
-  splice(edit fibers[rng.below(2)], rig.row_start(row), 0, growth * frame_bits)
+  splice(edit fibers[rng.below(2)], row_start(row), 0, growth * frame_bits)
   recording = play(edit receiver, fibers)
   expect recording.flow.last_items(3)
     == ["aligned", "lost {rows(row)}..{rows(row + 1)}", "{rows(19 - row)} bytes"]

@@ -2,8 +2,10 @@
 
 import random
 import ../lanealign { Receiver }
-import ./rig { back_to_back, delayed, frame_bits, frame_bytes, rows, statuses, stream_bytes }
-import ./session { Session, resumes }
+import ./helpers/recording { Session, resumes, statuses }
+import ./helpers/signals {
+  back_to_back, delayed, frame_bits, frame_bytes, rows, stream_bytes, without,
+}
 
 test "a higher limit costs no row though a fiber is two restarts behind" {
   fibers = delayed(back_to_back([2, 2, 200], empty_rows: 24), [0, 200_000])
@@ -112,7 +114,7 @@ test "a moment of another link's signal costs more under a generous limit, unles
   link.receiver.set_max_delay(limit)
   rest = link.finish()
   expect start.gaps() + rest.gaps() == ["lost 23808..{23_808 + gap_size}"]
-  expect start.bytes + rest.bytes == rig.without(stream_bytes(1, 200), 23_808, gap_size)
+  expect start.bytes + rest.bytes == without(stream_bytes(1, 200), 23_808, gap_size)
   if first_limit == 1_000_000 { expect rest.statuses == [] }
 }
 

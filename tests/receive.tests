@@ -1,5 +1,6 @@
 import ../lanealign { InputBehind, Receiver }
-import ./rig { Recording, fibers_of, random_bytes }
+import ./helpers/recording { Recording }
+import ./helpers/signals { fibers_of, random_bytes }
 
 test "chunks far larger than the queues are taken whole" {
   bytes = random_bytes(100_000)

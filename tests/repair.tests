@@ -3,8 +3,9 @@ import ../cable { Strand }
 import ../lanealign { Counts, LaneCount, Receiver }
 import ../link/blocks { Words }
 import ../link/repair
-import ./rig {
-  flip, frame_bits, frame_bytes, hit, lanes_of, play, random_bytes, repair_rows, statuses,
+import ./helpers/recording { play, statuses }
+import ./helpers/signals {
+  flip, frame_bits, frame_bytes, hit, lanes_of, random_bytes, repair_rows, row_start, rows,
 }
 
 fn counts(receiver: Receiver) -> List<Counts> { receiver.health().map(health => health.counts) }
@@ -147,7 +148,7 @@ test "no burst over the marker makes a frame pass for one without repair" {
   // They're in every other row, since some are in the frame before too.
   for start in 0..330 {
     for bit in 0..size {
-      flip(edit fibers[0], rig.row_start(2 * start) + start - 58 + bit)
+      flip(edit fibers[0], row_start(2 * start) + start - 58 + bit)
     }
   }
 
@@ -186,11 +187,7 @@ test "sixteen wrong headers still lose the lock" {
 }
 
 test "restarts are followed from either kind of stream to the other" {
-  streams = [
-    random_bytes(rig.rows(20), 1),
-    random_bytes(repair_rows(20), 2),
-    random_bytes(rig.rows(20), 3),
-  ]
+  streams = [random_bytes(rows(20), 1), random_bytes(repair_rows(20), 2), random_bytes(rows(20), 3)]
   var fibers = List.filled(2, List<u8>()), receiver = Receiver(2, 1000)
   for i, bytes in streams {
     for lane, signal in lanes_of(bytes, 2, i + 1, has_repair: i == 1) {

@@ -1,9 +1,11 @@
 import random
 import ../cable { Strand }
 import ../lanealign { Receiver, Status }
-import ./damage { id_of }
-import ./rig {
-  flip, frame_bits, frame_bytes, lanes_of, play, random_bytes, row_start, rows, splice,
+import ./helpers/faulty_link { id_of }
+import ./helpers/recording { play }
+import ./helpers/signals {
+  back_to_back, flip, frame_bits, frame_bytes, lanes_of, random_bytes, row_start, rows, splice,
+  stream_bytes,
 }
 
 // Two lanes that carry `first`, and then `second` from a sender that has restarted.
@@ -166,7 +168,7 @@ test "a short stream that the punctual fiber missed costs nothing of the next" {
 }
 
 test "a stream that never gives a whole row is lost with no event of its own" {
-  var fibers = rig.back_to_back([50, 50, 50]), receiver = Receiver(2, 1000)
+  var fibers = back_to_back([50, 50, 50]), receiver = Receiver(2, 1000)
   fibers[1][58 * frame_bytes..116 * frame_bytes].fill(0)
   recording = play(edit receiver, fibers)
   expect recording.flow == [
@@ -177,7 +179,7 @@ test "a stream that never gives a whole row is lost with no event of its own" {
     "rewound to 0",
     "{rows(50)} bytes",
   ]
-  expect recording.bytes == rig.stream_bytes(1, 50) + rig.stream_bytes(3, 50)
+  expect recording.bytes == stream_bytes(1, 50) + stream_bytes(3, 50)
 }
 
 test "a fiber that grows by more than the stream's age is late only if it's over the limit" {

@@ -2,7 +2,8 @@
 
 import ../cable { Strand }
 import ../lanealign { Receiver, Status }
-import ./rig { frame_bits, frame_bytes, lanes_of, play, random_bytes, rows, splice, statuses }
+import ./helpers/recording { play, statuses }
+import ./helpers/signals { frame_bits, frame_bytes, lanes_of, random_bytes, rows, splice }
 
 // The lanes of a stream that's this many frames long, counting its empty ones.
 fn stream(stream_id: Int, lane_count: Int, frames: Int) -> List<List<u8>> {

@@ -1,7 +1,7 @@
 // Damages a link at random, and keeps the truth about what each fiber then carries.
 
 import random
-import ./rig { frame_bits, frame_bytes }
+import ./signals { flip, frame_bits, frame_bytes, lanes_of, repair_rows, rows, splice }
 
 pub type Kind = flip | noise | dark | outage | pause | drop | insert | repeat | swap | restart
 pub data Fault { kind: Kind, seed: u32 }
@@ -10,7 +10,7 @@ pub type Lanes = Int where 1 <= it <= 4
 pub type Limit = Int where 0 <= it <= 3 * frame_bits
 
 // A stream has this many rows of data, after its eight empty ones.
-const rows = 24
+const stream_rows = 24
 
 // No fault starts in a signal's last 12 frames. An outage or a pause has ended by then, and any
 // other fault ends within `longest` bytes.
@@ -43,7 +43,7 @@ fn Line.cut_to(edit self, at: Size, signal: [u8], sources: [Source?]) {
 }
 
 fn Line.splice(edit self, at: Size, removed: Size, added: Size) {
-  rig.splice(edit @signal, 8 * at, removed, added)
+  splice(edit @signal, 8 * at, removed, added)
   rest = later_by(@sources[at + removed / 8..], added - removed)
   @sources.truncate(at)
   @sources.grow_by(added.ceil_div(8), none)
@@ -65,7 +65,7 @@ fn apply(edit lines: List<Line>, fault: Fault) {
   before = copy lines[i]
   match fault.kind {
     :flip => {
-      rig.flip(edit lines[i].signal, 8 * at + rng.below(8))
+      flip(edit lines[i].signal, 8 * at + rng.below(8))
       lines[i].sources[at] = none
     }
     :noise => {
@@ -121,12 +121,12 @@ pub fn damaged_link(
   streams = List.filled_by(
     restarts + 1,
     stream => rng.bytes(
-      if repairs[stream] { rig.repair_rows(rows, lanes) } else { rig.rows(rows, lanes) }
+      if repairs[stream] { repair_rows(stream_rows, lanes) } else { rows(stream_rows, lanes) }
     ),
   )
   var lines = order.map(_ => Line { signal: [], sources: [] })
   for stream, bytes in streams {
-    signals = rig.lanes_of(bytes, lanes, id_of(stream), repairs[stream])
+    signals = lanes_of(bytes, lanes, id_of(stream), repairs[stream])
 
     // The sender stops within a frame, at a block's edge or between two frames, and may stay dark.
     cut = if stream == restarts { 0 } else { rng.below(longest_cut) }

@@ -1,8 +1,8 @@
 // Follows a receiver's events as a user would, and checks each against what really happened.
 
-import ../lanealign { Event, Health }
-import ./damage { Line, Link, Source, id_of }
-import ./rig { frame_bits, frame_bytes }
+import ../../lanealign { Event, Health }
+import ./faulty_link { Line, Link, Source, id_of }
+import ./signals { frame_bytes }
 
 pub data Watcher {
   streams: List<List<u8>>,
