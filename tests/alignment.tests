@@ -1,8 +1,7 @@
 import random
-import ../cable { Strand }
 import ../lanealign { LaneCount, Receiver, Sender }
 import ./helpers/recording { play }
-import ./helpers/signals { fibers_of, frame_bits, lanes_of, random_bytes }
+import ./helpers/signals { delayed, frame_bits, lanes_of, random_bytes }
 
 test "any order and any delays within the limit give the original bytes" (
   lane_count: LaneCount,
@@ -16,7 +15,7 @@ test "any order and any delays within the limit give the original bytes" (
   delays = order.map(_ => common + [0, Int(limit), rng.below(Int(limit) + 1)][rng.below(3)])
   bytes = random_bytes(size, seed)
   var receiver = Receiver(lane_count, limit, max_lead: 0)
-  expect play(edit receiver, fibers_of(bytes, order, delays)).bytes == bytes
+  expect play(edit receiver, delayed(lanes_of(bytes, order.size), delays, order)).bytes == bytes
 }
 
 test "every order of four lanes" {
@@ -24,21 +23,24 @@ test "every order of four lanes" {
   if Set.of(order).size < 4 { return }
   bytes = random_bytes(9001)
   var receiver = Receiver(4, 5000)
-  expect play(edit receiver, fibers_of(bytes, order, [5000, 0, 67, 1])).bytes == bytes
+  expect play(edit receiver, delayed(lanes_of(bytes, order.size), [5000, 0, 67, 1], order)).bytes
+    == bytes
 }
 
 test "a delay of exactly the limit works, and one bit more gives nothing" {
   limit = each(0, 1, 65, 66, frame_bits - 1, frame_bits, frame_bits + 1, 20 * frame_bits)
   bytes = random_bytes(5000)
   var within = Receiver(2, limit, max_lead: 0), beyond = Receiver(2, limit, max_lead: 0)
-  expect play(edit within, fibers_of(bytes, [1, 0], [3, 3 + limit])).bytes == bytes
-  expect play(edit beyond, fibers_of(bytes, [1, 0], [3, 4 + limit])).bytes.is_empty()
+  expect play(edit within, delayed(lanes_of(bytes, 2), [3, 3 + limit], order: [1, 0])).bytes
+    == bytes
+  expect play(edit beyond, delayed(lanes_of(bytes, 2), [3, 4 + limit], order: [1, 0])).bytes
+    .is_empty()
 }
 
 test "the size of the chunks doesn't matter" {
   bytes = random_bytes(7000)
   var receiver = Receiver(3, 9000)
-  fibers = fibers_of(bytes, [2, 0, 1], [9000, 5, 0])
+  fibers = delayed(lanes_of(bytes, 3), [9000, 5, 0], order: [2, 0, 1])
   expect play(edit receiver, fibers, each(1, 7, 1056, 1057)).bytes == bytes
 }
 
@@ -60,12 +62,12 @@ test "a stream of one repeated byte, or of another link's signal, comes through"
   bytes =
     each(List.filled(9000, u8(0)), List.filled(9000, u8(0xff)), List.filled(9000, u8(0x55)), signal)
   var receiver = Receiver(1, 0)
-  expect play(edit receiver, fibers_of(bytes, [0], [13])).bytes == bytes
+  expect play(edit receiver, delayed(lanes_of(bytes, 1), [13])).bytes == bytes
 }
 
 test "a lane that's plugged in twice gives nothing" {
   lanes = lanes_of(random_bytes(9000), 3)
-  fibers = cable.carry(lanes, [Strand { lane: 0 }, Strand { lane: 2 }, Strand { lane: 2 }])
+  fibers = delayed(lanes, [0, 0, 0], order: [0, 2, 2])
   var receiver = Receiver(3, 100)
   expect play(edit receiver, fibers).bytes.is_empty()
 }

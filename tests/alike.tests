@@ -17,13 +17,14 @@ test "a restart beside a miswired fiber gets only that one blamed" {
   }
 
   lanes[3] = back_to_back([200], 4, first_id: 9, empty_rows: 200)[3]
-  recording = play(edit receiver, delayed(lanes, delays))
+  recording = play(edit receiver, delayed(lanes, delays, ends_lit: true))
   expect recording.flow == [] and statuses(receiver) == [:ok, :ok, :ok, :wrong_stream]
   expect [0, 1, 2].all(fiber => recording.never_blames(fiber))
 }
 
 test "samples that every fiber loses cost a gap, and get nobody blamed" {
-  var fibers = delayed(back_to_back([200], empty_rows: 1), [0, 500]), receiver = Receiver(2, 1000)
+  var fibers = delayed(back_to_back([200], empty_rows: 1), [0, 500], ends_lit: true)
+  var receiver = Receiver(2, 1000)
   for edit fiber in fibers { fiber.remove_range(21_120, 22_176) }
   recording = play(edit receiver, fibers)
   sent = stream_bytes(1, 200)
@@ -33,7 +34,7 @@ test "samples that every fiber loses cost a gap, and get nobody blamed" {
 }
 
 test "samples that just one fiber loses make it early" {
-  var fibers = delayed(back_to_back([200], empty_rows: 1), [0, 500])
+  var fibers = delayed(back_to_back([200], empty_rows: 1), [0, 500], ends_lit: true)
   fibers[1].remove_range(21_120, 22_176)
   var link = Session { receiver: Receiver(2, 1000), fibers }
   recording = link.run_to(22)
@@ -45,7 +46,7 @@ test "samples that just one fiber loses make it early" {
 test "an overrun before every fiber has locked doesn't make the first one back wrong" {
   var lanes = back_to_back([40], 5), receiver = Receiver(5, 3882)
   for i in 3..5 { lanes[i] = back_to_back([40], 5, first_id: 9)[i] }
-  var fibers = delayed(lanes, [0, 0, 1335, 3882, 2521])
+  var fibers = delayed(lanes, [0, 0, 1335, 3882, 2521], ends_lit: true)
   for edit fiber in fibers { fiber.remove_range(2 * frame_bytes, 14 * frame_bytes - 33) }
   recording = play(edit receiver, fibers)
   expect [0, 1, 2].all(fiber => recording.never_blames(fiber))
@@ -55,7 +56,7 @@ test "a pause that an overrun just cancels gets nobody blamed" {
   var lanes = back_to_back([40], 4), receiver = Receiver(4, 49)
   for edit lane in lanes { splice(edit lane, 20 * frame_bits, 0, frame_bits) }
   lanes[3] = back_to_back([40], 4, first_id: 9)[3]
-  var fibers = delayed(lanes, [49, 0, 38, 0])
+  var fibers = delayed(lanes, [49, 0, 38, 0], ends_lit: true)
   for edit fiber in fibers { fiber.remove_range(23 * frame_bytes, 24 * frame_bytes) }
   recording = play(edit receiver, fibers)
   expect [0, 1, 2].all(fiber => recording.never_blames(fiber))
@@ -65,7 +66,7 @@ test "a pause just after one fiber has been dark gets nobody blamed" {
   var lanes = back_to_back([200], empty_rows: 1), receiver = Receiver(2, 1000)
   lanes[1][15 * frame_bytes..20 * frame_bytes].fill(0)
   for edit lane in lanes { splice(edit lane, 20 * frame_bits + 4000, 0, 660) }
-  recording = play(edit receiver, delayed(lanes, [0, 900]))
+  recording = play(edit receiver, delayed(lanes, [0, 900], ends_lit: true))
   expect recording.gaps() == ["lost 13888..{13_888 + 15_872}"]
   expect recording.bytes == without(stream_bytes(1, 200), 13_888, 15_872)
   expect recording.blames_nobody()
@@ -112,7 +113,8 @@ fn shaken_link(
   others = back_to_back([0], lane_count, first_id: 9, empty_rows: frames + 40)
   age = [0, rng.below(40 * frame_bytes)][rng.below(2)]
   for i in lane_count - foreign..lane_count { lanes[i] = copy others[i][age..] }
-  var fibers = delayed(lanes, lanes.map(_ => [0, limit, rng.below(limit + 1)][rng.below(3)]))
+  var fibers =
+    delayed(lanes, lanes.map(_ => [0, limit, rng.below(limit + 1)][rng.below(3)]), ends_lit: true)
   for (start, end) in reverse overruns {
     for edit fiber in fibers { fiber.remove_range(start, end) }
   }
@@ -162,7 +164,10 @@ test "a fiber that slips alone is blamed within three frames of when the slip ca
   (removed, added) = [(limit + behind + slip, 0), (0, limit - behind + slip)][rng.below(2)]
   var lanes = back_to_back([0], empty_rows: 150)
   splice(edit lanes[fiber], 30 * frame_bits + rng.below(frame_bits), removed, added)
-  var link = Session { receiver: Receiver(2, limit), fibers: delayed(lanes, [0, delay]) }
+  var link = Session {
+    receiver: Receiver(2, limit),
+    fibers: delayed(lanes, [0, delay], ends_lit: true),
+  }
 
   // The slip has passed on both fibers, and it can take five frames to lock again.
   seen_at = 31 + (delay + added).ceil_div(frame_bits) + 5

@@ -4,7 +4,7 @@ import random
 import ../lanealign { Health, Receiver }
 import ./helpers/faulty_link { Faults, Lanes, Limit, Repairs, damaged_link }
 import ./helpers/recording { Recording, play, statuses }
-import ./helpers/signals { fibers_of, frame_bits, frame_bytes, row_start, rows }
+import ./helpers/signals { delayed, frame_bits, frame_bytes, lanes_of, row_start, rows }
 import ./helpers/watcher { Watcher }
 
 // Small limits are as likely as ones that hold many frames.
@@ -87,7 +87,7 @@ fn delayed_link(lanes: Lanes, edit rng: random.Rng) -> Delayed {
   (sent, delays) = (rng.bytes(rows(40, lanes)), order.map(_ => random_limit(edit rng)))
   sorted = delays.sorted()
   spread = sorted[lanes - 1] - sorted[0]
-  Delayed { sent, fibers: fibers_of(sent, order, delays), delays, spread }
+  Delayed { sent, fibers: delayed(lanes_of(sent, order.size), delays, order), delays, spread }
 }
 
 test "limits that the delays are within cost no byte, between any two calls" (

@@ -3,7 +3,9 @@
 
 import ../lanealign { Receiver, Sender, Status }
 import ./helpers/recording { play }
-import ./helpers/signals { frame_bits, frame_bytes, lanes_of, random_bytes, rows, splice }
+import ./helpers/signals {
+  back_to_back, first_frames, frame_bits, frame_bytes, joined, lanes_of, random_bytes, rows, splice,
+}
 
 type Limit = Int where 0 <= it <= frame_bits
 type Length = short | one_bit | at_limit | over_limit | twice_over | frames_over
@@ -133,7 +135,7 @@ test "a fiber stays early when the other slips, until it's repaired" {
   splice(edit fibers[0], 50 * frame_bits, 0, 5000)
   splice(edit fibers[1], 30 * frame_bits, 0, 1)
   splice(edit fibers[0], 12 * frame_bits, 5000, 0)
-  _ = play(edit receiver, fibers.map(fiber => copy fiber[..45 * frame_bytes]))
+  _ = play(edit receiver, first_frames(fibers, 45))
   expect verdicts(receiver) == [(:early, -5001), (:ok, 0)]
 
   receiver = Receiver(2, 1000)
@@ -143,10 +145,10 @@ test "a fiber stays early when the other slips, until it's repaired" {
 
 test "a fiber stays early when the sender restarts" {
   bytes = random_bytes(rows(50, 4))
-  var fibers = lanes_of(bytes, 4, stream_id: 1), receiver = Receiver(4, 1000)
-  for lane, signal in lanes_of(bytes, 4, stream_id: 2) { fibers[lane].extend(signal) }
+  var fibers = joined([lanes_of(bytes, 4), lanes_of(bytes, 4, stream_id: 2)])
+  var receiver = Receiver(4, 1000)
   splice(edit fibers[0], 12 * frame_bits, 5000, 0)
-  recording = play(edit receiver, fibers.map(fiber => copy fiber[..110 * frame_bytes]))
+  recording = play(edit receiver, first_frames(fibers, 110))
   expect verdicts(receiver) == [(:early, -5000), (:ok, 0), (:ok, 0), (:ok, 0)]
   expect not recording.statuses.any(line => line.ends_with("late"))
 }
@@ -162,8 +164,7 @@ test "a fiber stays early when either fiber, or both, go dark and the other come
 }
 
 test "a repaired fiber isn't blamed after a restart, though another has kept the link down" {
-  var fibers = lanes_of(random_bytes(rows(32)), 2), receiver = Receiver(2, 1000)
-  for lane, signal in lanes_of([], 2, stream_id: 2) { fibers[lane].extend(signal) }
+  var fibers = back_to_back([32, 0]), receiver = Receiver(2, 1000)
   splice(edit fibers[0], 30 * frame_bits, 0, 5000)
   splice(edit fibers[1], 20 * frame_bits, 0, 3000)
   splice(edit fibers[0], 12 * frame_bits, 5000, 0)
@@ -172,8 +173,7 @@ test "a repaired fiber isn't blamed after a restart, though another has kept the
 }
 
 test "blame is forgotten once the link aligns, so a jump that nobody saw makes the other late" {
-  var fibers = lanes_of(random_bytes(rows(32)), 2), receiver = Receiver(2, 1000)
-  for lane, signal in lanes_of([], 2, stream_id: 2) { fibers[lane].extend(signal) }
+  var fibers = back_to_back([32, 0]), receiver = Receiver(2, 1000)
   splice(edit fibers[0], 40 * frame_bits, 5000, 0)
   splice(edit fibers[0], 20 * frame_bits, 0, 5000)
   splice(edit fibers[0], 12 * frame_bits, 5000, 0)

@@ -1,8 +1,7 @@
-import ../cable { Strand }
 import ../lanealign { Receiver }
 import ./helpers/recording { play }
 import ./helpers/signals {
-  flip, frame_bytes, hit, lanes_of, random_bytes, repair_rows, row_start, rows,
+  delayed, flip, frame_bytes, hit, lanes_of, random_bytes, repair_rows, row_start, rows,
 }
 
 test "with repair off, a fiber that keeps costing rows is fading, and still ok" {
@@ -60,7 +59,7 @@ test "the warning waits for its row, on a fiber that's many frames ahead or behi
   var lanes = lanes_of(random_bytes(repair_rows(60)), 2, has_repair: true)
   for frame in 20..=35 { hit(edit lanes[0], frame) }
   (first, second) = each((0, 50_000), (50_000, 0))
-  fibers = cable.carry(lanes, [Strand { lane: 1, delay: first }, Strand { lane: 0, delay: second }])
+  fibers = delayed(lanes, [first, second], order: [1, 0])
   var receiver = Receiver(2, 50_000)
   expect play(edit receiver, fibers).fading == ["1 starts after {repair_rows(27)} bytes"]
 }
@@ -100,7 +99,7 @@ test "fading doesn't change who's late" {
   fading = each(0, 1)
   for frame in 10..30 { hit(edit lanes[fading], frame) }
   var receiver = Receiver(2, 1000)
-  fibers = cable.carry(lanes, [Strand { lane: 0 }, Strand { lane: 1, delay: 1001 }])
+  fibers = delayed(lanes, [0, 1001])
   recording = play(edit receiver, fibers)
   expect recording.statuses == ["0 ok", "1 late", ["0 ok", "1 late"][fading]]
   expect recording.fading == ["{fading} starts after 0 bytes"]

@@ -58,7 +58,11 @@ test "no marker can crash the receiver, however far it's from the last one or th
 // Stream 2 begins without bringing the link down, so no delay is measured on it.
 test "streams that change with no damaged frame lose nothing of the last, under a raised limit" {
   lanes = [forged_lane(0, rows_of([7, 4, 9])), forged_lane(1, rows_of([7, 5, 8]))]
-  var link = Session { receiver: Receiver(2, 1000), fibers: delayed(lanes, [0, 1000]) }
+  var link = Session {
+    receiver: Receiver(2, 1000),
+    fibers: delayed(lanes, [0, 1000], ends_lit: true),
+  }
+
   _ = link.run_to(5)
   link.receiver.set_max_delay(100_000)
   expect link.finish().flow.last_items(3) == ["aligned", "rewound to 0", "7 bytes"]

@@ -1,20 +1,21 @@
 import ../lanealign { Receiver }
 import ./helpers/recording { play }
 import ./helpers/signals {
-  back_to_back, delayed, fibers_of, flip, frame_bits, frame_bytes, lanes_of, random_bytes,
-  row_start, rows, splice, stream_bytes, without,
+  back_to_back, delayed, flip, frame_bits, frame_bytes, joined, lanes_of, random_bytes, row_start,
+  rows, splice, stream_bytes, without,
 }
 
 test "a clean link reports only that it has aligned" {
   var receiver = Receiver(2, 500)
-  recording = play(edit receiver, fibers_of(random_bytes(4321), [1, 0], [500, 0]))
+  recording = play(edit receiver, delayed(lanes_of(random_bytes(4321), 2), [500, 0], order: [1, 0]))
   expect recording.flow == ["aligned", "4321 bytes"]
   expect receiver.is_aligned and receiver.position() == 4321
 }
 
 test "a flipped bit costs exactly its row" {
   bytes = random_bytes(rows(5))
-  var fibers = fibers_of(bytes, [1, 0], [0, 20_000]), receiver = Receiver(2, 20_000)
+  var fibers = delayed(lanes_of(bytes, 2), [0, 20_000], order: [1, 0])
+  var receiver = Receiver(2, 20_000)
   (fiber, delay) = each((0, 0), (1, 20_000))
   flip(edit fibers[fiber], delay + row_start(2) + each(2, 100, 4000))
   recording = play(edit receiver, fibers)
@@ -89,15 +90,12 @@ test "a receiver that starts late reports what it missed" {
 test "a sender that restarts is reported, and its new stream is whole" {
   first = random_bytes(rows(3), 1)
   second = random_bytes(3000, 2)
-  var lanes = lanes_of(first, 2), receiver = Receiver(2, 30_000)
+  var before = lanes_of(first, 2), receiver = Receiver(2, 30_000)
 
   // Cutting 33 bytes keeps the block edges where they were, which takes longest to notice.
   cut = each(1, 33, 500, 1056)
-  for lane, signal in lanes_of(second, 2, stream_id: 2) {
-    lanes[lane].truncate(row_start(3) / 8 - cut)
-    lanes[lane].extend(signal)
-  }
-
+  for edit lane in before { lane.truncate(row_start(3) / 8 - cut) }
+  var lanes = joined([before, lanes_of(second, 2, stream_id: 2)])
   splice(edit lanes[1], 0, 0, 30_000)
   recording = play(edit receiver, lanes)
   expect recording.flow == [
@@ -113,7 +111,7 @@ test "a sender that restarts is reported, and its new stream is whole" {
 }
 
 test "swapping two unevenly delayed fibers and back loses intact rows, as part of the gap" {
-  var fibers = delayed(back_to_back([200], empty_rows: 24), [0, 200_000])
+  var fibers = delayed(back_to_back([200], empty_rows: 24), [0, 200_000], ends_lit: true)
   (start, end) = (40 * frame_bytes, 43 * frame_bytes)
   before = copy fibers
   for i, edit fiber in fibers { fiber[start..end].copy_from(before[1 - i][start..end]) }

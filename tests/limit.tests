@@ -1,19 +1,17 @@
 // Changes the limit on delay while a receiver runs.
 
-import ../cable { Strand }
 import ../lanealign { Counts, Health, Receiver }
 import ./helpers/recording { Recording, Session, play, resumes, statuses }
 import ./helpers/signals {
-  fibers_of, frame_bits, frame_bytes, hit, lanes_of, random_bytes, repair_rows, rows, splice,
+  back_to_back, delayed, frame_bits, frame_bytes, hit, lanes_of, random_bytes, repair_rows, rows,
+  splice, stream_bytes,
 }
-
-fn stream() -> List<u8> { random_bytes(rows(100)) }
 
 // Fiber 1 is `delay` bits behind.
 fn delayed_link(delay: Size, limit: Size = 1000, max_lead: Size = 4096) -> Session {
   Session {
     receiver: Receiver(2, limit, max_lead),
-    fibers: fibers_of(stream(), [0, 1], [0, delay]),
+    fibers: delayed(back_to_back([100]), [0, delay]),
   }
 }
 
@@ -27,7 +25,7 @@ test "a higher limit makes a late fiber ok at once, and the stream flows" {
   expect link.run_to(30) == Recording {}
 
   rest = link.finish()
-  expect rest.statuses == ["1 ok"] and resumes(rest, stream(), 0, rows(22))
+  expect rest.statuses == ["1 ok"] and resumes(rest, stream_bytes(1, 100), 0, rows(22))
   expect link.receiver.health().all(health => health.counts.lock_losses == 0)
 }
 
@@ -43,7 +41,7 @@ test "the queues grow with the limit" {
   var link = delayed_link(200_000, max_lead: 0)
   _ = link.run_to(50)
   link.receiver.set_max_delay(200_000)
-  expect resumes(link.finish(), stream(), 0, rows(42))
+  expect resumes(link.finish(), stream_bytes(1, 100), 0, rows(42))
 }
 
 test "limits that the delays are within make no difference" {
@@ -56,7 +54,7 @@ test "limits that the delays are within make no difference" {
   }
 
   rest = link.finish()
-  expect rest == untouched.finish() and bytes + rest.bytes == stream()
+  expect rest == untouched.finish() and bytes + rest.bytes == stream_bytes(1, 100)
   expect link.receiver.health() == untouched.receiver.health()
 }
 
@@ -86,7 +84,7 @@ test "a higher limit makes an early fiber ok" {
 
   link.receiver.set_max_delay(3000)
   expect link.verdicts() == [(:ok, 0), (:ok, 3000)]
-  expect resumes(link.finish(), stream(), 23_808, rows(25))
+  expect resumes(link.finish(), stream_bytes(1, 100), 23_808, rows(25))
 }
 
 test "a status that the limit changed gets its event, though the next frame changes it again" {
@@ -98,7 +96,7 @@ test "a status that the limit changed gets its event, though the next frame chan
 }
 
 test "signal that was pushed and not yet polled survives a lower limit" {
-  fibers = fibers_of(stream(), [0, 1], [0, 700])
+  fibers = delayed(back_to_back([100]), [0, 700])
   var receiver = Receiver(2, 1_000_000, max_lead: 0)
   pushed = 90 * frame_bytes
   for i, fiber in fibers { expect receiver.push(i, fiber[..pushed]) == pushed }
@@ -107,7 +105,8 @@ test "signal that was pushed and not yet polled survives a lower limit" {
 
   receiver.set_max_delay(each(700, 701, 2_000_000))
   recording = play(edit receiver, fibers.map(fiber => copy fiber[pushed..]))
-  expect recording.flow == ["aligned", "{rows(100)} bytes"] and recording.bytes == stream()
+  expect recording.flow == ["aligned", "{rows(100)} bytes"]
+    and recording.bytes == stream_bytes(1, 100)
 }
 
 test "a limit below a working link's delay makes the later fiber late, until it's raised again" {
@@ -123,7 +122,7 @@ test "a limit below a working link's delay makes the later fiber late, until it'
   expect recording.statuses == ["1 late"] and recording.flow == ["stalled at {rows(18)}"]
 
   link.receiver.set_max_delay(200_000)
-  expect resumes(link.finish(), stream(), rows(18), lost)
+  expect resumes(link.finish(), stream_bytes(1, 100), rows(18), lost)
   expect link.receiver.health().all(health => health.counts == Counts { good_frames: 107 })
 }
 
@@ -155,7 +154,7 @@ test "a limit that's put back before the receiver gets further leaves no trace" 
 
 // Each fiber carries another sender's lane.
 fn miswired_link(limit: Size) -> Session {
-  fibers = List.filled_by(2, i => lanes_of(stream(), 2, stream_id: i)[i])
+  fibers = List.filled_by(2, i => lanes_of(stream_bytes(1, 100), 2, stream_id: i)[i])
   Session { receiver: Receiver(2, limit), fibers }
 }
 
@@ -181,7 +180,8 @@ test "a lower limit finds streams that have run side by side" {
 
 test "a restart doesn't hide from a higher limit how long a fiber was wrong" {
   var link = miswired_link(1000)
-  link.fibers[0] = concat([link.fibers[0][..40 * frame_bytes], lanes_of(stream(), 2, 7)[0][..]])
+  link.fibers[0] =
+    concat([link.fibers[0][..40 * frame_bytes], lanes_of(stream_bytes(1, 100), 2, 7)[0][..]])
   _ = link.run_to(45)
   link.receiver.set_max_delay(39 * frame_bits - 1)
   expect statuses(link.receiver) == [:wrong_stream, :wrong_stream]
@@ -189,10 +189,7 @@ test "a restart doesn't hide from a higher limit how long a fiber was wrong" {
 }
 
 test "a restart is nobody's fault once the limit is raised to the delay" {
-  second = random_bytes(rows(60), 2)
-  var lanes = lanes_of(random_bytes(rows(32)), 2, stream_id: 1)
-  for lane, signal in lanes_of(second, 2, stream_id: 2) { lanes[lane].extend(signal) }
-  fibers = cable.carry(lanes, [Strand { lane: 0 }, Strand { lane: 1, delay: 200_000 }])
+  fibers = delayed(back_to_back([32, 60]), [0, 200_000])
   var link = Session { receiver: Receiver(2, 1000), fibers }
   _ = link.run_to(55)
   expect statuses(link.receiver) == [:wrong_stream, :wrong_stream]
@@ -200,5 +197,5 @@ test "a restart is nobody's fault once the limit is raised to the delay" {
   link.receiver.set_max_delay(200_000)
   expect statuses(link.receiver) == [:ok, :ok]
   rest = link.finish()
-  expect rest.statuses == ["0 ok", "1 ok"] and resumes(rest, second, 0, rows(7))
+  expect rest.statuses == ["0 ok", "1 ok"] and resumes(rest, stream_bytes(2, 60), 0, rows(7))
 }

@@ -1,10 +1,11 @@
 // Flips the same bit of every frame, so that a search meets it each time that it's tried.
 
 import random
-import ../cable { Strand }
 import ../lanealign { Receiver }
 import ./helpers/recording { play }
-import ./helpers/signals { flip, frame_bits, frame_bytes, lanes_of, random_bytes, repair_rows }
+import ./helpers/signals {
+  delayed, flip, frame_bits, frame_bytes, lanes_of, random_bytes, repair_rows,
+}
 
 fn flip_in_each_frame(edit lane: [u8], bit: Size, first_frame: Size = 0) {
   for frame in first_frame..lane.size / frame_bytes { flip(edit lane, frame * frame_bits + bit) }
@@ -52,7 +53,7 @@ test "wherever the flip is, a receiver that's listening gets the first byte" {
   for bit in 0..frame_bits {
     var flipped = copy lanes, receiver = Receiver(1, 0)
     flip_in_each_frame(edit flipped[0], bit)
-    fibers = cable.carry(flipped, [Strand { lane: 0, delay: rng.below(frame_bits) }])
+    fibers = delayed(flipped, [rng.below(frame_bits)])
     expect play(edit receiver, fibers).bytes == "first".bytes
   }
 }
@@ -69,7 +70,7 @@ test "whatever came before, and whatever the delay, a flip in any header costs n
     before = [List.filled(size, u8(0)), rng.bytes(size), copy earlier[..size]][rng.below(3)]
     var flipped = copy lane, receiver = Receiver(1, 0)
     flip_in_each_frame(edit flipped, 66 * header + rng.below(2))
-    fibers = cable.carry([before + flipped], [Strand { lane: 0, delay: rng.below(66) }])
+    fibers = delayed([before + flipped], [rng.below(66)])
     expect play(edit receiver, fibers).bytes == "first".bytes
   }
 }

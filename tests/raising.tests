@@ -8,7 +8,7 @@ import ./helpers/signals {
 }
 
 test "a higher limit costs no row though a fiber is two restarts behind" {
-  fibers = delayed(back_to_back([2, 2, 200], empty_rows: 24), [0, 200_000])
+  fibers = delayed(back_to_back([2, 2, 200], empty_rows: 24), [0, 200_000], ends_lit: true)
   var link = Session { receiver: Receiver(2, 1000), fibers }
   expect link.run_to(30).flow == []
 
@@ -20,7 +20,11 @@ test "a higher limit costs no row though a fiber is two restarts behind" {
 test "a higher limit costs no row though a fiber has had another link's signal" {
   var lanes = back_to_back([200], empty_rows: 1)
   lanes[1][..30 * frame_bytes].copy_from(back_to_back([22], first_id: 2)[1])
-  var link = Session { receiver: Receiver(2, 10_000), fibers: delayed(lanes, [0, 5000]) }
+  var link = Session {
+    receiver: Receiver(2, 10_000),
+    fibers: delayed(lanes, [0, 5000], ends_lit: true),
+  }
+
   expect link.run_to(30).flow == []
 
   link.receiver.set_max_delay(each(10_000, 1_000_000, 1 << 30))
@@ -54,7 +58,11 @@ test "however many restarts a fiber is behind, every row comes that no fiber had
 
   var signals = back_to_back(counts, lanes, empty_rows: frames_apart)
   if misses_first { signals[rng.below(lanes)][..8 * frame_bytes].fill(0) }
-  var link = Session { receiver: Receiver(lanes, 1000), fibers: delayed(signals, delays) }
+  var link = Session {
+    receiver: Receiver(lanes, 1000),
+    fibers: delayed(signals, delays, ends_lit: true),
+  }
+
   _ = link.run_to(raised_at)
   link.receiver.set_max_delay(max(spread, 1000) + random_excess(edit rng))
   expect statuses(link.receiver).all(status => status == :ok)
@@ -90,7 +98,7 @@ test "whenever a fiber has another link's signal, a higher limit costs no row af
   delays = List.filled_by(lanes, _ => rng.below(spread))
   var link = Session {
     receiver: Receiver(lanes, min(spread, frame_bits) - 1),
-    fibers: delayed(signals, delays),
+    fibers: delayed(signals, delays, ends_lit: true),
   }
 
   _ = link.run_to(2 + rng.below(start + size - 1))
@@ -121,7 +129,11 @@ test "a moment of another link's signal costs more under a generous limit, unles
 test "a higher limit doesn't wait out a delay that was never measured" {
   var lanes = back_to_back([200], empty_rows: 24)
   lanes[1][..30 * frame_bytes].copy_from(back_to_back([22], first_id: 2)[1])
-  var link = Session { receiver: Receiver(2, 1000), fibers: delayed(lanes, [0, 200_000]) }
+  var link = Session {
+    receiver: Receiver(2, 1000),
+    fibers: delayed(lanes, [0, 200_000], ends_lit: true),
+  }
+
   expect link.run_to(30).flow == []
 
   link.receiver.set_max_delay(1_000_000)

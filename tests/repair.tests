@@ -1,11 +1,11 @@
 import random
-import ../cable { Strand }
 import ../lanealign { Counts, LaneCount, Receiver }
 import ../link/blocks { Words }
 import ../link/repair
 import ./helpers/recording { play, statuses }
 import ./helpers/signals {
-  flip, frame_bits, frame_bytes, hit, lanes_of, random_bytes, repair_rows, row_start, rows,
+  delayed, flip, frame_bits, frame_bytes, hit, joined, lanes_of, random_bytes, repair_rows,
+  row_start, rows,
 }
 
 fn counts(receiver: Receiver) -> List<Counts> { receiver.health().map(health => health.counts) }
@@ -20,8 +20,7 @@ test "four flips in every frame of every lane cost nothing" {
   }
 
   delays = [0, 333, 999, 1000]
-  strands = List.filled_by(4, i => Strand { lane: 3 - i, delay: delays[i] })
-  recording = play(edit receiver, cable.carry(lanes, strands))
+  recording = play(edit receiver, delayed(lanes, delays, order: [3, 2, 1, 0]))
   expect recording.flow == ["aligned", "{bytes.size} bytes"] and recording.bytes == bytes
   for i, health in receiver.health() {
     expect health.status == :ok and health.is_fading and health.delay == delays[i]
@@ -81,9 +80,9 @@ test "small damage anywhere in every frame costs no byte and no lock" (
     )
   }
 
-  strands = List.filled_by(lane_count, lane => Strand { lane, delay: rng.below(Int(limit) + 1) })
+  delays = lanes.map(_ => rng.below(Int(limit) + 1))
   var receiver = Receiver(lane_count, limit)
-  recording = play(edit receiver, cable.carry(lanes, strands))
+  recording = play(edit receiver, delayed(lanes, delays))
   expect recording.flow == ["aligned", "{bytes.size} bytes"] and recording.bytes == bytes
   expect counts(receiver).map(total => Int(total.repaired_frames)) == repaired
   expect counts(receiver).all(total => total.damaged_frames == 0 and total.lock_losses == 0)
@@ -188,13 +187,8 @@ test "sixteen wrong headers still lose the lock" {
 
 test "restarts are followed from either kind of stream to the other" {
   streams = [random_bytes(rows(20), 1), random_bytes(repair_rows(20), 2), random_bytes(rows(20), 3)]
-  var fibers = List.filled(2, List<u8>()), receiver = Receiver(2, 1000)
-  for i, bytes in streams {
-    for lane, signal in lanes_of(bytes, 2, i + 1, has_repair: i == 1) {
-      fibers[lane].extend(signal)
-    }
-  }
-
+  var fibers = joined(List.filled_by(3, i => lanes_of(streams[i], 2, i + 1, has_repair: i == 1)))
+  var receiver = Receiver(2, 1000)
   for frame in 36..56 { hit(edit fibers[0], frame) }
   recording = play(edit receiver, fibers)
   expect recording.bytes == streams[0] + streams[1] + streams[2]

@@ -1,23 +1,15 @@
 import random
-import ../cable { Strand }
 import ../lanealign { Receiver, Status }
 import ./helpers/faulty_link { id_of }
 import ./helpers/recording { play }
 import ./helpers/signals {
-  back_to_back, flip, frame_bits, frame_bytes, lanes_of, random_bytes, row_start, rows, splice,
-  stream_bytes,
-}
-
-// Two lanes that carry `first`, and then `second` from a sender that has restarted.
-fn restarted(first: [u8], second: [u8], second_id: Int = 2) -> List<List<u8>> {
-  var lanes = lanes_of(first, 2)
-  for lane, signal in lanes_of(second, 2, second_id) { lanes[lane].extend(signal) }
-  lanes
+  back_to_back, delayed, flip, frame_bits, frame_bytes, joined, lanes_of, random_bytes, row_start,
+  rows, splice, stream_bytes,
 }
 
 test "a row is never made of one stream's frame and the next stream's" {
-  (first, second) = (random_bytes(rows(3), 1), random_bytes(rows(3), 2))
-  var fibers = restarted(first, second), receiver = Receiver(2, 12 * frame_bits)
+  (first, second) = (stream_bytes(1, 3), stream_bytes(2, 3))
+  var fibers = back_to_back([3, 3]), receiver = Receiver(2, 12 * frame_bits)
   flip(edit fibers[each(0, 1)], row_start(2) + 300)
   recording = play(edit receiver, fibers)
   expect recording.flow == [
@@ -32,11 +24,10 @@ test "a row is never made of one stream's frame and the next stream's" {
 }
 
 test "damage just before a restart costs nothing of the new stream, and gets nobody blamed" {
-  (first, second) = (random_bytes(rows(50), 1), random_bytes(rows(30), 2))
-  var lanes = restarted(first, second), receiver = Receiver(2, 12 * frame_bits)
+  (first, second) = (stream_bytes(1, 50), stream_bytes(2, 30))
+  var lanes = back_to_back([50, 30]), receiver = Receiver(2, 12 * frame_bits)
   flip(edit lanes[each(0, 1)], row_start(49) + 300)
-  late = Strand { lane: 1, delay: each(0, 12 * frame_bits) }
-  recording = play(edit receiver, cable.carry(lanes, [Strand { lane: 0 }, late]))
+  recording = play(edit receiver, delayed(lanes, [0, each(0, 12 * frame_bits)]))
   expect recording.flow == [
     "aligned",
     "{rows(49)} bytes",
@@ -50,17 +41,16 @@ test "damage just before a restart costs nothing of the new stream, and gets nob
 }
 
 test "a restart doesn't shift the blame from a late fiber" {
-  lanes = restarted(random_bytes(rows(20), 1), random_bytes(rows(20), 2))
-  fibers = cable.carry(lanes, [Strand { lane: 0 }, Strand { lane: 1, delay: 6 * frame_bits }])
+  fibers = delayed(back_to_back([20, 20]), [0, 6 * frame_bits], ends_lit: true)
   var receiver = Receiver(2, 100)
-  recording = play(edit receiver, fibers.map(fiber => copy fiber[..lanes[0].size]))
+  recording = play(edit receiver, fibers)
   expect not recording.statuses.has("0 late")
   expect receiver.health().map(health => health.delay) == [0, 6 * frame_bits]
 }
 
 test "a fiber that's down across a restart hides neither the restart nor the bytes that it cost" {
-  (first, second) = (random_bytes(rows(2), 1), random_bytes(rows(10), 2))
-  var fibers = restarted(first, second), receiver = Receiver(2, 100)
+  (first, second) = (stream_bytes(1, 2), stream_bytes(2, 10))
+  var fibers = back_to_back([2, 10]), receiver = Receiver(2, 100)
 
   // It's back when the new stream is short of the old one's end, just there, or past it.
   lost = each(rows(1), rows(2), rows(4))
@@ -72,10 +62,8 @@ test "a fiber that's down across a restart hides neither the restart nor the byt
 }
 
 test "a restart is noticed though the fibers are swapped, and one is then shorter" {
-  (first, second) = (random_bytes(rows(2), 1), random_bytes(rows(10), 2))
   delay = 3 * frame_bits
-  [a, b] = cable.carry(restarted(first, second), [Strand { lane: 0 }, Strand { lane: 1, delay }])
-    else panic("there are two")
+  [a, b] = delayed(back_to_back([2, 10]), [0, delay]) else panic("there are two")
   (down, up) = (row_start(2) / 8, row_start(14) / 8 - frame_bytes / 2)
   dark = List.filled(up - down, u8(0))
   fibers = [concat([a[..down], dark[..], b[up..]]), concat([b[..up], a[up..]])]
@@ -87,7 +75,8 @@ test "a restart is noticed though the fibers are swapped, and one is then shorte
 test "a restart that's timed just like a pause is told from one by its id alone" {
   bytes = random_bytes(rows(10))
   second_id = each(0, 1, 2)
-  var paused = lanes_of(bytes, 2), hidden = restarted(bytes[..rows(2)], bytes, second_id)
+  var paused = lanes_of(bytes, 2)
+  var hidden = joined([lanes_of(bytes[..rows(2)], 2), lanes_of(bytes, 2, stream_id: second_id)])
   for lane in 0..2 {
     splice(edit paused[lane], row_start(2), 0, row_start(2))
     hidden[lane][row_start(2) / 8..2 * row_start(2) / 8].fill(0)
@@ -126,45 +115,44 @@ test "whichever row is damaged before a restart, the new stream comes whole" (
   seed: u32,
 ) {
   var rng = random.new(seed)
-  (first, second) = (random_bytes(rows(last_row + 1), 1), random_bytes(rows(15), 2))
+  (first, second) = (stream_bytes(1, last_row + 1), stream_bytes(2, 15))
   limit = limit_frames * frame_bits + rng.below(frame_bits)
-  var lanes = restarted(first, second), receiver = Receiver(2, limit, max_lead: 0)
+  var lanes = back_to_back([last_row + 1, 15]), receiver = Receiver(2, limit, max_lead: 0)
   damaged = if rng.chance(0.5) { last_row } else { rng.below(last_row + 1) }
   flip(edit lanes[if damaged_lane { 1 } else { 0 }], row_start(damaged) + 300)
-  late = Strand { lane: 1, delay: [0, limit, rng.below(limit + 1)][rng.below(3)] }
-  recording = play(edit receiver, cable.carry(lanes, [Strand { lane: 0 }, late]))
+  delay = [0, limit, rng.below(limit + 1)][rng.below(3)]
+  recording = play(edit receiver, delayed(lanes, [0, delay]))
   expect recording.bytes == concat([first[..rows(damaged)], first[rows(damaged + 1)..], second[..]])
   expect recording.blames_nobody()
 }
 
 test "a fiber that's first plugged in at a restart costs nothing of the new stream" {
   (first, second) = (random_bytes(rows(each(5, 50)), 1), random_bytes(rows(20), 2))
-  var lanes = restarted(first, second, each(0, 2)), receiver = Receiver(2, 12 * frame_bits)
+  var lanes = joined([lanes_of(first, 2), lanes_of(second, 2, stream_id: each(0, 2))])
+  var receiver = Receiver(2, 12 * frame_bits)
   lanes[0][..row_start(first.size / rows(1)) / 8].fill(0)
   late = each(0, 1)
-  strands = [Strand { lane: 1 - late }, Strand { lane: late, delay: each(0, 12 * frame_bits) }]
-  recording = play(edit receiver, cable.carry(lanes, strands))
+  fibers = delayed(lanes, [0, each(0, 12 * frame_bits)], order: [1 - late, late])
+  recording = play(edit receiver, fibers)
   expect recording.flow == ["aligned", "{rows(20)} bytes"]
   expect recording.bytes == second
 }
 
 test "one fiber that saw both streams shows which is the new one, though the link never aligned" {
   bytes = random_bytes(rows(20, 3))
-  var lanes = lanes_of([], 3), receiver = Receiver(3, 20 * frame_bits)
-  lanes[0].fill(0)
-  flip(edit lanes[each(1, 2)], row_start(-1) + 300)
-  for lane, signal in lanes_of(bytes, 3, each(0, 2)) { lanes[lane].extend(signal) }
-  strands = [Strand { lane: 0 }, Strand { lane: 1 }, Strand { lane: 2, delay: 20 * frame_bits }]
-  expect play(edit receiver, cable.carry(lanes, strands)).bytes == bytes
+  var first = lanes_of([], 3), receiver = Receiver(3, 20 * frame_bits)
+  first[0].fill(0)
+  flip(edit first[each(1, 2)], row_start(-1) + 300)
+  lanes = joined([first, lanes_of(bytes, 3, stream_id: each(0, 2))])
+  expect play(edit receiver, delayed(lanes, [0, 0, 20 * frame_bits])).bytes == bytes
 }
 
 test "a short stream that the punctual fiber missed costs nothing of the next" {
   (first, last) = (random_bytes(rows(3), 1), random_bytes(rows(20), 2))
-  var lanes = restarted(first, "missed"), receiver = Receiver(2, 20 * frame_bits)
-  lanes[0][row_start(3) / 8..].fill(0)
-  for lane, signal in lanes_of(last, 2, each(0, 3)) { lanes[lane].extend(signal) }
-  strands = [Strand { lane: 0 }, Strand { lane: 1, delay: 20 * frame_bits }]
-  expect play(edit receiver, cable.carry(lanes, strands)).bytes == first + last
+  var missed = lanes_of("missed", 2, stream_id: 2), receiver = Receiver(2, 20 * frame_bits)
+  missed[0].fill(0)
+  lanes = joined([lanes_of(first, 2), missed, lanes_of(last, 2, stream_id: each(0, 3))])
+  expect play(edit receiver, delayed(lanes, [0, 20 * frame_bits])).bytes == first + last
 }
 
 test "a stream that never gives a whole row is lost with no event of its own" {
@@ -198,12 +186,10 @@ test "a fiber that grows by more than the stream's age is late only if it's over
 }
 
 test "a second quick restart is noticed like the first" {
-  streams = [random_bytes(rows(3), 1), random_bytes(rows(3), 2), random_bytes(rows(3), 3)]
-  var fibers = restarted(streams[0], streams[1]), receiver = Receiver(2, 12 * frame_bits)
-  for lane, signal in lanes_of(streams[2], 2, stream_id: 3) { fibers[lane].extend(signal) }
+  var fibers = back_to_back([3, 3, 3]), receiver = Receiver(2, 12 * frame_bits)
   flip(edit fibers[each(0, 1)], 11 * frame_bits + row_start(2) + 300)
   expect play(edit receiver, fibers).bytes
-    == concat([streams[0][..], streams[1][..rows(2)], streams[2][..]])
+    == stream_bytes(1, 3) + stream_bytes(2, 3)[..rows(2)] + stream_bytes(3, 3)
 }
 
 test "a fiber that grows by less than the stream's age isn't taken for a restart" {
@@ -214,42 +200,38 @@ test "a fiber that grows by less than the stream's age isn't taken for a restart
 }
 
 test "a short stream that one fiber never saw isn't mixed into the next" {
-  var fibers = lanes_of("A".repeat(2000), 2, stream_id: 9), receiver = Receiver(2, 100_000)
-  fibers[1].fill(0)
-  for lane, signal in lanes_of("B".repeat(8000), 2, stream_id: 7) { fibers[lane].extend(signal) }
-  recording = play(edit receiver, fibers)
+  var short = lanes_of("A".repeat(2000), 2, stream_id: 9), receiver = Receiver(2, 100_000)
+  short[1].fill(0)
+  recording = play(edit receiver, joined([short, lanes_of("B".repeat(8000), 2, stream_id: 7)]))
   expect recording.flow == ["aligned", "8000 bytes"]
   expect recording.bytes == "B".repeat(8000).bytes
 }
 
 test "a punctual fiber that's first lit at a restart isn't blamed" {
   (first, second) = (random_bytes(40_000, 1), random_bytes(40_000, 2))
-  var lanes = restarted(first, second), receiver = Receiver(2, 30_000)
+  var lanes = joined([lanes_of(first, 2), lanes_of(second, 2, stream_id: 2)])
+  var receiver = Receiver(2, 30_000)
   lanes[1][..lanes[1].size / 2].fill(0)
-  fibers = cable.carry(lanes, [Strand { lane: 0, delay: 25_000 }, Strand { lane: 1 }])
-  lit = fibers.map(fiber => copy fiber[..lanes[0].size])
-  expect play(edit receiver, lit).statuses == ["0 ok", "1 ok"]
+  expect play(edit receiver, delayed(lanes, [25_000, 0], ends_lit: true)).statuses
+    == ["0 ok", "1 ok"]
   expect receiver.health().map(health => health.delay) == [25_000, 0]
 
   receiver = Receiver(2, 30_000)
-  expect play(edit receiver, fibers).bytes == second
+  expect play(edit receiver, delayed(lanes, [25_000, 0])).bytes == second
 }
 
 test "a sender that restarts with its lanes crossed gives no duplicate lane" {
-  (first, second) = (lanes_of("one", 2, stream_id: 1), lanes_of("two", 2, stream_id: 2))
-  lanes = [first[0] + second[1], first[1] + second[0]]
-  fibers = cable.carry(lanes, [Strand { lane: 0 }, Strand { lane: 1, delay: 30_000 }])
-  var receiver = Receiver(2, 30_000)
-  var lit = fibers.map(fiber => copy fiber[..lanes[0].size])
-  flip(edit lit[0], row_start(0) + 300)
-  expect play(edit receiver, lit).statuses == ["0 ok", "1 ok"]
+  lanes = joined([lanes_of("one", 2), lanes_of("two", 2, stream_id: 2).reversed()])
+  var fibers = delayed(lanes, [0, 30_000], ends_lit: true), receiver = Receiver(2, 30_000)
+  flip(edit fibers[0], row_start(0) + 300)
+  expect play(edit receiver, fibers).statuses == ["0 ok", "1 ok"]
 }
 
 test "whichever short streams a fiber misses, the others come whole and nobody is blamed" (
   limit_frames: Frames,
   seed: u32,
 ) {
-  var rng = random.new(seed), lanes = List.filled(3, List<u8>()), expected = List<u8>(), seen = 0
+  var rng = random.new(seed), streams = List<List<List<u8>>>(), expected = List<u8>(), seen = 0
   for stream in 0..6 {
     bytes = rng.bytes(rng.below(rows(12, 3)))
     var signals = lanes_of(bytes, 3, id_of(stream))
@@ -260,17 +242,13 @@ test "whichever short streams a fiber misses, the others come whole and nobody i
       seen += 1
     }
 
-    for lane, signal in signals { lanes[lane].extend(signal) }
+    streams.push(signals)
   }
 
   limit = limit_frames * frame_bits + rng.below(frame_bits)
-  strands = List.filled_by(3, lane => Strand {
-    lane,
-    delay: [0, limit, rng.below(limit + 1)][rng.below(3)],
-  })
-
+  delays = List.filled_by(3, _ => [0, limit, rng.below(limit + 1)][rng.below(3)])
   var receiver = Receiver(3, limit, max_lead: 0)
-  recording = play(edit receiver, cable.carry(lanes, strands))
+  recording = play(edit receiver, delayed(joined(streams), delays))
   expect recording.bytes == expected
   expect recording.flow.count(line => line == "rewound to 0") == seen - 1
   expect recording.blames_nobody()

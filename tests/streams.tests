@@ -1,19 +1,13 @@
 // Fibers that carry different senders' streams at the same time.
 
-import ../cable { Strand }
 import ../lanealign { Receiver, Status }
 import ./helpers/recording { play, statuses }
-import ./helpers/signals { frame_bits, frame_bytes, lanes_of, random_bytes, rows, splice }
-
-// The lanes of a stream that's this many frames long, counting its empty ones.
-fn stream(stream_id: Int, lane_count: Int, frames: Int) -> List<List<u8>> {
-  lanes_of(random_bytes(rows(frames - 8, lane_count), stream_id), lane_count, stream_id)
-}
+import ./helpers/signals { back_to_back, delayed, frame_bits, frame_bytes, lanes_of, rows, splice }
 
 test "two senders' lanes are never joined" {
   (a, b) =
     (lanes_of("A".repeat(8000), 2, stream_id: 7), lanes_of("B".repeat(8000), 2, stream_id: 9))
-  fibers = cable.carry([a[0], b[1]], [Strand { lane: 0 }, Strand { lane: 1, delay: 300 }])
+  fibers = delayed([a[0], b[1]], [0, 300])
   var receiver = Receiver(2, 1000)
   expect play(edit receiver, fibers).flow == []
   expect receiver.health().map(health => health.stream_id) == [7, 9]
@@ -21,8 +15,8 @@ test "two senders' lanes are never joined" {
 }
 
 test "the fiber that's outvoted is named, and isn't taken for a duplicate" {
-  var fibers = stream(0, 4, 28), receiver = Receiver(4, 1000)
-  fibers[3] = stream(4_294_967_295, 4, 28)[0]
+  var fibers = back_to_back([20], 4, first_id: 0), receiver = Receiver(4, 1000)
+  fibers[3] = back_to_back([20], 4, first_id: 4_294_967_295)[0]
   expect play(edit receiver, fibers).flow == []
   expect statuses(receiver) == [:ok, :ok, :ok, :wrong_stream]
   expect receiver.health().map(health => health.stream_id) == [0, 0, 0, 4_294_967_295]
@@ -36,8 +30,8 @@ test "a fiber is wrong unless its stream is on more fibers than any other" (
 ) {
   fibers = List.filled_by(5, i => match plugs[i] {
     :dark => List.filled(20 * frame_bytes, u8(0))
-    :wider => stream(Int(Plug.first), 6, 20)[i]
-    :first | :second | :third => stream(Int(plugs[i]), 5, 20)[i]
+    :wider => back_to_back([12], 6, first_id: Int(Plug.first))[i]
+    :first | :second | :third => back_to_back([12], 5, first_id: Int(plugs[i]))[i]
   })
 
   var receiver = Receiver(5, limit)
@@ -60,12 +54,12 @@ test "streams are only wrong once their good frames have run side by side for ov
   var receiver = Receiver(2, limit)
 
   // The first frame only serves to lock on.
-  _ = play(edit receiver, [stream(1, 2, 20)[0], stream(2, 2, 20)[1]])
+  _ = play(edit receiver, [back_to_back([12])[0], back_to_back([12], first_id: 2)[1]])
   expect statuses(receiver) == [status, status]
 }
 
 test "a wrong fiber is still wrong after a slip, and the link comes back when it's put right" {
-  (ours, theirs) = (stream(1, 3, 60), stream(2, 3, 60))
+  (ours, theirs) = (back_to_back([52], 3), back_to_back([52], 3, first_id: 2))
   var fibers = copy ours, receiver = Receiver(3, each(1000, 10 * frame_bits))
   (start, end) = (10 * frame_bytes, 40 * frame_bytes)
   fibers[2][start..end].copy_from(theirs[2][start..end])
@@ -77,20 +71,17 @@ test "a wrong fiber is still wrong after a slip, and the link comes back when it
 }
 
 test "a restart beside a wrong fiber changes no status" {
-  (first, second) = (stream(1, 4, 30), stream(2, 4, 30))
-  var lanes = List.filled_by(4, lane => first[lane] + second[lane])
-  lanes[3] = stream(3, 4, 60)[3]
+  var lanes = back_to_back([22, 22], 4), receiver = Receiver(4, 5 * frame_bits)
+  lanes[3] = back_to_back([52], 4, first_id: 3)[3]
   delays = [0, 2 * frame_bits, 5 * frame_bits, 0]
-  fibers = cable.carry(lanes, List.filled_by(4, lane => Strand { lane, delay: delays[lane] }))
-  var receiver = Receiver(4, 5 * frame_bits)
-  recording = play(edit receiver, fibers.map(fiber => copy fiber[..lanes[0].size]))
+  recording = play(edit receiver, delayed(lanes, delays, ends_lit: true))
   expect recording.statuses[4..] == ["3 wrong_stream"]
 }
 
 test "a fiber whose partners stay dark loses their votes after the limit and two frames" {
   limit_frames = each(0, 10)
-  var fibers = stream(1, 4, 80), receiver = Receiver(4, limit_frames * frame_bits)
-  fibers[3] = stream(9, 4, 80)[3]
+  var fibers = back_to_back([72], 4), receiver = Receiver(4, limit_frames * frame_bits)
+  fibers[3] = back_to_back([72], 4, first_id: 9)[3]
   for i in 0..2 { fibers[i][30 * frame_bytes..].fill(0) }
   var good_frames = List<Int>()
   receiver.receive(fibers.map(fiber => fiber[..]), event => {

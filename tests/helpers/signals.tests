@@ -24,22 +24,24 @@ pub fn without(sent: [u8], gap_start: Size, gap_size: Size) -> List<u8> {
   concat([sent[..gap_start], sent[gap_start + gap_size..]])
 }
 
+// The lanes of one stream, which goes on with `empty_rows` after its bytes.
 pub fn lanes_of(
   bytes: [u8],
   lane_count: Int,
   stream_id: Int = 1,
   has_repair: Bool = false,
+  empty_rows: Size = 0,
 ) -> List<List<u8>> {
   var sender = Sender(lane_count, stream_id, has_repair)
   var lanes = List.filled(lane_count, List<u8>())
   sender.send(bytes, edit lanes)
+  sender.idle(empty_rows, edit lanes)
   lanes
 }
 
-// The signals of a link with a lane for each delay. Fiber i has lane `order[i]`.
-pub fn fibers_of(bytes: [u8], order: [Int], delays: [Int]) -> List<List<u8>> {
-  strands = List.filled_by(order.size, i => Strand { lane: order[i], delay: delays[i] })
-  cable.carry(lanes_of(bytes, order.size), strands)
+// Lanes that carry each of these streams in turn, as when a sender restarts.
+pub fn joined(streams: [List<List<u8>>]) -> List<List<u8>> {
+  List.filled_by(streams[0].size, lane => concat(streams.map(lanes => lanes[lane][..])))
 }
 
 // The bytes of a stream that `back_to_back` sends.
@@ -54,21 +56,37 @@ pub fn back_to_back(
   first_id: Int = 1,
   empty_rows: Size = 0,
 ) -> List<List<u8>> {
-  var lanes = List.filled(lane_count, List<u8>())
-  for i, count in row_counts {
-    var sender = Sender(lane_count, first_id + i)
-    sender.send(stream_bytes(first_id + i, count, lane_count), edit lanes)
-    if i == row_counts.size - 1 { sender.idle(empty_rows, edit lanes) }
-  }
-
-  lanes
+  joined(List.filled_by(row_counts.size, i => {
+    bytes = stream_bytes(first_id + i, row_counts[i], lane_count)
+    after = if i == row_counts.size - 1 { empty_rows } else { 0 }
+    lanes_of(bytes, lane_count, first_id + i, empty_rows: after)
+  }))
 }
 
-// Delays each lane, and ends the signals before any goes dark.
-pub fn delayed(lanes: [List<u8>], delays: [Int]) -> List<List<u8>> {
-  size = lanes.map(lane => lane.size).min() else return []
-  strands = List.filled_by(lanes.size, lane => Strand { lane, delay: delays[lane] })
-  cable.carry(lanes, strands).map(fiber => copy fiber[..size])
+// Fiber i is `delays[i]` bits behind, and has lane `order[i]`, or lane i if there's no order. The
+// signals go on until the last fiber has finished, or with `ends_lit` they end before any goes
+// dark.
+pub fn delayed(
+  lanes: [List<u8>],
+  delays: [Int],
+  order: [Int] = [],
+  ends_lit: Bool = false,
+) -> List<List<u8>> {
+  strands = List.filled_by(delays.size, i => Strand {
+    lane: if order.is_empty() { i } else { order[i] },
+    delay: delays[i],
+  })
+
+  var fibers = cable.carry(lanes, strands)
+  if ends_lit and lanes.map(lane => lane.size).min() is some(size) {
+    for edit fiber in fibers { fiber.truncate(size) }
+  }
+
+  fibers
+}
+
+pub fn first_frames(fibers: [List<u8>], frames: Size) -> List<List<u8>> {
+  fibers.map(fiber => copy fiber[..frames * frame_bytes])
 }
 
 // Replaces `removed` bits of a signal with `added` dark ones.
