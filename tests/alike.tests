@@ -2,9 +2,10 @@
 
 import random
 import ../lanealign { Receiver, Status }
-import ./helpers/recording { Recording, Session, play, statuses }
+import ./helpers/recording { Recording, Session, play, statuses, verdicts }
 import ./helpers/signals {
-  back_to_back, delayed, frame_bits, frame_bytes, row_start, splice, stream_bytes, without,
+  back_to_back, delayed, frame_bits, frame_bytes, random_bits, row_start, splice, stream_bytes,
+  without,
 }
 
 test "a restart beside a miswired fiber gets only that one blamed" {
@@ -28,7 +29,7 @@ test "samples that every fiber loses cost a gap, and get nobody blamed" {
   for edit fiber in fibers { fiber.remove_range(21_120, 22_176) }
   recording = play(edit receiver, fibers)
   sent = stream_bytes(1, 200)
-  expect recording.flow.filter(line => line.starts_with("lost")) == ["lost 21824..27776"]
+  expect recording.gaps() == ["lost 21824..27776"]
   expect recording.bytes == concat([sent[..21_824], sent[27_776..]])
   expect recording.blames_nobody()
 }
@@ -40,7 +41,7 @@ test "samples that just one fiber loses make it early" {
   recording = link.run_to(22)
   expect recording.flow == ["aligned", "21824 bytes", "stalled at 21824"]
   expect recording.statuses == ["0 ok", "1 ok", "1 early"]
-  expect link.finish() == Recording {} and link.verdicts() == [(:ok, 0), (:early, -7948)]
+  expect link.finish() == Recording {} and verdicts(link.receiver) == [(:ok, 0), (:early, -7948)]
 }
 
 test "an overrun before every fiber has locked doesn't make the first one back wrong" {
@@ -75,10 +76,6 @@ test "a pause just after one fiber has been dark gets nobody blamed" {
 // The first three happen at the sender. An overrun loses the same samples of every fiber.
 type Mishap = restart | darkness | pause | overrun
 type Mishaps = List<Mishap> where it.size <= 4
-
-fn random_bits(edit rng: random.Rng) -> Size {
-  rng.below([100, frame_bits, 4 * frame_bits, 20 * frame_bits][rng.below(4)])
-}
 
 // A link's signals, with delays within the limit. Its last `foreign` fibers have another sender's.
 // Mishaps are often close together, and there's time after them for any verdict.
@@ -173,5 +170,5 @@ test "a fiber that slips alone is blamed within three frames of when the slip ca
   seen_at = 31 + (delay + added).ceil_div(frame_bits) + 5
   expect link.run_to(seen_at + 3).never_blames(1 - fiber)
   status = if added > 0 { Status.late } else { :early }
-  expect link.verdicts()[fiber] == (status, behind + added - removed)
+  expect verdicts(link.receiver)[fiber] == (status, behind + added - removed)
 }

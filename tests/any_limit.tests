@@ -2,15 +2,12 @@
 
 import random
 import ../lanealign { Health, Receiver }
-import ./helpers/faulty_link { Faults, Lanes, Limit, Repairs, damaged_link }
+import ./helpers/faulty_link { Faults, FewLanes, Repairs, ShortLimit, damaged_link }
 import ./helpers/recording { Recording, play, statuses }
-import ./helpers/signals { delayed, frame_bits, frame_bytes, lanes_of, row_start, rows }
-import ./helpers/watcher { Watcher }
-
-// Small limits are as likely as ones that hold many frames.
-fn random_limit(edit rng: random.Rng) -> Size {
-  rng.below([3, 3000, 3 * frame_bits, 20 * frame_bits][rng.below(4)])
+import ./helpers/signals {
+  delayed, frame_bits, frame_bytes, lanes_of, random_bits, row_start, rows,
 }
+import ./helpers/watcher { Watcher }
 
 // All of a receiver's health that doesn't depend on the limit. A lane shows a lock.
 fn history(receiver: Receiver) -> List<Health> {
@@ -18,8 +15,8 @@ fn history(receiver: Receiver) -> List<Health> {
 }
 
 test "under any faults and limits, every event is true, and setting the limit clears nothing" (
-  lanes: Lanes,
-  limit: Limit,
+  lanes: FewLanes,
+  limit: ShortLimit,
   faults: Faults,
   repairs: Repairs,
   seed: u32,
@@ -32,7 +29,7 @@ test "under any faults and limits, every event is true, and setting the limit cl
   for at in 0..fibers[0].size by 700 {
     if rng.chance(0.15) {
       before = history(receiver)
-      watcher.set_limit(random_limit(edit rng))
+      watcher.set_limit(random_bits(edit rng))
       receiver.set_max_delay(watcher.limit)
       expect history(receiver) == before and receiver.position() == watcher.position
     }
@@ -52,8 +49,8 @@ test "under any faults and limits, every event is true, and setting the limit cl
 }
 
 test "between settings, neither the chunks nor setting the same limit makes a difference" (
-  lanes: Lanes,
-  limit: Limit,
+  lanes: FewLanes,
+  limit: ShortLimit,
   faults: Faults,
   repairs: Repairs,
   seed: u32,
@@ -73,35 +70,35 @@ test "between settings, neither the chunks nor setting the same limit makes a di
     }
 
     expect recording == expected and in_pieces.health() == at_once.health()
-    at_once.set_max_delay(random_limit(edit rng))
+    at_once.set_max_delay(random_bits(edit rng))
     in_pieces.set_max_delay(at_once.max_delay)
   }
 }
 
 // A clean link with shuffled lanes, and how far its last fiber is behind its first.
-data Delayed { sent: List<u8>, fibers: List<List<u8>>, delays: List<Int>, spread: Size }
+data ShuffledLink { sent: List<u8>, fibers: List<List<u8>>, delays: List<Int>, spread: Size }
 
-fn delayed_link(lanes: Lanes, edit rng: random.Rng) -> Delayed {
+fn shuffled_link(lanes: FewLanes, edit rng: random.Rng) -> ShuffledLink {
   var order = List.filled_by(lanes, lane => lane)
   rng.shuffle(edit order)
-  (sent, delays) = (rng.bytes(rows(40, lanes)), order.map(_ => random_limit(edit rng)))
+  (sent, delays) = (rng.bytes(rows(40, lanes)), order.map(_ => random_bits(edit rng)))
   sorted = delays.sorted()
   spread = sorted[lanes - 1] - sorted[0]
-  Delayed { sent, fibers: delayed(lanes_of(sent, order.size), delays, order), delays, spread }
+  ShuffledLink { sent, fibers: delayed(lanes_of(sent, order.size), delays, order), delays, spread }
 }
 
 test "limits that the delays are within cost no byte, between any two calls" (
-  lanes: Lanes,
+  lanes: FewLanes,
   seed: u32,
 ) {
   var rng = random.new(seed), recording = Recording {}, given = List.filled(lanes, 0)
-  link = delayed_link(lanes, edit rng)
+  link = shuffled_link(lanes, edit rng)
   var receiver = Receiver(lanes, link.spread, max_lead: 0)
   for _ in 0..100 {
     fiber = rng.below(lanes)
     chunk = link.fibers[fiber][given[fiber]..].first_items(rng.below(10_000))
     match rng.below(4) {
-      0 => receiver.set_max_delay(link.spread + random_limit(edit rng))
+      0 => receiver.set_max_delay(link.spread + random_bits(edit rng))
       1 => receiver.poll(event => recording.add(event))
       else => given[fiber] += receiver.push(fiber, chunk)
     }
@@ -113,11 +110,11 @@ test "limits that the delays are within cost no byte, between any two calls" (
 }
 
 test "once the limit is high enough, every row comes that no fiber had been given any of" (
-  lanes: Lanes,
+  lanes: FewLanes,
   seed: u32,
 ) {
   var rng = random.new(seed), recording = Recording {}
-  link = delayed_link(lanes, edit rng)
+  link = shuffled_link(lanes, edit rng)
   var receiver = Receiver(lanes, rng.below(link.spread + 1), max_lead: 2000)
   least = 24 * frame_bytes + rng.below(10 * frame_bytes)
   given = link.delays.map(_ => least + rng.below(2001))
@@ -126,7 +123,7 @@ test "once the limit is high enough, every row comes that no fiber had been give
     event => recording.add(event),
   )
 
-  receiver.set_max_delay(link.spread + random_limit(edit rng))
+  receiver.set_max_delay(link.spread + random_bits(edit rng))
   expect statuses(receiver).all(status => status == :ok)
   receiver.receive(
     List.filled_by(lanes, i => link.fibers[i][given[i]..]),

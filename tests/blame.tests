@@ -2,12 +2,12 @@
 // from NOTES.md.
 
 import ../lanealign { Receiver, Sender, Status }
-import ./helpers/recording { play }
+import ./helpers/recording { play, verdicts }
 import ./helpers/signals {
   back_to_back, first_frames, frame_bits, frame_bytes, joined, lanes_of, random_bytes, rows, splice,
 }
 
-type Limit = Int where 0 <= it <= frame_bits
+type LimitWithinFrame = Int where 0 <= it <= frame_bits
 type Length = short | one_bit | at_limit | over_limit | twice_over | frames_over
 type Change = lengths([Length; 3]) | restart | limit(Length)
 type Changes = List<Change> where it.size <= 12
@@ -15,7 +15,7 @@ type Changes = List<Change> where it.size <= 12
 // Each change has settled within this many rows.
 const phase_rows = 16
 
-fn bits(length: Length, limit: Limit) -> Int {
+fn bits(length: Length, limit: LimitWithinFrame) -> Int {
   match length {
     :short => 0
     :one_bit => 1
@@ -67,13 +67,9 @@ fn Model.verdicts(self) -> List<(Status, Int?)> {
   )
 }
 
-fn verdicts(receiver: Receiver) -> List<(Status, Int?)> {
-  receiver.health().map(health => (health.status, health.delay))
-}
-
 test "after each new length, limit or stream, exactly the right fibers are late or early" (
   changes: Changes,
-  limit: Limit,
+  limit: LimitWithinFrame,
 ) {
   set_time_limit(120s)
   var sender = Sender(3, stream_id: 0)

@@ -8,7 +8,7 @@ test "with repair off, a fiber that keeps costing rows is fading, and still ok" 
   var fibers = lanes_of(random_bytes(rows(60)), 2), receiver = Receiver(2, 1000)
   for frame in 20..=50 by 2 { hit(edit fibers[1], frame) }
   recording = play(edit receiver, fibers)
-  expect recording.flow.filter(line => line.starts_with("lost"))
+  expect recording.gaps()
     == List.filled_by(16, i => "lost {1984 * (12 + 2 * i)}..{1984 * (13 + 2 * i)}")
   expect recording.bytes.size == rows(44)
 

@@ -2,14 +2,14 @@
 
 import random
 import ../lanealign { Receiver }
-import ./helpers/faulty_link { Faults, Lanes, Limit, Repairs, damaged_link }
+import ./helpers/faulty_link { Faults, FewLanes, Repairs, ShortLimit, damaged_link }
 import ./helpers/recording { Recording, play }
 import ./helpers/signals { random_bytes, rows }
 import ./helpers/watcher { Watcher }
 
 test "every event is true, and every byte is in its place and comes while all fibers are ok" (
-  lanes: Lanes,
-  limit: Limit,
+  lanes: FewLanes,
+  limit: ShortLimit,
   faults: Faults,
   repairs: Repairs,
   seed: u32,
@@ -32,8 +32,8 @@ test "every event is true, and every byte is in its place and comes while all fi
 }
 
 test "the events don't depend on the chunks" (
-  lanes: Lanes,
-  limit: Limit,
+  lanes: FewLanes,
+  limit: ShortLimit,
   faults: Faults,
   repairs: Repairs,
   seed: u32,
@@ -58,8 +58,8 @@ test "the events don't depend on the chunks" (
 }
 
 test "the stream comes back after any damage that changes no delay, and nobody is blamed" (
-  lanes: Lanes,
-  limit: Limit,
+  lanes: FewLanes,
+  limit: ShortLimit,
   faults: Faults,
   repairs: Repairs,
   seed: u32,

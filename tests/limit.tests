@@ -1,14 +1,14 @@
 // Changes the limit on delay while a receiver runs.
 
 import ../lanealign { Counts, Health, Receiver }
-import ./helpers/recording { Recording, Session, play, resumes, statuses }
+import ./helpers/recording { Recording, Session, play, resumes, statuses, verdicts }
 import ./helpers/signals {
   back_to_back, delayed, frame_bits, frame_bytes, hit, lanes_of, random_bytes, repair_rows, rows,
   splice, stream_bytes,
 }
 
 // Fiber 1 is `delay` bits behind.
-fn delayed_link(delay: Size, limit: Size = 1000, max_lead: Size = 4096) -> Session {
+fn uneven_pair(delay: Size, limit: Size = 1000, max_lead: Size = 4096) -> Session {
   Session {
     receiver: Receiver(2, limit, max_lead),
     fibers: delayed(back_to_back([100]), [0, delay]),
@@ -16,12 +16,12 @@ fn delayed_link(delay: Size, limit: Size = 1000, max_lead: Size = 4096) -> Sessi
 }
 
 test "a higher limit makes a late fiber ok at once, and the stream flows" {
-  var link = delayed_link(5000)
-  expect link.run_to(30).flow == [] and link.verdicts() == [(:ok, 0), (:late, 5000)]
+  var link = uneven_pair(5000)
+  expect link.run_to(30).flow == [] and verdicts(link.receiver) == [(:ok, 0), (:late, 5000)]
 
   link.receiver.set_max_delay(5000)
   expect link.receiver.max_delay == 5000 and link.receiver.max_lead == 4096
-  expect link.verdicts() == [(:ok, 0), (:ok, 5000)]
+  expect verdicts(link.receiver) == [(:ok, 0), (:ok, 5000)]
   expect link.run_to(30) == Recording {}
 
   rest = link.finish()
@@ -30,22 +30,22 @@ test "a higher limit makes a late fiber ok at once, and the stream flows" {
 }
 
 test "a limit that's still a bit too low brings no event" {
-  var link = delayed_link(5000)
+  var link = uneven_pair(5000)
   _ = link.run_to(30)
   link.receiver.set_max_delay(4999)
-  expect link.verdicts() == [(:ok, 0), (:late, 5000)]
-  expect link.finish() == Recording {} and link.verdicts() == [(:ok, 0), (:late, 5000)]
+  expect verdicts(link.receiver) == [(:ok, 0), (:late, 5000)]
+  expect link.finish() == Recording {} and verdicts(link.receiver) == [(:ok, 0), (:late, 5000)]
 }
 
 test "the queues grow with the limit" {
-  var link = delayed_link(200_000, max_lead: 0)
+  var link = uneven_pair(200_000, max_lead: 0)
   _ = link.run_to(50)
   link.receiver.set_max_delay(200_000)
   expect resumes(link.finish(), stream_bytes(1, 100), 0, rows(42))
 }
 
 test "limits that the delays are within make no difference" {
-  var link = delayed_link(700), untouched = delayed_link(700), bytes = List<u8>()
+  var link = uneven_pair(700), untouched = uneven_pair(700), bytes = List<u8>()
   for (frame, limit) in [(20, 1_000_000), (40, 700), (60, 700)] {
     recording = link.run_to(frame)
     expect recording == untouched.run_to(frame)
@@ -65,30 +65,30 @@ test "totals, fading and the position outlast a change of limit" {
   splice(edit fibers[1], 30 * frame_bits, 0, 3000)
   var link = Session { receiver: Receiver(2, 1000), fibers }
   expect link.run_to(45).flow == ["aligned", "42944 bytes", "stalled at 42944"]
-  expect link.verdicts() == [(:ok, 0), (:late, 3000)]
+  expect verdicts(link.receiver) == [(:ok, 0), (:late, 3000)]
 
   link.receiver.set_max_delay(4000)
   expect link.receiver.position() == 42_944
   expect resumes(link.finish(), bytes, 42_944, repair_rows(15))
   health = link.receiver.health()
-  expect link.verdicts() == [(:ok, 0), (:ok, 3000)]
+  expect verdicts(link.receiver) == [(:ok, 0), (:ok, 3000)]
   expect health[0].is_fading and health[0].counts.repaired_frames == 16
   expect health[1].counts.lock_losses == 1
 }
 
 test "a higher limit makes an early fiber ok" {
-  var link = delayed_link(0)
+  var link = uneven_pair(0)
   splice(edit link.fibers[0], 20 * frame_bits, 3000, 0)
   expect link.run_to(45).flow == ["aligned", "23808 bytes", "stalled at 23808"]
-  expect link.verdicts() == [(:early, -3000), (:ok, 0)]
+  expect verdicts(link.receiver) == [(:early, -3000), (:ok, 0)]
 
   link.receiver.set_max_delay(3000)
-  expect link.verdicts() == [(:ok, 0), (:ok, 3000)]
+  expect verdicts(link.receiver) == [(:ok, 0), (:ok, 3000)]
   expect resumes(link.finish(), stream_bytes(1, 100), 23_808, rows(25))
 }
 
 test "a status that the limit changed gets its event, though the next frame changes it again" {
-  var link = delayed_link(2 * frame_bits)
+  var link = uneven_pair(2 * frame_bits)
   link.fibers[1][30 * frame_bytes..].fill(0)
   _ = link.run_to(30)
   link.receiver.set_max_delay(2 * frame_bits)
@@ -110,7 +110,7 @@ test "signal that was pushed and not yet polled survives a lower limit" {
 }
 
 test "a limit below a working link's delay makes the later fiber late, until it's raised again" {
-  var link = delayed_link(200_000, limit: 200_000, max_lead: 0)
+  var link = uneven_pair(200_000, limit: 200_000, max_lead: 0)
   expect link.run_to(50).flow == ["aligned", "{rows(18)} bytes"]
   before = link.receiver.health()
 
@@ -127,24 +127,24 @@ test "a limit below a working link's delay makes the later fiber late, until it'
 }
 
 test "a fiber that a lower limit made late stays so when the other slips" {
-  var link = delayed_link(5000, limit: 5000)
+  var link = uneven_pair(5000, limit: 5000)
   splice(edit link.fibers[0], 40 * frame_bits, 7, 0)
   _ = link.run_to(30)
   link.receiver.set_max_delay(1000)
   _ = link.run_to(60)
-  expect link.verdicts() == [(:ok, 0), (:late, 5007)]
+  expect verdicts(link.receiver) == [(:ok, 0), (:late, 5007)]
 }
 
 test "a fiber that jumped ahead stays early under a lower limit" {
-  var link = delayed_link(5000, limit: 5000)
+  var link = uneven_pair(5000, limit: 5000)
   splice(edit link.fibers[0], 20 * frame_bits, 3000, 0)
   _ = link.run_to(30)
   link.receiver.set_max_delay(1000)
-  expect link.run_to(60) == Recording {} and link.verdicts() == [(:early, -8000), (:ok, 0)]
+  expect link.run_to(60) == Recording {} and verdicts(link.receiver) == [(:early, -8000), (:ok, 0)]
 }
 
 test "a limit that's put back before the receiver gets further leaves no trace" {
-  var link = delayed_link(200_000, limit: each(1000, 200_000))
+  var link = uneven_pair(200_000, limit: each(1000, 200_000))
   _ = link.run_to(50)
   var untouched = copy link
   link.receiver.set_max_delay(each(0, 1_000_000))

@@ -26,8 +26,7 @@ test "a fiber with a flipped header in each frame comes back after it's dark" {
   flip_in_each_frame(edit fibers[1], each(660, 0, 4158), first_frame: 20)
   fibers[1][50 * frame_bytes..53 * frame_bytes].fill(0)
   recording = play(edit receiver, fibers)
-  expect recording.flow.filter(line => line.starts_with("lost"))
-    == ["lost 81984..{repair_rows(46)}"]
+  expect recording.gaps() == ["lost 81984..{repair_rows(46)}"]
   expect recording.bytes == concat([bytes[..81_984], bytes[repair_rows(46)..]])
 }
 

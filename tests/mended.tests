@@ -2,7 +2,7 @@
 
 import random
 import ../lanealign { Receiver, Status }
-import ./helpers/recording { Session }
+import ./helpers/recording { Session, verdicts }
 import ./helpers/signals { back_to_back, frame_bits, frame_bytes, splice }
 
 test "a mended fiber is early again when its fault comes back after a restart" {
@@ -16,7 +16,7 @@ test "a mended fiber is early again when its fault comes back after a restart" {
 
   var link = Session { receiver: Receiver(3, 1000), fibers }
   expect link.run_to(270).never_blames(1)
-  expect link.verdicts() == [(:early, -5000), (:ok, 0), (status, delay)]
+  expect verdicts(link.receiver) == [(:early, -5000), (:ok, 0), (status, delay)]
 }
 
 test "a fiber that's many frames early doesn't make the other wrong at a restart" {
@@ -24,7 +24,7 @@ test "a fiber that's many frames early doesn't make the other wrong at a restart
   splice(edit fibers[0], 20 * frame_bits, 200_000, 0)
   var link = Session { receiver: Receiver(2, 1000), fibers }
   expect link.run_to(100).never_blames(1)
-  expect link.verdicts() == [(:early, -200_000), (:ok, 0)]
+  expect verdicts(link.receiver) == [(:early, -200_000), (:ok, 0)]
 }
 
 test "a fiber that has been early never gets an untouched one blamed" (seed: u32) {
@@ -60,8 +60,8 @@ test "a fiber that has been early never gets an untouched one blamed" (seed: u32
   var link = Session { receiver: Receiver(3, 1000), fibers }
   for phase, delay in delays {
     expect link.run_to(16 * phase + 10).never_blames(untouched)
-    if delay < -1000 { expect link.verdicts()[faulty] == (:early, delay) }
-    if delay == 0 { expect link.verdicts()[faulty] == (:ok, 0) }
+    if delay < -1000 { expect verdicts(link.receiver)[faulty] == (:early, delay) }
+    if delay == 0 { expect verdicts(link.receiver)[faulty] == (:ok, 0) }
   }
 }
 
@@ -73,9 +73,9 @@ test "a pause only gets the others blamed if it's exactly the bits that an early
   var link = Session { receiver: Receiver(3, 1000), fibers }
   recording = link.run_to(100)
   if pause == 5000 {
-    expect link.verdicts() == [(:ok, 0), (:late, 5000), (:late, 5000)]
+    expect verdicts(link.receiver) == [(:ok, 0), (:late, 5000), (:late, 5000)]
   } else {
-    expect link.verdicts() == [(:early, -5000), (:ok, 0), (:ok, 0)]
+    expect verdicts(link.receiver) == [(:early, -5000), (:ok, 0), (:ok, 0)]
     expect recording.never_blames(1) and recording.never_blames(2)
   }
 }

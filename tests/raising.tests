@@ -31,13 +31,13 @@ test "a higher limit costs no row though a fiber has had another link's signal" 
   expect resumes(link.finish(), stream_bytes(1, 200), 0, 45_632)
 }
 
-type Lanes = Int where 2 <= it <= 4
+type TwoToFourLanes = Int where 2 <= it <= 4
 
 // How far a limit is raised past what the link needs. The most outlasts any signal here.
 fn random_excess(edit rng: random.Rng) -> Size { rng.below([1, 100_000, 10_000_000][rng.below(3)]) }
 
 test "however many restarts a fiber is behind, every row comes that no fiber had been given" (
-  lanes: Lanes,
+  lanes: TwoToFourLanes,
   seed: u32,
 ) {
   set_time_limit(120s)
@@ -78,7 +78,7 @@ test "however many restarts a fiber is behind, every row comes that no fiber had
 }
 
 test "whenever a fiber has another link's signal, a higher limit costs no row after it" (
-  lanes: Lanes,
+  lanes: TwoToFourLanes,
   seed: u32,
 ) {
   set_time_limit(120s)

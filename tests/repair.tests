@@ -115,8 +115,7 @@ test "a repaired frame ends a run of damaged ones" {
   hit(edit fibers[0], 22)
   recording = play(edit receiver, fibers)
   row = repair_rows(1)
-  expect recording.flow.filter(line => line.starts_with("lost"))
-    == ["lost {12 * row}..{14 * row}", "lost {15 * row}..{17 * row}"]
+  expect recording.gaps() == ["lost {12 * row}..{14 * row}", "lost {15 * row}..{17 * row}"]
   expect recording.bytes
     == concat([bytes[..12 * row], bytes[14 * row..15 * row], bytes[17 * row..]])
   expect counts(receiver) == [

@@ -1,7 +1,7 @@
 import random
 import ../lanealign { Receiver, Status }
 import ./helpers/faulty_link { id_of }
-import ./helpers/recording { play }
+import ./helpers/recording { play, statuses }
 import ./helpers/signals {
   back_to_back, delayed, flip, frame_bits, frame_bytes, joined, lanes_of, random_bytes, row_start,
   rows, splice, stream_bytes,
@@ -177,7 +177,7 @@ test "a fiber that grows by more than the stream's age is late only if it's over
   splice(edit fibers[1], row_start(2), 0, 20 * frame_bits)
   fibers[0].extend(lanes_of(random_bytes(rows(100)), 2)[0][fibers[0].size..fibers[1].size])
   recording = play(edit receiver, fibers)
-  expect receiver.health().map(health => health.status) == [:ok, status]
+  expect statuses(receiver) == [:ok, status]
 
   if status is :ok {
     expect recording.flow[4..] == ["lost {rows(2)}..{rows(3)}", "{rows(57)} bytes"]

@@ -6,8 +6,8 @@ import ./signals { flip, frame_bits, frame_bytes, lanes_of, repair_rows, rows, s
 pub type Kind = flip | noise | dark | outage | pause | drop | insert | repeat | swap | restart
 pub data Fault { kind: Kind, seed: u32 }
 pub type Faults = List<Fault> where it.size <= 5
-pub type Lanes = Int where 1 <= it <= 4
-pub type Limit = Int where 0 <= it <= 3 * frame_bits
+pub type FewLanes = Int where 1 <= it <= 4
+pub type ShortLimit = Int where 0 <= it <= 3 * frame_bits
 
 // A stream has this many rows of data, after its eight empty ones.
 const stream_rows = 24
@@ -109,8 +109,8 @@ pub type Repairs = [Bool; 6]
 
 // The lanes are shuffled, and start within the limit of each other.
 pub fn damaged_link(
-  lanes: Lanes,
-  limit: Limit,
+  lanes: FewLanes,
+  limit: ShortLimit,
   faults: Faults,
   repairs: Repairs,
   seed: u32,

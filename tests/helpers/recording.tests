@@ -7,6 +7,11 @@ pub fn statuses(receiver: Receiver) -> List<Status> {
   receiver.health().map(health => health.status)
 }
 
+// Each fiber's status and delay.
+pub fn verdicts(receiver: Receiver) -> List<(Status, Int?)> {
+  receiver.health().map(health => (health.status, health.delay))
+}
+
 pub data Recording {
   bytes: List<u8> = [],
   statuses: List<Text> = [],  // A line for each `status` event.
@@ -82,10 +87,6 @@ pub fn Session.run_to(edit self, frame: Size) -> Recording {
 }
 
 pub fn Session.finish(edit self) -> Recording { @run_to(1_000_000) }
-
-pub fn Session.verdicts(self) -> List<(Status, Int?)> {
-  @receiver.health().map(health => (health.status, health.delay))
-}
 
 // The link aligns, one gap is reported, and all the rest of the stream comes.
 pub fn resumes(recording: Recording, sent: [u8], gap_start: Size, gap_size: Size) -> Bool {

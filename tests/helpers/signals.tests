@@ -19,6 +19,21 @@ pub fn random_bytes(size: Size, seed: Int = 1) -> List<u8> {
   rng.bytes(size)
 }
 
+// A limit, a delay or the size of a break. A few bits are as likely as many frames.
+pub fn random_bits(edit rng: random.Rng) -> Size {
+  scales = [
+    3,
+    100,
+    3000,
+    frame_bits,
+    3 * frame_bits,
+    4 * frame_bits,
+    20 * frame_bits,
+    20 * frame_bits,
+  ]
+  rng.below(scales[rng.below(scales.size)])
+}
+
 // What's left of a stream after a gap.
 pub fn without(sent: [u8], gap_start: Size, gap_size: Size) -> List<u8> {
   concat([sent[..gap_start], sent[gap_start + gap_size..]])
