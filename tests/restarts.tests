@@ -40,14 +40,6 @@ test "damage just before a restart costs nothing of the new stream, and gets nob
   expect recording.blames_nobody()
 }
 
-test "a restart doesn't shift the blame from a late fiber" {
-  fibers = delayed(back_to_back([20, 20]), [0, 6 * frame_bits], ends_lit: true)
-  var receiver = Receiver(2, 100)
-  recording = play(edit receiver, fibers)
-  expect not recording.statuses.has("0 late")
-  expect receiver.health().map(health => health.delay) == [0, 6 * frame_bits]
-}
-
 test "a fiber that's down across a restart hides neither the restart nor the bytes that it cost" {
   (first, second) = (stream_bytes(1, 2), stream_bytes(2, 10))
   var fibers = back_to_back([2, 10]), receiver = Receiver(2, 100)

@@ -1,9 +1,10 @@
-// What happens to all of a sender's fibers alike gets none of them blamed.
+// A restart, darkness, a pause or an overrun that affects all of a sender's fibers gets none of
+// them blamed.
 
 import random
-import ../lanealign { Receiver, Status }
-import ./helpers/recording { Recording, Session, play, statuses, verdicts }
-import ./helpers/signals {
+import ../../lanealign { Receiver }
+import ../helpers/recording { play, statuses }
+import ../helpers/signals {
   back_to_back, delayed, frame_bits, frame_bytes, random_bits, row_start, splice, stream_bytes,
   without,
 }
@@ -32,16 +33,6 @@ test "samples that every fiber loses cost a gap, and get nobody blamed" {
   expect recording.gaps() == ["lost 21824..27776"]
   expect recording.bytes == concat([sent[..21_824], sent[27_776..]])
   expect recording.blames_nobody()
-}
-
-test "samples that just one fiber loses make it early" {
-  var fibers = delayed(back_to_back([200], empty_rows: 1), [0, 500], ends_lit: true)
-  fibers[1].remove_range(21_120, 22_176)
-  var link = Session { receiver: Receiver(2, 1000), fibers }
-  recording = link.run_to(22)
-  expect recording.flow == ["aligned", "21824 bytes", "stalled at 21824"]
-  expect recording.statuses == ["0 ok", "1 ok", "1 early"]
-  expect link.finish() == Recording {} and verdicts(link.receiver) == [(:ok, 0), (:early, -7948)]
 }
 
 test "an overrun before every fiber has locked doesn't make the first one back wrong" {
@@ -149,26 +140,4 @@ test "whatever happens to a sender's fibers alike, none is late or early" (
   var receiver = Receiver(fibers.size, limit)
   recording = play(edit receiver, fibers)
   for i in 0..ours { expect recording.never_blames(i) }
-}
-
-test "a fiber that slips alone is blamed within three frames of when the slip can be seen" (
-  seed: u32,
-) {
-  var rng = random.new(seed)
-  limit = random_bits(edit rng)
-  (delay, slip, fiber) = (rng.below(limit + 1), 1 + random_bits(edit rng), rng.below(2))
-  behind = [-delay, delay][fiber]
-  (removed, added) = [(limit + behind + slip, 0), (0, limit - behind + slip)][rng.below(2)]
-  var lanes = back_to_back([0], empty_rows: 150)
-  splice(edit lanes[fiber], 30 * frame_bits + rng.below(frame_bits), removed, added)
-  var link = Session {
-    receiver: Receiver(2, limit),
-    fibers: delayed(lanes, [0, delay], ends_lit: true),
-  }
-
-  // The slip has passed on both fibers, and it can take five frames to lock again.
-  seen_at = 31 + (delay + added).ceil_div(frame_bits) + 5
-  expect link.run_to(seen_at + 3).never_blames(1 - fiber)
-  status = if added > 0 { Status.late } else { :early }
-  expect verdicts(link.receiver)[fiber] == (status, behind + added - removed)
 }

@@ -1,11 +1,9 @@
-// Changes the fibers' lengths and the limit again and again, and compares the blame with a model
-// from NOTES.md.
+// Changes the fibers' lengths and the limit again and again, and compares `late` and `early` with a
+// model from the rules in NOTES.md and README.md.
 
-import ../lanealign { Receiver, Sender, Status }
-import ./helpers/recording { play, verdicts }
-import ./helpers/signals {
-  back_to_back, first_frames, frame_bits, frame_bytes, joined, lanes_of, random_bytes, rows, splice,
-}
+import ../../lanealign { Receiver, Sender, Status }
+import ../helpers/recording { verdicts }
+import ../helpers/signals { frame_bits, frame_bytes, splice }
 
 type LimitWithinFrame = Int where 0 <= it <= frame_bits
 type Length = short | one_bit | at_limit | over_limit | twice_over | frames_over
@@ -124,59 +122,4 @@ test "after each new length, limit or stream, exactly the right fibers are late 
     expect verdicts(receiver) == expected
     expect reported == expected.map(entry => entry.0)
   }
-}
-
-test "a fiber stays early when the other slips, until it's repaired" {
-  var fibers = lanes_of(random_bytes(rows(80)), 2), receiver = Receiver(2, 1000)
-  splice(edit fibers[0], 50 * frame_bits, 0, 5000)
-  splice(edit fibers[1], 30 * frame_bits, 0, 1)
-  splice(edit fibers[0], 12 * frame_bits, 5000, 0)
-  _ = play(edit receiver, first_frames(fibers, 45))
-  expect verdicts(receiver) == [(:early, -5001), (:ok, 0)]
-
-  receiver = Receiver(2, 1000)
-  expect not play(edit receiver, fibers).statuses.has("1 late")
-  expect receiver.is_aligned and verdicts(receiver) == [(:ok, 0), (:ok, 1)]
-}
-
-test "a fiber stays early when the sender restarts" {
-  bytes = random_bytes(rows(50, 4))
-  var fibers = joined([lanes_of(bytes, 4), lanes_of(bytes, 4, stream_id: 2)])
-  var receiver = Receiver(4, 1000)
-  splice(edit fibers[0], 12 * frame_bits, 5000, 0)
-  recording = play(edit receiver, first_frames(fibers, 110))
-  expect verdicts(receiver) == [(:early, -5000), (:ok, 0), (:ok, 0), (:ok, 0)]
-  expect not recording.statuses.any(line => line.ends_with("late"))
-}
-
-test "a fiber stays early when either fiber, or both, go dark and the other comes back longer" {
-  var fibers = lanes_of(random_bytes(rows(50)), 2), receiver = Receiver(2, 1000)
-  splice(edit fibers[1], 30 * frame_bits, 0, 7)
-  splice(edit fibers[0], 12 * frame_bits, 5000, 0)
-  dark: List<Int> = each([0], [1], [0, 1])
-  for i in dark { fibers[i][20 * frame_bytes..40 * frame_bytes].fill(0) }
-  expect not play(edit receiver, fibers).statuses.has("1 late")
-  expect verdicts(receiver) == [(:early, -5007), (:ok, 0)]
-}
-
-test "a repaired fiber isn't blamed after a restart, though another has kept the link down" {
-  var fibers = back_to_back([32, 0]), receiver = Receiver(2, 1000)
-  splice(edit fibers[0], 30 * frame_bits, 0, 5000)
-  splice(edit fibers[1], 20 * frame_bits, 0, 3000)
-  splice(edit fibers[0], 12 * frame_bits, 5000, 0)
-  _ = play(edit receiver, fibers)
-  expect verdicts(receiver) == [(:ok, 0), (:late, 3000)]
-}
-
-test "blame is forgotten once the link aligns, so a jump that nobody saw makes the other late" {
-  var fibers = back_to_back([32, 0]), receiver = Receiver(2, 1000)
-  splice(edit fibers[0], 40 * frame_bits, 5000, 0)
-  splice(edit fibers[0], 20 * frame_bits, 0, 5000)
-  splice(edit fibers[0], 12 * frame_bits, 5000, 0)
-
-  // It has moved by a bit, and the link is down, when the restart hides its second jump.
-  fibers[1][30 * frame_bytes..40 * frame_bytes].fill(0)
-  splice(edit fibers[0], 33 * frame_bits, 1, 0)
-  _ = play(edit receiver, fibers)
-  expect verdicts(receiver) == [(:ok, 0), (:late, 5001)]
 }

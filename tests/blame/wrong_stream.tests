@@ -1,8 +1,8 @@
-// Fibers that carry different senders' streams at the same time.
+// When a fiber is `wrong_stream`, as the fibers carry different senders' streams at the same time.
 
-import ../lanealign { Receiver, Status }
-import ./helpers/recording { play, statuses }
-import ./helpers/signals { back_to_back, delayed, frame_bits, frame_bytes, lanes_of, rows, splice }
+import ../../lanealign { Receiver, Status }
+import ../helpers/recording { play, statuses }
+import ../helpers/signals { back_to_back, delayed, frame_bits, frame_bytes, lanes_of, rows, splice }
 
 test "two senders' lanes are never joined" {
   (a, b) =
