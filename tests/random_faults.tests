@@ -1,10 +1,11 @@
-// Damages a link at random, and checks the rules that have to hold whatever happens to it.
+// Damages a link at random, with a fixed limit or a changing one, and checks the rules that have to
+// hold whatever happens to it.
 
 import random
-import ../lanealign { Receiver }
+import ../lanealign { Health, Receiver }
 import ./helpers/faulty_link { Faults, FewLanes, Repairs, ShortLimit, damaged_link }
-import ./helpers/recording { Recording, play }
-import ./helpers/signals { random_bytes, rows }
+import ./helpers/recording { Recording, play, statuses }
+import ./helpers/signals { random_bits, random_bytes, rows }
 import ./helpers/watcher { Watcher }
 
 test "every event is true, and every byte is in its place and comes while all fibers are ok" (
@@ -73,6 +74,72 @@ test "the stream comes back after any damage that changes no delay, and nobody i
   expect receiver.position() == sent.size
   expect recording.bytes.ends_with(sent.last_items(rows(6, lanes)))
   expect recording.blames_nobody()
+}
+
+// All of a receiver's health that doesn't depend on the limit. A lane shows a lock.
+fn history(receiver: Receiver) -> List<Health> {
+  receiver.health().map(health => Health { ..health, status: :ok, delay: none })
+}
+
+test "under any faults and limits, every event is true, and setting the limit clears nothing" (
+  lanes: FewLanes,
+  limit: ShortLimit,
+  faults: Faults,
+  repairs: Repairs,
+  seed: u32,
+) {
+  set_time_limit(120s)
+  link = damaged_link(lanes, limit, faults, repairs, seed)
+  fibers = link.fibers()
+  var receiver = Receiver(lanes, limit, max_lead: 0), watcher = Watcher(link, limit)
+  var rng = random.new(seed)
+  for at in 0..fibers[0].size by 700 {
+    if rng.chance(0.15) {
+      before = history(receiver)
+      watcher.set_limit(random_bits(edit rng))
+      receiver.set_max_delay(watcher.limit)
+      expect history(receiver) == before and receiver.position() == watcher.position
+    }
+
+    (watcher.start, watcher.end) = (at, min(at + 700, fibers[0].size))
+    var has_event = false
+    receiver.receive(fibers.map(fiber => fiber[at..].first_items(700)), event => {
+      has_event = true
+      expect watcher.accepts(event)
+    })
+
+    expect receiver.position() == watcher.position and receiver.is_aligned == watcher.is_aligned
+    if has_event {
+      expect statuses(receiver).map(status => status == :ok) == watcher.is_ok
+    }
+  }
+}
+
+test "between settings, neither the chunks nor setting the same limit makes a difference" (
+  lanes: FewLanes,
+  limit: ShortLimit,
+  faults: Faults,
+  repairs: Repairs,
+  seed: u32,
+) {
+  set_time_limit(120s)
+  fibers = damaged_link(lanes, limit, faults, repairs, seed).fibers()
+  var at_once = Receiver(lanes, limit, max_lead: 0), in_pieces = Receiver(lanes, limit)
+  var rng = random.new(seed), expected = Recording {}, recording = Recording {}
+  for start in 0..fibers[0].size by 5000 {
+    stretch = fibers.map(fiber => fiber[start..].first_items(5000))
+    at_once.receive(stretch, event => expected.add(event))
+    size = 100 + rng.below(2000)
+    for at in 0..stretch[0].size by size {
+      in_pieces.set_max_delay(in_pieces.max_delay)
+      chunks = stretch.map(fiber => fiber[at..].first_items(size))
+      in_pieces.receive(chunks, event => recording.add(event))
+    }
+
+    expect recording == expected and in_pieces.health() == at_once.health()
+    at_once.set_max_delay(random_bits(edit rng))
+    in_pieces.set_max_delay(at_once.max_delay)
+  }
 }
 
 test "noise gives no events" (chunks: [List<u8>; 2], seed: u32) {
