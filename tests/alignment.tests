@@ -1,3 +1,5 @@
+// A clean link gives the original bytes, in any order and with any delays within the limit.
+
 import random
 import ../lanealign { LaneCount, Receiver, Sender }
 import ./helpers/recording { play }

@@ -1,3 +1,5 @@
+// When a fiber starts and stops fading, and when the caller hears of it.
+
 import ../lanealign { Receiver }
 import ./helpers/recording { play }
 import ./helpers/signals {

@@ -1,8 +1,11 @@
+// What's lost and what's reported when one stream is damaged, dark, slips, repeats or has its
+// fibers swapped.
+
 import ../lanealign { Receiver }
 import ./helpers/recording { play }
 import ./helpers/signals {
-  back_to_back, delayed, flip, frame_bits, frame_bytes, joined, lanes_of, random_bytes, row_start,
-  rows, splice, stream_bytes, without,
+  back_to_back, delayed, flip, frame_bits, frame_bytes, lanes_of, random_bytes, row_start, rows,
+  splice, stream_bytes, without,
 }
 
 test "a clean link reports only that it has aligned" {
@@ -87,29 +90,6 @@ test "a receiver that starts late reports what it missed" {
   expect recording.bytes == bytes[rows(3)..]
 }
 
-test "a sender that restarts is reported, and its new stream is whole" {
-  first = random_bytes(rows(3), 1)
-  second = random_bytes(3000, 2)
-  var before = lanes_of(first, 2), receiver = Receiver(2, 30_000)
-
-  // Cutting 33 bytes keeps the block edges where they were, which takes longest to notice.
-  cut = each(1, 33, 500, 1056)
-  for edit lane in before { lane.truncate(row_start(3) / 8 - cut) }
-  var lanes = joined([before, lanes_of(second, 2, stream_id: 2)])
-  splice(edit lanes[1], 0, 0, 30_000)
-  recording = play(edit receiver, lanes)
-  expect recording.flow == [
-    "aligned",
-    "{rows(2)} bytes",
-    "stalled at {rows(2)}",
-    "aligned",
-    "rewound to 0",
-    "3000 bytes",
-  ]
-  expect recording.blames_nobody()
-  expect recording.bytes == concat([first[..rows(2)], second[..]])
-}
-
 test "swapping two unevenly delayed fibers and back loses intact rows, as part of the gap" {
   var fibers = delayed(back_to_back([200], empty_rows: 24), [0, 200_000], ends_lit: true)
   (start, end) = (40 * frame_bytes, 43 * frame_bytes)
@@ -119,4 +99,12 @@ test "swapping two unevenly delayed fibers and back loses intact rows, as part o
   recording = play(edit receiver, fibers)
   expect recording.gaps() == ["lost 15872..{15_872 + 55_552}"]
   expect recording.bytes == without(stream_bytes(1, 200), 15_872, 55_552)
+}
+
+test "rows that come again on every fiber go back to their own position, with no gap" {
+  bytes = random_bytes(rows(5))
+  fibers =
+    lanes_of(bytes, 2).map(lane => concat([lane[..row_start(4) / 8], lane[row_start(1) / 8..]]))
+  var receiver = Receiver(2, 100)
+  expect play(edit receiver, fibers).flow[4..] == ["rewound to {rows(2)}", "{rows(3)} bytes"]
 }

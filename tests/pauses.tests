@@ -1,19 +1,27 @@
-// One stream, with silence put into it.
+// One stream, with silence put into every fiber (a pause) or into just one (which grows).
 
 import random
-import ../lanealign { Receiver }
-import ./helpers/recording { play }
-import ./helpers/signals { frame_bits, lanes_of, random_bytes, row_start, rows, splice }
+import ../lanealign { Receiver, Status }
+import ./helpers/recording { Recording, play, statuses, verdicts }
+import ./helpers/signals {
+  back_to_back, frame_bits, lanes_of, random_bytes, row_start, rows, splice, stream_bytes, without,
+}
 
-test "a fiber that grows by more than the stream's age only costs the row that was damaged" {
-  bytes = random_bytes(rows(60))
-  var fibers = lanes_of(bytes, 2), receiver = Receiver(2, 200_000)
-  splice(edit fibers[1], 10 * frame_bits, 0, 168_960)
-  recording = play(edit receiver, fibers)
-  expect recording.flow[..4] == ["aligned", "{rows(2)} bytes", "stalled at {rows(2)}", "aligned"]
-  expect recording.flow[4..] == ["lost {rows(2)}..{rows(3)}", "{rows(57)} bytes"]
-  expect recording.bytes == concat([bytes[..rows(2)], bytes[rows(3)..]])
-  expect receiver.health()[1].status == :ok and receiver.health()[1].delay == 168_960
+test "a pause, short or long, is only a gap" {
+  (row_count, row, pause, limit) =
+    each((10, 2, 9 * frame_bits, 100), (60, 4, 30 * frame_bits, 1000))
+  var fibers = back_to_back([row_count]), receiver = Receiver(2, limit)
+  for edit fiber in fibers { splice(edit fiber, row_start(row), 0, pause) }
+  expect loses_one_row(play(edit receiver, fibers), row, row_count)
+}
+
+test "a fiber that grows within the limit, by few frames or many, only costs one row" {
+  (row_count, growth, limit) =
+    each((10, 5 * frame_bits, 20 * frame_bits), (60, 20 * frame_bits, 200_000))
+  var fibers = back_to_back([row_count]), receiver = Receiver(2, limit)
+  splice(edit fibers[1], row_start(2), 0, growth)
+  expect loses_one_row(play(edit receiver, fibers), 2, row_count)
+  expect verdicts(receiver)[1] == (:ok, growth)
 }
 
 test "any growth within the limit only costs the row that it falls in" (seed: u32) {
@@ -27,12 +35,30 @@ test "any growth within the limit only costs the row that it falls in" (seed: u3
   expect recording.bytes == concat([bytes[..rows(row)], bytes[rows(row + 1)..]])
 }
 
-test "a pause that's longer than the stream's age is only a gap" {
+test "a fiber that grows by many frames is late only if it's over the limit" {
   bytes = random_bytes(rows(60))
-  var fibers = lanes_of(bytes, 2), receiver = Receiver(2, 1000)
-  for edit fiber in fibers { splice(edit fiber, 12 * frame_bits, 0, 253_440) }
+  (limit, status) = each((20 * frame_bits, Status.ok), (20 * frame_bits - 1, Status.late))
+  var fibers = lanes_of(bytes, 2), receiver = Receiver(2, limit)
+  splice(edit fibers[1], row_start(2), 0, 20 * frame_bits)
+  fibers[0].extend(lanes_of(random_bytes(rows(100)), 2)[0][fibers[0].size..fibers[1].size])
   recording = play(edit receiver, fibers)
-  expect recording.flow[..4] == ["aligned", "{rows(4)} bytes", "stalled at {rows(4)}", "aligned"]
-  expect recording.flow[4..] == ["lost {rows(4)}..{rows(5)}", "{rows(55)} bytes"]
-  expect recording.bytes == concat([bytes[..rows(4)], bytes[rows(5)..]])
+  expect statuses(receiver) == [:ok, status]
+
+  if status is :ok {
+    expect recording.flow[4..] == ["lost {rows(2)}..{rows(3)}", "{rows(57)} bytes"]
+    expect recording.bytes == concat([bytes[..rows(2)], bytes[rows(3)..]])
+  }
+}
+
+// Stream 1 stalls at this row, which is reported as a gap, and all the rest comes.
+fn loses_one_row(recording: Recording, row: Int, row_count: Int) -> Bool {
+  (start, end) = (rows(row), rows(row + 1))
+  recording.flow == [
+    "aligned",
+    "{start} bytes",
+    "stalled at {start}",
+    "aligned",
+    "lost {start}..{end}",
+    "{rows(row_count) - end} bytes",
+  ] and recording.bytes == without(stream_bytes(1, row_count), start, rows(1))
 }

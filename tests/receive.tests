@@ -1,3 +1,5 @@
+// How `receive` takes chunks, and when it refuses them.
+
 import ../lanealign { InputBehind, Receiver }
 import ./helpers/recording { Recording }
 import ./helpers/signals { delayed, lanes_of, random_bytes }

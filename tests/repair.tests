@@ -1,3 +1,5 @@
+// What repair undoes, what it refuses, and how that shows in the counts.
+
 import random
 import ../lanealign { Counts, LaneCount, Receiver }
 import ../link/blocks { Words }

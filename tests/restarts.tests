@@ -1,10 +1,35 @@
+// A sender starts again with a new stream, which reaches each fiber at a different moment.
+
 import random
-import ../lanealign { Receiver, Status }
+import ../lanealign { Receiver }
 import ./helpers/faulty_link { id_of }
-import ./helpers/recording { play, statuses }
+import ./helpers/recording { play }
 import ./helpers/signals {
   back_to_back, delayed, flip, frame_bits, frame_bytes, joined, lanes_of, random_bytes, row_start,
   rows, splice, stream_bytes,
+}
+
+test "a sender that restarts is reported, and its new stream is whole" {
+  first = random_bytes(rows(3), 1)
+  second = random_bytes(3000, 2)
+  var before = lanes_of(first, 2), receiver = Receiver(2, 30_000)
+
+  // Cutting 33 bytes keeps the block edges where they were, which takes longest to notice.
+  cut = each(1, 33, 500, 1056)
+  for edit lane in before { lane.truncate(row_start(3) / 8 - cut) }
+  var lanes = joined([before, lanes_of(second, 2, stream_id: 2)])
+  splice(edit lanes[1], 0, 0, 30_000)
+  recording = play(edit receiver, lanes)
+  expect recording.flow == [
+    "aligned",
+    "{rows(2)} bytes",
+    "stalled at {rows(2)}",
+    "aligned",
+    "rewound to 0",
+    "3000 bytes",
+  ]
+  expect recording.blames_nobody()
+  expect recording.bytes == concat([first[..rows(2)], second[..]])
 }
 
 test "a row is never made of one stream's frame and the next stream's" {
@@ -84,20 +109,6 @@ test "a restart that's timed just like a pause is told from one by its id alone"
   }
 }
 
-test "a pause that's shorter than the stream's age is only a gap" {
-  var fibers = lanes_of(random_bytes(rows(10)), 2), receiver = Receiver(2, 100)
-  for edit fiber in fibers { splice(edit fiber, row_start(2), 0, row_start(1)) }
-  expect play(edit receiver, fibers).flow[4..] == ["lost {rows(2)}..{rows(3)}", "{rows(7)} bytes"]
-}
-
-test "rows that come again on every fiber go back to their own position, with no gap" {
-  bytes = random_bytes(rows(5))
-  fibers =
-    lanes_of(bytes, 2).map(lane => concat([lane[..row_start(4) / 8], lane[row_start(1) / 8..]]))
-  var receiver = Receiver(2, 100)
-  expect play(edit receiver, fibers).flow[4..] == ["rewound to {rows(2)}", "{rows(3)} bytes"]
-}
-
 type Frames = Int where 0 <= it <= 40
 
 test "whichever row is damaged before a restart, the new stream comes whole" (
@@ -162,33 +173,11 @@ test "a stream that never gives a whole row is lost with no event of its own" {
   expect recording.bytes == stream_bytes(1, 50) + stream_bytes(3, 50)
 }
 
-test "a fiber that grows by more than the stream's age is late only if it's over the limit" {
-  bytes = random_bytes(rows(60))
-  (limit, status) = each((20 * frame_bits, Status.ok), (20 * frame_bits - 1, Status.late))
-  var fibers = lanes_of(bytes, 2), receiver = Receiver(2, limit)
-  splice(edit fibers[1], row_start(2), 0, 20 * frame_bits)
-  fibers[0].extend(lanes_of(random_bytes(rows(100)), 2)[0][fibers[0].size..fibers[1].size])
-  recording = play(edit receiver, fibers)
-  expect statuses(receiver) == [:ok, status]
-
-  if status is :ok {
-    expect recording.flow[4..] == ["lost {rows(2)}..{rows(3)}", "{rows(57)} bytes"]
-    expect recording.bytes == concat([bytes[..rows(2)], bytes[rows(3)..]])
-  }
-}
-
 test "a second quick restart is noticed like the first" {
   var fibers = back_to_back([3, 3, 3]), receiver = Receiver(2, 12 * frame_bits)
   flip(edit fibers[each(0, 1)], 11 * frame_bits + row_start(2) + 300)
   expect play(edit receiver, fibers).bytes
     == stream_bytes(1, 3) + stream_bytes(2, 3)[..rows(2)] + stream_bytes(3, 3)
-}
-
-test "a fiber that grows by less than the stream's age isn't taken for a restart" {
-  bytes = random_bytes(rows(10))
-  var fibers = lanes_of(bytes, 2), receiver = Receiver(2, 20 * frame_bits)
-  splice(edit fibers[1], row_start(2), 0, 5 * frame_bits)
-  expect play(edit receiver, fibers).bytes == concat([bytes[..rows(2)], bytes[rows(3)..]])
 }
 
 test "a short stream that one fiber never saw isn't mixed into the next" {

@@ -81,7 +81,7 @@ fn apply(edit lines: List<Line>, fault: Fault) {
       }
     }
     :pause => {
-      // It can be longer than the stream's age.
+      // It can be longer than all that was sent before it.
       bits = 1 + rng.below(30 * frame_bits)
       for edit line in lines { line.splice(at, 0, bits) }
     }
