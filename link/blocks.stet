@@ -215,7 +215,7 @@ pub spec fn has_valid_headers(signal: [u8], start: Int, count: Int, spares_one: 
 }
 
 // Of the 66 places for an edge, just this one has 64 such headers in a row. The numbers are from
-// NOTES.md, so that a change to `lock_blocks` shows.
+// README.md, so that a change to `lock_blocks` shows.
 pub spec fn is_only_edge(signal: [u8], start: Int, edge: Int, spares_one: Bool) -> Bool {
   0 <= edge < 66 and every place in 0..66 {
     has_valid_headers(signal, start + place, 64, spares_one) == (place == edge)
