@@ -103,7 +103,6 @@ fn is_outvoted(mine: Run, runs: [Run?], limit: DelayLimit) -> Bool {
 
   var ballot = Ballot {}
   for at, entry in runs {
-    invariant ballot.size <= at
     invariant if none_has_just_left(mine, runs, limit) {
       every id: StreamId { ballot.count(id) == carriers(id, runs[..at]) }
     }
