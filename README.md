@@ -192,7 +192,7 @@ Noticing a stall, and remembering the last row through it, are only tested.
 
 **Blame**
 
-Delays are only compared between fibers of one stream. A new verdict has to wait while a restart, a pause or lost samples could explain it, and how long it waits is only tested. Apart from that wait:
+Delays are only compared between fibers of one stream. A new verdict has to wait while a restart, a pause or lost samples could explain it. When it waits, and that the wait ends, are only tested. Apart from that wait:
 - A fiber is `early` in just two cases:
   - It's more than the limit ahead of a fiber that hasn't moved since the link last worked, and whose delay then was within the present limit.
   - It's a *suspect*, and is more than the limit ahead of a fiber that would be `ok` with the suspects left out. A suspect has been called `early` since the link last aligned, and isn't known to be back in its place.
